@@ -1,0 +1,78 @@
+// Where the jars stand, and whether the door is open.
+import ./jars { Jar, jar_count }
+
+const elbow_room = 64
+
+// `x` runs from left to right, and `depth` from the window's wall toward the viewer.
+pub data Spot { x: Int, depth: Int } where 50 <= x <= 950 and 50 <= depth <= 480
+
+// All that a jar feels of the room.
+pub data Place { spot: Spot, is_door_open: Bool }
+
+pub fn Spot.nearest(x: Int, depth: Int) -> Spot {
+  Spot { x: x.clamp(50, 950), depth: depth.clamp(50, 480) }
+}
+
+fn are_apart(a: Spot, b: Spot) -> Bool {
+  (a.x - b.x).abs() >= elbow_room or (a.depth - b.depth).abs() >= elbow_room
+}
+
+pub type Room { spots: [Spot; jar_count], pub is_door_open: Bool = false }
+  // No jar ever stands in another.
+  claim every i in 0..jar_count {
+    every j in 0..jar_count { i == j or are_apart(@spots[i], @spots[j]) }
+  }
+
+// Twins start where they'll have unlike mornings, so that there's a wobble between them to hear.
+pub fn Room.new() -> Room {
+  Room {
+    spots: [
+      Spot { x: 95, depth: 90 },
+      Spot { x: 700, depth: 70 },
+      Spot { x: 300, depth: 110 },
+      Spot { x: 905, depth: 250 },
+      Spot { x: 190, depth: 270 },
+      Spot { x: 545, depth: 150 },
+      Spot { x: 405, depth: 285 },
+      Spot { x: 775, depth: 330 },
+      Spot { x: 100, depth: 440 },
+      Spot { x: 630, depth: 350 },
+      Spot { x: 300, depth: 420 },
+      Spot { x: 495, depth: 445 },
+    ],
+  }
+}
+
+pub fn Room.spot(self, jar: Jar) -> Spot { @spots[Int(jar)] }
+
+pub fn Room.place(self, jar: Jar) -> Place {
+  Place { spot: @spot(jar), is_door_open: @is_door_open }
+}
+
+fn Room.is_free(self, jar: Jar, spot: Spot) -> Bool {
+  for other in 0..jar_count {
+    if other != Int(jar) and not are_apart(@spots[other], spot) { return false }
+  }
+
+  true
+}
+
+// Sets a jar down at the free spot nearest to the one that's wanted, so that it slides round its
+// neighbours. If there's none close by, it stays where it is.
+pub fn Room.move(edit self, jar: Jar, wanted: Spot) {
+  claim every other: Jar { other == jar or @place(other) == old @place(other) }
+
+  if spots_around(wanted).first_where(spot => @is_free(jar, spot)) is some(spot) {
+    @spots[Int(jar)] = spot
+  }
+}
+
+fn spots_around(centre: Spot) -> List<Spot> {
+  var steps = List<(Int, Int)>()
+  for across in -elbow_room..=elbow_room by 8 {
+    for along in -elbow_room..=elbow_room by 8 { steps.push((across, along)) }
+  }
+
+  steps.sort_by(((across, along)) => across * across + along * along)
+  steps.map(((across, along)) => Spot.nearest(centre.x + across, centre.depth + along))
+}

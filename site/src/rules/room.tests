@@ -1,0 +1,14 @@
+test "a jar goes just where it's put, if there's room" {
+  var room = Room()
+  room.move(:olla, Spot { x: 901, depth: 443 })
+  expect room.spot(:olla) == Spot { x: 901, depth: 443 }
+}
+
+test "a jar that's pushed into another stops beside it" {
+  var room = Room()
+  expect room.spot(:amphora) == Spot { x: 905, depth: 250 }
+  room.move(:olla, Spot { x: 881, depth: 250 })
+  expect room.spot(:olla) == Spot { x: 841, depth: 250 }
+}
+
+expect Spot.nearest(-9_000, 9_000) == Spot { x: 50, depth: 480 }

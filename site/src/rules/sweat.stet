@@ -1,0 +1,45 @@
+// How much water a jar loses in a minute, and what draws it out.
+import ./hours { Minute }
+import ./jars { Jar }
+import ./room { Place, Spot }
+import ./rose { Pane }
+
+pub const most_in_a_minute = 4200
+pub const door_x = 840
+
+// The light is read at a jar's middle and at each shoulder, so it can stand in several colours.
+const shoulders = [-18, 0, 18]
+
+pub type Source = sun(Pane) | hot_air | draught
+
+pub data Draw { source: Source, water: Int }
+
+// What each source draws from the jar in one minute. A pane may be listed more than once.
+pub fn draws(jar: Jar, place: Place, minute: Minute) -> List<Draw> {
+  claim 0 < result.sum(draw => draw.water) <= most_in_a_minute
+
+  var found: List<Draw> = [Draw { source: :hot_air, water: jar.seepage }]
+  if place.is_door_open {
+    found.push(Draw { source: :draught, water: draught(place.spot) })
+  }
+
+  patch = rose.patch_at(F64(minute * 60 + 30))
+  for shoulder in shoulders {
+    pane = patch.pane_over(F64(place.spot.x + shoulder), F64(place.spot.depth)) else continue
+    found.push(Draw { source: :sun(pane), water: sunshine(pane, minute) })
+  }
+
+  found
+}
+
+// The clay stays wet however full the jar is, so this doesn't depend on its filling.
+pub fn in_minute(jar: Jar, place: Place, minute: Minute) -> Int {
+  claim 0 < result <= most_in_a_minute
+
+  draws(jar, place, minute).sum(draw => draw.water)
+}
+
+fn sunshine(pane: Pane, minute: Minute) -> Int { pane.clearness * rose.brightness(minute) / 10 }
+
+// The draught reaches every corner, but is strongest by the door.
+fn draught(spot: Spot) -> Int { 700 - ((spot.x - door_x).abs() + spot.depth) / 2 }
