@@ -57,6 +57,6 @@ pub fn Jar.tuned_hollow(self, chord: Chord) -> Int {
   root * root
 }
 
-claim every jar: Jar {
-  every chord: Chord { jar.pitch(jar.tuned_hollow(chord)) == F64(part(jar, chord)) }
+pub proof fn tuned_hollow_sings_the_part(jar: Jar, chord: Chord) {
+  claim jar.pitch(jar.tuned_hollow(chord)) == F64(part(jar, chord))
 }

@@ -1,0 +1,62 @@
+// A whole day of the piece, from dawn to dusk. What's still to come is worked out as if the room
+// stayed as it is, so a forecast of noon and noon itself are the same numbers.
+import ./diary { Diary }
+import ./hours { Second, minutes_to_dusk, minutes_to_noon }
+import ./jars { Chord, Jar, jar_count }
+import ./room { Room }
+
+pub type Day {
+  pub readonly chord: Chord,
+  // The room that the jars were filled for.
+  pub readonly planned: Room,
+  // The room in each minute, and then as it's left for the night.
+  rooms: List<Room>,
+  pub readonly diaries: List<Diary>,
+}
+  claim @rooms.size == minutes_to_dusk + 1 and @diaries.size == jar_count
+  claim every index, diary in @diaries {
+    Int(diary.jar) == index and diary.chord == @chord and diary.planned == @planned.place(diary.jar)
+  }
+  claim every diary in @diaries {
+    every minute, place in diary.places { place == @rooms[minute].place(diary.jar) }
+  }
+
+// Fills every jar for this room and this chord.
+pub fn Day.new(planned: Room, chord: Chord) -> Day {
+  claim result.chord == chord and result.planned == planned and result.is_morning_undisturbed()
+
+  diaries = Jar.all.map(jar => Diary(jar, chord, planned.place(jar)))
+  Day { chord, planned, rooms: List.filled(minutes_to_dusk + 1, planned), diaries }
+}
+
+pub fn Day.diary(self, jar: Jar) -> read Diary { @diaries[Int(jar)] }
+
+// A change counts from the next whole minute, so it can't alter a note that has been heard.
+fn first_open_minute(second: Second) -> Int { second.ceil_div(60) }
+
+pub fn Day.room(self, second: Second) -> Room { @rooms[first_open_minute(second)] }
+
+// Rearranges the room for the rest of the day.
+pub fn Day.change(edit self, second: Second, room: Room) {
+  claim @room(second) == room and @room(hours.dusk) == room
+
+  from = first_open_minute(second)
+  @rooms[from..].fill(room)
+  for edit diary in @diaries { diary.change(from, room.place(diary.jar)) }
+}
+
+pub fn Day.is_morning_undisturbed(self) -> Bool {
+  @rooms[..minutes_to_noon].all(room => room == @planned)
+}
+
+pub fn Day.is_undisturbed(self) -> Bool { @rooms.all(room => room == @planned) }
+
+// Tomorrow's jars are filled for the room as it's left tonight.
+pub fn Day.next(self, chord: Chord) -> Day { Day(@room(hours.dusk), chord) }
+
+pub proof fn undisturbed_morning_reaches_its_chord(day: Day, jar: Jar) {
+  require day.is_morning_undisturbed()
+  claim day.diary(jar).pitch(hours.noon) == F64(jars.part(jar, day.chord))
+
+  diary.sings_its_part_at_noon(day.diary(jar))
+}

@@ -1,0 +1,127 @@
+// One jar's day: how it was filled, where it stands in each minute, and the water that it loses.
+// Its pitch, its notes and its cooling are all read from this one record.
+import ./hours { Second, minutes_to_dusk, minutes_to_noon }
+import ./jars { Chord, Jar }
+import ./room { Place }
+import ./sweat
+
+pub type Diary {
+  pub readonly jar: Jar,
+  pub readonly chord: Chord,
+  // The place that the jar was filled for.
+  pub readonly planned: Place,
+  pub readonly filling: Int,
+  pub readonly places: List<Place>,
+  // The water that's gone by the start of each minute, and by dusk.
+  pub readonly losses: List<Int>,
+}
+  claim @places.size == minutes_to_dusk and is_tally(@losses, @jar, @places)
+  claim every minute, lost in @losses { 0 <= lost <= minute * sweat.most_in_a_minute }
+  claim @filling == filling_for(@jar, @chord, @planned)
+
+spec fn is_tally(losses: [Int], jar: Jar, places: [Place]) -> Bool {
+  losses.size == places.size + 1 and losses[0] == 0 and every minute, place in places {
+    losses[minute + 1] == losses[minute] + sweat.in_minute(jar, place, minute)
+  }
+}
+
+// What a jar loses in the first minutes of the day, if it's left alone.
+spec fn steady_loss(jar: Jar, place: Place, minutes: Int) -> Int {
+  if not (0 < minutes <= minutes_to_dusk) { return 0 }
+  steady_loss(jar, place, minutes - 1) + sweat.in_minute(jar, place, minutes - 1)
+}
+
+// A jar needs the water that it should hold at noon, and all that it will have lost by then.
+pub fn filling_for(jar: Jar, chord: Chord, place: Place) -> Int {
+  spec at_noon = jar.capacity - jar.tuned_hollow(chord)
+  claim result == at_noon + steady_loss(jar, place, minutes_to_noon)
+  claim at_noon <= result <= at_noon + minutes_to_noon * sweat.most_in_a_minute
+
+  var lost = 0
+  for minute in 0..minutes_to_noon {
+    invariant lost == steady_loss(jar, place, minute)
+    invariant 0 <= lost <= minute * sweat.most_in_a_minute
+
+    lost += sweat.in_minute(jar, place, minute)
+  }
+
+  jar.capacity - jar.tuned_hollow(chord) + lost
+}
+
+fn tally(jar: Jar, places: [Place]) -> List<Int> {
+  require places.size == minutes_to_dusk
+  claim is_tally(result, jar, places)
+  claim every minute, lost in result { 0 <= lost <= minute * sweat.most_in_a_minute }
+
+  var losses: List<Int> = [0]
+  for minute, place in places {
+    invariant is_tally(losses, jar, places[..minute])
+    invariant every earlier, lost in losses { 0 <= lost <= earlier * sweat.most_in_a_minute }
+
+    losses.push(losses[minute] + sweat.in_minute(jar, place, minute))
+  }
+
+  losses
+}
+
+pub fn Diary.new(jar: Jar, chord: Chord, planned: Place) -> Diary {
+  places = List.filled(minutes_to_dusk, planned)
+  losses = tally(jar, places)
+  Diary { jar, chord, planned, filling: filling_for(jar, chord, planned), places, losses }
+}
+
+// Puts the jar in a new place for the rest of the day.
+pub fn Diary.change(edit self, from: Int, place: Place) {
+  require 0 <= from <= minutes_to_dusk
+  claim identical(self, Diary { ..old self, places: @places, losses: @losses })
+  claim every minute, now in @places {
+    now == if minute < from { (old @places)[minute] } else { place }
+  }
+
+  if @places[from..].all(other => other == place) { return }
+  @places[from..].fill(place)
+  @losses = tally(@jar, @places)
+}
+
+// Within a minute, the water goes at a steady rate.
+pub fn Diary.lost(self, second: Second) -> Int {
+  (minute, part) = (second / 60, second % 60)
+  if part == 0 { return @losses[minute] }
+  @losses[minute] + (@losses[minute + 1] - @losses[minute]) * part / 60
+}
+
+pub fn Diary.water(self, second: Second) -> Int {
+  // Whatever is done to a jar, it never overflows and never runs dry.
+  claim 0 < result < @jar.capacity
+
+  @filling - @lost(second)
+}
+
+pub fn Diary.hollow(self, second: Second) -> Int { @jar.capacity - @water(second) }
+
+pub fn Diary.pitch(self, second: Second) -> F64 { @jar.pitch(@hollow(second)) }
+
+pub spec fn Diary.is_left_alone(self, minutes: Int) -> Bool {
+  every minute in 0..minutes { @places[minute] == @planned }
+}
+
+pub proof fn sings_its_part_at_noon(diary: Diary) {
+  require diary.is_left_alone(minutes_to_noon)
+  claim diary.pitch(hours.noon) == F64(jars.part(diary.jar, diary.chord))
+
+  loses_as_planned(diary, minutes_to_noon)
+  prove diary.hollow(hours.noon) == diary.jar.tuned_hollow(diary.chord)
+  jars.tuned_hollow_sings_the_part(diary.jar, diary.chord)
+}
+
+proof fn loses_as_planned(diary: Diary, minutes: Int) {
+  require 0 <= minutes <= minutes_to_dusk and diary.is_left_alone(minutes)
+  claim diary.losses[minutes] == steady_loss(diary.jar, diary.planned, minutes)
+
+  if minutes > 0 { loses_as_planned(diary, minutes - 1) }
+}
+
+pub proof fn hollow_never_shrinks(diary: Diary, second: Second) {
+  require second < hours.dusk
+  claim diary.hollow(second) <= diary.hollow(second + 1)
+}
