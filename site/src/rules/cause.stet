@@ -1,0 +1,74 @@
+// Traces a note back to the panes and the air that drew its spoonful out.
+import ./diary { Diary }
+import ./hours { Minute, Second }
+import ./notes { Note, spoonful }
+import ./room { Spot }
+import ./sweat { Source }
+
+pub data Share { source: Source, percent: Int }
+
+pub data Cause {
+  note: Note,
+  // When the spoonful began to leave, which is at the jar's previous note, or at dawn.
+  began: Second,
+  // The largest comes first.
+  shares: List<Share>,
+}
+
+pub fn of(diary: Diary, note: Note) -> Cause {
+  claim result.shares.sum(share => share.percent) == 100
+
+  began = notes.numbered(diary, note.number - 1)?.second else 0
+  Cause { note, began, shares: as_percentages(weigh_sources(diary, note, began)) }
+}
+
+pub fn Cause.chief_source(self) -> Source { @shares[0].source }
+
+// The last minute in which the chief source drew on this spoonful, and where the jar stood then.
+pub fn Cause.scene(self, diary: Diary) -> (Minute, Spot) {
+  var minute = (@note.second - 1) / 60
+  loop {
+    place = diary.places[minute]
+    draws = sweat.draws(diary.jar, place, minute)
+    if draws.any(draw => draw.source == @chief_source()) { return (minute, place.spot) }
+    minute -= 1
+  }
+}
+
+// The micrograms of the spoonful that each source drew. A minute at either end is shared with the
+// next spoonful or the last, so only its own part counts.
+fn weigh_sources(diary: Diary, note: Note, began: Second) -> List<(Source, Int)> {
+  (start, end) = ((note.number - 1) * spoonful, note.number * spoonful)
+  var weights = Map<Source, Int>()
+  for minute in max(began - 1, 0) / 60..note.second.ceil_div(60) {
+    (before, after) = (diary.losses[minute], diary.losses[minute + 1])
+    own_part = min(after, end) - max(before, start)
+    for draw in sweat.draws(diary.jar, diary.places[minute], minute) {
+      weights.get_or_insert(draw.source, 0) += 1000 * own_part * draw.water / (after - before)
+    }
+  }
+
+  weights.map((source, weight) => (source, weight))
+}
+
+// What's left over from rounding one share down is carried to the next, so that none is lost.
+fn as_percentages(weights: [(Source, Int)]) -> List<Share> {
+  require weights.sum(entry => entry.1) > 0
+  claim result.sum(share => share.percent) == 100
+
+  whole = weights.sum(entry => entry.1)
+  var shares = List<Share>(), carried = 0
+  for index, (source, weight) in weights {
+    invariant 0 <= carried < whole
+    invariant shares.sum(share => share.percent) * whole + carried
+      == 100 * weights[..index].sum(entry => entry.1)
+
+    due = 100 * weight + carried
+    percent = due.floor_div(whole)
+    if percent != 0 { shares.push(Share { source, percent }) }
+    carried = due.floor_mod(whole)
+  }
+
+  shares.sort_by(share => -share.percent)
+  shares
+}

@@ -1,0 +1,60 @@
+import ./room { Place }
+
+const shade = Place { spot: Spot { x: 840, depth: 50 }, is_door_open: false }
+const noon_sun = Place { spot: Spot { x: 500, depth: 250 }, is_door_open: false }
+
+fn first_after(diary: Diary, second: Second) -> Cause {
+  of(diary, notes.between(diary, second, hours.dusk)[0])
+}
+
+test "a shaded note is all the hot air's doing" {
+  cause = first_after(Diary(:olla, :major, shade), 800)
+  expect (cause.began, cause.note.second) == (756, 1_512)
+  expect cause.shares == [Share { source: :hot_air, percent: 100 }]
+}
+
+test "a note in the heart of the light is 3,000 parts pearl to 397 parts air" {
+  expect first_after(Diary(:olla, :major, noon_sun), hours.noon).shares
+    == [Share { source: :sun(:pearl), percent: 89 }, Share { source: :hot_air, percent: 11 }]
+}
+
+test "a note remembers the sun that its jar has since been taken out of" {
+  var olla = Diary(:olla, :major, shade)
+
+  // By minute 353 it has lost 141 mg of a spoonful, and a minute of sun takes 3,397 more.
+  olla.change(353, noon_sun)
+  olla.change(354, shade)
+  cause = first_after(olla, 353 * 60)
+  expect cause.shares[0] == Share { source: :sun(:pearl), percent: 60 }
+  expect cause.scene(olla) == (353, noon_sun.spot)
+}
+
+// Follows the spoonful a milligram at a time.
+fn slow_percent(diary: Diary, number: Int, source: Source) -> F64 {
+  var total = 0.0
+  for milligram in (number - 1) * 5_000..number * 5_000 {
+    minute = diary.losses.partition_point(lost => lost <= milligram) - 1
+    draws = sweat.draws(diary.jar, diary.places[minute], minute)
+    own = draws.filter(draw => draw.source == source).sum(draw => draw.water)
+    total += F64(own) / F64(draws.sum(draw => draw.water))
+  }
+
+  total / 50.0
+}
+
+test "every note has a cause, and its shares match a slow count" (
+  first: Place,
+  second: Place,
+  from: Minute,
+) {
+  var olla = Diary(:olla, :major, first)
+  olla.change(from, second)
+  for note in notes.between(olla, 0, hours.dusk) {
+    cause = of(olla, note)
+    expect cause.began / 60 - 1 <= cause.scene(olla).0 <= note.second / 60
+    if not (cause.began <= from * 60 < note.second) { continue }
+    for share in cause.shares {
+      expect F64(share.percent).is_near(slow_percent(olla, note.number, share.source), 1.0)
+    }
+  }
+}

@@ -1,0 +1,56 @@
+// The rhythm. A jar sounds a note in the second that it finishes losing each spoonful.
+import ./diary { Diary }
+import ./hours { Second }
+import ./jars { Jar }
+
+pub const spoonful = 5 * jars.gram
+
+// `number` counts the jar's spoonfuls since dawn, from 1.
+pub data Note { jar: Jar, number: Int, second: Second }
+
+pub fn count(diary: Diary, second: Second) -> Int { diary.lost(second) / spoonful }
+
+pub fn numbered(diary: Diary, number: Int) -> Note? {
+  claim (result is none) == (number < 1 or diary.lost(hours.dusk) < number * spoonful)
+  claim if result is some(note) { note.jar == diary.jar and note.number == number }
+  claim if result is some(note) { is_on_time(diary, note) }
+
+  if not (1 <= number <= count(diary, hours.dusk)) { return none }
+  Note { jar: diary.jar, number, second: when_lost(diary, number * spoonful) }
+}
+
+spec fn is_on_time(diary: Diary, note: Note) -> Bool {
+  note.second > 0
+    and diary.lost(note.second - 1) < note.number * spoonful <= diary.lost(note.second)
+}
+
+// The notes that sound after `from`, and by `to`.
+pub fn between(diary: Diary, from: Second, to: Second) -> List<Note> {
+  // No spoonful is skipped, and none is sounded twice.
+  claim result.size == max(0, diary.lost(to) / spoonful - diary.lost(from) / spoonful)
+  claim every index, note in result {
+    note.number == diary.lost(from) / spoonful + 1 + index and is_on_time(diary, note)
+  }
+
+  heard = count(diary, from)
+  List.filled_by(max(0, count(diary, to) - heard), index => {
+    number = heard + 1 + index
+    Note { jar: diary.jar, number, second: when_lost(diary, number * spoonful) }
+  })
+}
+
+// The first second by which this much water has gone.
+fn when_lost(diary: Diary, water: Int) -> Second {
+  require 0 < water <= diary.lost(hours.dusk)
+  claim result > 0 and diary.lost(result - 1) < water <= diary.lost(result)
+
+  var early: Second = 0, late: Second = hours.dusk
+  while late - early > 1 {
+    invariant early < late and diary.lost(early) < water <= diary.lost(late)
+
+    middle = (early + late) / 2
+    if diary.lost(middle) < water { early = middle } else { late = middle }
+  }
+
+  late
+}
