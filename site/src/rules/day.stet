@@ -51,6 +51,10 @@ pub fn Day.is_morning_undisturbed(self) -> Bool {
 
 pub fn Day.is_undisturbed(self) -> Bool { @rooms.all(room => room == @planned) }
 
+pub fn Day.minutes_door_was_open(self, second: Second) -> Int {
+  @rooms[..second / 60].count(room => room.is_door_open)
+}
+
 // Tomorrow's jars are filled for the room as it's left tonight.
 pub fn Day.next(self, chord: Chord) -> Day { Day(@room(hours.dusk), chord) }
 

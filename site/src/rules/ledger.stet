@@ -1,0 +1,86 @@
+// The amounts that the page shows. Each is a whole number of the last digit that's displayed, so
+// they add up on the screen just as they do here.
+import ./day { Day }
+import ./diary { Diary }
+import ./hours { Second }
+import ./jars { Jar, gram }
+import ./notes
+
+// Heat is in joules, and temperatures are in tenths of a degree Celsius.
+pub const joules_per_gram = 2_400
+pub const joules_per_tenth = 150_000
+pub const dawn_temperature = 360
+const mild_temperature = 300
+
+// Water and hollows are in millilitres, each of which weighs a gram.
+pub data Line { jar: Jar, filled: Int, left: Int, sweated: Int, hollow: Int, notes: Int, heat: Int }
+
+pub fn line(diary: Diary, second: Second) -> Line {
+  claim adds_up(result) and result.jar == diary.jar
+
+  // Rounding never takes a figure a whole millilitre from the water that sets the pitch.
+  claim (result.left * 1000 - diary.water(second)).abs() < 1000
+  claim (result.sweated * 1000 - diary.lost(second)).abs() < 1000
+
+  (filled, sweated) = (diary.filling / gram, diary.lost(second) / gram)
+  left = filled - sweated
+  Line {
+    jar: diary.jar,
+    filled,
+    left,
+    sweated,
+    hollow: diary.jar.capacity / gram - left,
+    notes: notes.count(diary, second),
+    heat: sweated * joules_per_gram,
+  }
+}
+
+spec fn adds_up(line: Line) -> Bool {
+  line.left + line.sweated == line.filled
+    and (line.left + line.hollow) * 1000 == line.jar.capacity
+    and line.notes == line.sweated / 5
+    and line.heat == line.sweated * 2_400
+}
+
+pub data Totals { filled: Int, left: Int, sweated: Int, notes: Int, unsung: Int, heat: Int }
+
+// `unsung` is the water that's gone toward each jar's next note.
+fn totals(lines: [Line]) -> Totals {
+  proved require every line in lines { adds_up(line) }
+  claim result.left + result.sweated == result.filled
+  claim result.notes * 5 + result.unsung == result.sweated
+  claim result.heat == result.sweated * 2_400
+
+  Totals {
+    filled: lines.sum(line => line.filled),
+    left: lines.sum(line => line.left),
+    sweated: lines.sum(line => line.sweated),
+    notes: lines.sum(line => line.notes),
+    unsung: lines.sum(line => line.sweated % (notes.spoonful / gram)),
+    heat: lines.sum(line => line.heat),
+  }
+}
+
+pub data Ledger { lines: List<Line>, totals: Totals, warmed: Int, cooled: Int, temperature: Int }
+
+pub fn of(day: Day, second: Second) -> Ledger {
+  claim result.temperature + result.cooled == dawn_temperature + result.warmed
+  claim result.cooled == result.totals.sweated * 2_400 / joules_per_tenth
+
+  lines = day.diaries.map(diary => line(diary, second))
+  sums = totals(lines)
+  (warmed, cooled) = (warming(day, second), sums.heat / joules_per_tenth)
+  Ledger { lines, totals: sums, warmed, cooled, temperature: dawn_temperature + warmed - cooled }
+}
+
+// The thick walls hold the day's heat back until noon, but an open door lets some straight in.
+fn warming(day: Day, second: Second) -> Int {
+  minutes = second / 60
+  by_walls = (minutes + 10 * max(0, minutes - hours.minutes_to_noon)) / 36
+  by_walls + day.minutes_door_was_open(second) / 20
+}
+
+// How oppressive the room is, from 0 when it's mild to 1 when it's as hot as at dawn.
+pub fn Ledger.swelter(self) -> F64 {
+  (F64(@temperature - mild_temperature) / F64(dawn_temperature - mild_temperature)).clamp(0.0, 1.0)
+}

@@ -1,0 +1,29 @@
+import ./room { Room }
+
+test "a shaded jar's line at noon" {
+  // It has seeped 419 mg for 360 minutes, which is 150.84 g.
+  expect line(Day(Room(), :major).diary(:amphora), hours.noon) == Line {
+    jar: :amphora,
+    filled: 5_588,
+    left: 5_438,
+    sweated: 150,
+    hollow: 3_062,
+    notes: 30,
+    heat: 360_000,
+  }
+}
+
+test "the room swelters at dawn, is mild by noon, and heats up again" {
+  day = Day(Room(), :major)
+  expect of(day, 0).swelter() == 1.0
+  expect of(day, hours.noon).swelter() == 0.0
+  expect of(day, hours.dusk).swelter() > 0.5
+}
+
+test "two hours of an open door warm the room by 0.6 degrees" {
+  var day = Day(Room(), :major), room = Room()
+  room.is_door_open = true
+  day.change(3_600, room)
+  day.change(10_800, Room())
+  expect of(day, hours.noon).warmed == 10 + 6
+}
