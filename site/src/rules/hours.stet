@@ -8,6 +8,9 @@ pub const dusk = minutes_to_dusk * 60
 pub type Minute = Int where 0 <= it < minutes_to_dusk
 pub type Second = Int where 0 <= it <= dusk
 
+// Dusk itself counts as part of the last minute.
+pub fn minute_of(second: Second) -> Minute { min(second / 60, minutes_to_dusk - 1) }
+
 // What a 24-hour clock shows.
 pub fn clock(second: Second) -> Text { "{6 + second / 3600}:{(second / 60 % 60).zero_pad(2)}" }
 

@@ -1,0 +1,55 @@
+// The state of the performance, and everything that a listener can do to it.
+import ./rules/day { Day }
+import ./rules/hours { Second }
+import ./rules/ledger
+import ./rules/playhead { Playhead }
+import ./rules/room { Room }
+
+// After a longer gap, as when a laptop has slept, the piece goes on from where it was.
+const longest_step = 250ms
+
+pub var today = Day(Room(), :major)
+pub var position = Playhead(0)
+pub var is_playing = false
+var last_step = Clock.monotonic()
+
+pub live second: Second = @position.second()
+pub live whole_minute: Second = @second - @second % 60
+pub live arrangement = @today.room(@second)
+pub live accounts = ledger.of(@today, @whole_minute)
+
+pub fn play() {
+  if @second == hours.dusk { seek(0) }
+  @last_step = Clock.monotonic()
+  @is_playing = true
+}
+
+pub fn pause() { @is_playing = false }
+
+pub fn seek(to: Second) { @position = Playhead(to) }
+
+fn step() {
+  now = Clock.monotonic()
+  @position.advance(min(now - @last_step, longest_step).float_seconds())
+  @last_step = now
+  if @second == hours.dusk { pause() }
+}
+
+task step_each_frame {
+  run while @is_playing
+
+  loop {
+    _ = await Window.next_frame()
+    step()
+  }
+}
+
+// A hidden tab gets no frames, but the music should go on.
+task step_while_hidden {
+  run while @is_playing
+
+  loop {
+    await sleep(40ms)
+    if not Window.is_visible() { step() }
+  }
+}
