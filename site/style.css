@@ -41,5 +41,5 @@ h1 { color: var(--gold); font-size: 1.9rem; font-weight: 500 }
 .tint-emerald { --tint: #24bf5e }
 .tint-lime { --tint: #aee23f }
 .tint-pearl { --tint: #fff6dc }
-.tint-hot_air { --tint: #a8846c }
+.tint-hot-air { --tint: #a8846c }
 .tint-draught { --tint: #a9bfc4 }

@@ -1,5 +1,6 @@
 // The state of the performance, and everything that a listener can do to it.
 import ./rules/day { Day }
+import ./rules/harmony
 import ./rules/hours { Second }
 import ./rules/ledger
 import ./rules/playhead { Playhead }
@@ -16,6 +17,7 @@ var last_step = Clock.monotonic()
 pub live second: Second = @position.second()
 pub live whole_minute: Second = @second - @second % 60
 pub live arrangement = @today.room(@second)
+pub live voices = harmony.voices(@today, @second)
 pub live accounts = ledger.of(@today, @whole_minute)
 
 pub fn play() {

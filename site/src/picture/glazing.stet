@@ -2,7 +2,7 @@
 import random
 
 pub const width = 1000.0
-pub const height = 630.0
+pub const height = 640.0
 
 // The wall meets the floor at this height, and the floor is foreshortened by `squash`.
 pub const skirting = 340.0

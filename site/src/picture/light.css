@@ -8,6 +8,6 @@
 .pale { fill: color-mix(in oklab, var(--tint) 45%, white) }
 
 .sunlight { pointer-events: none }
-.patch { opacity: 0.86 }
+.patch { opacity: 0.92 }
 .floor-leads { fill: none; stroke: var(--lead); stroke-width: 2 }
-.shaft { fill: var(--tint); fill-opacity: 0.17 }
+.shaft { fill: color-mix(in oklab, var(--tint) 80%, white); fill-opacity: 0.26 }

@@ -39,12 +39,12 @@ view Panes() {
 pub view Sunlight(time: F64, minute: Minute) {
   live patch = rose.patch_at(time)
 
-  <g class="sunlight" opacity={(F64(rose.brightness(minute)) / 100.0).sqrt()}>
-    <g class="patch" transform={projection(@patch)}><Panes/></g>
-    <path class="floor-leads" d={floor_leads}/>
+  <g class="sunlight" opacity={(F64(rose.brightness(minute)) / 100.0).cbrt()}>
     for petal in 0..petal_count {
       <path class="shaft tint-{Pane.all[petal].name}" d={shaft(@patch, petal)}/>
     }
+    <g class="patch" transform={projection(@patch)}><Panes/></g>
+    <path class="floor-leads" d={floor_leads}/>
   </g>
 }
 

@@ -1,12 +1,15 @@
 // The room, drawn in leaded glass.
 import ../piece
 import ../rules/hours
+import ../rules/jars { Jar }
 import ./backdrop { Backdrop, Border, Sheen }
 import ./glazing { height, skirting, width }
+import ./jar_glass { JarGlass }
 import ./light { RoseWindow, Sunlight }
 
 pub view Scene() {
   live minute = hours.minute_of(piece.second)
+  live back_to_front = Jar.all.sorted_by(jar => piece.arrangement.spot(jar).depth)
 
   <div class="scene">
     <Backdrop swelter={piece.accounts.swelter()}/>
@@ -15,6 +18,7 @@ pub view Scene() {
       <path class="skirting" d="M0 {skirting}H{width}"/>
       <Sunlight time={piece.position.time} minute={@minute}/>
       <RoseWindow minute={@minute}/>
+      for jar in @back_to_front { <JarGlass jar={jar}/> }
       <Border/>
     </svg>
   </div>

@@ -12,6 +12,14 @@ const shoulders = [-18, 0, 18]
 
 pub type Source = sun(Pane) | hot_air | draught
 
+pub fn Source.word(self) -> Literal {
+  match self {
+    :sun(pane) => pane.name
+    :hot_air => "hot-air"
+    :draught => "draught"
+  }
+}
+
 pub data Draw { source: Source, water: Int }
 
 // What each source draws from the jar in one minute. A pane may be listed more than once.

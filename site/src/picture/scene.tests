@@ -1,0 +1,23 @@
+import test_tabs { css }
+import ../helpers { go_to, open_piece }
+
+with test_tabs
+
+test "a jar takes the colour of the light that it stands in" {
+  tab = open_piece()
+  expect tab.count(css(".jar")) == 12
+  expect tab.count(css("#jar-matka .tint-pearl")) == 1 and tab.count(css("#jar-qulla .lit")) == 0
+  go_to(tab, 12, 0)
+  expect tab.count(css("#jar-qulla .tint-lemon")) == 1 and tab.count(css("#jar-matka .lit")) == 0
+}
+
+test "the water sinks, and every jar wears a halo at noon" {
+  tab = open_piece()
+  water = css("#jar-olla .water")
+  at_dawn = tab.attribute(water, "height")?.to_float() else panic("no water")
+  expect tab.count(css(`.halo[opacity="0"]`)) == 12
+  go_to(tab, 12, 0)
+  at_noon = tab.attribute(water, "height")?.to_float() else panic("no water")
+  expect 30.0 < at_noon < at_dawn - 5.0
+  expect tab.count(css(`.halo[opacity="1"]`)) == 12
+}
