@@ -1,5 +1,8 @@
+import ./audio/speaker { BrowserSpeaker, Speaker }
 import ./panels/transport { Transport }
 import ./picture/scene { Scene }
+
+with Speaker = BrowserSpeaker {}
 
 view Page() {
   <main class="dark">

@@ -1,7 +1,9 @@
 import test_tabs { css, wait }
-import ./helpers { clock, go_to, open_piece }
+import ./helpers {
+  SilentSpeaker, clock, go_to, hummed_pitches, major, open_piece, puffs, sustained,
+}
 
-with test_tabs
+with test_tabs, Speaker = SilentSpeaker {}
 
 test "the day waits for Play, and stands still when it's paused" {
   tab = open_piece()
@@ -49,4 +51,42 @@ test "the wall's hot colours have gone by noon" {
   expect tab.attribute(css(".hot-wall"), "style") == "opacity: 1;"
   go_to(tab, 12, 0)
   expect tab.attribute(css(".hot-wall"), "style") == "opacity: 0;"
+}
+
+test "dawn buzzes, and noon is the pure chord alone" {
+  tab = open_piece()
+  tab.click("Play")
+  expect Speaker.wake.calls.size == 1
+  expect sustained().drone == 1.0 and hummed_pitches()[6].round() == 436.0
+  tab.click("Play from 11:30")
+  wait(27s)
+  expect hummed_pitches() == major and sustained().hum == 1.0 and sustained().drone == 0.0
+  tab.click("Pause")
+  expect sustained().hum == 0.0
+}
+
+test "the morning's 926 spoonfuls are each heard once, the sunlit ones more urgently" {
+  tab = open_piece()
+  tab.click("Play")
+  wait(145s)
+  expect clock(tab) == "12:00" and puffs().size == 926
+
+  // The Amphora is furthest to the right, and in shade.
+  murmurs = puffs().filter(puff => puff.tone.pan > 0.75)
+  expect murmurs.size == 30 and murmurs.all(puff => puff.urgency < 0.2)
+  expect murmurs[0].tone.pitch.is_near(245.93, 0.01)
+    and murmurs[29].tone.pitch.is_near(240.03, 0.01)
+  expect puffs()[0].urgency > 0.7
+}
+
+test "Mute silences the piece without stopping it" {
+  tab = open_piece()
+  tab.click("Mute")
+  tab.click("Play")
+  wait(5s)
+  expect clock(tab) != "6:00" and puffs().is_empty()
+  expect sustained().hum == 0.0 and sustained().drone == 0.0
+  tab.click("Mute")
+  wait(2s)
+  expect sustained().hum > 0.0 and not puffs().is_empty()
 }

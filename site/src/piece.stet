@@ -1,8 +1,11 @@
 // The state of the performance, and everything that a listener can do to it.
+import ./audio/mix
+import ./audio/speaker { Speaker }
 import ./rules/day { Day }
 import ./rules/harmony
 import ./rules/hours { Second }
 import ./rules/ledger
+import ./rules/notes { Note }
 import ./rules/playhead { Playhead }
 import ./rules/room { Room }
 
@@ -12,6 +15,7 @@ const longest_step = 250ms
 pub var today = Day(Room(), :major)
 pub var position = Playhead(0)
 pub var is_playing = false
+pub var is_muted = false
 var last_step = Clock.monotonic()
 
 pub live second: Second = @position.second()
@@ -20,7 +24,14 @@ pub live arrangement = @today.room(@second)
 pub live voices = harmony.voices(@today, @second)
 pub live accounts = ledger.of(@today, @whole_minute)
 
+live sustain = if @is_playing and not @is_muted {
+  mix.sustain(@today, @position)
+} else {
+  mix.silence
+}
+
 pub fn play() {
+  Speaker.wake()
   if @second == hours.dusk { seek(0) }
   @last_step = Clock.monotonic()
   @is_playing = true
@@ -30,11 +41,25 @@ pub fn pause() { @is_playing = false }
 
 pub fn seek(to: Second) { @position = Playhead(to) }
 
+pub fn toggle_mute() { @is_muted = not @is_muted }
+
 fn step() {
+  before = @second
   now = Clock.monotonic()
   @position.advance(min(now - @last_step, longest_step).float_seconds())
   @last_step = now
+  for note in notes.of_all_jars(@today, before, @second) { sound(note) }
   if @second == hours.dusk { pause() }
+}
+
+fn sound(note: Note) {
+  if not @is_muted { Speaker.blow(mix.puff(@today, note)) }
+}
+
+task hum {
+  restart on @sustain
+
+  Speaker.hold(@sustain)
 }
 
 task step_each_frame {

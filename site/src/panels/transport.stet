@@ -1,5 +1,6 @@
 // The controls for playing the day and moving through it.
 import icons { Icon }
+import ../audio/speaker
 import ../piece
 import ../rules/hours { Second }
 
@@ -35,5 +36,18 @@ pub view Transport() {
     >
       "Play from {hours.clock(approach_to_noon)}"
     </button>
+    <button
+      class="icon"
+      aria-label="Mute"
+      aria-pressed={piece.is_muted}
+      on.click={piece.toggle_mute()}
+    >
+      <Icon name={if piece.is_muted { icons.volume_x } else { icons.volume_2 }}/>
+    </button>
   </div>
+  if speaker.is_unavailable {
+    <p role="alert" class="alert warning">
+      "There's no sound, since that needs Web Audio and a page that's served by https."
+    </p>
+  }
 }

@@ -1,4 +1,5 @@
 // The rhythm. A jar sounds a note in the second that it finishes losing each spoonful.
+import ./day { Day }
 import ./diary { Diary }
 import ./hours { Second }
 import ./jars { Jar }
@@ -37,6 +38,10 @@ pub fn between(diary: Diary, from: Second, to: Second) -> List<Note> {
     number = heard + 1 + index
     Note { jar: diary.jar, number, second: when_lost(diary, number * spoonful) }
   })
+}
+
+pub fn of_all_jars(day: Day, from: Second, to: Second) -> List<Note> {
+  day.diaries.flat_map(diary => between(diary, from, to))
 }
 
 // The first second by which this much water has gone.

@@ -1,0 +1,35 @@
+// Turns the jars' water into what the synthesizer plays.
+import ../rules/day { Day }
+import ../rules/diary { Diary }
+import ../rules/hours { Second }
+import ../rules/ledger
+import ../rules/notes { Note }
+import ../rules/playhead { Playhead }
+import ./synth { Puff, Sustain, Tone }
+
+// A jar that loses this much in a minute sounds its quickest notes.
+const urgent_loss = 2_800.0
+
+pub const silence = Sustain { tones: [], hum: 0.0, drone: 0.0 }
+
+// The hum swells as the day slows, so that the last of the wobble is easy to hear.
+pub fn sustain(day: Day, position: Playhead) -> Sustain {
+  second = position.second()
+  Sustain {
+    tones: day.diaries.map(diary => tone(diary, second)),
+    hum: 0.22 + 0.78 * position.stillness().sqrt(),
+    drone: ledger.of(day, second).swelter(),
+  }
+}
+
+pub fn puff(day: Day, note: Note) -> Puff {
+  diary = day.diary(note.jar)
+  minute = (note.second - 1) / 60
+  loss = diary.losses[minute + 1] - diary.losses[minute]
+  Puff { tone: tone(diary, note.second), urgency: min(F64(loss) / urgent_loss, 1.0) }
+}
+
+fn tone(diary: Diary, second: Second) -> Tone {
+  spot = diary.places[hours.minute_of(second)].spot
+  Tone { pitch: diary.pitch(second), pan: 0.15 + 0.7 * F64(spot.x) / 1000.0 }
+}
