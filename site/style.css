@@ -27,6 +27,8 @@ main > header {
 
 h1 { color: var(--gold); font-size: 1.9rem; font-weight: 500 }
 
+.stage { display: grid; gap: 0.6rem; min-width: 0 }
+
 /* Each source of warmth has a colour, which follows it into the notes that it causes. */
 .tint-lemon { --tint: #ffe552 }
 .tint-amber { --tint: #ffb627 }

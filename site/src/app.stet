@@ -1,4 +1,5 @@
 import ./audio/speaker { BrowserSpeaker, Speaker }
+import ./panels/score { Score }
 import ./panels/transport { Transport }
 import ./picture/scene { Scene }
 
@@ -12,7 +13,10 @@ view Page() {
         "Twelve wet jars, a note for every spoonful they lose, and one pure chord."
       </p>
     </header>
-    <Scene/>
-    <Transport/>
+    <div class="stage">
+      <Scene/>
+      <Transport/>
+      <Score/>
+    </div>
   </main>
 }

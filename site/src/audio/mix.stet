@@ -24,7 +24,7 @@ pub fn sustain(day: Day, position: Playhead) -> Sustain {
 
 pub fn puff(day: Day, note: Note) -> Puff {
   diary = day.diary(note.jar)
-  minute = (note.second - 1) / 60
+  minute = note.minute()
   loss = diary.losses[minute + 1] - diary.losses[minute]
   Puff { tone: tone(diary, note.second), urgency: min(F64(loss) / urgent_loss, 1.0) }
 }

@@ -6,6 +6,7 @@ import ./backdrop { Backdrop, Border, Sheen }
 import ./glazing { height, skirting, width }
 import ./jar_glass { JarGlass }
 import ./light { RoseWindow, Sunlight }
+import ./rising_notes { RisingNotes }
 
 pub view Scene() {
   live minute = hours.minute_of(piece.second)
@@ -19,6 +20,7 @@ pub view Scene() {
       <Sunlight time={piece.position.time} minute={@minute}/>
       <RoseWindow minute={@minute}/>
       for jar in @back_to_front { <JarGlass jar={jar}/> }
+      <RisingNotes/>
       <Border/>
     </svg>
   </div>

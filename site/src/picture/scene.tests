@@ -21,3 +21,14 @@ test "the water sinks, and every jar wears a halo at noon" {
   expect 30.0 < at_noon < at_dawn - 5.0
   expect tab.count(css(`.halo[opacity="1"]`)) == 12
 }
+
+test "a note rises when its spoonful has gone, in its cause's colour, and later fades" {
+  tab = open_piece()
+  go_to(tab, 6, 10)
+  expect tab.count(css(`.tint-pearl[data-note="Matka 1"]`)) == 1
+  expect tab.count(css(`[data-note="Pithos 1"]`)) == 0
+  go_to(tab, 6, 11)
+  expect tab.count(css(`.tint-hot-air[data-note="Pithos 1"]`)) == 1
+  go_to(tab, 6, 30)
+  expect tab.count(css(`[data-note="Pithos 1"]`)) == 0
+}

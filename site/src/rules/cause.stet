@@ -26,7 +26,7 @@ pub fn Cause.chief_source(self) -> Source { @shares[0].source }
 
 // The last minute in which the chief source drew on this spoonful, and where the jar stood then.
 pub fn Cause.scene(self, diary: Diary) -> (Minute, Spot) {
-  var minute = (@note.second - 1) / 60
+  var minute = @note.minute()
   loop {
     place = diary.places[minute]
     draws = sweat.draws(diary.jar, place, minute)

@@ -9,6 +9,9 @@ pub const spoonful = 5 * jars.gram
 // `number` counts the jar's spoonfuls since dawn, from 1.
 pub data Note { jar: Jar, number: Int, second: Second }
 
+// The minute in which the last of the spoonful left.
+pub fn Note.minute(self) -> hours.Minute { max(@second - 1, 0) / 60 }
+
 pub fn count(diary: Diary, second: Second) -> Int { diary.lost(second) / spoonful }
 
 pub fn numbered(diary: Diary, number: Int) -> Note? {

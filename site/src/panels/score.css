@@ -1,0 +1,13 @@
+figure { margin: 0 }
+figcaption, .hours { margin-top: 0.15rem; font-size: 0.78rem }
+.hours { display: flex; justify-content: space-between }
+
+.score { position: relative; height: 13rem; overflow: hidden; border-radius: 6px; background: #0b0908 }
+svg { width: 100%; height: 100%; will-change: transform }
+path { fill: none; stroke-linecap: round; vector-effect: non-scaling-stroke }
+.meridian { stroke: var(--gold); stroke-opacity: 0.16; stroke-width: 16 }
+.thread { stroke: #584639 }
+.beads { stroke: var(--tint); stroke-width: 3.6 }
+.part { stroke: #fff; stroke-width: 1.5 }
+
+.to-come { position: absolute; inset: 0; border-left: 1.5px solid var(--gold); background: #0b090855; will-change: translate }

@@ -1,0 +1,36 @@
+// The whole day's notes, as beads on twelve sinking threads.
+import ../piece
+import ../rules/diary { Diary }
+import ../rules/hours
+import ../rules/jars
+import ./staff { Staff }
+
+pub view Score() {
+  live layout = Staff(piece.today)
+
+  <figure>
+    <div class="score" role="img" aria-label="The day's score">
+      <svg viewBox="0 0 100 100" preserveAspectRatio="none">
+        <path class="meridian" d="M50 0V100"/>
+        for diary in piece.today.diaries key diary.jar { <Thread diary={diary} layout={@layout}/> }
+      </svg>
+      <div class="to-come" style.translate="{staff.across(piece.whole_minute)}%"></div>
+    </div>
+    <div class="hours muted" aria-hidden="true">
+      for second in 0..=hours.dusk by 7_200 { <span>{hours.clock(second)}</span> }
+    </div>
+    <figcaption class="muted">
+      "Each bead is a note, coloured by the pane that caused it, or brown for hot air. The white marks at noon are the chord."
+    </figcaption>
+  </figure>
+}
+
+view Thread(diary: Diary, layout: Staff) {
+  <g id="thread-{diary.jar.name}">
+    <path class="thread" d={layout.thread(diary)}/>
+    for source, dots in layout.beads(diary) key source.word() {
+      <path class="beads tint-{source.word()}" d={dots}/>
+    }
+    <path class="part" d="M49.2 {layout.down(F64(jars.part(diary.jar, diary.chord)))}h1.6"/>
+  </g>
+}

@@ -1,0 +1,46 @@
+// Lays out the score, with time across it and pitch up it. Positions are percentages.
+import ../rules/cause
+import ../rules/day { Day }
+import ../rules/diary { Diary }
+import ../rules/hours { Second }
+import ../rules/notes { Note }
+import ../rules/sweat { Source }
+
+// The pitches at the score's bottom and top edges.
+pub data Staff { lowest: F64, highest: F64 }
+
+pub fn Staff.new(day: Day) -> Staff {
+  var lowest = 115.0, highest = 720.0
+  for diary in day.diaries {
+    lowest = min(lowest, diary.pitch(hours.dusk))
+    highest = max(highest, diary.pitch(0))
+  }
+
+  Staff { lowest: lowest / 1.08, highest: highest * 1.08 }
+}
+
+pub fn across(second: Second) -> F64 { (100.0 * F64(second) / F64(hours.dusk)).round_to(3) }
+
+pub fn Staff.down(self, pitch: F64) -> F64 {
+  (100.0 * (@highest / pitch).ln() / (@highest / @lowest).ln()).round_to(2)
+}
+
+fn Staff.point(self, diary: Diary, second: Second) -> Text {
+  "{across(second)} {@down(diary.pitch(second))}"
+}
+
+// The path of a jar's pitch through the day.
+pub fn Staff.thread(self, diary: Diary) -> Text {
+  "M" + List.filled_by(49, quarter_hour => @point(diary, quarter_hour * 900)).join("L")
+}
+
+// A jar's notes, as one path of dots for each colour. A day has too many for an element each.
+pub fn Staff.beads(self, diary: Diary) -> Map<Source, Text> {
+  var paths = Map<Source, Text>()
+  for note in notes.between(diary, 0, hours.dusk) {
+    source = cause.of(diary, note).chief_source()
+    paths.get_or_insert(source, "").add("M{@point(diary, note.second)}h0.001")
+  }
+
+  paths
+}
