@@ -11,8 +11,12 @@
 }
 
 main {
-  max-width: 92rem;
-  margin: 0 auto;
+  display: grid;
+  /* The stage is as wide as it can be with the room and its score both in view. */
+  grid-template-columns: minmax(0, max(42rem, (100vh - 24rem) * 1.5625)) 25rem;
+  justify-content: center;
+  align-content: start;
+  gap: 0.75rem 1.75rem;
   padding: 0.9rem clamp(0.6rem, 2vw, 1.75rem) 3rem;
   font-variant-numeric: tabular-nums;
 }
@@ -22,12 +26,19 @@ main > header {
   flex-wrap: wrap;
   align-items: baseline;
   gap: 0 1.25rem;
-  margin-bottom: 0.75rem;
+  grid-column: 1 / -1;
 }
 
 h1 { color: var(--gold); font-size: 1.9rem; font-weight: 500 }
+h2 { font-size: 1.35rem; font-weight: 500; letter-spacing: 0 }
+h3 { margin-bottom: 0.15rem; color: var(--muted-foreground); font: 600 0.72rem/1.1rem var(--font-sans); letter-spacing: 0.07em; text-transform: uppercase }
 
-.stage { display: grid; gap: 0.6rem; min-width: 0 }
+.stage { display: grid; gap: 0.6rem; align-content: start; min-width: 0 }
+aside { display: grid; gap: 0.75rem; align-content: start; grid-template-columns: minmax(0, 1fr) }
+
+@media (max-width: 60rem) {
+  main { grid-template-columns: minmax(0, 1fr) }
+}
 
 /* Each source of warmth has a colour, which follows it into the notes that it causes. */
 .tint-lemon { --tint: #ffe552 }

@@ -1,5 +1,6 @@
 import ./audio/speaker { BrowserSpeaker, Speaker }
 import ./panels/score { Score }
+import ./panels/trace { Trace }
 import ./panels/transport { Transport }
 import ./picture/scene { Scene }
 
@@ -18,5 +19,6 @@ view Page() {
       <Transport/>
       <Score/>
     </div>
+    <aside><Trace/></aside>
   </main>
 }

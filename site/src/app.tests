@@ -66,6 +66,7 @@ test "dawn buzzes, and noon is the pure chord alone" {
 }
 
 test "the morning's 926 spoonfuls are each heard once, the sunlit ones more urgently" {
+  set_time_limit(120s)
   tab = open_piece()
   tab.click("Play")
   wait(145s)

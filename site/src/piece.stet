@@ -1,9 +1,11 @@
 // The state of the performance, and everything that a listener can do to it.
 import ./audio/mix
 import ./audio/speaker { Speaker }
+import ./rules/cause
 import ./rules/day { Day }
 import ./rules/harmony
 import ./rules/hours { Second }
+import ./rules/jars { Jar }
 import ./rules/ledger
 import ./rules/notes { Note }
 import ./rules/playhead { Playhead }
@@ -16,6 +18,7 @@ pub var today = Day(Room(), :major)
 pub var position = Playhead(0)
 pub var is_playing = false
 pub var is_muted = false
+pub var traced: Note? = none
 var last_step = Clock.monotonic()
 
 pub live second: Second = @position.second()
@@ -23,6 +26,8 @@ pub live whole_minute: Second = @second - @second % 60
 pub live arrangement = @today.room(@second)
 pub live voices = harmony.voices(@today, @second)
 pub live accounts = ledger.of(@today, @whole_minute)
+
+pub live traced_cause = @traced.map(note => cause.of(@today.diary(note.jar), note))
 
 live sustain = if @is_playing and not @is_muted {
   mix.sustain(@today, @position)
@@ -42,6 +47,19 @@ pub fn pause() { @is_playing = false }
 pub fn seek(to: Second) { @position = Playhead(to) }
 
 pub fn toggle_mute() { @is_muted = not @is_muted }
+
+// Sounds a note again, and shows its cause.
+pub fn trace_note(note: Note) {
+  @traced = note
+  Speaker.wake()
+  sound(note)
+}
+
+pub fn trace_latest(among: [Jar]) {
+  if notes.latest(@today, among, @second) is some(note) { trace_note(note) }
+}
+
+pub fn stop_tracing() { @traced = none }
 
 fn step() {
   before = @second

@@ -8,13 +8,26 @@ import ./staff { Staff }
 pub view Score() {
   live layout = Staff(piece.today)
 
+  fn touch(event: PointerEvent) {
+    found = @layout.note_near(piece.today, (event.x, event.y), (event.width, event.height))
+    if found is some(note) { piece.trace_note(note) }
+  }
+
   <figure>
-    <div class="score" role="img" aria-label="The day's score">
+    <div class="score" role="img" aria-label="The day's score" on.click={touch(event)}>
       <svg viewBox="0 0 100 100" preserveAspectRatio="none">
         <path class="meridian" d="M50 0V100"/>
         for diary in piece.today.diaries key diary.jar { <Thread diary={diary} layout={@layout}/> }
       </svg>
       <div class="to-come" style.translate="{staff.across(piece.whole_minute)}%"></div>
+      if piece.traced is some(note) {
+        pitch = piece.today.diary(note.jar).pitch(note.second)
+        <div
+          class="traced"
+          style.left="{staff.across(note.second)}%"
+          style.top="{@layout.down(pitch)}%"
+        ></div>
+      }
     </div>
     <div class="hours muted" aria-hidden="true">
       for second in 0..=hours.dusk by 7_200 { <span>{hours.clock(second)}</span> }

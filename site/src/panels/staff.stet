@@ -44,3 +44,12 @@ pub fn Staff.beads(self, diary: Diary) -> Map<Source, Text> {
 
   paths
 }
+
+// The note nearest to a touch. The touch and the score's size are in pixels.
+pub fn Staff.note_near(self, day: Day, touch: (F64, F64), size: (F64, F64)) -> Note? {
+  notes.of_all_jars(day, 0, hours.dusk).min_by(note => {
+    x = across(note.second) / 100.0 * size.0
+    y = @down(day.diary(note.jar).pitch(note.second)) / 100.0 * size.1
+    (x - touch.0).hypot(y - touch.1)
+  })
+}

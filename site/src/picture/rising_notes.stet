@@ -26,6 +26,7 @@ view Chip(note: Note) {
 
   <g
     class="chip tint-{@source.word()}"
+    on.pointerdown={piece.trace_note(note)}
     data-note="{note.jar.title} {note.number}"
     transform="translate({@x.round_to(1)} {@y.round_to(1)})"
     opacity={min(1.0, 3.0 * (1.0 - @age)).round_to(2)}

@@ -7,6 +7,7 @@ import ./glazing { height, skirting, width }
 import ./jar_glass { JarGlass }
 import ./light { RoseWindow, Sunlight }
 import ./rising_notes { RisingNotes }
+import ./tracing { Tracing }
 
 pub view Scene() {
   live minute = hours.minute_of(piece.second)
@@ -21,6 +22,7 @@ pub view Scene() {
       <RoseWindow minute={@minute}/>
       for jar in @back_to_front { <JarGlass jar={jar}/> }
       <RisingNotes/>
+      if piece.traced_cause is some(found) { <Tracing found={found}/> }
       <Border/>
     </svg>
   </div>

@@ -1,6 +1,6 @@
 // Traces a note back to the panes and the air that drew its spoonful out.
 import ./diary { Diary }
-import ./hours { Minute, Second }
+import ./hours { Second }
 import ./notes { Note, spoonful }
 import ./room { Spot }
 import ./sweat { Source }
@@ -24,13 +24,13 @@ pub fn of(diary: Diary, note: Note) -> Cause {
 
 pub fn Cause.chief_source(self) -> Source { @shares[0].source }
 
-// The last minute in which the chief source drew on this spoonful, and where the jar stood then.
-pub fn Cause.scene(self, diary: Diary) -> (Minute, Spot) {
+// Where the jar stood when the chief source last drew on this spoonful.
+pub fn Cause.spot(self, diary: Diary) -> Spot {
   var minute = @note.minute()
   loop {
     place = diary.places[minute]
     draws = sweat.draws(diary.jar, place, minute)
-    if draws.any(draw => draw.source == @chief_source()) { return (minute, place.spot) }
+    if draws.any(draw => draw.source == @chief_source()) { return place.spot }
     minute -= 1
   }
 }

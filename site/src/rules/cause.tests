@@ -26,7 +26,7 @@ test "a note remembers the sun that its jar has since been taken out of" {
   olla.change(354, shade)
   cause = first_after(olla, 353 * 60)
   expect cause.shares[0] == Share { source: :sun(:pearl), percent: 60 }
-  expect cause.scene(olla) == (353, noon_sun.spot)
+  expect cause.spot(olla) == noon_sun.spot
 }
 
 // Follows the spoonful a milligram at a time.
@@ -45,13 +45,15 @@ fn slow_percent(diary: Diary, number: Int, source: Source) -> F64 {
 test "every note has a cause, and its shares match a slow count" (
   first: Place,
   second: Place,
-  from: Minute,
+  from: hours.Minute,
 ) {
   var olla = Diary(:olla, :major, first)
   olla.change(from, second)
   for note in notes.between(olla, 0, hours.dusk) {
     cause = of(olla, note)
-    expect cause.began / 60 - 1 <= cause.scene(olla).0 <= note.second / 60
+    expect olla.places[max(cause.began - 1, 0) / 60..=note.minute()].any(
+      place => place.spot == cause.spot(olla)
+    )
     if not (cause.began <= from * 60 < note.second) { continue }
     for share in cause.shares {
       expect F64(share.percent).is_near(slow_percent(olla, note.number, share.source), 1.0)

@@ -47,6 +47,12 @@ pub fn of_all_jars(day: Day, from: Second, to: Second) -> List<Note> {
   day.diaries.flat_map(diary => between(diary, from, to))
 }
 
+// The last note that any of these jars has sounded, or else the first that one will.
+pub fn latest(day: Day, among: [Jar], second: Second) -> Note? {
+  nearest = among.filter_map(jar => numbered(day.diary(jar), max(1, count(day.diary(jar), second))))
+  nearest.min_by(note => (note.second > second, (note.second - second).abs()))
+}
+
 // The first second by which this much water has gone.
 fn when_lost(diary: Diary, water: Int) -> Second {
   require 0 < water <= diary.lost(hours.dusk)

@@ -1,0 +1,94 @@
+// Follows one note back to its cause.
+import icons { Icon }
+import ../piece
+import ../rules/cause { Cause, Share }
+import ../rules/hours
+import ../rules/jars { gram }
+import ../rules/ledger { joules_per_gram }
+import ../rules/notes { Note, spoonful }
+import ./wording
+
+const spoonful_heat = spoonful / gram * joules_per_gram
+
+pub view Trace() {
+  if piece.traced_cause is some(found) {
+    <Chain found={found}/>
+  } else {
+    <div class="stack">
+      <h2>"Every note has a cause"</h2>
+      <p>
+        "A jar sounds a note each time it sweats away a spoonful, so sunlit jars chatter and shaded ones murmur. As it empties, its hollow grows and its voice sinks."
+      </p>
+      <p class="muted">
+        "Touch a note as it rises, or any bead in the score, to follow it back to the pane that lit it."
+      </p>
+      <button on.click={piece.trace_latest(jars.Jar.all)}>"Trace the latest note"</button>
+    </div>
+  }
+}
+
+view Chain(found: Cause) {
+  live note = found.note
+  live diary = piece.today.diary(@note.jar)
+  live line = ledger.line(@diary, @note.second)
+
+  <header class="row">
+    <h2>"{@note.jar.title}, note {@note.number}"</h2>
+    <Step label="Earlier note" to={notes.numbered(@diary, @note.number - 1)}>
+      <Icon name={icons.chevron_left}/>
+    </Step>
+    <Step label="Later note" to={notes.numbered(@diary, @note.number + 1)}>
+      <Icon name={icons.chevron_right}/>
+    </Step>
+    <button class="icon ghost" aria-label="Stop tracing" on.click={piece.stop_tracing()}>
+      <Icon name={icons.x}/>
+    </button>
+  </header>
+  <ol class="chain tint-{found.chief_source().word()}">
+    <li>
+      <h3>"The note"</h3>
+      <p>
+        "{@diary.pitch(@note.second).to_fixed(1)} Hz at {hours.clock(@note.second)}, from a hollow of {@line.hollow.with_commas()} ml. Its part at noon is {jars.part(@note.jar, @diary.chord)} Hz."
+      </p>
+    </li>
+    <li>
+      <h3>"The spoonful"</h3>
+      <p>
+        "{spoonful / gram} ml seeped out between {hours.clock(found.began)} and {hours.clock(@note.second)}. It left {@line.left.with_commas()} ml, and lowered the voice from {@diary.pitch(found.began).to_fixed(1)} Hz."
+      </p>
+    </li>
+    <li>
+      <h3>"The warmth"</h3>
+      <p>
+        "As it dried, it carried off {spoonful_heat / 1000} kJ, which cools the room by {wording.decimal(100 * spoonful_heat / ledger.joules_per_tenth, 3)} °C."
+      </p>
+    </li>
+    <li>
+      <h3>"Where that came from"</h3>
+      <ul class="shares">
+        for share in found.shares key share.source.word() { <SourceShare share={share}/> }
+      </ul>
+    </li>
+  </ol>
+}
+
+view Step(label: Str, to: Note?, children: view()) {
+  <button
+    class="icon ghost"
+    aria-label={label}
+    disabled={to is none}
+    on.click={if to is some(note) { piece.trace_note(note) }}
+  >
+    children()
+  </button>
+}
+
+// A hundredth of a spoonful is 0.05 ml and 0.12 kJ, so two places show any share exactly.
+view SourceShare(share: Share) {
+  <li class="tint-{share.source.word()}">
+    <span>{wording.source(share.source)}</span>
+    <span>"{wording.decimal(share.percent * spoonful / gram, 2)} ml"</span>
+    <span>"{wording.decimal(share.percent * spoonful_heat / 1000, 2)} kJ"</span>
+    <div class="bar" style.width="{share.percent}%"></div>
+  </li>
+}

@@ -1,0 +1,54 @@
+import test_tabs { css }
+import ../audio/speaker { Speaker }
+import ../helpers { SilentSpeaker, go_to, open_piece, puffs }
+
+with test_tabs, Speaker = SilentSpeaker {}
+
+// The Pithos seeps 480 mg a minute, so its dawn hollow is 4,000 - 172.8 ml.
+test "touching a shaded note sounds it, and traces it to the hot air" {
+  tab = open_piece()
+  go_to(tab, 6, 24)
+  tab.click(css(`[data-note="Pithos 2"]`))
+  expect tab.is_visible("Pithos, note 2")
+  expect tab.texts(css(".chain p")) == [
+    "122.5 Hz at 6:20, from a hollow of 3,838 ml. Its part at noon is 120 Hz.",
+    "5 ml seeped out between 6:10 and 6:20. It left 7,162 ml, and lowered the voice from 122.6 Hz.",
+    "As it dried, it carried off 12 kJ, which cools the room by 0.008 °C.",
+  ]
+  expect tab.texts(css(".shares span")) == ["The hot air", "5.00 ml", "12.00 kJ"]
+  expect puffs().map(puff => puff.tone.pitch.round_to(1)) == [122.5]
+  expect tab.count(css(".ray")) == 0 and tab.texts(css(".tracing text")) == ["6:20"]
+}
+
+// At dawn the pearl draws 1,800 mg a minute from the Matka, and the air 443.
+test "a sunlit note is traced to its pane, by a ray that ends over its jar" {
+  tab = open_piece()
+  tab.click("Trace the latest note")
+  expect tab.is_visible("Matka, note 1")
+  expect tab.texts(css(".shares span"))
+    == ["The pearl pane", "4.05 ml", "9.72 kJ", "The hot air", "0.95 ml", "2.28 kJ"]
+  expect tab.attribute(css(".ray"), "d") == "M500.0 168.0L190.0 382.5"
+  tab.click("Stop tracing")
+  expect tab.count(css(".ray")) == 0 and tab.is_visible("Every note has a cause")
+}
+
+test "a trace steps through its jar's notes, and no further back than the first" {
+  tab = open_piece()
+  tab.click("Trace the latest note")
+  expect tab.is_disabled("Earlier note")
+  tab.click("Later note")
+  tab.click("Later note")
+  tab.click("Earlier note")
+  expect tab.is_visible("Matka, note 2") and puffs().size == 4
+}
+
+test "touching the score traces the nearest bead" {
+  tab = open_piece()
+  box = tab.bounding_box(css(".score"))
+
+  // A quarter of the way through the day, the lowest jar has lost 86.4 ml.
+  tab.point_at(css(".score"), box.width / 4.0, box.height - 5.0)
+  tab.pointer_down()
+  tab.pointer_up()
+  expect tab.is_visible("Pithos, note 17")
+}

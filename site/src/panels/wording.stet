@@ -1,0 +1,19 @@
+// How amounts are written. They come as whole numbers, so writing one never rounds it.
+import ../rules/sweat { Source }
+
+// Writes a count of tenths, or of hundredths, as a decimal.
+pub fn decimal(units: Int, places: Int) -> Text {
+  scale = Int(10).pow(places)
+  sign = if units < 0 { "−" } else { "" }
+  "{sign}{(units.abs() / scale).with_commas()}.{(units.abs() % scale).zero_pad(places)}"
+}
+
+pub fn source(from: Source) -> Text {
+  match from {
+    :sun(pane) => "The {pane.name} pane"
+    :hot_air => "The hot air"
+    :draught => "The door's draught"
+  }
+}
+
+expect [decimal(5, 2), decimal(123_456, 1), decimal(-7, 1)] == ["0.05", "12,345.6", "−0.7"]
