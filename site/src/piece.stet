@@ -9,7 +9,7 @@ import ./rules/jars { Jar }
 import ./rules/ledger
 import ./rules/notes { Note }
 import ./rules/playhead { Playhead }
-import ./rules/room { Room }
+import ./rules/room { Room, Spot }
 
 // After a longer gap, as when a laptop has slept, the piece goes on from where it was.
 const longest_step = 250ms
@@ -60,6 +60,26 @@ pub fn trace_latest(among: [Jar]) {
 }
 
 pub fn stop_tracing() { @traced = none }
+
+pub fn move_jar(jar: Jar, to: Spot) {
+  var changed = copy @arrangement
+  changed.move(jar, to)
+  rearrange(changed)
+}
+
+pub fn toggle_door() {
+  var changed = copy @arrangement
+  changed.is_door_open = not changed.is_door_open
+  rearrange(changed)
+}
+
+fn rearrange(changed: Room) {
+  if changed == @arrangement { return }
+  @today.change(@second, changed)
+
+  // A note that was still to come may never happen now.
+  if @traced is some(note) and note.second > @second { stop_tracing() }
+}
 
 fn step() {
   before = @second

@@ -1,3 +1,5 @@
+.jar { outline: none }
+.jar:is(:hover, :focus-visible) .outline { stroke: #fff3c4 }
 .shadow { fill: #000; opacity: 0.4 }
 
 .halo { pointer-events: none }

@@ -3,6 +3,8 @@ import ../piece
 import ../rules/hours
 import ../rules/jars { Jar }
 import ./backdrop { Backdrop, Border, Sheen }
+import ./carrying
+import ./door { Door }
 import ./glazing { height, skirting, width }
 import ./jar_glass { JarGlass }
 import ./light { RoseWindow, Sunlight }
@@ -11,19 +13,51 @@ import ./tracing { Tracing }
 
 pub view Scene() {
   live minute = hours.minute_of(piece.second)
-  live back_to_front = Jar.all.sorted_by(jar => piece.arrangement.spot(jar).depth)
 
   <div class="scene">
     <Backdrop swelter={piece.accounts.swelter()}/>
-    <svg class="room" viewBox="0 0 {width} {height}" role="group" aria-label="The room">
+    <svg
+      class="room"
+      viewBox="0 0 {width} {height}"
+      role="group"
+      aria-label="The room"
+      on.pointermove={carrying.carry(event)}
+    >
       <defs><Sheen/></defs>
       <path class="skirting" d="M0 {skirting}H{width}"/>
+      <Door/>
       <Sunlight time={piece.position.time} minute={@minute}/>
       <RoseWindow minute={@minute}/>
-      for jar in @back_to_front { <JarGlass jar={jar}/> }
+      <Jars/>
       <RisingNotes/>
       if piece.traced_cause is some(found) { <Tracing found={found}/> }
       <Border/>
     </svg>
   </div>
+}
+
+// The empty handlers make this group follow the pointer. A jar can't do that itself, since it's
+// moved in the document whenever it passes another.
+view Jars() {
+  live back_to_front = Jar.all.sorted_by(jar => piece.arrangement.spot(jar).depth)
+
+  <g
+    class="jars"
+    on.pointerdown={}
+    on.pointermove={}
+    on.pointerup={carrying.put_down(event)}
+    on.pointercancel={carrying.let_go()}
+  >
+    for jar in @back_to_front {
+      <JarGlass
+        jar={jar}
+        role="button"
+        tabindex="0"
+        aria-label="{jar.title} jar"
+        aria-description="The arrow keys move it, and Enter traces its latest note."
+        on.pointerdown={carrying.pick_up(jar, event)}
+        on.keydown={carrying.press_key(jar, event)}
+      />
+    }
+  </g>
 }

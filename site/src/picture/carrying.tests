@@ -1,0 +1,74 @@
+import test_tabs { BrowserTab, css, wait }
+import ../audio/speaker { Speaker }
+import ../helpers { SilentSpeaker, go_to, open_piece }
+
+with test_tabs, Speaker = SilentSpeaker {}
+
+fn foot(tab: BrowserTab, name: Str) -> Text? { tab.attribute(css("#jar-{name}"), "transform") }
+
+// Points at a place in the picture's own units.
+fn point(tab: BrowserTab, x: F64, y: F64) {
+  scale = tab.bounding_box(css(".room")).width / 1000.0
+  tab.point_at(css(".room"), x * scale, y * scale)
+}
+
+// At this size, a unit of the picture is one pixel.
+fn open_large() -> BrowserTab {
+  tab = open_piece()
+  tab.resize(1600, 1024)
+  tab
+}
+
+test "a jar follows the pointer past the others, and stays where it's dropped" {
+  tab = open_large()
+  point(tab, 700.0, 330.0)
+  tab.pointer_down()
+  point(tab, 700.0, 500.0)
+  point(tab, 880.0, 550.0)
+  tab.pointer_up()
+  point(tab, 500.0, 500.0)
+  expect foot(tab, "zeer") == "translate(880 598.5)"
+  expect tab.texts(css(".jar text")).last() == "Zeer"
+}
+
+test "a shaky touch traces a jar's latest note, and doesn't move it" {
+  tab = open_large()
+  go_to(tab, 7, 0)
+  point(tab, 700.0, 330.0)
+  tab.pointer_down()
+  point(tab, 702.0, 332.0)
+  tab.pointer_up()
+  expect foot(tab, "zeer") == "translate(700 378.5)" and tab.is_visible("Zeer, note 5")
+}
+
+test "the arrow keys move a jar as far as the wall, from that moment on" {
+  tab = open_piece()
+  go_to(tab, 9, 0)
+  tab.focus("Amphora jar")
+  for _ in 0..10 { tab.press("up") }
+  expect foot(tab, "amphora") == "translate(905 367.5)" and tab.is_focused("Amphora jar")
+  go_to(tab, 8, 59)
+  expect foot(tab, "amphora") == "translate(905 477.5)"
+}
+
+test "an open door's draught joins the causes of later notes" {
+  tab = open_piece()
+  tab.click("The door is open")
+  go_to(tab, 7, 0)
+  tab.press_in("Zeer jar", "enter")
+
+  // The draught draws 595 mg a minute there, and the air 457.
+  expect tab.texts(css(".shares span"))
+    == ["The door's draught", "2.85 ml", "6.84 kJ", "The hot air", "2.15 ml", "5.16 kJ"]
+}
+
+test "a disturbance ends the trace of a note to come, but not of one that was heard" {
+  tab = open_piece()
+  tab.press_in("Zeer jar", "enter")
+  tab.click("The door is open")
+  expect tab.count(css(".tracing")) == 0
+  go_to(tab, 7, 0)
+  tab.press_in("Zeer jar", "enter")
+  tab.click("The door is open")
+  expect tab.count(css(".tracing")) == 1
+}
