@@ -1,6 +1,6 @@
 import ./audio/speaker { BrowserSpeaker, Speaker }
 import ./panels/score { Score }
-import ./panels/trace { Trace }
+import ./panels/sidebar { Sidebar }
 import ./panels/transport { Transport }
 import ./picture/scene { Scene }
 
@@ -19,6 +19,6 @@ view Page() {
       <Transport/>
       <Score/>
     </div>
-    <aside><Trace/></aside>
+    <Sidebar/>
   </main>
 }

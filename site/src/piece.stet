@@ -14,11 +14,17 @@ import ./rules/room { Room, Spot }
 // After a longer gap, as when a laptop has slept, the piece goes on from where it was.
 const longest_step = 250ms
 
+pub table Topic | title: Str {
+  note          | "A note's cause"
+  noon          | "Noon and tomorrow"
+}
+
 pub var today = Day(Room(), :major)
 pub var position = Playhead(0)
 pub var is_playing = false
 pub var is_muted = false
 pub var traced: Note? = none
+pub var topic = Topic.note
 var last_step = Clock.monotonic()
 
 pub live second: Second = @position.second()
@@ -29,7 +35,11 @@ pub live accounts = ledger.of(@today, @whole_minute)
 
 pub live traced_cause = @traced.map(note => cause.of(@today.diary(note.jar), note))
 
-live sustain = if @is_playing and not @is_muted {
+live sustain = if @is_muted {
+  mix.silence
+} else if hear_noon.running {
+  mix.sustain(@today, Playhead(hours.noon))
+} else if @is_playing {
   mix.sustain(@today, @position)
 } else {
   mix.silence
@@ -48,9 +58,12 @@ pub fn seek(to: Second) { @position = Playhead(to) }
 
 pub fn toggle_mute() { @is_muted = not @is_muted }
 
+pub fn show(chosen: Topic) { @topic = chosen }
+
 // Sounds a note again, and shows its cause.
 pub fn trace_note(note: Note) {
   @traced = note
+  @topic = :note
   Speaker.wake()
   sound(note)
 }
@@ -76,9 +89,24 @@ pub fn toggle_door() {
 fn rearrange(changed: Room) {
   if changed == @arrangement { return }
   @today.change(@second, changed)
+  @topic = :noon
 
   // A note that was still to come may never happen now.
   if @traced is some(note) and note.second > @second { stop_tracing() }
+}
+
+pub fn undo_disturbances() {
+  stop_tracing()
+  @today = Day(@today.planned, @today.chord)
+}
+
+// While this runs, noon is heard in place of the present.
+pub action hear_noon() {
+  restart if running
+
+  Speaker.wake()
+  @is_muted = false
+  await sleep(5s)
 }
 
 fn step() {
@@ -86,7 +114,10 @@ fn step() {
   now = Clock.monotonic()
   @position.advance(min(now - @last_step, longest_step).float_seconds())
   @last_step = now
-  for note in notes.of_all_jars(@today, before, @second) { sound(note) }
+  if not hear_noon.running {
+    for note in notes.of_all_jars(@today, before, @second) { sound(note) }
+  }
+
   if @second == hours.dusk { pause() }
 }
 

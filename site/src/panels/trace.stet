@@ -23,6 +23,9 @@ pub view Trace() {
         "Touch a note as it rises, or any bead in the score, to follow it back to the pane that lit it."
       </p>
       <button on.click={piece.trace_latest(jars.Jar.all)}>"Trace the latest note"</button>
+      <p class="muted">
+        "Or meddle. Drag a jar into the light, or open the door, and see what becomes of noon."
+      </p>
     </div>
   }
 }

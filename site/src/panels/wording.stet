@@ -8,6 +8,11 @@ pub fn decimal(units: Int, places: Int) -> Text {
   "{sign}{(units.abs() / scale).with_commas()}.{(units.abs() % scale).zero_pad(places)}"
 }
 
+pub fn signed(number: Int) -> Text {
+  sign = if number > 0 { "+" } else if number < 0 { "−" } else { "" }
+  sign + number.abs().with_commas()
+}
+
 pub fn source(from: Source) -> Text {
   match from {
     :sun(pane) => "The {pane.name} pane"
@@ -17,3 +22,4 @@ pub fn source(from: Source) -> Text {
 }
 
 expect [decimal(5, 2), decimal(123_456, 1), decimal(-7, 1)] == ["0.05", "12,345.6", "−0.7"]
+expect [signed(1_200), signed(0), signed(-3)] == ["+1,200", "0", "−3"]

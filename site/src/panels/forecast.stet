@@ -1,0 +1,74 @@
+// What noon sounds like, with the room as it is.
+import icons { Icon }
+import ../piece
+import ../rules/harmony { Voice }
+import ../rules/hours
+import ./wording
+
+// Few ears would call a chord sour if no voice is further out than this many cents.
+const barely_heard = 5.0
+
+pub view Forecast() {
+  live voices = harmony.voices(piece.today, hours.noon)
+  live tense = if piece.second < hours.noon {
+    "will be"
+  } else if piece.second == hours.noon {
+    "is"
+  } else {
+    "was"
+  }
+
+  <section class="forecast stack">
+    <h2 aria-live="polite">"Noon {@tense} {verdict(@voices)}"</h2>
+    <p>{explanation(@voices)}</p>
+    <ul class="needles" aria-label="How far each jar is from its part, in cents">
+      for voice in @voices { <Needle voice={voice}/> }
+    </ul>
+    <div class="row">
+      <button on.click={piece.hear_noon()}>
+        <Icon name={if piece.hear_noon.running { icons.audio_waveform } else { icons.ear }}/>
+        "Hear noon"
+      </button>
+      <button disabled={piece.today.is_undisturbed()} on.click={piece.undo_disturbances()}>
+        <Icon name={icons.undo_2}/>"Undo today's changes"
+      </button>
+    </div>
+  </section>
+}
+
+fn verdict(voices: [Voice]) -> Text {
+  if harmony.is_pure(voices) { return "pure" }
+  if voices.all(voice => voice.cents().abs() < barely_heard) { "a shade off" } else { "sour" }
+}
+
+fn explanation(voices: [Voice]) -> Text {
+  strays = voices.filter(voice => not voice.is_true())
+  worst = strays.max_by(voice => voice.cents().abs())
+    else return "Every jar lands exactly on its part, and the wobble stops."
+  way = if worst.cents() > 0.0 {
+    "too little water, and is sharp"
+  } else {
+    "too much water, and is flat"
+  }
+
+  who = if strays.size == 1 {
+    "The {worst.jar.title}"
+  } else {
+    "{strays.size} jars miss. The worst is the {worst.jar.title}, which"
+  }
+
+  "{who} loses {way}. The chord wobbles {harmony.wobble(voices).to_fixed(1)} times a second."
+}
+
+// The scale is squeezed toward its ends, so that both a few cents and a few hundred show.
+view Needle(voice: Voice) {
+  live cents = voice.cents()
+
+  <li class.stray={not voice.is_true()}>
+    <span class="name">{voice.jar.title}</span>
+    <div class="gauge">
+      <div class="mark" style.top="{(50.0 - 50.0 * @cents / (@cents.abs() + 40.0)).round()}%"></div>
+    </div>
+    <span class="cents">{wording.signed(@cents.round().to_int_clamped())}</span>
+  </li>
+}

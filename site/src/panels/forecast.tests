@@ -1,0 +1,62 @@
+import test_tabs { BrowserTab, css, wait }
+import ../audio/speaker { Speaker }
+import ../helpers { SilentSpeaker, go_to, hummed_pitches, major, open_piece, sustained }
+
+with test_tabs, Speaker = SilentSpeaker {}
+
+fn cents(tab: BrowserTab) -> Text { tab.texts(css(".cents")).join(" ") }
+
+// The draught takes 283 mg a minute from the Pithos, so its noon hollow is 4,101.88 ml, not 4,000.
+test "an open door flattens every jar, and noon sounds just as it was forecast" {
+  tab = open_piece()
+  tab.click("The door is open")
+  expect tab.is_visible("Noon will be sour") and tab.count(css(".stray")) == 12
+  expect cents(tab).starts_with("−22 ")
+  tab.click("Hear noon")
+  forecast = hummed_pitches()
+  expect forecast[0].is_near(118.5, 0.001)
+  wait(6s)
+  expect sustained().hum == 0.0
+
+  tab.click("Play from 11:30")
+  wait(27s)
+  expect tab.is_visible("Noon is sour") and hummed_pitches() == forecast
+}
+
+// In the shade the Qulla loses 87 ml and not 329, so its noon hollow is 2,350 ml and not 2,592.
+test "a jar that's taken out of the sun is the only one that's sharp" {
+  tab = open_piece()
+  for _ in 0..17 { tab.press_in("Qulla jar", "right") }
+  expect cents(tab) == "0 0 0 0 0 0 0 0 0 0 0 +85"
+  expect tab.attribute(css(".stray .mark"), "style") == "top: 16%;"
+  expect tab.texts(css(".forecast p"))
+    == ["The Qulla loses too little water, and is sharp. The chord wobbles 36.2 times a second."]
+}
+
+test "a door that's open for the last minute leaves noon a shade off" {
+  tab = open_piece()
+  go_to(tab, 11, 59)
+  tab.click("The door is open")
+  expect tab.is_visible("Noon will be a shade off")
+}
+
+test "a door that's shut again at once does no harm, but an hour later it has" {
+  tab = open_piece()
+  tab.click("The door is open")
+  tab.click("The door is open")
+  expect tab.is_visible("Noon will be pure") and tab.is_disabled("Undo today's changes")
+  tab.click("The door is open")
+  go_to(tab, 7, 0)
+  tab.click("The door is open")
+  expect tab.is_visible("Noon will be sour")
+  tab.click("Undo today's changes")
+  tab.click("Hear noon")
+  expect cents(tab) == "0 0 0 0 0 0 0 0 0 0 0 0" and hummed_pitches() == major
+}
+
+test "the afternoon is too late to spoil noon" {
+  tab = open_piece()
+  go_to(tab, 12, 1)
+  tab.click("The door is open")
+  expect tab.is_visible("Noon was pure")
+}
