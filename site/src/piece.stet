@@ -5,7 +5,7 @@ import ./rules/cause
 import ./rules/day { Day }
 import ./rules/harmony
 import ./rules/hours { Second }
-import ./rules/jars { Jar }
+import ./rules/jars { Chord, Jar }
 import ./rules/ledger
 import ./rules/notes { Note }
 import ./rules/playhead { Playhead }
@@ -20,6 +20,8 @@ pub table Topic | title: Str {
 }
 
 pub var today = Day(Room(), :major)
+pub var day_number = 1
+pub var next_chord = Chord.major
 pub var position = Playhead(0)
 pub var is_playing = false
 pub var is_muted = false
@@ -30,6 +32,7 @@ var last_step = Clock.monotonic()
 pub live second: Second = @position.second()
 pub live whole_minute: Second = @second - @second % 60
 pub live arrangement = @today.room(@second)
+pub live tomorrow = @today.next(@next_chord)
 pub live voices = harmony.voices(@today, @second)
 pub live accounts = ledger.of(@today, @whole_minute)
 
@@ -100,6 +103,17 @@ pub fn undo_disturbances() {
   @today = Day(@today.planned, @today.chord)
 }
 
+pub fn choose_chord(chord: Chord) { @next_chord = chord }
+
+pub fn begin_tomorrow() {
+  stop_tracing()
+  hear_noon.stop()
+  @today = @tomorrow
+  @day_number += 1
+  seek(0)
+  play()
+}
+
 // While this runs, noon is heard in place of the present.
 pub action hear_noon() {
   restart if running
@@ -118,7 +132,10 @@ fn step() {
     for note in notes.of_all_jars(@today, before, @second) { sound(note) }
   }
 
-  if @second == hours.dusk { pause() }
+  if @second == hours.dusk {
+    pause()
+    @topic = :noon
+  }
 }
 
 fn sound(note: Note) {

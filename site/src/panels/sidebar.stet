@@ -2,6 +2,7 @@
 import widgets/tabs
 import ../piece { Topic }
 import ./forecast { Forecast }
+import ./tomorrow { Tomorrow }
 import ./trace { Trace }
 
 pub view Sidebar() {
@@ -20,6 +21,7 @@ pub view Sidebar() {
         :note => <Trace/>
         :noon => {
           <Forecast/>
+          <Tomorrow/>
         }
       }
     </tabs.Panel>

@@ -18,6 +18,7 @@ pub view Transport() {
         <Icon name={icons.play}/>"Play"
       }
     </button>
+    <span class="muted">"Day {piece.day_number}"</span>
     <span class="clock">{hours.clock(piece.second)}</span>
     <input
       type="range"

@@ -1,5 +1,6 @@
 // The amounts that the page shows. Each is a whole number of the last digit that's displayed, so
 // they add up on the screen just as they do here.
+import fields
 import ./day { Day }
 import ./diary { Diary }
 import ./hours { Second }
@@ -83,4 +84,19 @@ fn warming(day: Day, second: Second) -> Int {
 // How oppressive the room is, from 0 when it's mild to 1 when it's as hot as at dawn.
 pub fn Ledger.swelter(self) -> F64 {
   (F64(@temperature - mild_temperature) / F64(dawn_temperature - mild_temperature)).clamp(0.0, 1.0)
+}
+
+pub data Refill { jar: Jar, today: Int, change: Int, tomorrow: Int }
+
+pub Refill is fields.Fields
+
+// The jars whose fillings differ between two days.
+pub fn refills(today: Day, tomorrow: Day) -> List<Refill> {
+  claim every refill in result { refill.today + refill.change == refill.tomorrow }
+
+  changed = Jar.all.filter(jar => today.diary(jar).filling != tomorrow.diary(jar).filling)
+  changed.map(jar => {
+    (before, after) = (today.diary(jar).filling / gram, tomorrow.diary(jar).filling / gram)
+    Refill { jar, today: before, change: after - before, tomorrow: after }
+  })
 }

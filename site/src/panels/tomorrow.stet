@@ -1,0 +1,55 @@
+// The fillings that will bring tomorrow's noon into tune.
+import extra/data_table { column }
+import ../piece
+import ../rules/jars { Chord }
+import ../rules/ledger { Refill }
+import ./wording
+
+pub view Tomorrow() {
+  live refills = ledger.refills(piece.today, piece.tomorrow)
+
+  <section class="tomorrow stack">
+    <h2>"Tomorrow's fillings"</h2>
+    if @refills.is_empty() {
+      <p>
+        "Today's will do again. Move a jar, open the door or choose another chord, and fresh ones are worked out."
+      </p>
+    } else {
+      <p>"With the room left as it is tonight, these fresh fillings make noon pure."</p>
+      <Refills refills={@refills}/>
+    }
+    <div class="row">
+      <select
+        aria-label="Tomorrow's chord"
+        value={piece.next_chord}
+        on.change={piece.choose_chord(value)}
+      >
+        for chord in Chord.all {
+          <option value={chord.name}>"{chord.title}, {chord.ratio}"</option>
+        }
+      </select>
+      <button on.click={piece.begin_tomorrow()}>"Begin tomorrow"</button>
+    </div>
+  </section>
+}
+
+view Refills(refills: List<Refill>) {
+  live columns = [
+    column("jar", "Jar"),
+    column("today", "Today"),
+    column("change", "Change"),
+    column("tomorrow", "Tomorrow"),
+  ]
+  live table = data_table.table(refills, refill => refill.jar.name, @columns)
+
+  <data_table.Table table={@table} label="Fresh fillings" cards={false} class="refills">
+    view cell(refill, field) {
+      match field {
+        "jar" => "{refill.jar.title}"
+        "today" => "{refill.today.with_commas()} ml"
+        "change" => "{wording.signed(refill.change)} ml"
+        else => "{refill.tomorrow.with_commas()} ml"
+      }
+    }
+  </data_table.Table>
+}

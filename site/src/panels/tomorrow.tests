@@ -1,0 +1,46 @@
+import test_tabs { css, wait }
+import ../audio/speaker { Speaker }
+import ../helpers { SilentSpeaker, clock, go_to, hummed_pitches, major, open_piece }
+
+with test_tabs, Speaker = SilentSpeaker {}
+
+// The Pithos should hold 7,000 ml at noon. It loses 480 mg a minute, or 763 in the draught.
+test "a door that's opened late is allowed for all of tomorrow morning, which ends pure" {
+  tab = open_piece()
+  go_to(tab, 10, 0)
+  tab.click("The door is open")
+  expect tab.texts(css(".refills td"))[..4] == ["Pithos", "7,172 ml", "+102 ml", "7,274 ml"]
+  tab.click("Begin tomorrow")
+  expect clock(tab) == "6:00" and tab.is_visible("Day 2") and tab.count(css(".refills")) == 0
+  expect tab.attribute("The door is open", "aria-checked") == "true"
+  go_to(tab, 12, 0)
+  expect hummed_pitches() == major
+}
+
+test "only the jar that was moved needs a fresh filling" {
+  tab = open_piece()
+  for _ in 0..17 { tab.press_in("Qulla jar", "right") }
+
+  // It should hold 3,207.9 ml at noon, and will lose 86.8 in place of 329.0.
+  expect tab.texts(css(".refills td")) == ["Qulla", "3,536 ml", "−242 ml", "3,294 ml"]
+}
+
+test "tomorrow can be filled for another chord" {
+  tab = open_piece()
+  tab.click("Noon and tomorrow")
+  tab.type("Tomorrow's chord", "minor")
+  tab.click("Hear noon")
+  expect hummed_pitches() == major
+  tab.click("Begin tomorrow")
+  go_to(tab, 12, 0)
+  expect hummed_pitches() == [120, 180, 240, 240, 288, 288, 360, 360, 480, 480, 576, 720]
+}
+
+test "dusk offers tomorrow" {
+  tab = open_piece()
+  go_to(tab, 17, 59)
+  tab.click("Play")
+  expect not tab.is_visible("Begin tomorrow")
+  wait(2s)
+  expect tab.is_visible("Begin tomorrow")
+}
