@@ -1,4 +1,5 @@
 import ./audio/speaker { BrowserSpeaker, Speaker }
+import ./panels/accounts { Accounts }
 import ./panels/score { Score }
 import ./panels/sidebar { Sidebar }
 import ./panels/transport { Transport }
@@ -20,5 +21,6 @@ view Page() {
       <Score/>
     </div>
     <Sidebar/>
+    <Accounts/>
   </main>
 }

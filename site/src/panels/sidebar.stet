@@ -2,11 +2,13 @@
 import widgets/tabs
 import ../piece { Topic }
 import ./forecast { Forecast }
+import ./gauges { Gauges }
 import ./tomorrow { Tomorrow }
 import ./trace { Trace }
 
 pub view Sidebar() {
   <aside>
+    <Gauges/>
     <tabs.Tabs
       id="topics"
       aria-label="Topics"

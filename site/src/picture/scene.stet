@@ -9,6 +9,7 @@ import ./glazing { height, skirting, width }
 import ./jar_glass { JarGlass }
 import ./light { RoseWindow, Sunlight }
 import ./rising_notes { RisingNotes }
+import ./thermometer { Thermometer }
 import ./tracing { Tracing }
 
 pub view Scene() {
@@ -25,6 +26,7 @@ pub view Scene() {
     >
       <defs><Sheen/></defs>
       <path class="skirting" d="M0 {skirting}H{width}"/>
+      <Thermometer tenths={piece.accounts.temperature}/>
       <Door/>
       <Sunlight time={piece.position.time} minute={@minute}/>
       <RoseWindow minute={@minute}/>

@@ -14,7 +14,18 @@ pub const dawn_temperature = 360
 const mild_temperature = 300
 
 // Water and hollows are in millilitres, each of which weighs a gram.
-pub data Line { jar: Jar, filled: Int, left: Int, sweated: Int, hollow: Int, notes: Int, heat: Int }
+pub data Line {
+  jar: Jar,
+  filled: Int,
+  left: Int,
+  sweated: Int,
+  hollow: Int,
+  pitch: F64,
+  notes: Int,
+  heat: Int,
+}
+
+pub Line is fields.Fields
 
 pub fn line(diary: Diary, second: Second) -> Line {
   claim adds_up(result) and result.jar == diary.jar
@@ -31,6 +42,7 @@ pub fn line(diary: Diary, second: Second) -> Line {
     left,
     sweated,
     hollow: diary.jar.capacity / gram - left,
+    pitch: diary.pitch(second),
     notes: notes.count(diary, second),
     heat: sweated * joules_per_gram,
   }

@@ -8,6 +8,7 @@ test "a shaded jar's line at noon" {
     left: 5_438,
     sweated: 150,
     hollow: 3_062,
+    pitch: 240.0,
     notes: 30,
     heat: 360_000,
   }

@@ -1,0 +1,44 @@
+import test_tabs { css }
+import ../helpers { go_to, open_piece }
+
+with test_tabs
+
+// Reads each figure in a text as a count of its last digit.
+fn figures(text: Str) -> List<Int> {
+  text.replace(",", "").replace(".", "").words().list().filter_map(word => word.to_int())
+}
+
+test "the ledger and the gauges at noon" {
+  tab = open_piece()
+  expect tab.texts(css(".mood")) == ["Sourly out of tune"]
+  go_to(tab, 12, 0)
+  expect tab.texts(css(".lines td"))[..8]
+    == ["Pithos", "7,172 ml", "172 ml", "7,000 ml", "4,000 ml", "120.0 Hz", "34", "412.8 kJ"]
+  expect tab.texts(css(".gauges p")) == ["One pure chord", "0.0 wobbles a second"]
+  expect tab.texts(css(".sums p"))[3] == "36.0 at dawn + 1.0 let in − 7.4 = 29.6 °C"
+  expect tab.attribute(css(".spirit"), "height") == "48"
+}
+
+test "the amounts on the screen add up, all through a disturbed day" {
+  tab = open_piece()
+  go_to(tab, 7, 13)
+  tab.click("The door is open")
+  tab.press_in("Olla jar", "left")
+  for hour in 6..18 {
+    go_to(tab, hour, 37)
+    rows = figures(tab.texts(css(".lines td")).join(" ")).chunks(7).map(row => row.list())
+    for row in rows {
+      expect row[0] - row[1] == row[2] and row[5] == row[1] / 5 and row[6] == row[1] * 24
+    }
+
+    [poured, sweated, left, _, _, notes, heat] =
+      List.filled_by(7, at => rows.sum(row => row[at])) else panic("no totals")
+    sums = tab.texts(css(".sums p")).map(text => figures(text))
+    expect sums[0] == [poured, sweated, left]
+    expect sums[1] == [notes, 5, sweated - 5 * notes, sweated]
+    expect sums[2] == [sweated, 24, heat, heat / 1_500]
+    temperature = 360 + sums[3][1] - heat / 1_500
+    expect sums[3] == [360, sums[3][1], heat / 1_500, temperature]
+    expect figures(tab.texts(css(".thermometer text"))[0]) == [temperature]
+  }
+}
