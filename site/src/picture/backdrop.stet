@@ -4,8 +4,9 @@ import ./glazing { Piece, height, skirting, width }
 const wall_pieces = glazing.wall()
 pub const floor_pieces = glazing.floor()
 
-// The wall is glazed twice, and its hot colours fade into its cool ones as the room cools.
-pub view Backdrop(swelter: F64) {
+// The wall is glazed three times. Its hot colours fade into its cool ones as the room cools, and it
+// turns to gold as the chord comes true.
+pub view Backdrop(swelter: F64, sweetness: F64) {
   <svg viewBox="0 0 {width} {height}" aria-hidden="true">
     <Wall hue={205.0}/>
     <Pieces pieces={floor_pieces} hue={185.0} saturation={34.0} lightness={12.0}/>
@@ -13,11 +14,19 @@ pub view Backdrop(swelter: F64) {
   <svg class="hot-wall" viewBox="0 0 {width} {skirting}" aria-hidden="true" style.opacity={swelter}>
     <Wall hue={-18.0}/>
   </svg>
+  <svg
+    class="gold-wall"
+    viewBox="0 0 {width} {skirting}"
+    aria-hidden="true"
+    style.opacity={sweetness}
+  >
+    <Wall hue={18.0} lightness={42.0}/>
+  </svg>
 }
 
-view Wall(hue: F64) {
+view Wall(hue: F64, lightness: F64 = 20.0) {
   <g transform="translate({glazing.rose_x} {glazing.rose_y})">
-    <Pieces pieces={wall_pieces} hue={hue} saturation={64.0} lightness={20.0}/>
+    <Pieces pieces={wall_pieces} hue={hue} saturation={64.0} lightness={lightness}/>
   </g>
 }
 
@@ -25,7 +34,7 @@ view Pieces(pieces: [Piece], hue: F64, saturation: F64, lightness: F64) {
   for index, piece in pieces key index {
     <path
       d={piece.outline}
-      fill="hsl({hue + 36.0 * piece.hue} {saturation}% {lightness * (1.0 + 0.6 * piece.tone)}%)"
+      fill="hsl({hue + 32.0 * piece.hue} {saturation}% {lightness * (1.0 + 0.6 * piece.tone)}%)"
     />
     <path class="leaded" d={piece.outline} fill="url(#sheen)"/>
   }

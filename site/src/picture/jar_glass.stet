@@ -8,9 +8,6 @@ import ./pottery { Form }
 
 const clear_strip = 0.46
 
-// A jar's halo begins to glow this many cents from its part.
-const halo_reach = 12.0
-
 pub view JarGlass(jar: Jar, ...g) {
   live form = Form.for_jar(jar)
   live place = piece.arrangement.place(jar)
@@ -18,7 +15,7 @@ pub view JarGlass(jar: Jar, ...g) {
   live draws = sweat.draws(jar, @place, hours.minute_of(piece.whole_minute))
   live lights = @draws.filter(draw => draw.source is :sun(_))
   live fullness = F64(piece.today.diary(jar).water(piece.whole_minute)) / F64(jar.capacity)
-  live glow = (1.0 - piece.voices[Int(jar)].cents().abs() / halo_reach).clamp(0.0, 1.0).round_to(2)
+  live glow = piece.voices[Int(jar)].sweetness().round_to(2)
 
   <g id="jar-{jar.name}" class="jar" transform="translate({@foot.0} {@foot.1})" ...>
     <ellipse class="shadow" rx={@form.belly * 0.8} ry="8"/>

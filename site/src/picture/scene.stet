@@ -1,5 +1,6 @@
 // The room, drawn in leaded glass.
 import ../piece
+import ../rules/harmony
 import ../rules/hours
 import ../rules/jars { Jar }
 import ./backdrop { Backdrop, Border, Sheen }
@@ -16,7 +17,7 @@ pub view Scene() {
   live minute = hours.minute_of(piece.second)
 
   <div class="scene">
-    <Backdrop swelter={piece.accounts.swelter()}/>
+    <Backdrop swelter={piece.accounts.swelter()} sweetness={harmony.sweetness(piece.voices)}/>
     <svg
       class="room"
       viewBox="0 0 {width} {height}"

@@ -32,3 +32,14 @@ test "a note rises when its spoonful has gone, in its cause's colour, and later 
   go_to(tab, 6, 30)
   expect tab.count(css(`[data-note="Pithos 1"]`)) == 0
 }
+
+test "the wall turns to gold for a pure noon, and not for a sour one" {
+  tab = open_piece()
+  go_to(tab, 12, 0)
+  expect tab.attribute(css(".gold-wall"), "style") == "opacity: 1;"
+  go_to(tab, 6, 0)
+  tab.click("The door is open")
+  go_to(tab, 12, 0)
+  expect tab.attribute(css(".gold-wall"), "style") == "opacity: 0;"
+  expect tab.is_visible("The chord is missed")
+}

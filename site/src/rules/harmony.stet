@@ -3,6 +3,9 @@ import ./day { Day }
 import ./hours { Second }
 import ./jars { Jar }
 
+// A voice begins to sound sweet this many cents from its part.
+const sweet_reach = 12.0
+
 // Both pitches are in hertz.
 pub data Voice { key jar: Jar, pitch: F64, part: Int }
 
@@ -17,9 +20,19 @@ pub fn voices(day: Day, second: Second) -> List<Voice> {
 // How sharp the voice is, in hundredths of a semitone.
 pub fn Voice.cents(self) -> F64 { 1200.0 * (@pitch / F64(@part)).log2() }
 
+// This rises from 0 as the voice nears its part, and is 1 when it's there.
+pub fn Voice.sweetness(self) -> F64 { (1.0 - @cents().abs() / sweet_reach).clamp(0.0, 1.0) }
+
 pub fn Voice.is_true(self) -> Bool { @pitch == F64(@part) }
 
 pub fn is_pure(voices: [Voice]) -> Bool { voices.all(voice => voice.is_true()) }
+
+// A chord is only as sweet as its worst voice.
+pub fn sweetness(voices: [Voice]) -> F64 {
+  var least = 1.0
+  for voice in voices { least = min(least, voice.sweetness()) }
+  least
+}
 
 // The fastest beating, in beats a second, between jars whose parts are the same or an octave apart.
 // The upper jar of an octave beats against the lower one's first overtone.
