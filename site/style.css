@@ -13,7 +13,7 @@
 main {
   display: grid;
   /* The stage is as wide as it can be with the room and its score both in view. */
-  grid-template-columns: minmax(0, max(42rem, (100vh - 24rem) * 1.5625)) 25rem;
+  grid-template-columns: minmax(0, max(46rem, (100vh - 21.5rem) * 1.5625)) 25rem;
   justify-content: center;
   align-content: start;
   gap: 0.75rem 1.75rem;
@@ -30,7 +30,7 @@ main > header {
 }
 
 h1 { color: var(--gold); font-size: 1.9rem; font-weight: 500 }
-h2 { font-size: 1.35rem; font-weight: 500; letter-spacing: 0 }
+h2 { font: 500 1.4rem var(--font-heading); letter-spacing: 0 }
 h3 { margin-bottom: 0.15rem; color: var(--muted-foreground); font: 600 0.72rem/1.1rem var(--font-sans); letter-spacing: 0.07em; text-transform: uppercase }
 
 .stage { display: grid; gap: 0.6rem; align-content: start; min-width: 0 }

@@ -1,4 +1,4 @@
-import test_tabs { css, wait }
+import test_tabs { css, open_blank_tab, wait }
 import ./helpers {
   SilentSpeaker, clock, go_to, hummed_pitches, major, open_piece, puffs, sustained,
 }
@@ -90,4 +90,21 @@ test "Mute silences the piece without stopping it" {
   tab.click("Mute")
   wait(2s)
   expect sustained().hum > 0.0 and not puffs().is_empty()
+}
+
+test "the page fits a phone, where a finger can move a jar" {
+  tab = open_blank_tab()
+  tab.add_touch_screen()
+  tab.resize(360, 740)
+  tab.visit("/")
+  tab.finger_down(css(".room"), 700.0, 330.0)
+  tab.finger_move(css(".room"), 440.0, 380.0)
+  tab.finger_up()
+  expect tab.texts(css(".stray .name")) == ["Zeer"]
+  expect not tab.overflows_horizontally(css("html"))
+}
+
+test "nothing that's done at random breaks the page" {
+  set_time_limit(120s)
+  open_piece().run_random_steps(80)
 }

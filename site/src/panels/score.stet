@@ -14,8 +14,9 @@ pub view Score() {
   }
 
   <figure>
-    <div class="score" role="img" aria-label="The day's score" on.click={touch(event)}>
-      <svg viewBox="0 0 100 100" preserveAspectRatio="none">
+    // The keyboard reaches these same notes through the jars.
+    <div class="score" role="presentation" on.click={touch(event)}>
+      <svg viewBox="0 0 100 100" preserveAspectRatio="none" role="img" aria-label="The day's score">
         <path class="meridian" d="M50 0V100"/>
         for diary in piece.today.diaries key diary.jar { <Thread diary={diary} layout={@layout}/> }
       </svg>
@@ -33,7 +34,7 @@ pub view Score() {
       for second in 0..=hours.dusk by 7_200 { <span>{hours.clock(second)}</span> }
     </div>
     <figcaption class="muted">
-      "Each bead is a note, coloured by the pane that caused it, or brown for hot air. The white marks at noon are the chord."
+      "Each bead is a note in its pane's colour. Hot air is brown, a draught is grey, and the marks at noon are the chord."
     </figcaption>
   </figure>
 }

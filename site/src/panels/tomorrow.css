@@ -1,4 +1,3 @@
 .tomorrow { --gap: 0.5rem; margin-top: 1rem; padding-top: 0.8rem; border-top: 1px solid var(--border) }
 select { flex: 1; width: auto }
-.refills { max-height: 10.5rem }
 .refills :global(:is(td, th)) { height: auto; padding: 0.2rem 0.4rem; white-space: nowrap }

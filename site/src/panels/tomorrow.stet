@@ -16,7 +16,6 @@ pub view Tomorrow() {
       </p>
     } else {
       <p>"With the room left as it is tonight, these fresh fillings make noon pure."</p>
-      <Refills refills={@refills}/>
     }
     <div class="row">
       <select
@@ -30,6 +29,7 @@ pub view Tomorrow() {
       </select>
       <button on.click={piece.begin_tomorrow()}>"Begin tomorrow"</button>
     </div>
+    if not @refills.is_empty() { <Refills refills={@refills}/> }
   </section>
 }
 

@@ -11,23 +11,28 @@ import ./wording
 const spoonful_heat = spoonful / gram * joules_per_gram
 
 pub view Trace() {
-  if piece.traced_cause is some(found) {
-    <Chain found={found}/>
-  } else {
-    <div class="stack">
-      <h2>"Every note has a cause"</h2>
-      <p>
-        "A jar sounds a note each time it sweats away a spoonful, so sunlit jars chatter and shaded ones murmur. As it empties, its hollow grows and its voice sinks."
-      </p>
-      <p class="muted">
-        "Touch a note as it rises, or any bead in the score, to follow it back to the pane that lit it."
-      </p>
-      <button on.click={piece.trace_latest(jars.Jar.all)}>"Trace the latest note"</button>
-      <p class="muted">
-        "Or meddle. Drag a jar into the light, or open the door, and see what becomes of noon."
-      </p>
-    </div>
-  }
+  if piece.traced_cause is some(found) { <Chain found={found}/> } else { <Introduction/> }
+}
+
+view Introduction() {
+  <div class="stack">
+    <h2>"Every note has a cause"</h2>
+    <p>
+      "A jar sounds a note each time it sweats away a spoonful, so sunlit jars chatter and shaded "
+      "ones murmur. As it empties, its hollow grows and its voice sinks."
+    </p>
+    <p>
+      "Each was filled so that all twelve sink into one chord at noon. Press Play with your sound "
+      "on, and listen for the wobble to slow and stop. The morning takes about two minutes."
+    </p>
+    <p class="muted">
+      "Touch a note as it rises, or any bead in the score, to follow it back to the pane that lit it."
+    </p>
+    <button on.click={piece.trace_latest(jars.Jar.all)}>"Trace the latest note"</button>
+    <p class="muted">
+      "Or meddle. Drag a jar into the light, or open the door, and see what becomes of noon."
+    </p>
+  </div>
 }
 
 view Chain(found: Cause) {

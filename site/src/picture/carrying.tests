@@ -7,15 +7,12 @@ with test_tabs, Speaker = SilentSpeaker {}
 fn foot(tab: BrowserTab, name: Str) -> Text? { tab.attribute(css("#jar-{name}"), "transform") }
 
 // Points at a place in the picture's own units.
-fn point(tab: BrowserTab, x: F64, y: F64) {
-  scale = tab.bounding_box(css(".room")).width / 1000.0
-  tab.point_at(css(".room"), x * scale, y * scale)
-}
+fn point(tab: BrowserTab, x: F64, y: F64) { tab.point_at(css(".room"), x, y) }
 
-// At this size, a unit of the picture is one pixel.
+// At this size, a unit of the picture is 1.25 pixels, so a drag has to be scaled.
 fn open_large() -> BrowserTab {
   tab = open_piece()
-  tab.resize(1600, 1024)
+  tab.resize(1800, 1144)
   tab
 }
 
@@ -39,6 +36,16 @@ test "a shaky touch traces a jar's latest note, and doesn't move it" {
   point(tab, 702.0, 332.0)
   tab.pointer_up()
   expect foot(tab, "zeer") == "translate(700 378.5)" and tab.is_visible("Zeer, note 5")
+}
+
+test "a second finger doesn't disturb the jar that the first is carrying" {
+  tab = open_large()
+  tab.finger_down(css(".room"), 700.0, 330.0)
+  tab.finger_down(css(".room"), 100.0, 100.0, finger: 2)
+  tab.finger_up(finger: 2)
+  tab.finger_move(css(".room"), 880.0, 550.0)
+  tab.finger_up()
+  expect foot(tab, "zeer") == "translate(880 598.5)"
 }
 
 test "the arrow keys move a jar as far as the wall, from that moment on" {

@@ -4,9 +4,3 @@
 .door:is(:hover, :focus-visible) .frame { stroke: #fff3c4 }
 
 .draught { fill: none; stroke: #e8f7fa99; stroke-linecap: round; stroke-dasharray: 46 54; pointer-events: none }
-
-@media (prefers-reduced-motion: no-preference) {
-  .draught { animation: blow 1.6s linear infinite }
-}
-
-@keyframes blow { to { stroke-dashoffset: -100 } }

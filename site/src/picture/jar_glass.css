@@ -22,6 +22,10 @@ text {
   stroke-width: 4;
   stroke-linejoin: round;
   paint-order: stroke;
-  font: 14px var(--font-heading);
+  font: 15px var(--font-heading);
   text-anchor: middle;
+}
+
+@media (max-width: 40rem) {
+  text { font-size: 23px }
 }
