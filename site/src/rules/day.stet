@@ -56,7 +56,12 @@ pub fn Day.minutes_door_was_open(self, second: Second) -> Int {
 }
 
 // Tomorrow's jars are filled for the room as it's left tonight.
-pub fn Day.next(self, chord: Chord) -> Day { Day(@room(hours.dusk), chord) }
+pub fn Day.next(self, chord: Chord) -> Day {
+  claim result.planned == @room(hours.dusk) and result.chord == chord
+  claim result.is_morning_undisturbed()
+
+  Day(@room(hours.dusk), chord)
+}
 
 pub proof fn undisturbed_morning_reaches_its_chord(day: Day, jar: Jar) {
   require day.is_morning_undisturbed()

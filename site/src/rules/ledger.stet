@@ -79,6 +79,10 @@ pub data Ledger { lines: List<Line>, totals: Totals, warmed: Int, cooled: Int, t
 pub fn of(day: Day, second: Second) -> Ledger {
   claim result.temperature + result.cooled == dawn_temperature + result.warmed
   claim result.cooled == result.totals.sweated * 2_400 / joules_per_tenth
+  claim result.lines.size == 12 and every row in result.lines { adds_up(row) }
+  claim result.totals.filled == result.lines.sum(row => row.filled)
+  claim result.totals.sweated == result.lines.sum(row => row.sweated)
+  claim result.totals.notes == result.lines.sum(row => row.notes)
 
   lines = day.diaries.map(diary => line(diary, second))
   sums = totals(lines)
