@@ -60,6 +60,7 @@ fn when_lost(diary: Diary, water: Int) -> Second {
 
   var early: Second = 0, late: Second = hours.dusk
   while late - early > 1 {
+    // The second that's wanted is always after `early`, and no later than `late`.
     invariant early < late and diary.lost(early) < water <= diary.lost(late)
 
     middle = (early + late) / 2
