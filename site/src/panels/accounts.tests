@@ -10,7 +10,9 @@ fn figures(text: Str) -> List<Int> {
 
 test "the ledger and the gauges at noon" {
   tab = open_piece()
-  expect tab.texts(css(".mood")) == ["Sourly out of tune"]
+
+  // At dawn the Olla's overtone is 872.1 Hz, and the Qulla is at 770.6.
+  expect tab.texts(css(".gauges p")) == ["Sourly out of tune", "101.5 wobbles a second"]
   go_to(tab, 12, 0)
   expect tab.texts(css(".lines td"))[..8]
     == ["Pithos", "7,172 ml", "172 ml", "7,000 ml", "4,000 ml", "120.0 Hz", "34", "412.8 kJ"]

@@ -12,6 +12,9 @@ test "an open door flattens every jar, and noon sounds just as it was forecast" 
   tab.click("The door is open")
   expect tab.is_visible("Noon will be sour") and tab.count(css(".stray")) == 12
   expect cents(tab).starts_with("−22 ")
+
+  // The Kendi's hollow grows by 151 ml in 2,250, just ahead of the Amphora's 195 in 3,062.
+  expect tab.has_text(css(".forecast p"), "The worst is the Kendi, which loses too much water")
   tab.click("Hear noon")
   forecast = hummed_pitches()
   expect forecast[0].is_near(118.5, 0.001)

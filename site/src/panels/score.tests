@@ -1,5 +1,5 @@
 import test_tabs { BrowserTab, css }
-import ../helpers { open_piece }
+import ../helpers { go_to, open_piece }
 
 with test_tabs
 
@@ -22,4 +22,10 @@ test "a jar that's shaded all day has a brown bead for each of its 69 spoonfuls"
 
   // The first takes 625 of the day's 43,200 seconds.
   expect beads.starts_with("M1.447 ")
+}
+
+test "the playhead is a quarter of the way across at nine" {
+  tab = open_piece()
+  go_to(tab, 9, 0)
+  expect tab.attribute(css(".to-come"), "style") == "translate: 25%;"
 }

@@ -44,3 +44,12 @@ test "dusk offers tomorrow" {
   wait(2s)
   expect tab.is_visible("Begin tomorrow")
 }
+
+test "undoing today's changes doesn't bring tomorrow's chord forward" {
+  tab = open_piece()
+  tab.click("The door is open")
+  tab.type("Tomorrow's chord", "seventh")
+  tab.click("Undo today's changes")
+  tab.click("Hear noon")
+  expect hummed_pitches() == major
+}

@@ -51,4 +51,16 @@ test "touching the score traces the nearest bead" {
   tab.pointer_down()
   tab.pointer_up()
   expect tab.is_visible("Pithos, note 17")
+
+  // That note sounds 10,625 seconds into the day, at 121.3 Hz.
+  ring = tab.bounding_box(css(".traced"))
+  expect ((ring.x + ring.width / 2.0 - box.x) / box.width).is_near(0.246, 0.002)
+  expect ((ring.y + ring.height / 2.0 - box.y) / box.height).is_near(0.937, 0.005)
+}
+
+test "a petal's ray starts from that petal" {
+  tab = open_piece()
+  tab.press_in("Olla jar", "enter")
+  expect tab.texts(css(".shares span"))[0] == "The ruby pane"
+  expect tab.attribute(css(".ray"), "d") == "M595.0 168.0L405.0 396.8"
 }
