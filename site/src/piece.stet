@@ -99,6 +99,8 @@ fn rearrange(changed: Room) {
 }
 
 pub fn undo_disturbances() {
+  claim @today.is_filled_like(old @today) and @today.is_undisturbed()
+
   stop_tracing()
   @today = Day(@today.planned, @today.chord)
 }
@@ -108,10 +110,18 @@ pub fn choose_chord(chord: Chord) { @next_chord = chord }
 pub fn begin_tomorrow() {
   stop_tracing()
   hear_noon.stop()
-  @today = @tomorrow
+  refill_jars()
   @day_number += 1
   seek(0)
   play()
+}
+
+fn refill_jars() {
+  // It's tonight's room that counts, wherever the slider is.
+  claim @today.planned == old @today.room(hours.dusk)
+  claim @today.chord == old @next_chord and @today.is_undisturbed()
+
+  @today = @tomorrow
 }
 
 // While this runs, noon is heard in place of the present.

@@ -53,3 +53,30 @@ test "undoing today's changes doesn't bring tomorrow's chord forward" {
   tab.click("Hear noon")
   expect hummed_pitches() == major
 }
+
+test "tomorrow is filled for tonight's room, even when the slider is taken back before the change" {
+  tab = open_piece()
+  go_to(tab, 10, 0)
+  tab.click("The door is open")
+  go_to(tab, 8, 0)
+  expect tab.attribute("The door is open", "aria-checked") == "false"
+  expect tab.texts(css(".refills td"))[..4] == ["Pithos", "7,172 ml", "+102 ml", "7,274 ml"]
+  tab.click("Begin tomorrow")
+  expect tab.attribute("The door is open", "aria-checked") == "true"
+  expect tab.texts(css(".lines td"))[..2] == ["Pithos", "7,274 ml"]
+}
+
+test "undoing a later day's changes goes back to that day's own room and chord" {
+  tab = open_piece()
+  tab.click("The door is open")
+  tab.type("Tomorrow's chord", "seventh")
+  tab.click("Begin tomorrow")
+  tab.click("Pause")
+  tab.click("The door is open")
+  expect tab.is_visible("Noon will be sour")
+  tab.click("Undo today's changes")
+  expect tab.is_visible("Noon will be pure") and tab.is_visible("Day 2")
+  expect tab.attribute("The door is open", "aria-checked") == "true"
+  tab.click("Hear noon")
+  expect hummed_pitches() == [120, 180, 240, 240, 300, 300, 360, 420, 480, 480, 600, 840]
+}

@@ -24,9 +24,17 @@ pub type Day {
 // Fills every jar for this room and this chord.
 pub fn Day.new(planned: Room, chord: Chord) -> Day {
   claim result.chord == chord and result.planned == planned and result.is_morning_undisturbed()
+  claim result.is_undisturbed()
 
   diaries = Jar.all.map(jar => Diary(jar, chord, planned.place(jar)))
   Day { chord, planned, rooms: List.filled(minutes_to_dusk + 1, planned), diaries }
+}
+
+// A claim about a var that holds a Day needs to be shown that there is one.
+pub spec fn example() -> Day { Day(Room(), :major) }
+
+pub spec fn Day.is_filled_like(self, other: Day) -> Bool {
+  @chord == other.chord and @planned == other.planned
 }
 
 pub fn Day.diary(self, jar: Jar) -> read Diary { @diaries[Int(jar)] }
@@ -58,7 +66,7 @@ pub fn Day.minutes_door_was_open(self, second: Second) -> Int {
 // Tomorrow's jars are filled for the room as it's left tonight.
 pub fn Day.next(self, chord: Chord) -> Day {
   claim result.planned == @room(hours.dusk) and result.chord == chord
-  claim result.is_morning_undisturbed()
+  claim result.is_morning_undisturbed() and result.is_undisturbed()
 
   Day(@room(hours.dusk), chord)
 }
