@@ -1,6 +1,8 @@
 import test_tabs { BrowserTab, css, wait }
 import ../audio/speaker { Speaker }
-import ../helpers { SilentSpeaker, go_to, hummed_pitches, major, open_piece, sustained }
+import ../helpers {
+  SilentSpeaker, clock, go_to, hummed_pitches, major, open_piece, puffs, sustained,
+}
 
 with test_tabs, Speaker = SilentSpeaker {}
 
@@ -62,4 +64,36 @@ test "the afternoon is too late to spoil noon" {
   go_to(tab, 12, 1)
   tab.click("The door is open")
   expect tab.is_visible("Noon was pure")
+}
+
+test "the forecast is heard alone, and the present comes back without the notes that it hid" {
+  tab = open_piece()
+  tab.click("Noon and tomorrow")
+  tab.click("Play")
+  tab.click("Hear noon")
+  wait(4.9s)
+  expect clock(tab) == "6:13" and puffs().is_empty()
+  expect hummed_pitches() == major and sustained().drone == 0.0
+  hidden = tab.count(css(".chip"))
+  wait(1s)
+  expect 0 < puffs().size < hidden / 2
+  expect hummed_pitches()[0] > 122.0 and sustained().drone > 0.9
+}
+
+test "Hear noon undoes Mute, and Mute silences it" {
+  tab = open_piece()
+  tab.click("Noon and tomorrow")
+  tab.click("Mute")
+  tab.click("Hear noon")
+  expect sustained().hum == 1.0 and tab.attribute("Mute", "aria-pressed") == "false"
+  tab.click("Mute")
+  expect sustained().hum == 0.0
+}
+
+test "tomorrow begins with its own dawn, though the forecast was being heard" {
+  tab = open_piece()
+  tab.click("Noon and tomorrow")
+  tab.click("Hear noon")
+  tab.click("Begin tomorrow")
+  expect hummed_pitches()[0] > 122.0 and sustained().drone == 1.0
 }
