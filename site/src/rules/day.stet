@@ -37,7 +37,11 @@ pub spec fn Day.is_filled_like(self, other: Day) -> Bool {
   @chord == other.chord and @planned == other.planned
 }
 
-pub fn Day.diary(self, jar: Jar) -> read Diary { @diaries[Int(jar)] }
+pub fn Day.diary(self, jar: Jar) -> read Diary {
+  claim result.jar == jar
+
+  @diaries[Int(jar)]
+}
 
 // A change counts from the next whole minute, so it can't alter a note that has been heard.
 fn first_open_minute(second: Second) -> Int { second.ceil_div(60) }

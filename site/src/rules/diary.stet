@@ -90,13 +90,21 @@ pub fn Diary.lost(self, second: Second) -> Int {
 pub fn Diary.water(self, second: Second) -> Int {
   // Whatever is done to a jar, it never overflows and never runs dry.
   claim 0 < result < @jar.capacity
+  claim result + @lost(second) == @filling
 
   @filling - @lost(second)
 }
 
 pub fn Diary.hollow(self, second: Second) -> Int { @jar.capacity - @water(second) }
 
-pub fn Diary.pitch(self, second: Second) -> F64 { @jar.pitch(@hollow(second)) }
+pub fn Diary.pitch(self, second: Second) -> F64 {
+  claim result == F64(@jar.neck) / F64(@jar.capacity - @water(second)).sqrt()
+
+  // Whatever is done to a jar, it stays well within hearing.
+  claim 80.0 < result < 2_000.0
+
+  @jar.pitch(@hollow(second))
+}
 
 pub spec fn Diary.is_left_alone(self, minutes: Int) -> Bool {
   every minute in 0..minutes { @places[minute] == @planned }
@@ -120,4 +128,14 @@ proof fn loses_as_planned(diary: Diary, minutes: Int) {
 pub proof fn hollow_never_shrinks(diary: Diary, second: Second) {
   require second < hours.dusk
   claim diary.hollow(second) <= diary.hollow(second + 1)
+}
+
+pub proof fn voice_never_rises(diary: Diary, second: Second) {
+  require second < hours.dusk
+  claim diary.pitch(second + 1) <= diary.pitch(second)
+
+  hollow_never_shrinks(diary, second)
+  if diary.hollow(second) < diary.hollow(second + 1) {
+    jars.larger_hollow_sounds_lower(diary.jar, diary.hollow(second), diary.hollow(second + 1))
+  }
 }

@@ -60,3 +60,11 @@ pub fn Jar.tuned_hollow(self, chord: Chord) -> Int {
 pub proof fn tuned_hollow_sings_the_part(jar: Jar, chord: Chord) {
   claim jar.pitch(jar.tuned_hollow(chord)) == F64(part(jar, chord))
 }
+
+pub proof fn larger_hollow_sounds_lower(jar: Jar, small: Int, large: Int) {
+  require 0 < small < large <= jar.capacity
+  claim jar.pitch(large) < jar.pitch(small)
+
+  // A single milligram is still far more than rounding could hide.
+  prove F64(small).sqrt() + 0.0001 < F64(large).sqrt()
+}

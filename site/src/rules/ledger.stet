@@ -28,11 +28,7 @@ pub data Line {
 pub Line is fields.Fields
 
 pub fn line(diary: Diary, second: Second) -> Line {
-  claim adds_up(result) and result.jar == diary.jar
-
-  // Rounding never takes a figure a whole millilitre from the water that sets the pitch.
-  claim (result.left * 1000 - diary.water(second)).abs() < 1000
-  claim (result.sweated * 1000 - diary.lost(second)).abs() < 1000
+  claim adds_up(result) and tells_of(result, diary, second)
 
   (filled, sweated) = (diary.filling / gram, diary.lost(second) / gram)
   left = filled - sweated
@@ -53,6 +49,17 @@ spec fn adds_up(line: Line) -> Bool {
     and (line.left + line.hollow) * 1000 == line.jar.capacity
     and line.notes == line.sweated / 5
     and line.heat == line.sweated * 2_400
+}
+
+// The line is this jar's at this second. Rounding never takes a figure a whole millilitre from the
+// water that sets the pitch.
+spec fn tells_of(line: Line, diary: Diary, second: Second) -> Bool {
+  line.jar == diary.jar
+    and line.pitch == diary.pitch(second)
+    and line.notes == diary.lost(second) / 5_000
+    and line.filled == diary.filling / 1000
+    and (line.left * 1000 - diary.water(second)).abs() < 1000
+    and (line.sweated * 1000 - diary.lost(second)).abs() < 1000
 }
 
 pub data Totals { filled: Int, left: Int, sweated: Int, notes: Int, unsung: Int, heat: Int }
@@ -80,9 +87,13 @@ pub fn of(day: Day, second: Second) -> Ledger {
   claim result.temperature + result.cooled == dawn_temperature + result.warmed
   claim result.cooled == result.totals.sweated * 2_400 / joules_per_tenth
   claim result.lines.size == 12 and every row in result.lines { adds_up(row) }
+  claim every jar: Jar { tells_of(result.lines[Int(jar)], day.diary(jar), second) }
   claim result.totals.filled == result.lines.sum(row => row.filled)
+  claim result.totals.left == result.lines.sum(row => row.left)
   claim result.totals.sweated == result.lines.sum(row => row.sweated)
   claim result.totals.notes == result.lines.sum(row => row.notes)
+  claim result.totals.heat == result.lines.sum(row => row.heat)
+  claim result.totals.notes * 5 + result.totals.unsung == result.totals.sweated
 
   lines = day.diaries.map(diary => line(diary, second))
   sums = totals(lines)
