@@ -120,6 +120,18 @@ pub Refill is fields.Fields
 // The jars whose fillings differ between two days.
 pub fn refills(today: Day, tomorrow: Day) -> List<Refill> {
   claim every refill in result { refill.today + refill.change == refill.tomorrow }
+  claim every refill in result {
+    refill.today == today.diary(refill.jar).filling / 1000
+      and refill.tomorrow == tomorrow.diary(refill.jar).filling / 1000
+  }
+
+  // A jar is listed once if it needs a fresh filling, however slight, and otherwise not at all.
+  claim every jar: Jar {
+    result.any(refill => refill.jar == jar)
+      == (today.diary(jar).filling != tomorrow.diary(jar).filling)
+  }
+
+  claim every at in 1..result.size { Int(result[at - 1].jar) < Int(result[at].jar) }
 
   changed = Jar.all.filter(jar => today.diary(jar).filling != tomorrow.diary(jar).filling)
   changed.map(jar => {
