@@ -51,6 +51,19 @@ pub fn Day.room(self, second: Second) -> Room { @rooms[first_open_minute(second)
 // Rearranges the room for the rest of the day.
 pub fn Day.change(edit self, second: Second, room: Room) {
   claim @room(second) == room and @room(hours.dusk) == room
+  claim @is_filled_like(old self)
+  claim every minute, now in @rooms {
+    now == if minute * 60 < second { (old @rooms)[minute] } else { room }
+  }
+
+  // Nothing that has been heard is altered, so the afternoon is too late to spoil noon.
+  claim every jar: Jar {
+    every earlier in 0..=second {
+      @diary(jar).water(earlier) == (old self).diary(jar).water(earlier)
+    }
+  }
+
+  claim if second >= hours.noon { @is_morning_undisturbed() == old @is_morning_undisturbed() }
 
   from = first_open_minute(second)
   @rooms[from..].fill(room)
@@ -58,6 +71,9 @@ pub fn Day.change(edit self, second: Second, room: Room) {
 }
 
 pub fn Day.is_morning_undisturbed(self) -> Bool {
+  claim result == every minute in 0..6 * 60 { @rooms[minute] == @planned }
+  claim if @is_undisturbed() { result }
+
   @rooms[..minutes_to_noon].all(room => room == @planned)
 }
 

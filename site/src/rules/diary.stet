@@ -75,6 +75,8 @@ pub fn Diary.change(edit self, from: Int, place: Place) {
     now == if minute < from { (old @places)[minute] } else { place }
   }
 
+  claim every minute in 0..=from { @losses[minute] == (old @losses)[minute] }
+
   if @places[from..].all(other => other == place) { return }
   @places[from..].fill(place)
   @losses = tally(@jar, @places)
