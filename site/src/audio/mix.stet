@@ -2,6 +2,7 @@
 import ../rules/day { Day }
 import ../rules/diary { Diary }
 import ../rules/hours { Second }
+import ../rules/jars { Jar }
 import ../rules/ledger
 import ../rules/notes { Note }
 import ../rules/playhead { Playhead }
@@ -14,6 +15,13 @@ pub const silence = Sustain { tones: [], hum: 0.0, drone: 0.0 }
 
 // The hum swells as the day slows, so that the last of the wobble is easy to hear.
 pub fn sustain(day: Day, position: Playhead) -> Sustain {
+  claim result.tones.size == 12
+  claim every jar: Jar {
+    result.tones[Int(jar)].pitch == day.diary(jar).pitch(position.second())
+  }
+
+  claim result.drone == ledger.of(day, position.second()).swelter()
+
   second = position.second()
   Sustain {
     tones: day.diaries.map(diary => tone(diary, second)),
@@ -23,6 +31,9 @@ pub fn sustain(day: Day, position: Playhead) -> Sustain {
 }
 
 pub fn puff(day: Day, note: Note) -> Puff {
+  claim result.tone.pitch == day.diary(note.jar).pitch(note.second)
+  claim 0.0 < result.urgency <= 1.0
+
   diary = day.diary(note.jar)
   minute = note.minute()
   loss = diary.losses[minute + 1] - diary.losses[minute]

@@ -10,6 +10,12 @@ const sweet_reach = 12.0
 pub data Voice { key jar: Jar, pitch: F64, part: Int }
 
 pub fn voices(day: Day, second: Second) -> List<Voice> {
+  claim result.size == 12
+  claim every jar: Jar {
+    result[Int(jar)]
+      == Voice { jar, pitch: day.diary(jar).pitch(second), part: jars.part(jar, day.chord) }
+  }
+
   day.diaries.map(diary => Voice {
     jar: diary.jar,
     pitch: diary.pitch(second),
@@ -25,7 +31,11 @@ pub fn Voice.sweetness(self) -> F64 { (1.0 - @cents().abs() / sweet_reach).clamp
 
 pub fn Voice.is_true(self) -> Bool { @pitch == F64(@part) }
 
-pub fn is_pure(voices: [Voice]) -> Bool { voices.all(voice => voice.is_true()) }
+pub fn is_pure(voices: [Voice]) -> Bool {
+  claim result == every voice in voices { voice.pitch == F64(voice.part) }
+
+  voices.all(voice => voice.is_true())
+}
 
 // A chord is only as sweet as its worst voice.
 pub fn sweetness(voices: [Voice]) -> F64 {

@@ -110,6 +110,8 @@ fn warming(day: Day, second: Second) -> Int {
 
 // How oppressive the room is, from 0 when it's mild to 1 when it's as hot as at dawn.
 pub fn Ledger.swelter(self) -> F64 {
+  claim if @temperature <= 300 { result == 0.0 } else { 0.0 < result <= 1.0 }
+
   (F64(@temperature - mild_temperature) / F64(dawn_temperature - mild_temperature)).clamp(0.0, 1.0)
 }
 

@@ -36,6 +36,8 @@ pub fn between(diary: Diary, from: Second, to: Second) -> List<Note> {
     note.number == diary.lost(from) / spoonful + 1 + index and is_on_time(diary, note)
   }
 
+  claim every note in result { note.jar == diary.jar }
+
   heard = count(diary, from)
   List.filled_by(max(0, count(diary, to) - heard), index => {
     number = heard + 1 + index
@@ -44,6 +46,18 @@ pub fn between(diary: Diary, from: Second, to: Second) -> List<Note> {
 }
 
 pub fn of_all_jars(day: Day, from: Second, to: Second) -> List<Note> {
+  // No jar is left out, and none is heard twice.
+  claim result.size
+    == day.diaries.sum(diary => max(0, diary.lost(to) / 5_000 - diary.lost(from) / 5_000))
+  claim every note in result {
+    is_on_time(day.diary(note.jar), note)
+      and day.diary(note.jar).lost(from) < note.number * 5_000 <= day.diary(note.jar).lost(to)
+  }
+
+  claim every diary in day.diaries {
+    every note in between(diary, from, to) { result.has(note) }
+  }
+
   day.diaries.flat_map(diary => between(diary, from, to))
 }
 
