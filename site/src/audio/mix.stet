@@ -35,8 +35,7 @@ pub fn puff(day: Day, note: Note) -> Puff {
   claim 0.0 < result.urgency <= 1.0
 
   diary = day.diary(note.jar)
-  minute = note.minute()
-  loss = diary.losses[minute + 1] - diary.losses[minute]
+  loss = diary.lost_in(note.minute())
   Puff { tone: tone(diary, note.second), urgency: min(F64(loss) / urgent_loss, 1.0) }
 }
 

@@ -17,9 +17,29 @@ pub data Cause {
 
 pub fn of(diary: Diary, note: Note) -> Cause {
   claim result.shares.sum(share => share.percent) == 100
+  claim result.note == note
+  claim every share in result.shares { share.percent <= result.shares[0].percent }
+
+  spec gone_before = (note.number - 1) * 5_000
+  claim if gone_before == 0 { result.began == 0 }
+  claim if 0 < gone_before <= diary.lost(hours.dusk) {
+    result.began > 0 and diary.lost(result.began - 1) < gone_before <= diary.lost(result.began)
+  }
+
+  // A note is never put down to a pane that didn't light its jar, or to a door that was shut.
+  claim every share in result.shares { drew(share.source, diary, result.began, note.second) }
 
   began = notes.numbered(diary, note.number - 1)?.second else 0
   Cause { note, began, shares: as_percentages(weigh_sources(diary, note, began)) }
+}
+
+// The source drew on the jar in one of the minutes that these two seconds span.
+spec fn drew(source: Source, diary: Diary, from: Second, to: Second) -> Bool {
+  any minute in 0..hours.minutes_to_dusk {
+    from <= minute * 60 + 60
+      and minute * 60 < to
+      and any draw in sweat.draws(diary.jar, diary.places[minute], minute) { draw.source == source }
+  }
 }
 
 pub fn Cause.chief_source(self) -> Source { @shares[0].source }
@@ -35,16 +55,26 @@ pub fn Cause.spot(self, diary: Diary) -> Spot {
   }
 }
 
-// The micrograms of the spoonful that each source drew. A minute at either end is shared with the
+// The proportions in which the sources drew the spoonful. A minute at either end is shared with the
 // next spoonful or the last, so only its own part counts.
 fn weigh_sources(diary: Diary, note: Note, began: Second) -> List<(Source, Int)> {
+  claim every entry in result { drew(entry.0, diary, began, note.second) }
+
   (start, end) = ((note.number - 1) * spoonful, note.number * spoonful)
+  (first, last) = (max(began - 1, 0) / 60, note.minute())
+
+  // Only those two minutes are split, so at this scale every division below is exact.
+  scale = diary.lost_in(first) * diary.lost_in(last)
   var weights = Map<Source, Int>()
-  for minute in max(began - 1, 0) / 60..note.second.ceil_div(60) {
+  for minute in first..note.second.ceil_div(60) {
+    invariant every source, _ in weights { drew(source, diary, began, note.second) }
+
     (before, after) = (diary.losses[minute], diary.losses[minute + 1])
     own_part = min(after, end) - max(before, start)
     for draw in sweat.draws(diary.jar, diary.places[minute], minute) {
-      weights.get_or_insert(draw.source, 0) += 1000 * own_part * draw.water / (after - before)
+      invariant every source, _ in weights { drew(source, diary, began, note.second) }
+
+      weights.get_or_insert(draw.source, 0) += scale * own_part * draw.water / (after - before)
     }
   }
 
@@ -55,6 +85,9 @@ fn weigh_sources(diary: Diary, note: Note, began: Second) -> List<(Source, Int)>
 fn as_percentages(weights: [(Source, Int)]) -> List<Share> {
   require weights.sum(entry => entry.1) > 0
   claim result.sum(share => share.percent) == 100
+  claim every share in result {
+    any entry in weights { entry.0 == share.source }
+  }
 
   whole = weights.sum(entry => entry.1)
   var shares = List<Share>(), carried = 0

@@ -1,4 +1,6 @@
+import ./jars { Jar }
 import ./room { Place }
+import ./rose { Pane }
 
 const shade = Place { spot: Spot { x: 840, depth: 50 }, is_door_open: false }
 const noon_sun = Place { spot: Spot { x: 500, depth: 250 }, is_door_open: false }
@@ -59,4 +61,21 @@ test "every note has a cause, and its shares match a slow count" (
       expect F64(share.percent).is_near(slow_percent(olla, note.number, share.source), 1.0)
     }
   }
+}
+
+test "no source is left out of any jar's note" (jar: Jar, place: Place, pick: u16) {
+  diary = Diary(jar, :major, place)
+  sounded = notes.between(diary, 0, hours.dusk)
+  cause = of(diary, sounded[Int(pick) % sounded.size])
+  expect cause.shares.all(share => share.percent > 0)
+  for source in Pane.all.map(pane => Source.sun(pane)) + [Source.hot_air, :draught] {
+    percent = cause.shares.filter(share => share.source == source).sum(share => share.percent)
+    expect F64(percent).is_near(slow_percent(diary, cause.note.number, source), 1.0)
+  }
+}
+
+// The teal pane draws 1,224 of each minute's 1,800 mg.
+test "a share that's exactly 68% isn't rounded to 69" {
+  botijo = Diary(:botijo, :major, Place { spot: Spot { x: 92, depth: 247 }, is_door_open: true })
+  expect first_after(botijo, 200).shares[0] == Share { source: :sun(:teal), percent: 68 }
 }

@@ -82,6 +82,8 @@ pub fn Diary.change(edit self, from: Int, place: Place) {
   @losses = tally(@jar, @places)
 }
 
+pub fn Diary.lost_in(self, minute: hours.Minute) -> Int { @losses[minute + 1] - @losses[minute] }
+
 // Within a minute, the water goes at a steady rate.
 pub fn Diary.lost(self, second: Second) -> Int {
   (minute, part) = (second / 60, second % 60)

@@ -25,6 +25,7 @@ pub data Draw { source: Source, water: Int }
 // What each source draws from the jar in one minute. A pane may be listed more than once.
 pub fn draws(jar: Jar, place: Place, minute: Minute) -> List<Draw> {
   claim 0 < result.sum(draw => draw.water) <= most_in_a_minute
+  claim result.any(draw => draw.source == :draught) == place.is_door_open
 
   var found: List<Draw> = [Draw { source: :hot_air, water: jar.seepage }]
   if place.is_door_open {
