@@ -22,6 +22,9 @@ pub fn Playhead.advance(edit self, real_seconds: F64) {
   // However long a frame takes, noon is never skipped.
   claim not (old @time < noon and @time > noon)
 
+  // It never runs backward, which would sound notes twice, or on past dusk.
+  claim if 0.0 <= old @time <= dusk and real_seconds >= 0.0 { old @time <= @time <= dusk }
+
   if @time == noon and @rested < noon_rest {
     @rested += real_seconds
     return
