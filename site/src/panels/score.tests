@@ -29,3 +29,9 @@ test "the playhead is a quarter of the way across at nine" {
   go_to(tab, 9, 0)
   expect tab.attribute(css(".to-come"), "style") == "translate: 25%;"
 }
+
+// The Matka's first spoonful takes 133 seconds, at 2,243 mg in the first minute and then 2,273.
+test "a sunlit note's bead has its pane's colour" {
+  tab = open_piece()
+  expect path(tab, "#thread-matka .beads.tint-pearl").starts_with("M0.308 ")
+}

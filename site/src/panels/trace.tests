@@ -64,3 +64,24 @@ test "a petal's ray starts from that petal" {
   expect tab.texts(css(".shares span"))[0] == "The ruby pane"
   expect tab.attribute(css(".ray"), "d") == "M595.0 168.0L405.0 396.8"
 }
+
+test "a ray ends where its jar stood for that note, though it has moved since" {
+  tab = open_piece()
+  go_to(tab, 6, 10)
+  tab.click(css(`[data-note="Matka 1"]`))
+  tab.press_in("Matka jar", "left")
+  expect tab.attribute(css("#jar-matka"), "transform") == "translate(166 488.5)"
+  expect tab.attribute(css(".ray"), "d") == "M500.0 168.0L190.0 382.5"
+}
+
+test "a draught's ray starts from the door, and goes when its day is undone or over" {
+  tab = open_piece()
+  tab.click("The door is open")
+  go_to(tab, 18, 0)
+  tab.press_in("Zeer jar", "enter")
+  tab.click("Noon and tomorrow")
+  expect tab.attribute(css(".ray"), "d") == "M840.0 210.0L700.0 250.5"
+  tab.click(each("Undo today's changes", "Begin tomorrow"))
+  tab.click("A note's cause")
+  expect tab.count(css(".tracing")) == 0 and tab.is_visible("Every note has a cause")
+}

@@ -43,3 +43,11 @@ test "the wall turns to gold for a pure noon, and not for a sour one" {
   expect tab.attribute(css(".gold-wall"), "style") == "opacity: 0;"
   expect tab.is_visible("The chord is missed")
 }
+
+test "the light crawls across the floor, and is in the middle at noon" {
+  tab = open_piece()
+  for (hour, centre) in [(6, "190 488.5"), (12, "500 477.5"), (18, "810 488.5")] {
+    go_to(tab, hour, 0)
+    expect tab.attribute(css(".patch"), "transform")?.ends_with(" {centre})") == true
+  }
+}
