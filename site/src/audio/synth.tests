@@ -162,6 +162,20 @@ test "a note sounds at its pitch, and dies away" {
   expect synth.breaths.is_empty() and peak(listen(edit synth, 0.1)) < 0.001
 }
 
+test "a note is breathy, with a hiss far above its pitch" {
+  var synth = Synth(rate)
+  synth.blow(Puff { tone: Tone { pitch: 300.0, pan: 0.5 }, urgency: 1.0 })
+  sound = listen(edit synth, 1.0)
+  expect peak(List.filled_by(20, step => strength(sound, 1_520.0 + 10.0 * F64(step)))) > 1e-4
+}
+
+test "twins can't cancel each other, however they come to rest" {
+  hums = Synth(rate).hums
+  for first in [Jar.tinaja, :matka, :olla, :botijo] {
+    expect (hums[Int(first)].loudness - hums[Int(first) + 1].loudness).abs() > 0.25
+  }
+}
+
 test "the drone fades to silence" {
   var synth = humming([], drone: 1.0)
   expect peak(listen(edit synth, 1.0)) > 0.05
