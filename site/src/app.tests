@@ -27,6 +27,15 @@ test "the day goes on in a hidden tab" {
   expect clock(tab) == "6:28"
 }
 
+// Each of the ten frames counts for a quarter of a second, which is 42.5 seconds of the day.
+test "a long gap between frames doesn't make the day leap" {
+  tab = open_piece()
+  tab.set_frame_rate(1)
+  tab.click("Play")
+  wait(10.5s)
+  expect clock(tab) == "6:07"
+}
+
 test "the day rests at noon, and then goes on" {
   tab = open_piece()
   tab.click("Play from 11:30")

@@ -79,3 +79,19 @@ test "a disturbance ends the trace of a note to come, but not of one that was he
   tab.click("The door is open")
   expect tab.count(css(".tracing")) == 1
 }
+
+test "Enter opens the door, and the space bar shuts it again" {
+  tab = open_piece()
+  tab.press_in("The door is open", "enter")
+  expect tab.attribute("The door is open", "aria-checked") == "true"
+  tab.press_in("The door is open", "space")
+  expect tab.attribute("The door is open", "aria-checked") == "false"
+}
+
+test "only the main button picks a jar up" {
+  tab = open_large()
+  tab.right_click("Zeer jar")
+  expect not tab.is_visible("Zeer, note 1")
+  tab.click("Zeer jar")
+  expect tab.is_visible("Zeer, note 1")
+}
