@@ -138,7 +138,6 @@ pub proof fn voice_never_rises(diary: Diary, second: Second) {
   require second < hours.dusk
   claim diary.pitch(second + 1) <= diary.pitch(second)
 
-  hollow_never_shrinks(diary, second)
   if diary.hollow(second) < diary.hollow(second + 1) {
     jars.larger_hollow_sounds_lower(diary.jar, diary.hollow(second), diary.hollow(second + 1))
   }
