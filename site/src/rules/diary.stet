@@ -86,6 +86,8 @@ pub fn Diary.lost_in(self, minute: hours.Minute) -> Int { @losses[minute + 1] - 
 
 // Within a minute, the water goes at a steady rate.
 pub fn Diary.lost(self, second: Second) -> Int {
+  claim @losses[second / 60] <= result <= @losses[second.ceil_div(60)]
+
   (minute, part) = (second / 60, second % 60)
   if part == 0 { return @losses[minute] }
   @losses[minute] + (@losses[minute + 1] - @losses[minute]) * part / 60

@@ -14,6 +14,9 @@ pub fn Spot.nearest(x: Int, depth: Int) -> Spot {
 }
 
 fn are_apart(a: Spot, b: Spot) -> Bool {
+  // Room's claim and its code both rely on this, so a slip here would get past that claim.
+  claim result != (-64 < a.x - b.x < 64 and -64 < a.depth - b.depth < 64)
+
   (a.x - b.x).abs() >= elbow_room or (a.depth - b.depth).abs() >= elbow_room
 }
 
