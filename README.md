@@ -5,10 +5,11 @@ loses, and its voice sinks as it empties. They were filled so that at noon they 
 chord. The page makes all of its own sound. It's written in Stet, whose pages are experimental, and
 has been tried only in Chromium.
 
-    stet run --watch    # serves it at http://127.0.0.1:8080
-    stet prove          # proves the claims
-    stet test           # runs the tests, some of them in Chromium
-    stet release        # writes site/dist, which has to be served by https to make sound
+    stet run --watch      # serves it at http://127.0.0.1:8080
+    stet prove            # proves the claims
+    stet test             # runs the tests, some of them in Chromium
+    stet test --scripts   # also listens to the built page, with `chromium` or CHROME_PATH
+    stet release          # writes site/dist, which has to be served by https to make sound
 
 ## How to use it
 
@@ -25,27 +26,49 @@ has been tried only in Chromium.
 
 - If the morning is undisturbed, every jar's pitch at noon is exactly its part in the chord. That
   those parts have the ratios that the chord is named by is only tested.
-- Tomorrow is filled for the room as it's left tonight, so the same holds of it.
-- Whatever is done, no jar overflows or runs dry, no hollow shrinks, and no jar stands in another.
-- A jar has one note for each 5 ml that it loses, in the second that it finishes losing it.
-- The ledger adds up. For each jar, what's left and what's sweated make what was poured, the water
-  and the hollow make the whole jar, and the notes and the warmth follow from what's sweated. What's
-  left is within 1 ml of the water that sets the pitch. The totals are the sums of the rows, and the
-  room's cooling comes from the total that's sweated.
-- A note's causes add up to its whole spoonful, and today's filling and its change make tomorrow's.
-- Playing never steps over noon, however slow a frame is.
+- Tomorrow is filled for the chosen chord, and for the room as it's left tonight, wherever the slider
+  is. Undo goes back to the room and the chord that the day was filled for. Both leave an undisturbed
+  day. This is proved of the page's own functions, and that its buttons call them is only tested.
+- A disturbance never alters the water that a jar held up to that second. It counts from the next
+  whole minute, and replaces any that came later.
+- Whatever is done, no jar overflows or runs dry, no hollow shrinks, no voice rises or leaves the
+  range from 80 to 2,000 Hz, and no jar stands in another.
+- A jar's pitch follows from the water that's in it. The hums and the notes that are made for the
+  synthesizer have that pitch, and so do the ledger and the voices that the forecast shows.
+- Each jar has one note for each 5 ml that it loses, in the second that it finishes losing it.
+- The ledger's rows are the day's twelve jars at the second that's asked for, and they add up. For
+  each jar, what's left and what's sweated make what was poured, the water and the hollow make the
+  whole jar, and the notes and the warmth follow from what's sweated. What's left is within 1 ml of
+  the water that sets the pitch. The totals are the sums of the rows, and the room's cooling comes
+  from the total that's sweated. The drone's level is zero just when that room is at 30 °C or less.
+- A note's causes add up to its whole spoonful, and the largest comes first. Each of them drew on
+  that jar in the minutes since its previous note, and the draught draws only when the door is open.
+- The list of fresh fillings has each jar whose filling differs tomorrow, once, and no other. Its
+  figures are the two days' real fillings, rounded down to millilitres, and their difference.
+- Playing never steps over noon, runs backward or goes past dusk, however slow a frame is.
 
-The proofs are about calls that return. That nothing panics is only tested.
+**Where the proofs stop.** They end at the values that are handed to the views and the loudspeaker.
+No claim says which day and second a view asks for, what it draws, or what's heard. They're about
+calls that return, and those on the page's state rest on Stet's experimental model of a page.
+
+**Checked at run time.** An index or a `require` that isn't proved is checked as it runs, and panics
+if it fails. For instance, a note that's traced has to have drawn some water. That nothing panics is
+only tested.
 
 **Only tested:**
 
 - Which pane lights a jar, how much it makes the jar sweat, and that the picture agrees.
-- How a note is shared among its causes, which is compared with a count of each milligram.
-- That a disturbance never alters the water already lost, and that noon sounds as it was forecast.
-- The sound: that the page plays each note once, that jars sound at their pitches and beat at their
-  difference, and that the drone fades. The tests measure the synthesizer's samples and what the page
-  sends it. The link to the browser's audio thread was checked by hand, from its spectrum. Nobody
-  has judged the mix by ear.
+- How much warmth the walls and the door let in, and the tempo.
+- That each of a note's shares is within a hundredth of a spoonful of a count of each milligram.
+- That the page shows and forecasts the right day. It's compared with a plain model through several
+  days of moving, undoing and going back. Another test checks that noon sounds as it was forecast.
+- What the page sends to the synthesizer: each note once, and none of the present's over a forecast.
+- The synthesizer's samples: that all twelve jars sound at their pitches and from their sides, that
+  each chord is still at noon, that the wobble that's shown for a stray jar in the major chord is
+  heard, and that the drone fades.
+- That the sound gets out. test/listen.mjs records what the built page sends to Chromium's
+  loudspeakers, and finds the drone, the pure chord, a note and silence. It also tries the warning
+  that there's no sound. Nobody has judged the mix by ear.
 - All that's drawn or written on the page, and its controls.
 
 ## What was decided where the brief is silent
@@ -55,7 +78,9 @@ The proofs are about calls that return. That nothing panics is only tested.
   shade each other, and sweat no slower when they're emptier or the room is cooler.
 - Between notes, each jar hums at its pitch. That hum is what wobbles, and it's the noon chord. The
   wobble that's shown is the fastest between two jars on the same part, or an octave apart.
-- A note in the shade has no pane, and is traced to the hot air or the door's draught.
+- A note in the shade has no pane, and is traced to the hot air or the door's draught. Its shares are
+  rounded so that they add up, which isn't always to the nearest hundredth.
+- A filling that changes by less than a millilitre is still listed, though its change may read 0 ml.
 - The drone follows the thermometer, and is silent from 30 °C down. If you leave most of the jars in
   shade they cool the room less, so some drone is left at noon.
 - A change counts from the next whole minute. Going back replays your changes, and a new change
