@@ -79,3 +79,11 @@ test "a share that's exactly 68% isn't rounded to 69" {
   botijo = Diary(:botijo, :major, Place { spot: Spot { x: 92, depth: 247 }, is_door_open: true })
   expect first_after(botijo, 200).shares[0] == Share { source: :sun(:teal), percent: 68 }
 }
+
+// The lime pane drew 31.7% of it, the draught 30.8%, the lemon pane 20.2% and the air 17.3%.
+test "a note that a pane drew most of isn't put down to the draught" {
+  ghara = Diary(:ghara, :major, Place { spot: Spot { x: 775, depth: 330 }, is_door_open: true })
+  cause = first_after(ghara, 41_128)
+  expect cause.chief_source() == :sun(:lime)
+  expect cause.shares.map(share => share.percent) == [32, 31, 20, 17]
+}
