@@ -85,8 +85,17 @@ fn weigh_sources(diary: Diary, note: Note, began: Second) -> List<(Source, Int)>
 fn as_percentages(weights: [(Source, Int)]) -> List<Share> {
   require weights.sum(entry => entry.1) > 0
   claim result.sum(share => share.percent) == 100
+
+  spec total = weights.sum(entry => entry.1)
   claim every share in result {
-    any entry in weights { entry.0 == share.source }
+    any entry in weights {
+      entry.0 == share.source and (100 * entry.1 - share.percent * total).abs() < total
+    }
+  }
+
+  // Rounding never gives the note to a source that drew less than another.
+  claim any chief in weights {
+    chief.0 == result[0].source and every entry in weights { entry.1 <= chief.1 }
   }
 
   whole = weights.sum(entry => entry.1)

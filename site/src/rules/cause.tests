@@ -87,3 +87,25 @@ test "a note that a pane drew most of isn't put down to the draught" {
   expect cause.chief_source() == :sun(:lime)
   expect cause.shares.map(share => share.percent) == [32, 31, 20, 17]
 }
+
+test "all day, shares are in their true order, and as near as any that add up" (
+  jar: Jar,
+  place: Place,
+) {
+  diary = Diary(jar, :major, place)
+  for note in notes.between(diary, 0, hours.dusk) {
+    cause = of(diary, note)
+    weights = weigh_sources(diary, note, cause.began)
+    listed = cause.shares.map(share => weights.filter(entry => entry.0 == share.source)[0].1)
+    expect listed == weights.map(entry => entry.1).sorted().reversed()[..listed.size]
+
+    // If two errors were further apart than a hundredth, moving one across would be nearer.
+    whole = weights.sum(entry => entry.1)
+    errors = weights.map(((source, weight)) => {
+      percent = cause.shares.filter(share => share.source == source).sum(share => share.percent)
+      percent * whole - 100 * weight
+    })
+
+    expect errors.all(high => errors.all(low => high - low <= whole))
+  }
+}
