@@ -26,7 +26,7 @@ test "a sunlit note is traced to its pane, by a ray that ends over its jar" {
   tab.click("Trace the latest note")
   expect tab.is_visible("Matka, note 1")
   expect tab.texts(css(".shares span"))
-    == ["The pearl pane", "4.05 ml", "9.72 kJ", "The hot air", "0.95 ml", "2.28 kJ"]
+    == ["The pearl pane", "4.00 ml", "9.60 kJ", "The hot air", "1.00 ml", "2.40 kJ"]
   expect tab.attribute(css(".ray"), "d") == "M500.0 168.0L190.0 382.5"
   tab.click("Stop tracing")
   expect tab.count(css(".ray")) == 0 and tab.is_visible("Every note has a cause")

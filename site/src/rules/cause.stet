@@ -81,7 +81,6 @@ fn weigh_sources(diary: Diary, note: Note, began: Second) -> List<(Source, Int)>
   weights.map((source, weight) => (source, weight))
 }
 
-// What's left over from rounding one share down is carried to the next, so that none is lost.
 fn as_percentages(weights: [(Source, Int)]) -> List<Share> {
   require weights.sum(entry => entry.1) > 0
   claim result.sum(share => share.percent) == 100
@@ -98,19 +97,60 @@ fn as_percentages(weights: [(Source, Int)]) -> List<Share> {
     chief.0 == result[0].source and every entry in weights { entry.1 <= chief.1 }
   }
 
-  whole = weights.sum(entry => entry.1)
-  var shares = List<Share>(), carried = 0
-  for index, (source, weight) in weights {
-    invariant 0 <= carried < whole
-    invariant shares.sum(share => share.percent) * whole + carried
-      == 100 * weights[..index].sum(entry => entry.1)
-
-    due = 100 * weight + carried
-    percent = due.floor_div(whole)
-    if percent != 0 { shares.push(Share { source, percent }) }
-    carried = due.floor_mod(whole)
+  ranked = weights.sorted_by(entry => -entry.1)
+  percents = apportion(ranked.map(entry => entry.1))
+  shares = List.filled_by(ranked.size, at => Share { source: ranked[at].0, percent: percents[at] })
+  prove ranked.map(entry => entry.1).sum() == total
+  prove every at, share in shares {
+    ranked[at].0 == share.source and (100 * ranked[at].1 - share.percent * total).abs() < total
   }
 
-  shares.sort_by(share => -share.percent)
-  shares
+  prove every entry in ranked { weights.has(entry) }
+  prove every share in shares {
+    any entry in weights {
+      entry.0 == share.source and (100 * entry.1 - share.percent * total).abs() < total
+    }
+  }
+
+  prove shares.map(share => share.percent) == percents
+  prove shares.sum(share => share.percent) == 100
+  prove percents[0] > 0
+  prove every entry in weights { entry.1 <= ranked[0].1 }
+  prove shares.filter(share => share.percent != 0)[0] == shares[0]
+  shares.filter(share => share.percent != 0)
+}
+
+// Rounds each share down, and gives the hundredths that are left to those that lost most by it.
+fn apportion(weights: [Int]) -> List<Int> {
+  proved require weights.sum() > 0 and every weight in weights { weight <= weights[0] }
+  claim result.size == weights.size and result.sum() == 100
+  claim every at, percent in result {
+    (100 * weights[at] - percent * weights.sum()).abs() < weights.sum() and percent <= result[0]
+  }
+
+  whole = weights.sum()
+  var percents = List<Int>(), owed = List<Int>()
+  for at, weight in weights {
+    invariant percents.sum() * whole + owed.sum() == 100 * weights[..at].sum()
+
+    percents.push((100 * weight).floor_div(whole))
+    owed.push((100 * weight).floor_mod(whole))
+  }
+
+  while percents.sum() < 100 {
+    invariant percents.size == weights.size and owed.size == weights.size
+    invariant percents.sum() <= 100 and owed.sum() == (100 - percents.sum()) * whole
+    invariant every at, debt in owed {
+      debt == 100 * weights[at] - percents[at] * whole and -whole < debt < whole
+    }
+
+    invariant every percent in percents { percent <= percents[0] }
+
+    most = owed.max() else panic("there are no weights")
+    neediest = owed.find(most) else panic("the largest isn't there")
+    percents[neediest] += 1
+    owed[neediest] -= whole
+  }
+
+  percents
 }

@@ -17,7 +17,7 @@ test "a shaded note is all the hot air's doing" {
 
 test "a note in the heart of the light is 3,000 parts pearl to 397 parts air" {
   expect first_after(Diary(:olla, :major, noon_sun), hours.noon).shares
-    == [Share { source: :sun(:pearl), percent: 89 }, Share { source: :hot_air, percent: 11 }]
+    == [Share { source: :sun(:pearl), percent: 88 }, Share { source: :hot_air, percent: 12 }]
 }
 
 test "a note remembers the sun that its jar has since been taken out of" {
