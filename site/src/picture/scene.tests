@@ -51,3 +51,11 @@ test "the light crawls across the floor, and is in the middle at noon" {
     expect tab.attribute(css(".patch"), "transform")?.ends_with(" {centre})") == true
   }
 }
+
+test "no jar is lit once the sun has gone" {
+  tab = open_piece()
+  go_to(tab, 17, 58)
+  expect tab.count(css(".lit")) == 5
+  go_to(tab, 18, 0)
+  expect tab.attribute(css(".sunlight"), "opacity") == "0" and tab.count(css(".lit")) == 0
+}
