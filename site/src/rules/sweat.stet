@@ -27,6 +27,9 @@ pub fn draws(jar: Jar, place: Place, minute: Minute) -> List<Draw> {
   claim 0 < result.sum(draw => draw.water) <= most_in_a_minute
   claim result.any(draw => draw.source == :draught) == place.is_door_open
 
+  // Whatever is listed is shown as lighting the jar or as causing its notes, so it has to be real.
+  claim every draw in result { draw.water > 0 }
+
   var found: List<Draw> = [Draw { source: :hot_air, water: jar.seepage }]
   if place.is_door_open {
     found.push(Draw { source: :draught, water: draught(place.spot) })
