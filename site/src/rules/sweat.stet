@@ -38,7 +38,8 @@ pub fn draws(jar: Jar, place: Place, minute: Minute) -> List<Draw> {
   patch = rose.patch_at(F64(minute * 60 + 30))
   for shoulder in shoulders {
     pane = patch.pane_over(F64(place.spot.x + shoulder), F64(place.spot.depth)) else continue
-    found.push(Draw { source: :sun(pane), water: sunshine(pane, minute) })
+    water = sunshine(pane, minute)
+    if water > 0 { found.push(Draw { source: :sun(pane), water }) }
   }
 
   found
