@@ -95,3 +95,12 @@ test "only the main button picks a jar up" {
   tab.click("Zeer jar")
   expect tab.is_visible("Zeer, note 1")
 }
+
+test "a jar that's pushed against another isn't drawn inside it" {
+  tab = open_large()
+  tab.press_in("Tinaja jar", "up")
+  for _ in 0..8 { tab.press("left") }
+  pithos = tab.bounding_box(css("#jar-pithos .outline"))
+  tinaja = tab.bounding_box(css("#jar-tinaja .outline"))
+  expect 0.0 <= tinaja.x - (pithos.x + pithos.width) < 10.0
+}
