@@ -1,6 +1,7 @@
 // The shapes of the jars. Each is turned from a profile, and stands on the origin.
 import math { pi }
 import ../rules/jars { Jar }
+import ../rules/room { elbow_room }
 import ./glazing { Point }
 
 const slices = 48
@@ -21,6 +22,11 @@ pub table Form | height: F64 | foot: F64 | belly: F64 | belly_at: F64 | neck: F6
   kendi   | 90  | 22 | 39 | 0.29 | 9  | 0.64 | 15 | 1
   surahi  | 114 | 16 | 36 | 0.27 | 7  | 0.58 | 12 | 0
   qulla   | 98  | 15 | 35 | 0.33 | 10 | 0.64 | 18 | 0
+}
+
+// The room keeps jars far enough apart for the shapes that are really drawn.
+claim every one: Form {
+  every other: Form { one == other or one.belly + other.belly <= F64(elbow_room) }
 }
 
 pub fn Form.for_jar(jar: Jar) -> Form { Form.all[Int(jar)] }

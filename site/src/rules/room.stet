@@ -1,7 +1,8 @@
 // Where the jars stand, and whether the door is open.
 import ./jars { Jar, jar_count }
 
-const elbow_room = 64
+// The middles of two jars are always this far apart, across the room or along it.
+pub const elbow_room = 64
 
 // `x` runs from left to right, and `depth` from the window's wall toward the viewer.
 pub data Spot { x: Int, depth: Int } where 50 <= x <= 950 and 50 <= depth <= 480
