@@ -2,7 +2,7 @@
 import ./jars { Jar, jar_count }
 
 // The middles of two jars are always this far apart, across the room or along it.
-pub const elbow_room = 64
+pub const elbow_room = 92
 
 // `x` runs from left to right, and `depth` from the window's wall toward the viewer.
 pub data Spot { x: Int, depth: Int } where 50 <= x <= 950 and 50 <= depth <= 480
@@ -16,7 +16,7 @@ pub fn Spot.nearest(x: Int, depth: Int) -> Spot {
 
 fn are_apart(a: Spot, b: Spot) -> Bool {
   // Room's claim and its code both rely on this, so a slip here would get past that claim.
-  claim result != (-64 < a.x - b.x < 64 and -64 < a.depth - b.depth < 64)
+  claim result != (-92 < a.x - b.x < 92 and -92 < a.depth - b.depth < 92)
 
   (a.x - b.x).abs() >= elbow_room or (a.depth - b.depth).abs() >= elbow_room
 }
@@ -72,9 +72,10 @@ pub fn Room.move(edit self, jar: Jar, wanted: Spot) {
 }
 
 fn spots_around(centre: Spot) -> List<Spot> {
+  reach = 8 * elbow_room.ceil_div(8)
   var steps = List<(Int, Int)>()
-  for across in -elbow_room..=elbow_room by 8 {
-    for along in -elbow_room..=elbow_room by 8 { steps.push((across, along)) }
+  for across in -reach..=reach by 8 {
+    for along in -reach..=reach by 8 { steps.push((across, along)) }
   }
 
   steps.sort_by(((across, along)) => across * across + along * along)

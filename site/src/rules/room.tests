@@ -8,7 +8,9 @@ test "a jar that's pushed into another stops beside it" {
   var room = Room()
   expect room.spot(:amphora) == Spot { x: 905, depth: 250 }
   room.move(:olla, Spot { x: 881, depth: 250 })
-  expect room.spot(:olla) == Spot { x: 841, depth: 250 }
+
+  // It also steps back from the Ghara, which is at (775, 330).
+  expect room.spot(:olla) == Spot { x: 809, depth: 234 }
 }
 
 expect Spot.nearest(-9_000, 9_000) == Spot { x: 50, depth: 480 }
