@@ -92,17 +92,18 @@ async function openTab(send, url, setUp) {
     return reply.result.value
   }
 
+  const mouse = event => send("Input.dispatchMouseEvent", event, sessionId)
+
   // It has to be a real click, or the browser wouldn't let sound begin.
   async function click(label) {
     const point = await eventually(60, () => run(middleOfButton, label))
     for (const type of ["mousePressed", "mouseReleased"]) {
-      const event = { type, ...point, button: "left", clickCount: 1 }
-      await send("Input.dispatchMouseEvent", event, sessionId)
+      await mouse({ type, ...point, button: "left", clickCount: 1 })
     }
   }
 
   const text = selector => run(it => document.querySelector(it)?.textContent ?? "", selector)
-  return { run, click, text, close: () => send("Target.closeTarget", { targetId }) }
+  return { run, click, mouse, text, close: () => send("Target.closeTarget", { targetId }) }
 }
 
 function middleOfButton(label) {

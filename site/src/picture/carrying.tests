@@ -104,3 +104,13 @@ test "a jar that's pushed against another isn't drawn inside it" {
   tinaja = tab.bounding_box(css("#jar-tinaja .outline"))
   expect 0.0 <= tinaja.x - (pithos.x + pithos.width) < 10.0
 }
+
+test "a second finger on another jar doesn't make the first let go" {
+  tab = open_large()
+  tab.finger_down(css(".room"), 700.0, 330.0)
+  tab.finger_down(css(".room"), 95.0, 340.0, finger: 2)
+  tab.finger_up(finger: 2)
+  tab.finger_move(css(".room"), 880.0, 550.0)
+  tab.finger_up()
+  expect foot(tab, "zeer") == "translate(880 598.5)"
+}
