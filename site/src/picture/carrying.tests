@@ -114,3 +114,25 @@ test "a second finger on another jar doesn't make the first let go" {
   tab.finger_up()
   expect foot(tab, "zeer") == "translate(880 598.5)"
 }
+
+test "whatever a second finger does, only the first one's jar moves, and to where it's taken" {
+  set_time_limit(120s)
+  tab = open_large()
+  before = jars.Jar.all.map(jar => foot(tab, jar.name))
+
+  // These are on the jar that's held, another jar and the floor.
+  (x, y) = each((705.0, 350.0), (905.0, 420.0), (250.0, 530.0))
+  tab.finger_down(css(".room"), 700.0, 330.0)
+  tab.finger_down(css(".room"), x, y, finger: 2)
+  if each(false, true) { tab.finger_move(css(".room"), x + 3.0, y, finger: 2) }
+  tab.finger_up(finger: 2)
+  tab.finger_move(css(".room"), 880.0, 550.0)
+  tab.finger_up()
+  for jar in jars.Jar.all {
+    expect foot(tab, jar.name)
+      == if jar == :zeer { "translate(880 598.5)" } else { before[Int(jar)] }
+  }
+
+  tab.tap("Pithos jar")
+  expect tab.is_visible("Pithos, note 1")
+}
