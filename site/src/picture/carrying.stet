@@ -1,4 +1,5 @@
 // Carrying a jar across the floor, by pointer or by keys.
+import browser
 import ../piece
 import ../rules/jars { Jar }
 import ../rules/room { Spot }
@@ -12,14 +13,22 @@ data Grip { jar: Jar, pointer: Int, from: Spot, x: F64, y: F64, has_moved: Bool 
 
 var grip: Grip? = none
 
+fn details(event: PointerEvent) -> browser.PointerEvent? {
+  browser.event_of(event.handle)?.as<browser.PointerEvent>()
+}
+
 pub fn pick_up(jar: Jar, event: PointerEvent) {
-  if event.button != 0 { return }
+  // A first finger can always take over, so a grip that's left behind can't lock the jars.
+  is_second_finger = @grip is not none and details(event)?.is_primary == false
+  if event.button != 0 or is_second_finger { return }
   from = piece.arrangement.spot(jar)
   @grip = Grip { jar, pointer: event.id, from, x: event.client_x, y: event.client_y }
 }
 
 // The event has to be the whole picture's, since its width gives the scale.
 pub fn carry(event: PointerEvent) {
+  // A menu can take the button's release, so that the page never hears of it.
+  if details(event)?.buttons == 0 { let_go(event) }
   held = @grip else return
   (across, down) = (event.client_x - held.x, event.client_y - held.y)
   if event.id != held.pointer or (not held.has_moved and across.hypot(down) < slack) { return }
@@ -35,10 +44,12 @@ pub fn put_down(event: PointerEvent) {
   held = @grip else return
   if event.id != held.pointer { return }
   if not held.has_moved { piece.trace_latest([held.jar]) }
-  let_go()
+  let_go(event)
 }
 
-pub fn let_go() { @grip = none }
+pub fn let_go(event: PointerEvent) {
+  if @grip?.pointer == event.id { @grip = none }
+}
 
 pub fn press_key(jar: Jar, event: KeyEvent) {
   match event.key {

@@ -136,3 +136,11 @@ test "whatever a second finger does, only the first one's jar moves, and to wher
   tab.tap("Pithos jar")
   expect tab.is_visible("Pithos, note 1")
 }
+
+test "a touch that's interrupted leaves its jar, and the next touch works" {
+  tab = open_large()
+  tab.finger_down(css(".room"), 700.0, 330.0)
+  tab.cancel_touch()
+  tab.tap("Pithos jar")
+  expect foot(tab, "zeer") == "translate(700 378.5)" and tab.is_visible("Pithos, note 1")
+}

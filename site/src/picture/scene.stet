@@ -49,7 +49,7 @@ view Jars() {
     on.pointerdown={}
     on.pointermove={}
     on.pointerup={carrying.put_down(event)}
-    on.pointercancel={carrying.let_go()}
+    on.pointercancel={carrying.let_go(event)}
   >
     for jar in @back_to_front {
       <JarGlass
