@@ -144,3 +144,9 @@ test "a touch that's interrupted leaves its jar, and the next touch works" {
   tab.tap("Pithos jar")
   expect foot(tab, "zeer") == "translate(700 378.5)" and tab.is_visible("Pithos, note 1")
 }
+
+test "Alt+Left is left to the browser" {
+  tab = open_piece()
+  tab.press_in("Olla jar", "alt+left")
+  expect foot(tab, "olla") == "translate(405 496.75)"
+}
