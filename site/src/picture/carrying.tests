@@ -150,3 +150,12 @@ test "Alt+Left is left to the browser" {
   tab.press_in("Olla jar", "alt+left")
   expect foot(tab, "olla") == "translate(405 496.75)"
 }
+
+test "no shortcut moves a jar or traces it" {
+  tab = open_piece()
+  key = each("left", "right", "up", "down", "enter", "space")
+  for held in ["alt", "ctrl", "meta"] { tab.press_in("Olla jar", "{held}+{key}") }
+  expect foot(tab, "olla") == "translate(405 496.75)" and tab.is_visible("Every note has a cause")
+  tab.press(key)
+  expect not tab.is_visible("Every note has a cause")
+}
