@@ -52,6 +52,7 @@ pub fn let_go(event: PointerEvent) {
 }
 
 pub fn press_key(jar: Jar, event: KeyEvent) {
+  if event.alt or event.ctrl or event.meta { return }
   match event.key {
     "ArrowLeft" => nudge(jar, -key_step, 0)
     "ArrowRight" => nudge(jar, key_step, 0)
