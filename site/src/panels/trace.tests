@@ -1,4 +1,4 @@
-import test_tabs { css }
+import test_tabs { BrowserTab, css }
 import ../audio/speaker { Speaker }
 import ../helpers { SilentSpeaker, go_to, open_piece, puffs }
 
@@ -84,4 +84,22 @@ test "a draught's ray starts from the door, and goes when its day is undone or o
   tab.click(each("Undo today's changes", "Begin tomorrow"))
   tab.click("A note's cause")
   expect tab.count(css(".tracing")) == 0 and tab.is_visible("Every note has a cause")
+}
+
+test "touching the foot of a chattering jar's note doesn't trace the next one" {
+  tab = open_piece()
+  tab.resize(1800, 1144)
+  go_to(tab, 12, 0)
+  touch_chip(tab, "Qulla 64", 4.0)
+  expect tab.is_visible("Qulla, note 64")
+}
+
+// Touches a rising note this far below its middle. Its glass reaches 12 each way.
+fn touch_chip(tab: BrowserTab, name: Str, below: F64) {
+  shift = tab.attribute(css("[data-note=\"{name}\"]"), "transform") else panic("it isn't there")
+  [x, y] = shift[10..shift.size - 1].words().list().filter_map(word => word.to_float())
+    else panic("it has no place")
+  tab.point_at(css(".room"), x, y + below)
+  tab.pointer_down()
+  tab.pointer_up()
 }
