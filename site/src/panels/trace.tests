@@ -1,6 +1,8 @@
 import test_tabs { BrowserTab, css }
 import ../audio/speaker { Speaker }
 import ../helpers { SilentSpeaker, go_to, open_piece, puffs }
+import ../rules/day { Day }
+import ../rules/room { Room }
 
 with test_tabs, Speaker = SilentSpeaker {}
 
@@ -86,20 +88,50 @@ test "a draught's ray starts from the door, and goes when its day is undone or o
   expect tab.count(css(".tracing")) == 0 and tab.is_visible("Every note has a cause")
 }
 
-test "touching the foot of a chattering jar's note doesn't trace the next one" {
+// The middle of a rising note. Its glass is a diamond, 19 wide and 28 high with its lead.
+fn chip_at(tab: BrowserTab, name: Str) -> (F64, F64) {
+  shift = tab.attribute(css("[data-note=\"{name}\"]"), "transform") else panic("it isn't there")
+  numbers = shift.replace("translate(", "").replace(")", "")
+  [x, y] = numbers.words().list().filter_map(word => word.to_float()) else panic("no place")
+  (x, y)
+}
+
+fn touch(tab: BrowserTab, x: F64, y: F64) {
+  tab.point_at(css(".room"), x, y)
+  tab.pointer_down()
+  tab.pointer_up()
+}
+
+fn open_at_noon() -> BrowserTab {
   tab = open_piece()
   tab.resize(1800, 1144)
   go_to(tab, 12, 0)
-  touch_chip(tab, "Qulla 64", 4.0)
+  tab
+}
+
+test "touching the foot of a chattering jar's note doesn't trace the next one" {
+  tab = open_at_noon()
+  (x, y) = chip_at(tab, "Qulla 64")
+  touch(tab, x, y + 4.0)
   expect tab.is_visible("Qulla, note 64")
 }
 
-// Touches a rising note this far below its middle. Its glass reaches 12 each way.
-fn touch_chip(tab: BrowserTab, name: Str, below: F64) {
-  shift = tab.attribute(css("[data-note=\"{name}\"]"), "transform") else panic("it isn't there")
-  [x, y] = shift[10..shift.size - 1].words().list().filter_map(word => word.to_float())
-    else panic("it has no place")
-  tab.point_at(css(".room"), x, y + below)
-  tab.pointer_down()
-  tab.pointer_up()
+test "each note in the air is traced by a touch on its glass, and a lone one by a near miss" {
+  set_time_limit(120s)
+  tab = open_at_noon()
+  aloft = notes.of_all_jars(Day(Room(), :major), hours.noon - 780, hours.noon)
+  middles = aloft.map(note => chip_at(tab, "{note.jar.title} {note.number}"))
+  var touched = 0
+  for index, note in aloft {
+    (x, y) = (middles[index].0, middles[index].1 + 4.0)
+    if middles.count(it => (it.0 - x).abs() / 9.5 + (it.1 - y).abs() / 14.0 < 1.05) > 1 { continue }
+    touch(tab, x, y)
+    expect tab.texts(css("aside h2")) == ["{note.jar.title}, note {note.number}"]
+    touched += 1
+  }
+
+  expect touched > 25
+  lone = chip_at(tab, "Pithos 34")
+  touch(tab, lone.0 + 14.0, lone.1)
+  expect tab.is_visible("Pithos, note 34")
 }
