@@ -1,3 +1,3 @@
-.chip { fill: var(--tint); cursor: pointer }
+.rising { fill: var(--tint); cursor: pointer }
 .glass { stroke: var(--lead); stroke-width: 2.2; stroke-linejoin: round }
 .glint { fill: #fff; fill-opacity: 0.55 }
