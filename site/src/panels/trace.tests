@@ -135,3 +135,18 @@ test "each note in the air is traced by a touch on its glass, and a lone one by 
   touch(tab, lone.0 + 14.0, lone.1)
   expect tab.is_visible("Pithos, note 34")
 }
+
+// The pitch that the trace gives for its note, and the one that it says the voice was lowered from.
+fn traced_pitches(tab: BrowserTab) -> (F64, F64) {
+  [note, seeping, _] = tab.texts(css(".chain p")) else panic("nothing is traced")
+  figures = "{note} {seeping}".words().list().filter_map(word => word.to_float())
+  (figures[0], figures[figures.size - 1])
+}
+
+test "the Pithos's fourth spoonful is seen to lower its voice" {
+  tab = open_piece()
+  go_to(tab, 6, 42)
+  tab.press_in("Pithos jar", "enter")
+  (after, before) = traced_pitches(tab)
+  expect after < before
+}

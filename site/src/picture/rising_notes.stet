@@ -17,7 +17,10 @@ pub view RisingNotes() {
   // a touch from its neighbour's glass.
   for note in @latest key (note.jar, note.number) {
     <Rising note={note}>
-      <circle r="17" fill-opacity={max(0.0, 0.6 - 4.0 * age_at(note, piece.position.time)).round_to(2)}/>
+      <circle
+        r="17"
+        fill-opacity={max(0.0, 0.6 - 4.0 * age_at(note, piece.position.time)).round_to(2)}
+      />
     </Rising>
   }
   for note in @latest key (note.jar, note.number) {
