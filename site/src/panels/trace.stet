@@ -56,13 +56,13 @@ view Chain(found: Cause) {
     <li>
       <h3>"The note"</h3>
       <p>
-        "{@diary.pitch(@note.second).to_fixed(1)} Hz at {hours.clock(@note.second)}, from a hollow of {@line.hollow.with_commas()} ml. Its part at noon is {jars.part(@note.jar, @diary.chord)} Hz."
+        "{@diary.pitch(@note.second).to_fixed(2)} Hz at {hours.clock(@note.second)}, from a hollow of {@line.hollow.with_commas()} ml. Its part at noon is {jars.part(@note.jar, @diary.chord)} Hz."
       </p>
     </li>
     <li>
       <h3>"The spoonful"</h3>
       <p>
-        "{spoonful / gram} ml seeped out between {hours.clock(found.began)} and {hours.clock(@note.second)}. It left {@line.left.with_commas()} ml, and lowered the voice from {@diary.pitch(found.began).to_fixed(1)} Hz."
+        "{spoonful / gram} ml seeped out between {hours.clock(found.began)} and {hours.clock(@note.second)}. It left {@line.left.with_commas()} ml, and lowered the voice from {@diary.pitch(found.began).to_fixed(2)} Hz."
       </p>
     </li>
     <li>

@@ -13,8 +13,8 @@ test "touching a shaded note sounds it, and traces it to the hot air" {
   tab.click(css(`[data-note="Pithos 2"]`))
   expect tab.is_visible("Pithos, note 2")
   expect tab.texts(css(".chain p")) == [
-    "122.5 Hz at 6:20, from a hollow of 3,838 ml. Its part at noon is 120 Hz.",
-    "5 ml seeped out between 6:10 and 6:20. It left 7,162 ml, and lowered the voice from 122.6 Hz.",
+    "122.52 Hz at 6:20, from a hollow of 3,838 ml. Its part at noon is 120 Hz.",
+    "5 ml seeped out between 6:10 and 6:20. It left 7,162 ml, and lowered the voice from 122.60 Hz.",
     "As it dried, it carried off 12 kJ, which cools the room by 0.008 °C.",
   ]
   expect tab.texts(css(".shares span")) == ["The hot air", "5.00 ml", "12.00 kJ"]
