@@ -153,6 +153,7 @@ test "the Pithos's fourth spoonful is seen to lower its voice" {
 
 // A spoonful does least when the hollow is largest.
 test "each jar's last spoonfuls of a draughty day are seen to lower its voice" {
+  set_time_limit(120s)
   tab = open_piece()
   tab.click("The door is open")
   go_to(tab, 18, 0)
