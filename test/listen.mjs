@@ -28,6 +28,14 @@ function tapLoudspeakers() {
   }
 }
 
+// Runs in the tab. A browser may do this while something else has the loudspeakers.
+function refuseSoundOnce() {
+  AudioContext.prototype.resume = () => {
+    delete AudioContext.prototype.resume
+    return Promise.reject(new DOMException("the device is busy", "InvalidStateError"))
+  }
+}
+
 // The amplitude of one pitch. The Hann window keeps its neighbours from leaking in.
 function strength(samples, pitch, rate) {
   let sine = 0, cosine = 0
@@ -111,6 +119,22 @@ await withChromium(process.env.SITE, async openTab => {
     })
 
     await hearSilence(tab)
+  })
+
+  await test("sound that's refused once comes whole at the next try", tapLoudspeakers, async tab => {
+    await tab.click("A note's cause")
+    await tab.run(refuseSoundOnce)
+    await tab.click("Play")
+    await eventually(40, async () => assert.match(await tab.text(".alert"), /^There's no sound/))
+    await tab.click("Pause")
+    await hearSilence(tab)
+    await untilHeard(async () => {
+      await tab.click("Trace the latest note")
+      await tab.click("Stop tracing")
+      await hear(tab, 2, ({ both }) => assert(loudness(both) > 0.01, "there's no note"))
+    })
+
+    assert.equal(await tab.text(".alert"), "")
   })
 
   const lacks = {
