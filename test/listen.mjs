@@ -121,21 +121,34 @@ await withChromium(process.env.SITE, async openTab => {
     await hearSilence(tab)
   })
 
-  await test("sound that's refused once comes whole at the next try", tapLoudspeakers, async tab => {
-    await tab.click("A note's cause")
-    await tab.run(refuseSoundOnce)
-    await tab.click("Play")
-    await eventually(40, async () => assert.match(await tab.text(".alert"), /^There's no sound/))
-    await tab.click("Pause")
-    await hearSilence(tab)
-    await untilHeard(async () => {
-      await tab.click("Trace the latest note")
-      await tab.click("Stop tracing")
-      await hear(tab, 2, ({ both }) => assert(loudness(both) > 0.01, "there's no note"))
-    })
+  // Each has the tab to open, the button that wakes the sound, and the one that tidies up.
+  const wakings = [
+    ["A note's cause", "Play", "Pause"],
+    ["A note's cause", "Trace the latest note", "Stop tracing"],
+    ["Noon and tomorrow", "Hear noon", "A note's cause"],
+  ]
 
-    assert.equal(await tab.text(".alert"), "")
-  })
+  for (const [topic, wake, tidy] of wakings) {
+    await test(`sound that's refused at "${wake}" comes at the next try`, tapLoudspeakers, async tab => {
+      await tab.click(topic)
+      await tab.run(refuseSoundOnce)
+      await tab.click(wake)
+      await eventually(40, async () => assert.match(await tab.text(".alert"), /^There's no sound/))
+      await tab.click(tidy)
+      await hearSilence(tab)
+      await untilHeard(async () => {
+        await tab.click("Trace the latest note")
+        await eventually(40, async () => assert.match(await tab.text("aside h2"), /, note /))
+        const pitch = parseFloat(await tab.text(".chain p"))
+        await tab.click("Stop tracing")
+        await hear(tab, 4, ({ both, rate }) => {
+          assert(strength(both, pitch, rate) > 0.01, "there's no note")
+        })
+      })
+
+      assert.equal(await tab.text(".alert"), "")
+    })
+  }
 
   const lacks = {
     "Web Audio": () => { delete window.AudioContext },
