@@ -11,7 +11,11 @@ pub port Speaker {
   blow(puff: Puff)
 }
 
-pub var is_unavailable = false
+// What a browser lacks is gone for good, but a refusal only lasts until the next try.
+var is_lacking = false
+var is_refused = false
+pub live is_unavailable = @is_lacking or @is_refused
+
 var audio: AudioContext? = none
 var new_sustain: Sustain? = none
 var new_puffs: List<Puff> = []
@@ -40,11 +44,12 @@ action start() {
   }
 
   context = @audio else {
-    @is_unavailable = true
+    @is_lacking = true
     return
   }
 
-  await context.resume() catch _ { @is_unavailable = true }
+  @is_refused = false
+  await context.resume() catch _ { @is_refused = true }
 }
 
 task feed {
@@ -53,7 +58,7 @@ task feed {
   context = @audio else return
   rate = context.sample_rate
   var (node, kept) = await sound.keep(context, () => Synth(rate), Synth.fill, channels: 2) else {
-    @is_unavailable = true
+    @is_lacking = true
     return
   }
 
