@@ -90,6 +90,13 @@ pub fn toggle_door() {
 }
 
 fn rearrange(changed: Room) {
+  claim @today.room(@second) == changed
+  claim every jar: Jar {
+    every earlier in 0..=@second {
+      @today.diary(jar).water(earlier) == (old @today).diary(jar).water(earlier)
+    }
+  }
+
   if changed == @arrangement { return }
   @today.change(@second, changed)
   @topic = :noon

@@ -77,7 +77,12 @@ pub fn Day.is_morning_undisturbed(self) -> Bool {
   @rooms[..minutes_to_noon].all(room => room == @planned)
 }
 
-pub fn Day.is_undisturbed(self) -> Bool { @rooms.all(room => room == @planned) }
+pub fn Day.is_undisturbed(self) -> Bool {
+  // The claims on Undo and on tomorrow rely on this, so it has to cover the night as well.
+  claim result == every minute in 0..=12 * 60 { @rooms[minute] == @planned }
+
+  @rooms.all(room => room == @planned)
+}
 
 pub fn Day.minutes_door_was_open(self, second: Second) -> Int {
   @rooms[..second / 60].count(room => room.is_door_open)

@@ -115,6 +115,12 @@ pub fn Ledger.swelter(self) -> F64 {
   (F64(@temperature - mild_temperature) / F64(dawn_temperature - mild_temperature)).clamp(0.0, 1.0)
 }
 
+// The drone fades with every tenth of a degree, and doesn't just stop.
+pub proof fn cooler_room_swelters_less(cooler: Ledger, warmer: Ledger) {
+  require 300 <= cooler.temperature < warmer.temperature <= 360
+  claim cooler.swelter() < warmer.swelter()
+}
+
 pub data Refill { jar: Jar, today: Int, change: Int, tomorrow: Int }
 
 pub Refill is fields.Fields

@@ -25,6 +25,11 @@ pub fn Playhead.advance(edit self, real_seconds: F64) {
   // It never runs backward, which would sound notes twice, or on past dusk.
   claim if 0.0 <= old @time <= dusk and real_seconds >= 0.0 { old @time <= @time <= dusk }
 
+  // It doesn't stall on the way, so a morning that's played reaches noon.
+  claim if 0.0 <= old @time < noon and 0.001 <= real_seconds <= 1.0 {
+    @time == noon or @time >= old @time + 0.01
+  }
+
   if @time == noon and @rested < noon_rest {
     @rested += real_seconds
     return
