@@ -80,3 +80,12 @@ test "undoing a later day's changes goes back to that day's own room and chord" 
   tab.click("Hear noon")
   expect hummed_pitches() == [120, 180, 240, 240, 300, 300, 360, 420, 480, 480, 600, 840]
 }
+
+test "the days are counted" {
+  tab = open_piece()
+  tab.click("Noon and tomorrow")
+  for number in 2..=4 {
+    tab.click("Begin tomorrow")
+    expect tab.is_visible("Day {number}")
+  }
+}

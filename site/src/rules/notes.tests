@@ -35,3 +35,15 @@ test "the notes are those heard by someone who watches every second" (spot: Spot
 
   expect heard == watched
 }
+
+test "the latest note is the last that was heard, however soon the next is due" (
+  seconds: [Second; 8],
+) {
+  day = Day(room.Room(), :major)
+  for second in seconds {
+    heard = of_all_jars(day, max(0, second - 1_800), second).map(note => note.second)
+
+    // Before any is heard, it's the Matka's first.
+    expect latest(day, Jar.all, second)?.second == (heard.max() else 133)
+  }
+}

@@ -14,3 +14,14 @@ test "a jar that's pushed into another stops beside it" {
 }
 
 expect Spot.nearest(-9_000, 9_000) == Spot { x: 50, depth: 480 }
+
+test "in any room, a jar goes just where it's put unless another is in the way" (
+  moves: [(Jar, Spot); 8],
+) {
+  var room = Room()
+  for (jar, wanted) in moves {
+    is_clear = Jar.all.all(other => other == jar or are_apart(room.spot(other), wanted))
+    room.move(jar, wanted)
+    expect (room.spot(jar) == wanted) == is_clear
+  }
+}
