@@ -36,6 +36,11 @@ pub live tomorrow = @today.next(@next_chord)
 pub live voices = harmony.voices(@today, @second)
 pub live accounts = ledger.of(@today, @whole_minute)
 
+// Tracing a note that today no longer has could panic, or show a cause that never was.
+tested claim if @traced is some(note) {
+  notes.numbered(@today.diary(note.jar), note.number) == note
+}
+
 pub live traced_cause = @traced.map(note => cause.of(@today.diary(note.jar), note))
 
 live sustain = if @is_muted {

@@ -25,6 +25,7 @@ pub type Day {
 pub fn Day.new(planned: Room, chord: Chord) -> Day {
   claim result.chord == chord and result.planned == planned and result.is_morning_undisturbed()
   claim result.is_undisturbed()
+  claim never panics
 
   diaries = Jar.all.map(jar => Diary(jar, chord, planned.place(jar)))
   Day { chord, planned, rooms: List.filled(minutes_to_dusk + 1, planned), diaries }
@@ -52,6 +53,7 @@ pub fn Day.room(self, second: Second) -> Room { @rooms[first_open_minute(second)
 pub fn Day.change(edit self, second: Second, room: Room) {
   claim @room(second) == room and @room(hours.dusk) == room
   claim @is_filled_like(old self)
+  claim never panics
   claim every minute, now in @rooms {
     now == if minute * 60 < second { (old @rooms)[minute] } else { room }
   }

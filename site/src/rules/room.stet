@@ -65,6 +65,7 @@ fn Room.is_free(self, jar: Jar, spot: Spot) -> Bool {
 // neighbours. If there's none close by, it stays where it is.
 pub fn Room.move(edit self, jar: Jar, wanted: Spot) {
   claim every other: Jar { other == jar or @place(other) == old @place(other) }
+  claim never panics
 
   if spots_around(wanted).first_where(spot => @is_free(jar, spot)) is some(spot) {
     @spots[Int(jar)] = spot
