@@ -81,9 +81,11 @@ fn weigh_sources(diary: Diary, note: Note, began: Second) -> List<(Source, Int)>
   weights.map((source, weight) => (source, weight))
 }
 
+// A source whose share rounds to nothing is left out.
 fn as_percentages(weights: [(Source, Int)]) -> List<Share> {
   require weights.sum(entry => entry.1) > 0
   claim result.sum(share => share.percent) == 100
+  claim every share in result { share.percent <= result[0].percent }
 
   spec total = weights.sum(entry => entry.1)
   claim every share in result {
@@ -100,6 +102,8 @@ fn as_percentages(weights: [(Source, Int)]) -> List<Share> {
   ranked = weights.sorted_by(entry => -entry.1)
   percents = apportion(ranked.map(entry => entry.1))
   shares = List.filled_by(ranked.size, at => Share { source: ranked[at].0, percent: percents[at] })
+
+  // Ranking keeps every weight, so each share is still near one of those that were given.
   prove ranked.map(entry => entry.1).sum() == total
   prove every at, share in shares {
     ranked[at].0 == share.source and (100 * ranked[at].1 - share.percent * total).abs() < total
@@ -112,6 +116,7 @@ fn as_percentages(weights: [(Source, Int)]) -> List<Share> {
     }
   }
 
+  // Leaving out the empty shares changes neither the sum nor which comes first.
   prove shares.map(share => share.percent) == percents
   prove shares.sum(share => share.percent) == 100
   prove percents[0] > 0
