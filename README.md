@@ -8,8 +8,30 @@ has been tried only in Chromium.
     stet run --watch      # serves it at http://127.0.0.1:8080
     stet prove            # proves the claims
     stet test             # runs the tests, some of them in Chromium
-    stet test --scripts   # also listens to the built page, with `chromium` or CHROME_PATH
+    stet test --scripts   # also hears and drives the built page, with `chromium` or CHROME_PATH
     stet release          # writes site/dist, which has to be served by https to make sound
+
+## Questions for the owner
+
+The brief doesn't settle these. Please answer the first three before a release.
+
+1. **Should a change erase those that were made later in the day?** It does, with no warning and no
+   way back. Move the Olla at 11:50, go back to 11:30, and open and shut the door: the Olla's move
+   is gone. A change could replace only those to the same jar or the door, but that needs a rule
+   for two jars that then want one spot. "Undo today's changes" can't be taken back either.
+2. **Should the room outlast a reload?** Nothing is saved, so a reload goes back to the first day.
+   The browser could keep the room and the chord, with a button to start afresh.
+3. **Should the drone always be gone at a pure noon?** It follows the thermometer, and is silent from
+   30 °C down. Shaded jars cool the room less, so a day that's filled for the Olla in shade has 12%
+   of the drone left at noon, and one with all twelve in shade about 75%. Fading it by the chord's
+   nearness would clear every pure noon, but it would no longer come from the water's cooling.
+4. **Should a difference that's too small to show be mentioned?** A filling that changes by under a
+   millilitre may be listed with a change of 0 ml. A door that's opened at 11:59 gives "12 jars
+   miss", with every needle at 0 and 0.0 wobbles a second. Hiding these would call a noon pure that
+   isn't quite.
+5. **Should a note that's mostly sunlight always point to a pane?** Its colour and its ray go to its
+   largest single source. The Surahi's first note is 58% sunlight, but through two panes, so it's
+   brown and has no ray, though both panes are listed. The panes could count together instead.
 
 ## How to use it
 
@@ -32,7 +54,7 @@ has been tried only in Chromium.
 - A disturbance never alters the water that a jar held up to that second. It counts from the next
   whole minute, and replaces any that came later.
 - Whatever is done, no jar overflows or runs dry, no hollow shrinks, no voice rises or leaves the
-  range from 80 to 2,000 Hz, and no jar stands in another.
+  range from 80 to 2,000 Hz, and any two jars are far enough apart for their bellies to clear.
 - A jar's pitch follows from the water that's in it. The hums and the notes that are made for the
   synthesizer have that pitch, and so do the ledger and the voices that the forecast shows.
 - Each jar has one note for each 5 ml that it loses, in the second that it finishes losing it.
@@ -40,26 +62,33 @@ has been tried only in Chromium.
   each jar, what's left and what's sweated make what was poured, the water and the hollow make the
   whole jar, and the notes and the warmth follow from what's sweated. What's left is within 1 ml of
   the water that sets the pitch. The totals are the sums of the rows, and the room's cooling comes
-  from the total that's sweated. The drone's level is zero just when that room is at 30 °C or less.
-- A note's causes add up to its whole spoonful, and the largest comes first. Each of them drew on
-  that jar in the minutes since its previous note, and the draught draws only when the door is open.
+  from the total that's sweated. The drone's level falls with each tenth of a degree from 36 °C,
+  and is zero just when that room is at 30 °C or less.
+- A note's causes add up to its whole spoonful. Each of them drew some water from that jar in the
+  minutes since its previous note, and the draught draws only when the door is open. The one that
+  weighed most comes first, and rounding moves no share by a whole hundredth. Weighing them is only
+  tested.
 - The list of fresh fillings has each jar whose filling differs tomorrow, once, and no other. Its
   figures are the two days' real fillings, rounded down to millilitres, and their difference.
-- Playing never steps over noon, runs backward or goes past dusk, however slow a frame is.
+- A step of the playhead never passes over noon, runs backward or goes past dusk, however slow a
+  frame is. In the morning, any step of a millisecond to a second brings noon nearer. That the page
+  keeps taking those steps is only tested.
+- Filling a day, moving a jar in the room and recording a disturbance never panic.
 
 **Where the proofs stop.** They end at the values that are handed to the views and the loudspeaker.
 No claim says which day and second a view asks for, what it draws, or what's heard. They're about
 calls that return, and those on the page's state rest on Stet's experimental model of a page.
 
 **Checked at run time.** An index or a `require` that isn't proved is checked as it runs, and panics
-if it fails. For instance, a note that's traced has to have drawn some water. That nothing panics is
-only tested.
+if it fails. For instance, a note that's traced has to have drawn some water. That the notes, the
+trace, the ledger, the sound and the views don't panic is only tested.
 
 **Only tested:**
 
 - Which pane lights a jar, how much it makes the jar sweat, and that the picture agrees.
 - How much warmth the walls and the door let in, and the tempo.
-- That each of a note's shares is within a hundredth of a spoonful of a count of each milligram.
+- That each of a note's shares is within a hundredth of a spoonful of a count of each milligram,
+  that no other shares that add up are nearer, and that a traced note is always one of today's.
 - That the page shows and forecasts the right day. It's compared with a plain model through several
   days of moving, undoing and going back. Another test checks that noon sounds as it was forecast.
 - What the page sends to the synthesizer: each note once, and none of the present's over a forecast.
@@ -68,8 +97,9 @@ only tested.
   heard, and that the drone fades.
 - That the sound gets out. test/listen.mjs records what the built page sends to Chromium's
   loudspeakers, and finds the drone, the pure chord, a note and silence. It also tries the warning
-  that there's no sound. Nobody has judged the mix by ear.
-- All that's drawn or written on the page, and its controls.
+  that there's no sound, and a browser that refuses it once. Nobody has judged the mix by ear.
+- All that's drawn or written on the page, and its controls, including that a jar goes where it's
+  put. test/carry.mjs tries a mouse button whose release is lost.
 
 ## What was decided where the brief is silent
 
@@ -78,13 +108,10 @@ only tested.
   shade each other, and sweat no slower when they're emptier or the room is cooler.
 - Between notes, each jar hums at its pitch. That hum is what wobbles, and it's the noon chord. The
   wobble that's shown is the fastest between two jars on the same part, or an octave apart.
-- A note in the shade has no pane, and is traced to the hot air or the door's draught. Its shares are
-  rounded so that they add up, which isn't always to the nearest hundredth.
-- A filling that changes by less than a millilitre is still listed, though its change may read 0 ml.
-- The drone follows the thermometer, and is silent from 30 °C down. If you leave most of the jars in
-  shade they cool the room less, so some drone is left at noon.
-- A change counts from the next whole minute. Going back replays your changes, and a new change
-  replaces any that came later. Nothing is saved when the page is reloaded.
+- A note in the shade has no pane, and is traced to the hot air or the door's draught. A note's
+  shares are the nearest hundredths that add up.
+- A change counts from the next whole minute, and going back replays your changes.
+- One jar is carried at a time, so a second finger can't pick up another.
 
 ## The code
 
