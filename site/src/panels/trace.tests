@@ -157,12 +157,11 @@ test "each jar's last spoonfuls of a draughty day are seen to lower its voice" {
   tab = open_piece()
   tab.click("The door is open")
   go_to(tab, 18, 0)
-  for jar in jars.Jar.all {
-    tab.press_in("{jar.title} jar", "enter")
-    for _ in 0..10 {
-      (after, before) = traced_pitches(tab)
-      tab.click("Earlier note")
-      expect after < before and traced_pitches(tab).0 == before
-    }
+  jar = each(jars.Jar.all)
+  tab.press_in("{jar.title} jar", "enter")
+  for _ in 0..10 {
+    (after, before) = traced_pitches(tab)
+    tab.click("Earlier note")
+    expect after < before and traced_pitches(tab).0 == before
   }
 }
