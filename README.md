@@ -11,28 +11,6 @@ has been tried only in Chromium.
     stet test --scripts   # also hears and drives the built page, with `chromium` or CHROME_PATH
     stet release          # writes site/dist, which has to be served by https to make sound
 
-## Questions for the owner
-
-The brief doesn't settle these. Please answer the first three before a release.
-
-1. **Should a change erase those that were made later in the day?** It does, with no warning and no
-   way back. Move the Olla at 11:50, go back to 11:30, and open and shut the door: the Olla's move
-   is gone. A change could replace only those to the same jar or the door, but that needs a rule
-   for two jars that then want one spot. "Undo today's changes" can't be taken back either.
-2. **Should the room outlast a reload?** Nothing is saved, so a reload goes back to the first day.
-   The browser could keep the room and the chord, with a button to start afresh.
-3. **Should the drone always be gone at a pure noon?** It follows the thermometer, and is silent from
-   30 °C down. Shaded jars cool the room less, so a day that's filled for the Olla in shade has 12%
-   of the drone left at noon, and one with all twelve in shade about 75%. Fading it by the chord's
-   nearness would clear every pure noon, but it would no longer come from the water's cooling.
-4. **Should a difference that's too small to show be mentioned?** A filling that changes by under a
-   millilitre may be listed with a change of 0 ml. A door that's opened at 11:59 gives "12 jars
-   miss", with every needle at 0 and 0.0 wobbles a second. Hiding these would call a noon pure that
-   isn't quite.
-5. **Should a note that's mostly sunlight always point to a pane?** Its colour and its ray go to its
-   largest single source. The Surahi's first note is 58% sunlight, but through two panes, so it's
-   brown and has no ray, though both panes are listed. The panes could count together instead.
-
 ## How to use it
 
 - **Play.** The morning takes 141 seconds. It slows to a rest on noon, and the afternoon unravels.
@@ -42,7 +20,44 @@ The brief doesn't settle these. Please answer the first three before a release.
 - **Drag a jar** (or use the arrow keys), **or open the door.** The page shows what noon will now
   be, lets you hear it, and works out tomorrow's fillings, for any of four chords.
 
-## The rules that it keeps
+## The owner's rules
+
+**Changes**
+
+- A change counts from the next whole minute. Moving a jar replaces only that jar's later moves, and
+  opening or shutting the door only the door's later changes. All else happens at its own minute.
+- A jar is set down only where it clears every other jar for the rest of the day. Otherwise it
+  slides round, or stays. If a later move is what's in the way, the page names that jar and its time.
+- Redo takes back "Undo today's changes", until the room is next changed, another day begins, or the
+  page is reloaded.
+
+**What's kept**
+
+- The browser keeps the day's number, the room and chord that today was filled for, today's changes,
+  and tomorrow's chord. The page reopens on that day, paused at 6:00, with the same notes, noon and
+  fresh fillings.
+- "Start afresh" asks first, and then goes back to Day 1 as it first was.
+- If what's kept can't be read, or breaks a rule of the room, the page opens on Day 1 and says so.
+  If the browser refuses to keep anything, the piece still works, and says so.
+- Two tabs don't disturb each other's day. The one that was changed last is kept, whole.
+
+**The drone** is full at 36 °C, and falls evenly to silence at 30 °C, or at the noon temperature of
+the undisturbed day that the jars were filled for, if that's warmer. A disturbance doesn't move that
+mark. So it's gone at every undisturbed noon.
+
+**What's shown**
+
+- A difference that's too small to show is said in words, and such a noon isn't called pure. A
+  filling changes by "under 1 ml", a needle reads "<1", the jars miss by "less than a cent" if every
+  stray needle does, and the forecast's wobble is "less than 0.1". The page says what a cent is.
+- A note's colour and ray go to its largest single source, even if two panes together weigh more.
+  Its shares are the nearest hundredths that add up.
+- On a narrow screen, a line under the picture gives the traced note's jar and chief source, and
+  another noon's verdict. Each leads to the rest. Nothing shifts under a finger that carries a jar.
+- At dusk, Play reads "Replay today", and has "Begin tomorrow" next to it.
+- The ledger counts up to the start of the minute on the clock, and says so.
+
+## What's proved and what's tested
 
 **Proved,** for every arrangement of the room and every chord:
 
@@ -108,9 +123,7 @@ trace, the ledger, the sound and the views don't panic is only tested.
   shade each other, and sweat no slower when they're emptier or the room is cooler.
 - Between notes, each jar hums at its pitch. That hum is what wobbles, and it's the noon chord. The
   wobble that's shown is the fastest between two jars on the same part, or an octave apart.
-- A note in the shade has no pane, and is traced to the hot air or the door's draught. A note's
-  shares are the nearest hundredths that add up.
-- A change counts from the next whole minute, and going back replays your changes.
+- A note in the shade has no pane, and is traced to the hot air or the door's draught.
 - One jar is carried at a time, so a second finger can't pick up another.
 
 ## The code
