@@ -15,6 +15,29 @@ pub fn go_to(tab: BrowserTab, hour: Int, minute: Int) {
 
 pub fn clock(tab: BrowserTab) -> Text { tab.texts(css(".clock"))[0] }
 
+pub fn foot(tab: BrowserTab, name: Str) -> Text? { tab.attribute(css("#jar-{name}"), "transform") }
+
+pub fn is_door_open(tab: BrowserTab) -> Bool {
+  tab.attribute("The door is open", "aria-checked") == "true"
+}
+
+// Opens the door at 10:00, and then goes back to move the Kendi at 8:00.
+pub fn change_door_then_kendi(tab: BrowserTab) {
+  go_to(tab, 10, 0)
+  tab.click("The door is open")
+  go_to(tab, 8, 0)
+  tab.press_in("Kendi jar", "left")
+}
+
+pub fn expect_noon_of_door_and_kendi(tab: BrowserTab) {
+  expect tab.texts(css(".forecast h2")) == ["Noon will be sour"]
+  expect tab.has_text(css(".forecast"), "wobbles 9.3 times a second")
+  cents = tab.texts(css(".cents"))
+  expect cents[9] == "−39" and cents[0] == "−7"
+  fillings = tab.texts(css(".refills td")).chunks(4).map(row => "{row[0]} {row[3]}")
+  expect fillings.size == 12 and fillings[9] == "Kendi 4,218 ml" and fillings[0] == "Pithos 7,274 ml"
+}
+
 // Tests listen by reading the calls that this has had.
 pub data SilentSpeaker {}
 

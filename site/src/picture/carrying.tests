@@ -1,10 +1,11 @@
 import test_tabs { BrowserTab, css, wait }
 import ../audio/speaker { Speaker }
-import ../helpers { SilentSpeaker, go_to, open_piece }
+import ../helpers {
+  SilentSpeaker, change_door_then_kendi, expect_noon_of_door_and_kendi, foot, go_to, is_door_open,
+  open_piece,
+}
 
 with test_tabs, Speaker = SilentSpeaker {}
-
-fn foot(tab: BrowserTab, name: Str) -> Text? { tab.attribute(css("#jar-{name}"), "transform") }
 
 // Points at a place in the picture's own units.
 fn point(tab: BrowserTab, x: F64, y: F64) { tab.point_at(css(".room"), x, y) }
@@ -158,4 +159,34 @@ test "no shortcut moves a jar or traces it" {
   expect foot(tab, "olla") == "translate(405 496.75)" and tab.is_visible("Every note has a cause")
   tab.press(key)
   expect not tab.is_visible("Every note has a cause")
+}
+
+test "moving a jar doesn't stop the door from opening later" {
+  tab = open_piece()
+  change_door_then_kendi(tab)
+  go_to(tab, 9, 59)
+  expect not is_door_open(tab)
+  go_to(tab, 10, 0)
+  expect is_door_open(tab)
+  expect_noon_of_door_and_kendi(tab)
+}
+
+test "a jar's later move outlasts the door's changes, and is replaced by its own earlier one" {
+  tab = open_piece()
+  go_to(tab, 11, 50)
+  tab.press_in("Olla jar", "down")
+  go_to(tab, 11, 30)
+  for _ in 0..2 { tab.click("The door is open") }
+  go_to(tab, 11, 49)
+  expect foot(tab, "olla") == "translate(405 496.75)"
+  go_to(tab, 11, 50)
+  expect foot(tab, "olla")?.starts_with("translate(405 509.95") == true
+  expect tab.texts(css(".refills td")) == ["Olla", "5,254 ml", "−21 ml", "5,233 ml"]
+
+  go_to(tab, 9, 0)
+  tab.press_in("Olla jar", "up")
+  go_to(tab, 11, 50)
+  expect foot(tab, "olla") == "translate(405 483.55)"
+  expect tab.texts(css(".stray .cents")) == ["−8"]
+    and tab.texts(css(".refills td"))[3] == "5,273 ml"
 }
