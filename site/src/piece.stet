@@ -83,12 +83,24 @@ pub fn trace_latest(among: [Jar]) {
 pub fn stop_tracing() { @traced = none }
 
 pub fn move_jar(jar: Jar, to: Spot) {
+  claim every time: Second {
+    every other: Jar {
+      other == jar or @today.room(time).place(other) == (old @today).room(time).place(other)
+    }
+  }
+
   var changed = copy @arrangement
   changed.move(jar, to)
   rearrange(changed)
 }
 
 pub fn toggle_door() {
+  claim every time: Second {
+    every jar: Jar {
+      @today.room(time).spot(jar) == (old @today).room(time).spot(jar)
+    }
+  }
+
   var changed = copy @arrangement
   changed.is_door_open = not changed.is_door_open
   rearrange(changed)

@@ -3,6 +3,7 @@
 import random
 import test_tabs { BrowserTab, css, wait }
 import ./helpers { SilentSpeaker, go_to, hummed_pitches, open_piece, puffs }
+import ./rules/room { Place }
 import ./rules/sweat
 
 with test_tabs, Speaker = SilentSpeaker {}
@@ -10,21 +11,59 @@ with test_tabs, Speaker = SilentSpeaker {}
 data Model {
   chord: Chord = :major,
   chosen: Chord = :major,
-  planned: Room = Room(),
-  // Each has the minute that it counts from, and the latest that's been made wins.
-  changes: List<(Int, Room)> = [],
+  planned: List<Place> = Jar.all.map(jar => Room().place(jar)),
+  // Each has the minute that it counts from. For one jar, or the door, the last that was made wins.
+  moves: List<(Int, Jar, Spot)> = [],
+  swings: List<(Int, Bool)> = [],
   minute: Int = 0,
 }
 
-fn Model.room(self, minute: Int) -> Room {
-  @changes.last_where(change => change.0 <= minute).map(change => change.1) else @planned
+fn Model.place(self, jar: Jar, minute: Int) -> Place {
+  var place = @planned[Int(jar)]
+  for (from, moved, spot) in @moves {
+    if from <= minute and moved == jar { place.spot = spot }
+  }
+
+  for (from, is_open) in @swings {
+    if from <= minute { place.is_door_open = is_open }
+  }
+
+  place
+}
+
+fn Model.is_disturbed(self) -> Bool {
+  for minute in 0..=720 {
+    if Jar.all.map(jar => @place(jar, minute)) != @planned { return true }
+  }
+
+  false
+}
+
+fn Model.is_clear(self, jar: Jar, spot: Spot, last_minute: Int) -> Bool {
+  for minute in @minute..=last_minute {
+    for other in Jar.all {
+      taken = @place(other, minute).spot
+      gap = max((taken.x - spot.x).abs(), (taken.depth - spot.depth).abs())
+      if other != jar and gap < 92 { return false }
+    }
+  }
+
+  true
+}
+
+fn Model.nudge(edit self, jar: Jar) {
+  from = @place(jar, @minute).spot
+  near = room.spots_around(Spot.nearest(from.x, from.depth + 24))
+
+  // A jar that's against a wall or a neighbour stays, whatever happens later.
+  if near.first_where(spot => @is_clear(jar, spot, @minute)) == from { return }
+  to = near.first_where(spot => @is_clear(jar, spot, 720)) else return
+  if to != from { @moves.push((@minute, jar, to)) }
 }
 
 fn Model.lost(self, jar: Jar, minutes: Int) -> Int {
   var lost = 0
-  for minute in 0..minutes {
-    lost += sweat.in_minute(jar, @room(minute).place(jar), minute)
-  }
+  for minute in 0..minutes { lost += sweat.in_minute(jar, @place(jar, minute), minute) }
 
   lost
 }
@@ -39,7 +78,7 @@ fn Model.pitch(self, jar: Jar, lost: Int) -> F64 {
 }
 
 fn Model.next_day(self) -> Model {
-  Model { chord: @chosen, chosen: @chosen, planned: @room(720) }
+  Model { chord: @chosen, chosen: @chosen, planned: Jar.all.map(jar => @place(jar, 720)) }
 }
 
 // With few times, a change often lands before, on or after an earlier one.
@@ -48,25 +87,19 @@ const minutes_visited = [0, 97, 359, 360, 500, 720]
 type Deed = door | nudge(Jar) | undo | choose(Chord) | begin | look
 
 fn perform(tab: BrowserTab, edit model: Model, deed: Deed) {
-  var changed = model.room(model.minute)
   match deed {
     :door => {
       tab.click("The door is open")
-      changed.is_door_open = not changed.is_door_open
-      model.changes.push((model.minute, changed))
+      model.swings.push((model.minute, not model.place(:olla, model.minute).is_door_open))
     }
     :nudge(jar) => {
       tab.press_in("{jar.title} jar", "down")
-      from = changed.spot(jar)
-      changed.move(jar, Spot.nearest(from.x, from.depth + 24))
-      if changed != model.room(model.minute) { model.changes.push((model.minute, changed)) }
+      model.nudge(jar)
     }
     :undo => {
-      is_disturbed =
-        List.filled_by(721, minute => model.room(minute)).any(it => it != model.planned)
-      expect tab.is_enabled("Undo today's changes") == is_disturbed
-      if is_disturbed { tab.click("Undo today's changes") }
-      model.changes = []
+      expect tab.is_enabled("Undo today's changes") == model.is_disturbed()
+      if model.is_disturbed() { tab.click("Undo today's changes") }
+      model = Model { ..model, moves: [], swings: [] }
     }
     :choose(chord) => {
       tab.type("Tomorrow's chord", chord.name)
@@ -126,7 +159,7 @@ test "after a disturbance, each spoonful is heard once, at its pitch and from it
   wait(12s)
   for jar in Jar.all {
     // No two jars share both their side and their range of pitch.
-    pan = 0.15 + 0.0007 * F64(model.room(720).spot(jar).x)
+    pan = 0.15 + 0.0007 * F64(model.place(jar, 720).spot.x)
     (first, last) = (model.lost(jar, 690) / 5_000 + 1, model.lost(jar, 720) / 5_000)
     near = model.pitch(jar, first * 5_000)
     heard = puffs()

@@ -72,7 +72,8 @@ pub fn Room.move(edit self, jar: Jar, wanted: Spot) {
   }
 }
 
-fn spots_around(centre: Spot) -> List<Spot> {
+// The spots that a jar may slide to, with the nearest first.
+pub fn spots_around(centre: Spot) -> List<Spot> {
   reach = 8 * elbow_room.ceil_div(8)
   var steps = List<(Int, Int)>()
   for across in -reach..=reach by 8 {
