@@ -83,39 +83,20 @@ pub fn trace_latest(among: [Jar]) {
 pub fn stop_tracing() { @traced = none }
 
 pub fn move_jar(jar: Jar, to: Spot) {
-  claim every time: Second {
-    every other: Jar {
-      other == jar or @today.room(time).place(other) == (old @today).room(time).place(other)
-    }
-  }
+  claim @today.differs_only_in_jar(old @today, jar) and @today.has_same_past(old @today, @second)
 
-  var changed = copy @arrangement
-  changed.move(jar, to)
-  rearrange(changed)
+  if @today.move_jar(@second, jar, to) { follow_disturbance() }
 }
 
 pub fn toggle_door() {
-  claim every time: Second {
-    every jar: Jar {
-      @today.room(time).spot(jar) == (old @today).room(time).spot(jar)
-    }
-  }
+  claim @today.differs_only_in_door(old @today) and @today.has_same_past(old @today, @second)
+  claim @today.room(@second).is_door_open != (old @today).room(@second).is_door_open
 
-  var changed = copy @arrangement
-  changed.is_door_open = not changed.is_door_open
-  rearrange(changed)
+  @today.toggle_door(@second)
+  follow_disturbance()
 }
 
-fn rearrange(changed: Room) {
-  claim @today.room(@second) == changed
-  claim every jar: Jar {
-    every earlier in 0..=@second {
-      @today.diary(jar).water(earlier) == (old @today).diary(jar).water(earlier)
-    }
-  }
-
-  if changed == @arrangement { return }
-  @today.change(@second, changed)
+fn follow_disturbance() {
   @topic = :noon
 
   // A note that was still to come may never happen now.

@@ -9,6 +9,12 @@ fn first_after(diary: Diary, second: Second) -> Cause {
   of(diary, notes.between(diary, second, hours.dusk)[0])
 }
 
+fn put(edit diary: Diary, from: hours.Minute, place: Place) {
+  var places = copy diary.places
+  places[from..].fill(place)
+  diary.change(places)
+}
+
 test "a shaded note is all the hot air's doing" {
   cause = first_after(Diary(:olla, :major, shade), 800)
   expect (cause.began, cause.note.second) == (756, 1_512)
@@ -24,8 +30,8 @@ test "a note remembers the sun that its jar has since been taken out of" {
   var olla = Diary(:olla, :major, shade)
 
   // By minute 353 it has lost 141 mg of a spoonful, and a minute of sun takes 3,397 more.
-  olla.change(353, noon_sun)
-  olla.change(354, shade)
+  put(edit olla, 353, noon_sun)
+  put(edit olla, 354, shade)
   cause = first_after(olla, 353 * 60)
   expect cause.shares[0] == Share { source: :sun(:pearl), percent: 60 }
   expect cause.spot(olla) == noon_sun.spot
@@ -50,7 +56,7 @@ test "every note has a cause, and its shares match a slow count" (
   from: hours.Minute,
 ) {
   var olla = Diary(:olla, :major, first)
-  olla.change(from, second)
+  put(edit olla, from, second)
   for note in notes.between(olla, 0, hours.dusk) {
     cause = of(olla, note)
     expect olla.places[max(cause.began - 1, 0) / 60..=note.minute()].any(

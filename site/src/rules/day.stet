@@ -1,9 +1,9 @@
-// A whole day of the piece, from dawn to dusk. What's still to come is worked out as if the room
-// stayed as it is, so a forecast of noon and noon itself are the same numbers.
+// A whole day of the piece, from dawn to dusk. What's still to come is worked out from the changes
+// made so far, so a forecast of noon and noon itself are the same numbers.
 import ./diary { Diary }
 import ./hours { Second, minutes_to_dusk, minutes_to_noon }
 import ./jars { Chord, Jar, jar_count }
-import ./room { Room }
+import ./room { Place, Room, Spot }
 
 pub type Day {
   pub readonly chord: Chord,
@@ -49,27 +49,77 @@ fn first_open_minute(second: Second) -> Int { second.ceil_div(60) }
 
 pub fn Day.room(self, second: Second) -> Room { @rooms[first_open_minute(second)] }
 
-// Rearranges the room for the rest of the day.
-pub fn Day.change(edit self, second: Second, room: Room) {
-  claim @room(second) == room and @room(hours.dusk) == room
-  claim @is_filled_like(old self)
+// Sets a jar down for the rest of the day, as near as it can be to the spot that's wanted. Returns
+// false if it stays where it is, and then its later moves stand too.
+pub fn Day.move_jar(edit self, second: Second, jar: Jar, wanted: Spot) -> Bool {
+  claim @differs_only_in_jar(old self, jar) and @has_same_past(old self, second)
+  claim result == (@room(second).spot(jar) != old @room(second).spot(jar))
+  claim if result {
+    every later in second..=hours.dusk { @room(later).spot(jar) == @room(second).spot(jar) }
+  } else {
+    identical(self, old self)
+  }
+
   claim never panics
-  claim every minute, now in @rooms {
-    now == if minute * 60 < second { (old @rooms)[minute] } else { room }
-  }
-
-  // Nothing that has been heard is altered, so the afternoon is too late to spoil noon.
-  claim every jar: Jar {
-    every earlier in 0..=second {
-      @diary(jar).water(earlier) == (old self).diary(jar).water(earlier)
-    }
-  }
-
-  claim if second >= hours.noon { @is_morning_undisturbed() == old @is_morning_undisturbed() }
 
   from = first_open_minute(second)
-  @rooms[from..].fill(room)
-  for edit diary in @diaries { diary.change(from, room.place(diary.jar)) }
+  here = @rooms[from].spot(jar)
+
+  // A jar that's pushed against a wall or a neighbour stays, even if its spot is taken later.
+  if room.nearest_free([@rooms[from]], jar, wanted) == here { return false }
+  spot = room.nearest_free(@rooms[from..], jar, wanted) else return false
+  if spot == here { return false }
+
+  for edit later in @rooms[from..] { later.put(jar, spot) }
+  @diaries[Int(jar)].change(places(@rooms, jar))
+  true
+}
+
+// Opens or shuts the door for the rest of the day.
+pub fn Day.toggle_door(edit self, second: Second) {
+  claim @differs_only_in_door(old self) and @has_same_past(old self, second)
+  claim every later in second..=hours.dusk {
+    @room(later).is_door_open != old @room(second).is_door_open
+  }
+
+  claim never panics
+
+  from = first_open_minute(second)
+  is_open = not @rooms[from].is_door_open
+  for edit later in @rooms[from..] { later.is_door_open = is_open }
+  for edit diary in @diaries { diary.change(places(@rooms, diary.jar)) }
+}
+
+// What a jar feels in each minute of the day.
+fn places(rooms: [Room], jar: Jar) -> List<Place> {
+  rooms[..minutes_to_dusk].map(room => room.place(jar))
+}
+
+// A jar's place includes the door, so this covers that too.
+pub spec fn Day.differs_only_in_jar(self, before: Day, jar: Jar) -> Bool {
+  every minute, now in @rooms {
+    every other: Jar {
+      other == jar or now.place(other) == before.rooms[minute].place(other)
+    }
+  }
+}
+
+pub spec fn Day.differs_only_in_door(self, before: Day) -> Bool {
+  every minute, now in @rooms {
+    every jar: Jar { now.spot(jar) == before.rooms[minute].spot(jar) }
+  }
+}
+
+// Nothing that has been heard is altered, so the afternoon is too late to spoil noon.
+pub spec fn Day.has_same_past(self, before: Day, second: Second) -> Bool {
+  @is_filled_like(before)
+    and every minute, now in @rooms { minute * 60 >= second or now == before.rooms[minute] }
+    and every jar: Jar {
+      every earlier in 0..=second {
+        @diary(jar).water(earlier) == before.diary(jar).water(earlier)
+      }
+    }
+    and (second < hours.noon or @is_morning_undisturbed() == before.is_morning_undisturbed())
 }
 
 pub fn Day.is_morning_undisturbed(self) -> Bool {

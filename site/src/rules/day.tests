@@ -1,5 +1,3 @@
-import ./room { Spot }
-
 fn noon_pitches(day: Day) -> List<F64> { day.diaries.map(diary => diary.pitch(hours.noon)) }
 
 const major: List<F64> = [120, 180, 240, 240, 300, 300, 360, 360, 480, 480, 600, 720]
@@ -19,9 +17,8 @@ test "a jar that's shaded all morning is filled for the hot air alone" {
 }
 
 test "a jar that's moved into the sun is flat at noon, and the others stay true" {
-  var day = Day(Room(), :major), room = Room()
-  room.move(:amphora, Spot { x: 300, depth: 250 })
-  day.change(3_600, room)
+  var day = Day(Room(), :major)
+  expect day.move_jar(3_600, :amphora, Spot { x: 300, depth: 250 })
   var pitches = noon_pitches(day)
   expect pitches[3] < 230.0
   pitches[3] = 240.0
@@ -30,16 +27,53 @@ test "a jar that's moved into the sun is flat at noon, and the others stay true"
 
 data Meddling { second: Second, jar: Jar, spot: Spot, is_door_open: Bool }
 
+fn meddle(edit day: Day, meddling: Meddling) {
+  _ = day.move_jar(meddling.second, meddling.jar, meddling.spot)
+  if day.room(meddling.second).is_door_open != meddling.is_door_open {
+    day.toggle_door(meddling.second)
+  }
+}
+
 test "meddling never alters the past, and tomorrow is pure again" (meddlings: [Meddling; 3]) {
   var day = Day(Room(), :major)
   for meddling in meddlings {
-    var room = day.room(meddling.second)
-    room.move(meddling.jar, meddling.spot)
-    room.is_door_open = meddling.is_door_open
     before = day.diaries.map(diary => diary.water(meddling.second))
-    day.change(meddling.second, room)
+    meddle(edit day, meddling)
     expect day.diaries.map(diary => diary.water(meddling.second)) == before
   }
 
   expect noon_pitches(day.next(:major)) == major
+}
+
+const corner = Spot { x: 950, depth: 480 }
+
+test "a jar slides round a spot that's taken later, even for a minute or only for the night" {
+  var day = Day(Room(), :major)
+  taken_at = each(3_660, hours.dusk)
+  expect day.move_jar(taken_at, :olla, corner)
+  if taken_at < hours.dusk {
+    expect day.move_jar(taken_at + 60, :olla, Room().spot(:olla))
+  }
+
+  expect day.move_jar(3_600, :kendi, corner)
+  expect day.room(3_600).spot(:kendi) == Spot { x: 854, depth: 480 }
+  expect day.room(taken_at).spot(:olla) == corner
+}
+
+test "a jar that's pushed against the wall stays, and keeps its later move" {
+  var day = Day(Room(), :major)
+  expect day.move_jar(0, :olla, corner) and day.move_jar(7_200, :olla, Room().spot(:olla))
+  expect day.move_jar(7_200, :kendi, corner) and day.room(7_200).spot(:kendi) == corner
+  before = copy day
+  expect not day.move_jar(3_600, :olla, corner) and day == before
+}
+
+test "a jar stays if everywhere near is taken at some later time" {
+  var day = Day(Room(), :major)
+  for index, (x, depth) in [(950, 480), (860, 480), (950, 390), (870, 430), (870, 380)] {
+    expect day.move_jar(7_200 + 60 * index, :olla, Spot { x, depth })
+  }
+
+  before = copy day
+  expect not day.move_jar(3_600, :kendi, corner) and day == before
 }

@@ -67,18 +67,19 @@ pub fn Diary.new(jar: Jar, chord: Chord, planned: Place) -> Diary {
   Diary { jar, chord, planned, filling: filling_for(jar, chord, planned), places, losses }
 }
 
-// Puts the jar in a new place for the rest of the day.
-pub fn Diary.change(edit self, from: Int, place: Place) {
-  require 0 <= from <= minutes_to_dusk
-  claim identical(self, Diary { ..old self, places: @places, losses: @losses })
-  claim every minute, now in @places {
-    now == if minute < from { (old @places)[minute] } else { place }
+// Gives the jar a new place for each minute of the day.
+pub fn Diary.change(edit self, take places: List<Place>) {
+  require places.size == minutes_to_dusk
+  claim identical(self, Diary { ..old self, places, losses: @losses })
+
+  // The losses stay as they were until the places differ.
+  claim every minute in 0..=minutes_to_dusk {
+    if every earlier in 0..minute { @places[earlier] == (old @places)[earlier] } {
+      @losses[minute] == (old @losses)[minute]
+    }
   }
 
-  claim every minute in 0..=from { @losses[minute] == (old @losses)[minute] }
-
-  if @places[from..].all(other => other == place) { return }
-  @places[from..].fill(place)
+  @places = places
   @losses = tally(@jar, @places)
 }
 

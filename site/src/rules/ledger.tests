@@ -22,10 +22,9 @@ test "the room swelters at dawn, is mild by noon, and heats up again" {
 }
 
 test "two hours of an open door warm the room by 0.6 degrees" {
-  var day = Day(Room(), :major), room = Room()
-  room.is_door_open = true
-  day.change(3_600, room)
-  day.change(10_800, Room())
+  var day = Day(Room(), :major)
+  day.toggle_door(3_600)
+  day.toggle_door(10_800)
   expect of(day, hours.noon).warmed == 10 + 6
 }
 

@@ -53,7 +53,7 @@ pub fn Room.place(self, jar: Jar) -> Place {
   Place { spot: @spot(jar), is_door_open: @is_door_open }
 }
 
-fn Room.is_free(self, jar: Jar, spot: Spot) -> Bool {
+pub fn Room.is_free(self, jar: Jar, spot: Spot) -> Bool {
   for other in 0..jar_count {
     if other != Int(jar) and not are_apart(@spots[other], spot) { return false }
   }
@@ -61,15 +61,25 @@ fn Room.is_free(self, jar: Jar, spot: Spot) -> Bool {
   true
 }
 
-// Sets a jar down at the free spot nearest to the one that's wanted, so that it slides round its
-// neighbours. If there's none close by, it stays where it is.
-pub fn Room.move(edit self, jar: Jar, wanted: Spot) {
+pub fn Room.put(edit self, jar: Jar, spot: Spot) {
+  proved require @is_free(jar, spot)
+  claim @spot(jar) == spot and @is_door_open == old @is_door_open
   claim every other: Jar { other == jar or @place(other) == old @place(other) }
   claim never panics
 
-  if spots_around(wanted).first_where(spot => @is_free(jar, spot)) is some(spot) {
-    @spots[Int(jar)] = spot
+  @spots[Int(jar)] = spot
+}
+
+// The spot nearest to the one that's wanted that's free in all of these rooms, so that a jar slides
+// round its neighbours. There may be none close by.
+pub fn nearest_free(rooms: [Room], jar: Jar, wanted: Spot) -> Spot? {
+  claim if result is some(spot) {
+    every room in rooms { room.is_free(jar, spot) }
   }
+
+  claim never panics
+
+  spots_around(wanted).first_where(spot => rooms.all(room => room.is_free(jar, spot)))
 }
 
 // The spots that a jar may slide to, with the nearest first.
