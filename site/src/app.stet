@@ -1,3 +1,4 @@
+import widgets/toasts
 import ./audio/speaker { BrowserSpeaker, Speaker }
 import ./panels/accounts { Accounts }
 import ./panels/score { Score }
@@ -22,5 +23,6 @@ view Page() {
     </div>
     <Sidebar/>
     <Accounts/>
+    <toasts.ToastList/>
   </main>
 }

@@ -1,8 +1,9 @@
 // The state of the performance, and everything that a listener can do to it.
+import widgets/toasts
 import ./audio/mix
 import ./audio/speaker { Speaker }
 import ./rules/cause
-import ./rules/day { Day }
+import ./rules/day { Day, LaterMove }
 import ./rules/harmony
 import ./rules/hours { Second }
 import ./rules/jars { Chord, Jar }
@@ -13,6 +14,8 @@ import ./rules/room { Room, Spot }
 
 // After a longer gap, as when a laptop has slept, the piece goes on from where it was.
 const longest_step = 250ms
+
+const notice_time = 5s
 
 pub table Topic | title: Str {
   note          | "A note's cause"
@@ -27,6 +30,7 @@ pub var is_playing = false
 pub var is_muted = false
 pub var traced: Note? = none
 pub var topic = Topic.note
+var named_move: LaterMove? = none
 var last_step = Clock.monotonic()
 
 pub live second: Second = @position.second()
@@ -85,7 +89,22 @@ pub fn stop_tracing() { @traced = none }
 pub fn move_jar(jar: Jar, to: Spot) {
   claim @today.differs_only_in_jar(old @today, jar) and @today.has_same_past(old @today, @second)
 
+  if @today.move_in_the_way(@second, jar, to) is some(later) and @named_move != later {
+    name_move(later)
+  }
+
   if @today.move_jar(@second, jar, to) { follow_disturbance() }
+}
+
+// A jar that's carried meets the same move at every twitch, so it's remembered while it shows.
+action name_move(later: LaterMove) {
+  restart if running
+
+  @named_move = later
+  text = "The {later.jar.title} needs that spot at {hours.clock(later.second)}."
+  toasts.show(text, duration: notice_time)
+  await sleep(notice_time)
+  @named_move = none
 }
 
 pub fn toggle_door() {

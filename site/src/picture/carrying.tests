@@ -2,7 +2,7 @@ import test_tabs { BrowserTab, css, wait }
 import ../audio/speaker { Speaker }
 import ../helpers {
   SilentSpeaker, change_door_then_kendi, expect_noon_of_door_and_kendi, foot, go_to, is_door_open,
-  open_piece,
+  notices, open_piece,
 }
 
 with test_tabs, Speaker = SilentSpeaker {}
@@ -189,4 +189,40 @@ test "a jar's later move outlasts the door's changes, and is replaced by its own
   expect foot(tab, "olla") == "translate(405 483.55)"
   expect tab.texts(css(".stray .cents")) == ["−8"]
     and tab.texts(css(".refills td"))[3] == "5,273 ml"
+}
+
+test "a jar falls short of a spot that another will need, and the page names that one" {
+  tab = open_piece()
+  go_to(tab, 10, 0)
+  for _ in 0..2 { tab.press_in("Olla jar", "right") }
+  go_to(tab, 8, 0)
+  for x in [606, 582, 558] {
+    tab.press_in("Kendi jar", "left")
+    expect foot(tab, "kendi") == "translate({x} 532.5)" and notices(tab).is_empty()
+  }
+
+  for _ in 0..2 {
+    tab.press_in("Kendi jar", "left")
+    expect foot(tab, "kendi") == "translate(550 532.5)"
+    expect notices(tab) == ["The Olla needs that spot at 10:00."]
+  }
+
+  go_to(tab, 9, 59)
+  expect foot(tab, "olla") == "translate(405 496.75)"
+  go_to(tab, 10, 0)
+  expect foot(tab, "olla") == "translate(453 496.75)"
+    and foot(tab, "kendi") == "translate(550 532.5)"
+
+  // The notice goes by itself, and comes back at the next try.
+  wait(6s)
+  expect notices(tab).is_empty()
+  go_to(tab, 8, 0)
+  tab.press_in("Kendi jar", "left")
+  expect notices(tab) == ["The Olla needs that spot at 10:00."]
+}
+
+test "a neighbour that's in plain sight isn't named" {
+  tab = open_piece()
+  for _ in 0..6 { tab.press_in("Kendi jar", "left") }
+  expect foot(tab, "kendi") == "translate(502 532.5)" and notices(tab).is_empty()
 }

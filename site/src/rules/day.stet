@@ -75,6 +75,21 @@ pub fn Day.move_jar(edit self, second: Second, jar: Jar, wanted: Spot) -> Bool {
   true
 }
 
+pub data LaterMove { jar: Jar, second: Second }
+
+// The first move that's still to come, and that keeps a jar from the spot where it would have gone.
+pub fn Day.move_in_the_way(self, second: Second, jar: Jar, wanted: Spot) -> LaterMove? {
+  from = first_open_minute(second)
+  spot = try room.nearest_free([@rooms[from]], jar, wanted)
+  if spot == @rooms[from].spot(jar) { return none }
+  for minute in from..=minutes_to_dusk {
+    other = @rooms[minute].jar_in_the_way(jar, spot) else continue
+    return LaterMove { jar: other, second: minute * 60 }
+  }
+
+  none
+}
+
 // Opens or shuts the door for the rest of the day.
 pub fn Day.toggle_door(edit self, second: Second) {
   claim @differs_only_in_door(old self) and @has_same_past(old self, second)

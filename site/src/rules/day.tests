@@ -55,6 +55,7 @@ test "a jar slides round a spot that's taken later, even for a minute or only fo
     expect day.move_jar(taken_at + 60, :olla, Room().spot(:olla))
   }
 
+  expect day.move_in_the_way(3_600, :kendi, corner) == LaterMove { jar: :olla, second: taken_at }
   expect day.move_jar(3_600, :kendi, corner)
   expect day.room(3_600).spot(:kendi) == Spot { x: 854, depth: 480 }
   expect day.room(taken_at).spot(:olla) == corner
@@ -65,6 +66,7 @@ test "a jar that's pushed against the wall stays, and keeps its later move" {
   expect day.move_jar(0, :olla, corner) and day.move_jar(7_200, :olla, Room().spot(:olla))
   expect day.move_jar(7_200, :kendi, corner) and day.room(7_200).spot(:kendi) == corner
   before = copy day
+  expect day.move_in_the_way(3_600, :olla, corner) is none
   expect not day.move_jar(3_600, :olla, corner) and day == before
 }
 
@@ -75,5 +77,6 @@ test "a jar stays if everywhere near is taken at some later time" {
   }
 
   before = copy day
+  expect day.move_in_the_way(3_600, :kendi, corner) == LaterMove { jar: :olla, second: 7_200 }
   expect not day.move_jar(3_600, :kendi, corner) and day == before
 }

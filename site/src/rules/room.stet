@@ -61,6 +61,12 @@ pub fn Room.is_free(self, jar: Jar, spot: Spot) -> Bool {
   true
 }
 
+pub fn Room.jar_in_the_way(self, jar: Jar, spot: Spot) -> Jar? {
+  claim (result is none) == @is_free(jar, spot)
+
+  Jar.all.first_where(other => other != jar and not are_apart(@spot(other), spot))
+}
+
 pub fn Room.put(edit self, jar: Jar, spot: Spot) {
   proved require @is_free(jar, spot)
   claim @spot(jar) == spot and @is_door_open == old @is_door_open
