@@ -30,6 +30,8 @@ pub var is_playing = false
 pub var is_muted = false
 pub var traced: Note? = none
 pub var topic = Topic.note
+// Today as it was before Undo, for as long as that can be taken back.
+var undone: Day? = none
 var named_move: LaterMove? = none
 var last_step = Clock.monotonic()
 
@@ -37,6 +39,7 @@ pub live second: Second = @position.second()
 pub live whole_minute: Second = @second - @second % 60
 pub live arrangement = @today.room(@second)
 pub live tomorrow = @today.next(@next_chord)
+pub live can_redo = @undone is not none
 pub live voices = harmony.voices(@today, @second)
 pub live accounts = ledger.of(@today, @whole_minute)
 
@@ -116,6 +119,7 @@ pub fn toggle_door() {
 }
 
 fn follow_disturbance() {
+  @undone = none
   @topic = :noon
 
   // A note that was still to come may never happen now.
@@ -124,9 +128,18 @@ fn follow_disturbance() {
 
 pub fn undo_disturbances() {
   claim @today.is_filled_like(old @today) and @today.is_undisturbed()
+  claim @undone == old @today
 
   stop_tracing()
+  @undone = @today
   @today = Day(@today.planned, @today.chord)
+}
+
+pub fn redo_disturbances() {
+  claim @today == (old @undone else old @today) and @undone is none
+
+  @today = @undone.take() else return
+  stop_tracing()
 }
 
 pub fn choose_chord(chord: Chord) { @next_chord = chord }
@@ -144,8 +157,10 @@ fn refill_jars() {
   // It's tonight's room that counts, wherever the slider is.
   claim @today.planned == old @today.room(hours.dusk)
   claim @today.chord == old @next_chord and @today.is_undisturbed()
+  claim @undone is none
 
   @today = @tomorrow
+  @undone = none
 }
 
 // While this runs, noon is heard in place of the present.

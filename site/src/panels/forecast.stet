@@ -32,6 +32,9 @@ pub view Forecast() {
       <button disabled={piece.today.is_undisturbed()} on.click={piece.undo_disturbances()}>
         <Icon name={icons.undo_2}/>"Undo today's changes"
       </button>
+      <button disabled={not piece.can_redo} on.click={piece.redo_disturbances()}>
+        <Icon name={icons.redo_2}/>"Redo"
+      </button>
     </div>
   </section>
 }

@@ -1,7 +1,8 @@
 import test_tabs { BrowserTab, css, wait }
 import ../audio/speaker { Speaker }
 import ../helpers {
-  SilentSpeaker, clock, go_to, hummed_pitches, major, open_piece, puffs, sustained,
+  SilentSpeaker, change_door_then_kendi, clock, expect_noon_of_door_and_kendi, go_to,
+  hummed_pitches, major, open_piece, puffs, sustained,
 }
 
 with test_tabs, Speaker = SilentSpeaker {}
@@ -96,4 +97,55 @@ test "tomorrow begins with its own dawn, though the forecast was being heard" {
   tab.click("Hear noon")
   tab.click("Begin tomorrow")
   expect hummed_pitches()[0] > 122.0 and sustained().drone == 1.0
+}
+
+test "Redo takes Undo back, even after listening and choosing a chord" {
+  tab = open_piece()
+  change_door_then_kendi(tab)
+  expect tab.is_disabled("Redo")
+  tab.click("Undo today's changes")
+  expect tab.is_visible("Noon will be pure")
+  go_to(tab, 11, 0)
+  tab.click("Play")
+  wait(1s)
+  for chord in ["minor", "major"] { tab.type("Tomorrow's chord", chord) }
+  tab.click("Redo")
+  expect_noon_of_door_and_kendi(tab)
+  expect tab.is_disabled("Redo")
+}
+
+test "Undo is for good once the room is changed, another day begins or the page is reloaded" {
+  tab = open_piece()
+  tab.click("The door is open")
+  tab.click("Undo today's changes")
+  match each(0..4) {
+    0 => tab.click("The door is open")
+    1 => tab.press_in("Olla jar", "up")
+    2 => tab.click("Begin tomorrow")
+    else => tab.reload()
+  }
+
+  tab.click("Noon and tomorrow")
+  expect tab.is_disabled("Redo")
+}
+
+test "a jar that's pushed against the wall changes nothing, so Redo still works" {
+  tab = open_piece()
+  tab.press_in("Zeer jar", "up")
+  tab.click("Begin tomorrow")
+  tab.click("The door is open")
+  tab.click("Undo today's changes")
+  tab.press_in("Zeer jar", "up")
+  expect tab.is_enabled("Redo")
+}
+
+test "Redo ends the trace of a note from the day that it replaces" {
+  tab = open_piece()
+  tab.click("The door is open")
+  tab.click("Undo today's changes")
+  tab.press_in("Zeer jar", "enter")
+  tab.click("Noon and tomorrow")
+  expect tab.count(css(".tracing")) == 1
+  tab.click("Redo")
+  expect tab.count(css(".tracing")) == 0
 }
