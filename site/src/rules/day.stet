@@ -31,6 +31,41 @@ pub fn Day.new(planned: Room, chord: Chord) -> Day {
   Day { chord, planned, rooms: List.filled(minutes_to_dusk + 1, planned), diaries }
 }
 
+// The whole room, from each minute in which it differs from the one before.
+pub type Changes = Map<ChangeMinute, Room>
+pub type ChangeMinute = Int where 0 <= it <= minutes_to_dusk
+
+pub fn Day.changes(self) -> Changes {
+  claim are_told_by(@rooms, @planned, result)
+
+  var changes = Changes()
+  for minute, now in @rooms {
+    before = if minute == 0 { @planned } else { @rooms[minute - 1] }
+    if now != before { changes[minute] = now }
+  }
+
+  changes
+}
+
+pub fn Day.with_changes(planned: Room, chord: Chord, changes: Changes) -> Day {
+  claim result.planned == planned and result.chord == chord
+  claim are_told_by(result.rooms, planned, changes)
+  claim never panics
+
+  var rooms = List<Room>()
+  for minute in 0..=minutes_to_dusk { rooms.push(changes.get(minute) else rooms.last() else planned) }
+
+  var diaries = Day(planned, chord).diaries
+  for edit diary in diaries { diary.change(places(rooms, diary.jar)) }
+  Day { chord, planned, rooms, diaries }
+}
+
+spec fn are_told_by(rooms: [Room], planned: Room, changes: Changes) -> Bool {
+  every minute, now in rooms {
+    now == (changes.get(minute) else if minute == 0 { planned } else { rooms[minute - 1] })
+  }
+}
+
 // A claim about a var that holds a Day needs to be shown that there is one.
 pub spec fn example() -> Day { Day(Room(), :major) }
 

@@ -2,6 +2,7 @@
 //
 // Water is counted in whole milligrams, so that no sum of it is ever rounded. A volume is given as
 // the milligrams of water that would fill it.
+import json { Json }
 
 pub const jar_count = 12
 pub const gram = 1000
@@ -29,6 +30,8 @@ pub table Chord | title: Str  | ratio: Str {
   seventh       | "Seventh"   | "4 : 5 : 6 : 7"
   suspended     | "Suspended" | "8 : 9 : 12"
 }
+
+pub Chord is Json
 
 // The jar's part in a chord, in hertz. Every part has a twin or an octave to beat against.
 pub table part(jar: Jar, chord: Chord) -> Int {

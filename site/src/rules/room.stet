@@ -1,4 +1,5 @@
 // Where the jars stand, and whether the door is open.
+import json { Json }
 import ./jars { Jar, jar_count }
 
 // The middles of two jars are always this far apart, across the room or along it.
@@ -6,6 +7,8 @@ pub const elbow_room = 92
 
 // `x` runs from left to right, and `depth` from the window's wall toward the viewer.
 pub data Spot { x: Int, depth: Int } where 50 <= x <= 950 and 50 <= depth <= 480
+
+pub Spot is Json
 
 // All that a jar feels of the room.
 pub data Place { spot: Spot, is_door_open: Bool }
@@ -26,6 +29,9 @@ pub type Room { spots: [Spot; jar_count], pub is_door_open: Bool = false }
   claim every i in 0..jar_count {
     every j in 0..jar_count { i == j or are_apart(@spots[i], @spots[j]) }
   }
+
+// JSON that breaks the claim above, or a Spot's bounds, isn't read.
+pub Room is Json
 
 // Twins start where they'll have unlike mornings, so that there's a wobble between them to hear.
 pub fn Room.new() -> Room {
