@@ -21,7 +21,10 @@ pub fn is_door_open(tab: BrowserTab) -> Bool {
   tab.attribute("The door is open", "aria-checked") == "true"
 }
 
-pub fn notices(tab: BrowserTab) -> List<Text> { tab.texts(css(".toast")).map(text => text.replace(" ×", "")) }
+// Each toast's sentence, without its buttons.
+pub fn notices(tab: BrowserTab) -> List<Text> {
+  tab.texts(css(".toast")).map(text => "{text.cut_last('.').0}.")
+}
 
 // Opens the door at 10:00, and then goes back to move the Kendi at 8:00.
 pub fn change_door_then_kendi(tab: BrowserTab) {

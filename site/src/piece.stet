@@ -7,10 +7,12 @@ import ./rules/day { Day, LaterMove }
 import ./rules/harmony
 import ./rules/hours { Second }
 import ./rules/jars { Chord, Jar }
+import ./rules/keepsake { DayNumber }
 import ./rules/ledger
 import ./rules/notes { Note }
 import ./rules/playhead { Playhead }
 import ./rules/room { Room, Spot }
+import ./shelf
 
 // After a longer gap, as when a laptop has slept, the piece goes on from where it was.
 const longest_step = 250ms
@@ -22,14 +24,15 @@ pub table Topic | title: Str {
   noon          | "Noon and tomorrow"
 }
 
-pub var today = Day(Room(), :major)
-pub var day_number = 1
-pub var next_chord = Chord.major
+pub var today = shelf.opening.today()
+pub var day_number: DayNumber = shelf.opening.day_number
+pub var next_chord = shelf.opening.next_chord
 pub var position = Playhead(0)
 pub var is_playing = false
 pub var is_muted = false
 pub var traced: Note? = none
 pub var topic = Topic.note
+
 // Today as it was before Undo, for as long as that can be taken back.
 var undone: Day? = none
 var named_move: LaterMove? = none
@@ -121,6 +124,7 @@ pub fn toggle_door() {
 fn follow_disturbance() {
   @undone = none
   @topic = :noon
+  keep()
 
   // A note that was still to come may never happen now.
   if @traced is some(note) and note.second > @second { stop_tracing() }
@@ -133,6 +137,7 @@ pub fn undo_disturbances() {
   stop_tracing()
   @undone = @today
   @today = Day(@today.planned, @today.chord)
+  keep()
 }
 
 pub fn redo_disturbances() {
@@ -140,15 +145,20 @@ pub fn redo_disturbances() {
 
   @today = @undone.take() else return
   stop_tracing()
+  keep()
 }
 
-pub fn choose_chord(chord: Chord) { @next_chord = chord }
+pub fn choose_chord(chord: Chord) {
+  @next_chord = chord
+  keep()
+}
 
 pub fn begin_tomorrow() {
   stop_tracing()
   hear_noon.stop()
   refill_jars()
   @day_number += 1
+  keep()
   seek(0)
   play()
 }
@@ -162,6 +172,8 @@ fn refill_jars() {
   @today = @tomorrow
   @undone = none
 }
+
+fn keep() { shelf.keep(keepsake.write(@day_number, @today, @next_chord)) }
 
 // While this runs, noon is heard in place of the present.
 pub action hear_noon() {

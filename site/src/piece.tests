@@ -16,6 +16,7 @@ data Model {
   moves: List<(Int, Jar, Spot)> = [],
   swings: List<(Int, Bool)> = [],
   minute: Int = 0,
+  undone: (List<(Int, Jar, Spot)>, List<(Int, Bool)>)? = none,
 }
 
 fn Model.place(self, jar: Jar, minute: Int) -> Place {
@@ -58,7 +59,9 @@ fn Model.nudge(edit self, jar: Jar) {
   // A jar that's against a wall or a neighbour stays, whatever happens later.
   if near.first_where(spot => @is_clear(jar, spot, @minute)) == from { return }
   to = near.first_where(spot => @is_clear(jar, spot, 720)) else return
-  if to != from { @moves.push((@minute, jar, to)) }
+  if to == from { return }
+  @moves.push((@minute, jar, to))
+  @undone = none
 }
 
 fn Model.lost(self, jar: Jar, minutes: Int) -> Int {
@@ -84,13 +87,14 @@ fn Model.next_day(self) -> Model {
 // With few times, a change often lands before, on or after an earlier one.
 const minutes_visited = [0, 97, 359, 360, 500, 720]
 
-type Deed = door | nudge(Jar) | undo | choose(Chord) | begin | look
+type Deed = door | nudge(Jar) | undo | choose(Chord) | begin | look | redo | reload
 
 fn perform(tab: BrowserTab, edit model: Model, deed: Deed) {
   match deed {
     :door => {
       tab.click("The door is open")
       model.swings.push((model.minute, not model.place(:olla, model.minute).is_door_open))
+      model.undone = none
     }
     :nudge(jar) => {
       tab.press_in("{jar.title} jar", "down")
@@ -98,8 +102,19 @@ fn perform(tab: BrowserTab, edit model: Model, deed: Deed) {
     }
     :undo => {
       expect tab.is_enabled("Undo today's changes") == model.is_disturbed()
-      if model.is_disturbed() { tab.click("Undo today's changes") }
-      model = Model { ..model, moves: [], swings: [] }
+      if not model.is_disturbed() { return }
+      tab.click("Undo today's changes")
+      model = Model { ..model, moves: [], swings: [], undone: (model.moves, model.swings) }
+    }
+    :redo => {
+      (moves, swings) = model.undone else return
+      tab.click("Redo")
+      model = Model { ..model, moves, swings, undone: none }
+    }
+    :reload => {
+      tab.reload()
+      tab.click("Noon and tomorrow")
+      model = Model { ..model, minute: 0, undone: none }
     }
     :choose(chord) => {
       tab.type("Tomorrow's chord", chord.name)
@@ -130,6 +145,7 @@ fn compare(tab: BrowserTab, model: Model) {
     .filter(jar => model.filling(jar) != next.filling(jar))
     .map(jar => ["{jar.title}", millilitres(model.filling(jar)), millilitres(next.filling(jar))])
 
+  expect tab.is_enabled("Redo") == (model.undone is not none)
   tab.click("Hear noon")
   expect hummed_pitches() == Jar.all.map(jar => model.pitch(jar, model.lost(jar, 360)))
 }
@@ -140,12 +156,14 @@ test "the ledger, the forecast and tomorrow's fillings agree with a plain model"
   tab = open_piece()
   tab.click("Noon and tomorrow")
   var model = Model {}, chance = random.new(each(1, 2, 3, 4))
-  for _ in 0..25 {
+  for step in 0..25 {
     model.minute = minutes_visited[chance.below(minutes_visited.size)]
     go_to(tab, 6, model.minute)
     (jar, chord) = (Jar.all[chance.below(12)], Chord.all[chance.below(4)])
     deeds = [Deed.door, :door, :nudge(jar), :nudge(jar), :undo, :choose(chord), :begin, :look]
     perform(tab, edit model, deeds[chance.below(deeds.size)])
+    if step % 3 == 2 { perform(tab, edit model, :redo) }
+    if step % 8 == 7 { perform(tab, edit model, :reload) }
     compare(tab, model)
   }
 }

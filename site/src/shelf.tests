@@ -1,0 +1,109 @@
+import test_tabs { BrowserTab, css, open_blank_tab, wait }
+import ./audio/speaker { Speaker }
+import ./helpers {
+  SilentSpeaker, change_door_then_kendi, clock, expect_noon_of_door_and_kendi, foot, go_to,
+  hummed_pitches, is_door_open, notices, open_piece,
+}
+
+with test_tabs, Speaker = SilentSpeaker {}
+
+fn reload(tab: BrowserTab) {
+  tab.reload()
+  tab.click("Noon and tomorrow")
+}
+
+fn poured_into_matka(tab: BrowserTab) -> Text { tab.texts(css(".lines td"))[4 * 8 + 1] }
+
+test "a reload reopens the same day, paused at dawn" {
+  tab = open_piece()
+  change_door_then_kendi(tab)
+  tab.type("Tomorrow's chord", "minor")
+  tab.click("Play")
+  reload(tab)
+  wait(2s)
+  expect tab.is_visible("Day 1") and clock(tab) == "6:00" and notices(tab).is_empty()
+  expect_noon_of_door_and_kendi(tab)
+  expect tab.texts(css(".refills td"))[4 * 4 + 3] == "5,738 ml"
+
+  tab.click("Begin tomorrow")
+  reload(tab)
+  expect tab.is_visible("Day 2") and is_door_open(tab) and poured_into_matka(tab) == "5,738 ml"
+  expect tab.is_visible("Noon will be pure")
+  tab.click("Hear noon")
+  expect hummed_pitches() == [120, 180, 240, 240, 288, 288, 360, 360, 480, 480, 576, 720]
+}
+
+test "Undo and Redo are each kept" {
+  tab = open_piece()
+  is_redone = each(false, true)
+  tab.click("The door is open")
+  tab.click("Undo today's changes")
+  if is_redone { tab.click("Redo") }
+  reload(tab)
+  expect is_door_open(tab) == is_redone
+}
+
+test "what's cut off, or has two jars on one spot, gives Day 1 and a notice" {
+  tab = open_piece()
+  tab.click("The door is open")
+  tab.click("Begin tomorrow")
+  text = tab.stored(:local, key) else panic("nothing was kept")
+  crowded = text.replace(`"x":405,"depth":285`, `"x":630,"depth":350`)
+  tab.store(
+    :local,
+    key,
+    if each(false, true) { crowded[..] } else { text.first_bytes(text.size / 2) },
+  )
+  reload(tab)
+  wait(60s)
+  expect tab.is_visible("Day 1") and tab.is_visible("Noon will be pure") and not is_door_open(tab)
+  expect notices(tab) == ["What was kept from your last visit couldn't be used, so this is Day 1."]
+
+  tab.click("The door is open")
+  expect notices(tab).is_empty()
+  reload(tab)
+  expect is_door_open(tab) and notices(tab).is_empty()
+}
+
+test "while the browser keeps nothing, the piece works and says so" {
+  refusal: Text = "This browser won't keep the room, so a reload will lose your changes."
+  is_refused_at_first = each(false, true)
+  tab = open_blank_tab()
+  tab.set_storage_full(is_refused_at_first)
+  tab.visit("/")
+  expect notices(tab).has(refusal) == is_refused_at_first
+  tab.set_storage_full(true)
+  change_door_then_kendi(tab)
+  expect_noon_of_door_and_kendi(tab)
+  expect notices(tab) == [refusal]
+
+  // The next change that it does keep brings the earlier ones with it.
+  tab.set_storage_full(false)
+  tab.type("Tomorrow's chord", "minor")
+  expect notices(tab).is_empty()
+  reload(tab)
+  expect_noon_of_door_and_kendi(tab)
+}
+
+test "two tabs keep to their own days, and the one that was changed last is kept whole" {
+  (first, second) = (open_piece(), open_piece())
+  unmoved = foot(first, "olla")
+  first.click("The door is open")
+  second.press_in("Olla jar", "up")
+  second.click("Begin tomorrow")
+  wait(1s)
+  expect first.is_visible("Day 1") and is_door_open(first) and foot(first, "olla") == unmoved
+  expect not is_door_open(second)
+  third = open_piece()
+  expect third.is_visible("Day 2") and not is_door_open(third) and foot(third, "olla") != unmoved
+
+  // Playing, looking and closing aren't changes.
+  first.type("Tomorrow's chord", "seventh")
+  wait(1s)
+  go_to(third, 9, 0)
+  third.press_in("Olla jar", "enter")
+  third.close()
+  reload(second)
+  expect second.is_visible("Day 1") and is_door_open(second) and foot(second, "olla") == unmoved
+  expect second.value("Tomorrow's chord") == "seventh"
+}
