@@ -29,6 +29,8 @@ main > header {
   grid-column: 1 / -1;
 }
 
+main > header > button { margin-inline-start: auto }
+
 h1 { color: var(--gold); font-size: 1.9rem; font-weight: 500 }
 h2 { font: 500 1.4rem var(--font-heading); letter-spacing: 0 }
 h3 { margin-bottom: 0.15rem; color: var(--muted-foreground); font: 600 0.72rem/1.1rem var(--font-sans); letter-spacing: 0.07em; text-transform: uppercase }
@@ -38,6 +40,8 @@ aside { display: grid; gap: 0.75rem; align-content: start; grid-template-columns
 
 @media (max-width: 60rem) {
   main { grid-template-columns: minmax(0, 1fr) }
+  main > header { column-gap: 0.5rem }
+  main > header > p { order: 1; flex-basis: 100% }
 }
 
 /* Each source of warmth has a colour, which follows it into the notes that it causes. */

@@ -173,6 +173,20 @@ fn refill_jars() {
   @undone = none
 }
 
+pub fn start_afresh() {
+  stop_tracing()
+  hear_noon.stop()
+  pause()
+  seek(0)
+  first = keepsake.first_day()
+  @today = first.today()
+  @day_number = first.day_number
+  @next_chord = first.next_chord
+  @undone = none
+  @topic = :note
+  keep()
+}
+
 fn keep() { shelf.keep(keepsake.write(@day_number, @today, @next_chord)) }
 
 // While this runs, noon is heard in place of the present.

@@ -2,7 +2,7 @@ import test_tabs { BrowserTab, css, open_blank_tab, wait }
 import ./audio/speaker { Speaker }
 import ./helpers {
   SilentSpeaker, change_door_then_kendi, clock, expect_noon_of_door_and_kendi, foot, go_to,
-  hummed_pitches, is_door_open, notices, open_piece,
+  hummed_pitches, is_door_open, notices, open_piece, sustained,
 }
 
 with test_tabs, Speaker = SilentSpeaker {}
@@ -106,4 +106,38 @@ test "two tabs keep to their own days, and the one that was changed last is kept
   reload(second)
   expect second.is_visible("Day 1") and is_door_open(second) and foot(second, "olla") == unmoved
   expect second.value("Tomorrow's chord") == "seventh"
+}
+
+test "Start afresh asks first, and then goes back to the page as it first was" {
+  tab = open_piece()
+  at_first = tab.screen()
+  change_door_then_kendi(tab)
+  tab.type("Tomorrow's chord", "minor")
+  tab.click("Begin tomorrow")
+  tab.click("Pause")
+  go_to(tab, 9, 0)
+  tab.press_in("Olla jar", "enter")
+  (before, kept) = (tab.screen(), tab.stored(:local, key))
+  tab.click("Start afresh")
+  tab.click("Cancel")
+  expect tab.screen() == before and tab.stored(:local, key) == kept
+
+  tab.click("Start afresh")
+  tab.click("Go back to Day 1")
+  expect tab.screen() == at_first
+  reload(tab)
+  expect tab.is_visible("Day 1") and not is_door_open(tab) and poured_into_matka(tab) == "5,885 ml"
+  expect tab.value("Tomorrow's chord") == "major"
+}
+
+test "Start afresh stops the sound, and leaves nothing to redo" {
+  tab = open_piece()
+  tab.click("The door is open")
+  for button in ["Undo today's changes", "Play", "Hear noon", "Start afresh", "Go back to Day 1"] {
+    tab.click(button)
+  }
+
+  wait(1s)
+  tab.click("Noon and tomorrow")
+  expect clock(tab) == "6:00" and sustained().hum == 0.0 and tab.is_disabled("Redo")
 }
