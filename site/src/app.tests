@@ -1,4 +1,4 @@
-import test_tabs { css, open_blank_tab, wait }
+import test_tabs { BrowserTab, css, open_blank_tab, wait }
 import ./helpers {
   SilentSpeaker, clock, go_to, hummed_pitches, major, open_piece, puffs, sustained,
 }
@@ -72,6 +72,31 @@ test "dawn buzzes, and noon is the pure chord alone" {
   expect hummed_pitches() == major and sustained().hum == 1.0 and sustained().drone == 0.0
   tab.click("Pause")
   expect sustained().hum == 0.0
+}
+
+fn heat_at(tab: BrowserTab, hour: Int) -> (Text, F64) {
+  go_to(tab, hour, 0)
+  (tab.texts(css(".thermometer text"))[0], sustained().drone)
+}
+
+test "the first day's drone falls evenly toward 30 degrees" {
+  tab = open_piece()
+  tab.click("Play")
+  expect heat_at(tab, 9) == ("33.2 °C", 32.0 / 60.0)
+}
+
+test "a day that's filled for a warmer noon loses its drone there, unless it's disturbed" {
+  tab = open_piece()
+  for _ in 0..3 { tab.press_in("Surahi jar", "down") }
+
+  // Today was filled for the first room, so its mark stays at 30 degrees.
+  tab.click("Hear noon")
+  expect sustained().drone == 5.0 / 60.0
+
+  tab.click("Begin tomorrow")
+  expect heat_at(tab, 6) == ("36.0 °C", 1.0)
+  expect heat_at(tab, 9) == ("33.7 °C", 32.0 / 55.0)
+  expect heat_at(tab, 12) == ("30.5 °C", 0.0) and hummed_pitches() == major
 }
 
 test "the morning's 926 spoonfuls are each heard once, the sunlit ones more urgently" {

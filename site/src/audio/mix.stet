@@ -20,14 +20,19 @@ pub fn sustain(day: Day, position: Playhead) -> Sustain {
     result.tones[Int(jar)].pitch == day.diary(jar).pitch(position.second())
   }
 
-  claim result.drone == ledger.of(day, position.second()).swelter()
+  claim result.drone == ledger.of(day, position.second()).swelter(mild: ledger.silent_temperature(day))
 
   second = position.second()
   Sustain {
     tones: day.diaries.map(diary => tone(diary, second)),
     hum: 0.22 + 0.78 * position.stillness().sqrt(),
-    drone: ledger.of(day, second).swelter(),
+    drone: ledger.of(day, second).swelter(mild: ledger.silent_temperature(day)),
   }
+}
+
+pub proof fn undisturbed_noon_has_no_drone(day: Day, position: Playhead) {
+  require day.is_morning_undisturbed() and position.second() == hours.noon
+  claim sustain(day, position).drone == 0.0
 }
 
 pub fn puff(day: Day, note: Note) -> Puff {

@@ -83,6 +83,9 @@ pub fn Diary.change(edit self, take places: List<Place>) {
   @losses = tally(@jar, @places)
 }
 
+// What the jar was filled to lose by noon.
+pub fn Diary.planned_loss(self) -> Int { @filling - (@jar.capacity - @jar.tuned_hollow(@chord)) }
+
 pub fn Diary.lost_in(self, minute: hours.Minute) -> Int { @losses[minute + 1] - @losses[minute] }
 
 // Within a minute, the water goes at a steady rate.

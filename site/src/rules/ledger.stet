@@ -97,28 +97,41 @@ pub fn of(day: Day, second: Second) -> Ledger {
 
   lines = day.diaries.map(diary => line(diary, second))
   sums = totals(lines)
-  (warmed, cooled) = (warming(day, second), sums.heat / joules_per_tenth)
+  warmed = warming(second / 60, day.minutes_door_was_open(second))
+  cooled = sums.heat / joules_per_tenth
   Ledger { lines, totals: sums, warmed, cooled, temperature: dawn_temperature + warmed - cooled }
 }
 
 // The thick walls hold the day's heat back until noon, but an open door lets some straight in.
-fn warming(day: Day, second: Second) -> Int {
-  minutes = second / 60
+fn warming(minutes: Int, with_door_open: Int) -> Int {
   by_walls = (minutes + 10 * max(0, minutes - hours.minutes_to_noon)) / 36
-  by_walls + day.minutes_door_was_open(second) / 20
+  by_walls + with_door_open / 20
 }
 
-// How oppressive the room is, from 0 when it's mild to 1 when it's as hot as at dawn.
-pub fn Ledger.swelter(self) -> F64 {
-  claim if @temperature <= 300 { result == 0.0 } else { 0.0 < result <= 1.0 }
+// How oppressive the room is, from 0 when it's as cool as `mild` to 1 when it's as hot as at dawn.
+pub fn Ledger.swelter(self, mild: Int = mild_temperature) -> F64 {
+  require 300 <= mild < 360
+  claim if @temperature <= mild { result == 0.0 } else { 0.0 < result <= 1.0 }
+  claim if @temperature >= 360 { result == 1.0 }
 
-  (F64(@temperature - mild_temperature) / F64(dawn_temperature - mild_temperature)).clamp(0.0, 1.0)
+  (F64(@temperature - mild) / F64(dawn_temperature - mild)).clamp(0.0, 1.0)
 }
 
 // The drone fades with every tenth of a degree, and doesn't just stop.
-pub proof fn cooler_room_swelters_less(cooler: Ledger, warmer: Ledger) {
-  require 300 <= cooler.temperature < warmer.temperature <= 360
-  claim cooler.swelter() < warmer.swelter()
+pub proof fn cooler_room_swelters_less(cooler: Ledger, warmer: Ledger, mild: Int) {
+  require 300 <= mild <= cooler.temperature < warmer.temperature <= 360
+  claim cooler.swelter(mild: mild) < warmer.swelter(mild: mild)
+}
+
+// The drone is silent from this temperature down. Shaded jars may never cool the room to 30 °C.
+pub fn silent_temperature(day: Day) -> Int {
+  claim result == max(300, of(Day(day.planned, day.chord), hours.noon).temperature)
+
+  // This runs at every frame, so it reads the fillings and doesn't work out a second day.
+  sweated = day.diaries.sum(diary => diary.planned_loss() / gram)
+  with_door_open = if day.planned.is_door_open { hours.minutes_to_noon } else { 0 }
+  warmed = warming(hours.minutes_to_noon, with_door_open)
+  max(mild_temperature, dawn_temperature + warmed - sweated * joules_per_gram / joules_per_tenth)
 }
 
 pub data Refill { jar: Jar, today: Int, change: Int, tomorrow: Int }

@@ -1,4 +1,4 @@
-import ./room { Room }
+import ./room { Room, Spot }
 
 test "a shaded jar's line at noon" {
   // It has seeped 419 mg for 360 minutes, which is 150.84 g.
@@ -35,4 +35,18 @@ test "a seventh needs fresh fillings for just the two jars that sing it" {
   [ghara, qulla] = refills(today, today.next(:seventh)) else panic("it isn't two jars")
   expect ghara.jar == :ghara and ghara.change is 812..=813
   expect qulla == Refill { jar: :qulla, today: 3_536, change: 688, tomorrow: 4_224 }
+}
+
+test "the drone ends at the noon that a day was filled for, whatever is done later" (
+  moves: [(Jar, Spot); 6],
+  is_door_open: Bool,
+) {
+  var eve = Day(Room(), :major)
+  for (jar, spot) in moves { _ = eve.move_jar(0, jar, spot) }
+  if is_door_open { eve.toggle_door(0) }
+  var day = eve.next(:minor)
+  mark = max(300, of(day, hours.noon).temperature)
+  expect silent_temperature(day) == mark
+  day.toggle_door(3_600)
+  expect silent_temperature(day) == mark
 }
