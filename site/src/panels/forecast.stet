@@ -24,6 +24,7 @@ pub view Forecast() {
     <ul class="needles" aria-label="How far each jar is from its part, in cents">
       for voice in @voices { <Needle voice={voice}/> }
     </ul>
+    <small class="muted">"The needles are in cents. A cent is a hundredth of a semitone."</small>
     <div class="row">
       <button on.click={piece.hear_noon()}>
         <Icon name={if piece.hear_noon.running { icons.audio_waveform } else { icons.ear }}/>
@@ -48,6 +49,17 @@ fn explanation(voices: [Voice]) -> Text {
   strays = voices.filter(voice => not voice.is_true())
   worst = strays.max_by(voice => voice.cents().abs())
     else return "Every jar lands exactly on its part, and the wobble stops."
+  wobbling = "The chord wobbles {rate(harmony.wobble(voices))} times a second."
+  if whole_cents(worst) == 0 {
+    missing = if strays.size == 1 {
+      "The {worst.jar.title} misses"
+    } else {
+      "{strays.size} jars miss"
+    }
+
+    return "{missing} by less than a cent. {wobbling}"
+  }
+
   way = if worst.cents() > 0.0 {
     "too little water, and is sharp"
   } else {
@@ -60,7 +72,19 @@ fn explanation(voices: [Voice]) -> Text {
     "{strays.size} jars miss. The worst is the {worst.jar.title}, which"
   }
 
-  "{who} loses {way}. The chord wobbles {harmony.wobble(voices).to_fixed(1)} times a second."
+  "{who} loses {way}. {wobbling}"
+}
+
+fn rate(wobble: F64) -> Text {
+  figure = wobble.to_fixed(1)
+  if wobble > 0.0 and figure == "0.0" { "less than 0.1" } else { figure }
+}
+
+fn whole_cents(voice: Voice) -> Int { voice.cents().round().to_int_clamped() }
+
+fn reading(voice: Voice) -> Text {
+  cents = whole_cents(voice)
+  if cents == 0 and not voice.is_true() { "<1" } else { wording.signed(cents) }
 }
 
 // The scale is squeezed toward its ends, so that both a few cents and a few hundred show.
@@ -72,6 +96,6 @@ view Needle(voice: Voice) {
     <div class="gauge">
       <div class="mark" style.top="{(50.0 - 50.0 * @cents / (@cents.abs() + 40.0)).round()}%"></div>
     </div>
-    <span class="cents">{wording.signed(@cents.round().to_int_clamped())}</span>
+    <span class="cents">{reading(voice)}</span>
   </li>
 }

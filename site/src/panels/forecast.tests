@@ -44,6 +44,21 @@ test "a door that's open for the last minute leaves noon a shade off" {
   go_to(tab, 11, 59)
   tab.click("The door is open")
   expect tab.is_visible("Noon will be a shade off")
+  expect cents(tab) == "<1 <1 <1 <1 <1 <1 <1 <1 <1 <1 <1 <1"
+  expect tab.texts(css(".forecast p"))
+    == ["12 jars miss by less than a cent. The chord wobbles less than 0.1 times a second."]
+  expect tab.is_visible("The needles are in cents. A cent is a hundredth of a semitone.")
+}
+
+// At 360 Hz, half a cent is 0.104 Hz.
+test "words stand in only for a miss or a wobble that would show as nothing" {
+  voices =
+    [360.0, 360.1, 359.9, 360.11, 359.89].map(pitch => Voice { jar: :olla, pitch, part: 360 })
+  expect voices.map(voice => reading(voice)) == ["0", "<1", "<1", "+1", "−1"]
+  expect explanation(voices[..2])
+    == "The Olla misses by less than a cent. The chord wobbles 0.1 times a second."
+  expect explanation(voices[..4]).starts_with("3 jars miss. The worst is the Olla")
+  expect [rate(0.0), rate(0.049), rate(0.051)] == ["0.0", "less than 0.1", "0.1"]
 }
 
 test "a door that's shut again at once does no harm, but an hour later it has" {

@@ -89,3 +89,14 @@ test "the days are counted" {
     expect tab.is_visible("Day {number}")
   }
 }
+
+test "a filling that changes by less than its figures show is said to be under a millilitre" {
+  tab = open_piece()
+  go_to(tab, 11, 59)
+  tab.click("The door is open")
+  tab.click("Undo today's changes")
+  tab.press_in("Olla jar", "up")
+  tab.click("Begin tomorrow")
+  tab.press_in("Olla jar", "left")
+  expect tab.texts(css(".refills td")) == ["Olla", "5,273 ml", "under 1 ml", "5,273 ml"]
+}
