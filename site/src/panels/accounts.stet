@@ -7,7 +7,7 @@ import ./wording { decimal }
 
 pub view Accounts() {
   <section class="accounts">
-    <h2>"The same water, counted at {hours.clock(piece.whole_minute)}"</h2>
+    <h2>"The same water, counted up to the start of {hours.clock(piece.whole_minute)}"</h2>
     <Sums book={piece.accounts}/>
     <Lines/>
   </section>

@@ -1,7 +1,8 @@
-import test_tabs { css }
-import ../helpers { go_to, open_piece }
+import test_tabs { css, wait }
+import ../audio/speaker { Speaker }
+import ../helpers { SilentSpeaker, clock, go_to, open_piece }
 
-with test_tabs
+with test_tabs, Speaker = SilentSpeaker {}
 
 // Reads each figure in a text as a count of its last digit.
 fn figures(text: Str) -> List<Int> {
@@ -43,4 +44,17 @@ test "the amounts on the screen add up, all through a disturbed day" {
     expect sums[3] == [360, sums[3][1], heat / 1_500, temperature]
     expect figures(tab.texts(css(".thermometer text"))[0]) == [temperature]
   }
+}
+
+test "the ledger says that it leaves out the minute that's under way" {
+  tab = open_piece()
+  go_to(tab, 9, 8)
+  tab.set_frame_rate(20)
+  tab.click("Play")
+  wait(290ms)
+  tab.click("Pause")
+  tab.press_in("Olla jar", "enter")
+  expect clock(tab) == "9:08" and tab.is_visible("Olla, note 68")
+  expect tab.texts(css(".lines td"))[6 * 8 + 6] == "67"
+  expect tab.is_visible("The same water, counted up to the start of 9:08")
 }
