@@ -1,6 +1,6 @@
 import test_tabs { BrowserTab, css, open_blank_tab, wait }
 import ./helpers {
-  SilentSpeaker, clock, go_to, hummed_pitches, major, open_piece, puffs, sustained,
+  SilentSpeaker, clock, go_to, hummed_pitches, is_door_open, major, open_piece, puffs, sustained,
 }
 
 with test_tabs, Speaker = SilentSpeaker {}
@@ -45,14 +45,31 @@ test "the day rests at noon, and then goes on" {
   expect clock(tab) != "12:00"
 }
 
-test "the day stops at dusk, and Play begins it again" {
+test "the day stops at dusk, and can be replayed" {
   tab = open_piece()
   go_to(tab, 17, 55)
   tab.click("Play")
   wait(5s)
   expect clock(tab) == "18:00"
-  tab.click("Play")
-  expect clock(tab) == "6:00"
+  expect tab.texts(css(".playing button")) == ["Replay today", "Begin tomorrow"]
+  tab.click("Replay today")
+  expect clock(tab) == "6:00" and tab.is_visible("Day 1")
+  expect tab.texts(css(".playing button")) == ["Pause"]
+}
+
+test "on a phone, dusk offers tomorrow next to the replay, and the slider stays put" {
+  tab = open_piece()
+  tab.resize(each(360, 390), 740)
+  tab.click("The door is open")
+  go_to(tab, 17, 59)
+  expect tab.texts(css(".playing button")) == ["Play"]
+  slider = tab.bounding_box("Time of day")
+  go_to(tab, 18, 0)
+  offer = css(".playing button", text: "Begin tomorrow")
+  expect tab.bounding_box(offer).y == tab.bounding_box("Replay today").y
+  expect tab.bounding_box("Time of day") == slider and not tab.overflows_horizontally(css("html"))
+  tab.click(offer)
+  expect tab.is_visible("Day 2") and is_door_open(tab) and tab.is_focused("Pause")
 }
 
 test "the wall's hot colours have gone by noon" {

@@ -83,7 +83,7 @@ test "a draught's ray starts from the door, and goes when its day is undone or o
   tab.press_in("Zeer jar", "enter")
   tab.click("Noon and tomorrow")
   expect tab.attribute(css(".ray"), "d") == "M840.0 210.0L700.0 250.5"
-  tab.click(each("Undo today's changes", "Begin tomorrow"))
+  tab.click(css("aside button", text: each("Undo today's changes", "Begin tomorrow")))
   tab.click("A note's cause")
   expect tab.count(css(".tracing")) == 0 and tab.is_visible("Every note has a cause")
 }

@@ -8,18 +8,47 @@ const approach_to_noon: Second = hours.noon - 30 * 60
 
 pub view Transport() {
   <div class="transport">
+    <Playing/>
+    <Seeking/>
+  </div>
+  if speaker.is_unavailable {
+    <p role="alert" class="alert warning">
+      "There's no sound, since that needs Web Audio and a page that's served by https."
+    </p>
+  }
+}
+
+view Playing() {
+  live is_dusk = piece.second == hours.dusk
+
+  fn begin_tomorrow() {
+    // The button that was pressed goes with the dusk.
+    Window.focus("play")
+    piece.begin_tomorrow()
+  }
+
+  <div class="playing">
     <button
+      id="play"
       class="primary play"
       on.click={if piece.is_playing { piece.pause() } else { piece.play() }}
     >
       if piece.is_playing {
         <Icon name={icons.pause}/>"Pause"
+      } else if @is_dusk {
+        <Icon name={icons.rotate_ccw}/>"Replay today"
       } else {
         <Icon name={icons.play}/>"Play"
       }
     </button>
+    if @is_dusk { <button on.click={begin_tomorrow()}>"Begin tomorrow"</button> }
     <span class="muted">"Day {piece.day_number}"</span>
     <span class="clock">{hours.clock(piece.second)}</span>
+  </div>
+}
+
+view Seeking() {
+  <div class="seeking">
     <input
       type="range"
       aria-label="Time of day"
@@ -46,9 +75,4 @@ pub view Transport() {
       <Icon name={if piece.is_muted { icons.volume_x } else { icons.volume_2 }}/>
     </button>
   </div>
-  if speaker.is_unavailable {
-    <p role="alert" class="alert warning">
-      "There's no sound, since that needs Web Audio and a page that's served by https."
-    </p>
-  }
 }
