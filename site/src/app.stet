@@ -2,6 +2,7 @@ import widgets/dialog
 import widgets/toasts
 import ./audio/speaker { BrowserSpeaker, Speaker }
 import ./panels/accounts { Accounts }
+import ./panels/glance { Glance }
 import ./panels/score { Score }
 import ./panels/sidebar { Sidebar }
 import ./panels/transport { Transport }
@@ -36,6 +37,7 @@ view Page() {
     </header>
     <div class="stage">
       <Scene/>
+      <Glance/>
       <Transport/>
       <Score/>
     </div>

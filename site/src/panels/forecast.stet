@@ -8,21 +8,23 @@ import ./wording
 // Few ears would call a chord sour if no voice is further out than this many cents.
 const barely_heard = 5.0
 
-pub view Forecast() {
-  live voices = harmony.voices(piece.today, hours.noon)
-  live tense = if piece.second < hours.noon {
-    "will be"
-  } else if piece.second == hours.noon {
-    "is"
-  } else {
-    "was"
-  }
+live noon_voices = harmony.voices(piece.today, hours.noon)
+live tense = if piece.second < hours.noon {
+  "will be"
+} else if piece.second == hours.noon {
+  "is"
+} else {
+  "was"
+}
 
+pub live headline: Text = "Noon {@tense} {verdict(@noon_voices)}"
+
+pub view Forecast() {
   <section class="forecast stack">
-    <h2 aria-live="polite">"Noon {@tense} {verdict(@voices)}"</h2>
-    <p>{explanation(@voices)}</p>
+    <h2 aria-live="polite">{@headline}</h2>
+    <p>{explanation(@noon_voices)}</p>
     <ul class="needles" aria-label="How far each jar is from its part, in cents">
-      for voice in @voices { <Needle voice={voice}/> }
+      for voice in @noon_voices { <Needle voice={voice}/> }
     </ul>
     <small class="muted">"The needles are in cents. A cent is a hundredth of a semitone."</small>
     <div class="row">

@@ -6,8 +6,15 @@ import ./gauges { Gauges }
 import ./tomorrow { Tomorrow }
 import ./trace { Trace }
 
+// Goes to a topic, which on a phone is below the screen.
+pub fn visit(topic: Topic) {
+  piece.show(topic)
+  Window.focus("sidebar")
+  Window.scroll_to("sidebar")
+}
+
 pub view Sidebar() {
-  <aside>
+  <aside id="sidebar" tabindex="-1">
     <Gauges/>
     <tabs.Tabs
       id="topics"
