@@ -1,6 +1,7 @@
-import test_tabs { BrowserTab, css, open_blank_tab, wait }
+import test_tabs { BrowserTab, css, wait }
 import ./helpers {
-  SilentSpeaker, clock, go_to, hummed_pitches, is_door_open, major, open_piece, puffs, sustained,
+  SilentSpeaker, clock, go_to, hummed_pitches, is_door_open, major, open_phone, open_piece, puffs,
+  sustained,
 }
 
 with test_tabs, Speaker = SilentSpeaker {}
@@ -58,8 +59,7 @@ test "the day stops at dusk, and can be replayed" {
 }
 
 test "on a phone, dusk offers tomorrow next to the replay, and the slider stays put" {
-  tab = open_piece()
-  tab.resize(each(360, 390), 740)
+  tab = open_phone(width: each(360, 390))
   tab.click("The door is open")
   go_to(tab, 17, 59)
   expect tab.texts(css(".playing button")) == ["Play"]
@@ -144,10 +144,7 @@ test "Mute silences the piece without stopping it" {
 }
 
 test "the page fits a phone, where a finger can move a jar" {
-  tab = open_blank_tab()
-  tab.add_touch_screen()
-  tab.resize(360, 740)
-  tab.visit("/")
+  tab = open_phone(width: 360)
   tab.finger_down(css(".room"), 700.0, 330.0)
   tab.finger_move(css(".room"), 440.0, 380.0)
   tab.finger_up()

@@ -1,4 +1,4 @@
-import test_tabs { BrowserTab, css, open_tab }
+import test_tabs { BrowserTab, css, open_blank_tab, open_tab }
 import ./audio/speaker { Speaker }
 import ./audio/synth { Puff, Sustain }
 
@@ -6,6 +6,15 @@ import ./audio/synth { Puff, Sustain }
 pub fn open_piece() -> BrowserTab {
   tab = open_tab("/")
   tab.set_frame_rate(5)
+  tab
+}
+
+// A touch screen gets larger text and buttons, so a narrow window alone isn't a fair test.
+pub fn open_phone(width: Int = 390) -> BrowserTab {
+  tab = open_blank_tab()
+  tab.add_touch_screen()
+  tab.resize(width, 740)
+  tab.visit("/")
   tab
 }
 

@@ -1,16 +1,8 @@
-import test_tabs { BrowserTab, css, open_blank_tab }
+import test_tabs { BrowserTab, css }
 import ../audio/speaker { Speaker }
-import ../helpers { SilentSpeaker, go_to, notices }
+import ../helpers { SilentSpeaker, go_to, notices, open_phone }
 
 with test_tabs, Speaker = SilentSpeaker {}
-
-fn open_phone() -> BrowserTab {
-  tab = open_blank_tab()
-  tab.add_touch_screen()
-  tab.resize(390, 740)
-  tab.visit("/")
-  tab
-}
 
 fn is_on_screen(tab: BrowserTab, selector: Str) -> Bool {
   box = tab.bounding_box(css(selector))

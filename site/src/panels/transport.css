@@ -1,6 +1,5 @@
 .transport { container-type: inline-size; display: flex; flex-wrap: wrap; gap: 0.5rem 0.6rem }
 .playing, .seeking { display: flex; align-items: center; gap: 0.5rem 0.6rem }
-.playing { flex-wrap: wrap }
 .seeking { flex: 1 }
 .play { min-width: 6rem }
 .clock { min-width: 3.7rem; font: 1.5rem var(--font-heading); text-align: center }
@@ -10,6 +9,7 @@ input { flex: 1; width: 0 }
 @container (max-width: 44rem) {
   .seeking { flex-basis: 100% }
   .playing { column-gap: 0.35rem }
-  .playing button { padding-inline: 0.4rem }
+  .playing button { padding-inline: 0.4rem; font-size: 0.875rem }
+  .muted { font-size: 0.875rem; line-height: 1; text-align: center }
   .clock { min-width: 0 }
 }
