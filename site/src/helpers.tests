@@ -49,7 +49,9 @@ pub fn expect_noon_of_door_and_kendi(tab: BrowserTab) {
   cents = tab.texts(css(".cents"))
   expect cents[9] == "−39" and cents[0] == "−7"
   fillings = tab.texts(css(".refills td")).chunks(4).map(row => "{row[0]} {row[3]}")
-  expect fillings.size == 12 and fillings[9] == "Kendi 4,218 ml" and fillings[0] == "Pithos 7,274 ml"
+  expect fillings.size == 12
+    and fillings[9] == "Kendi 4,218 ml"
+    and fillings[0] == "Pithos 7,274 ml"
 }
 
 // Tests listen by reading the calls that this has had.

@@ -35,7 +35,7 @@ pub var topic = Topic.note
 
 // Today as it was before Undo, for as long as that can be taken back.
 var undone: Day? = none
-var named_move: LaterMove? = none
+var blocking_move: LaterMove? = none
 var last_step = Clock.monotonic()
 
 pub live second: Second = @position.second()
@@ -93,35 +93,24 @@ pub fn trace_latest(among: [Jar]) {
 pub fn stop_tracing() { @traced = none }
 
 pub fn move_jar(jar: Jar, to: Spot) {
-  claim @today.differs_only_in_jar(old @today, jar) and @today.has_same_past(old @today, @second)
+  claim @today.differs_only_in_jar(old @today, jar)
+    and @today.has_same_past(old @today, old @second)
 
-  if @today.move_in_the_way(@second, jar, to) is some(later) and @named_move != later {
-    name_move(later)
-  }
-
+  if @today.move_in_the_way(@second, jar, to) is some(later) { @blocking_move = later }
   if @today.move_jar(@second, jar, to) { follow_disturbance() }
 }
 
-// A jar that's carried meets the same move at every twitch, so it's remembered while it shows.
-action name_move(later: LaterMove) {
-  restart if running
-
-  @named_move = later
-  text = "The {later.jar.title} needs that spot at {hours.clock(later.second)}."
-  toasts.show(text, duration: notice_time)
-  await sleep(notice_time)
-  @named_move = none
-}
-
 pub fn toggle_door() {
-  claim @today.differs_only_in_door(old @today) and @today.has_same_past(old @today, @second)
-  claim @today.room(@second).is_door_open != (old @today).room(@second).is_door_open
+  claim @today.differs_only_in_door(old @today) and @today.has_same_past(old @today, old @second)
+  claim @today.room(old @second).is_door_open != old @today.room(@second).is_door_open
 
   @today.toggle_door(@second)
   follow_disturbance()
 }
 
 fn follow_disturbance() {
+  claim identical(@today, old @today) and @undone is none
+
   @undone = none
   @topic = :noon
   keep()
@@ -215,6 +204,17 @@ fn step() {
 
 fn sound(note: Note) {
   if not @is_muted { Speaker.blow(mix.puff(@today, note)) }
+}
+
+// A jar that's carried meets the same move at every twitch, so it's remembered while it shows.
+task name_blocking_move {
+  restart on @blocking_move
+
+  later = @blocking_move else return
+  text = "The {later.jar.title} needs that spot at {hours.clock(later.second)}."
+  toasts.show(text, duration: notice_time)
+  await sleep(notice_time)
+  @blocking_move = none
 }
 
 task hum {

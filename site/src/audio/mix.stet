@@ -20,7 +20,8 @@ pub fn sustain(day: Day, position: Playhead) -> Sustain {
     result.tones[Int(jar)].pitch == day.diary(jar).pitch(position.second())
   }
 
-  claim result.drone == ledger.of(day, position.second()).swelter(mild: ledger.silent_temperature(day))
+  claim result.drone
+    == ledger.of(day, position.second()).swelter(mild: ledger.silent_temperature(day))
 
   second = position.second()
   Sustain {
@@ -33,6 +34,8 @@ pub fn sustain(day: Day, position: Playhead) -> Sustain {
 pub proof fn undisturbed_noon_has_no_drone(day: Day, position: Playhead) {
   require day.is_morning_undisturbed() and position.second() == hours.noon
   claim sustain(day, position).drone == 0.0
+
+  ledger.drone_ends_at_the_undisturbed_noon(day, day)
 }
 
 pub fn puff(day: Day, note: Note) -> Puff {

@@ -9,6 +9,7 @@ import ./wording
 const barely_heard = 5.0
 
 live noon_voices = harmony.voices(piece.today, hours.noon)
+
 live tense = if piece.second < hours.noon {
   "will be"
 } else if piece.second == hours.noon {

@@ -41,7 +41,9 @@ view Playing() {
         <Icon name={icons.play}/>"Play"
       }
     </button>
-    if @is_dusk { <button on.click={begin_tomorrow()}>"Begin tomorrow"</button> }
+    if @is_dusk {
+      <button on.click={begin_tomorrow()}>"Begin tomorrow"</button>
+    }
     <span class="muted">"Day {piece.day_number}"</span>
     <span class="clock">{hours.clock(piece.second)}</span>
   </div>

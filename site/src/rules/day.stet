@@ -40,6 +40,9 @@ pub fn Day.changes(self) -> Changes {
 
   var changes = Changes()
   for minute, now in @rooms {
+    invariant are_told_by(@rooms[..minute], @planned, changes)
+    invariant every changed, _ in changes { changed < minute }
+
     before = if minute == 0 { @planned } else { @rooms[minute - 1] }
     if now != before { changes[minute] = now }
   }
@@ -53,7 +56,9 @@ pub fn Day.with_changes(planned: Room, chord: Chord, changes: Changes) -> Day {
   claim never panics
 
   var rooms = List<Room>()
-  for minute in 0..=minutes_to_dusk { rooms.push(changes.get(minute) else rooms.last() else planned) }
+  for minute in 0..=minutes_to_dusk {
+    rooms.push(changes.get(minute) else rooms.last() else planned)
+  }
 
   var diaries = Day(planned, chord).diaries
   for edit diary in diaries { diary.change(places(rooms, diary.jar)) }
@@ -63,6 +68,35 @@ pub fn Day.with_changes(planned: Room, chord: Chord, changes: Changes) -> Day {
 spec fn are_told_by(rooms: [Room], planned: Room, changes: Changes) -> Bool {
   every minute, now in rooms {
     now == (changes.get(minute) else if minute == 0 { planned } else { rooms[minute - 1] })
+  }
+}
+
+pub proof fn changes_tell_the_whole_day(day: Day, changes: Changes) {
+  require changes == day.changes()
+  claim Day.with_changes(day.planned, day.chord, changes) == day
+
+  again = Day.with_changes(day.planned, day.chord, changes)
+  same_changes_tell_the_same_rooms(again.rooms, day.rooms, day.planned, changes, day.rooms.size)
+  prove again.rooms == day.rooms
+  prove every at in 0..jar_count { again.diaries[at].places == day.diaries[at].places }
+  prove every at in 0..jar_count { again.diaries[at].losses == day.diaries[at].losses } by {
+    diary.same_places_lose_the_same(again.diaries[at], day.diaries[at], minutes_to_dusk)
+  }
+}
+
+proof fn same_changes_tell_the_same_rooms(
+  one: [Room],
+  other: [Room],
+  planned: Room,
+  changes: Changes,
+  minutes: Int,
+) {
+  require are_told_by(one, planned, changes) and are_told_by(other, planned, changes)
+  require 0 <= minutes <= one.size and minutes <= other.size
+  claim every minute in 0..minutes { one[minute] == other[minute] }
+
+  if minutes > 0 {
+    same_changes_tell_the_same_rooms(one, other, planned, changes, minutes - 1)
   }
 }
 
@@ -107,6 +141,7 @@ pub fn Day.move_jar(edit self, second: Second, jar: Jar, wanted: Spot) -> Bool {
 
   for edit later in @rooms[from..] { later.put(jar, spot) }
   @diaries[Int(jar)].change(places(@rooms, jar))
+  proof same_rooms_make_the_same_past(self, old self, second)
   true
 }
 
@@ -114,10 +149,21 @@ pub data LaterMove { jar: Jar, second: Second }
 
 // The first move that's still to come, and that keeps a jar from the spot where it would have gone.
 pub fn Day.move_in_the_way(self, second: Second, jar: Jar, wanted: Spot) -> LaterMove? {
+  // The jar that's named is another one, and it does move at that time.
+  claim if result is some(later) {
+    later.jar != jar
+      and later.second >= second + 60
+      and @room(later.second).spot(later.jar) != @room(later.second - 60).spot(later.jar)
+  }
+
+  claim never panics
+
   from = first_open_minute(second)
   spot = try room.nearest_free([@rooms[from]], jar, wanted)
   if spot == @rooms[from].spot(jar) { return none }
   for minute in from..=minutes_to_dusk {
+    invariant @rooms[max(from, minute - 1)].is_free(jar, spot)
+
     other = @rooms[minute].jar_in_the_way(jar, spot) else continue
     return LaterMove { jar: other, second: minute * 60 }
   }
@@ -138,6 +184,7 @@ pub fn Day.toggle_door(edit self, second: Second) {
   is_open = not @rooms[from].is_door_open
   for edit later in @rooms[from..] { later.is_door_open = is_open }
   for edit diary in @diaries { diary.change(places(@rooms, diary.jar)) }
+  proof same_rooms_make_the_same_past(self, old self, second)
 }
 
 // What a jar feels in each minute of the day.
@@ -170,6 +217,20 @@ pub spec fn Day.has_same_past(self, before: Day, second: Second) -> Bool {
       }
     }
     and (second < hours.noon or @is_morning_undisturbed() == before.is_morning_undisturbed())
+}
+
+proof fn same_rooms_make_the_same_past(one: Day, other: Day, second: Second) {
+  require one.is_filled_like(other)
+  require every minute, now in one.rooms { minute * 60 >= second or now == other.rooms[minute] }
+  claim one.has_same_past(other, second)
+
+  prove every jar: Jar {
+    every minute in 0..=first_open_minute(second) {
+      one.diary(jar).losses[minute] == other.diary(jar).losses[minute]
+    }
+  } by {
+    diary.same_places_lose_the_same(one.diary(jar), other.diary(jar), first_open_minute(second))
+  }
 }
 
 pub fn Day.is_morning_undisturbed(self) -> Bool {

@@ -36,11 +36,13 @@ pub fn filling_for(jar: Jar, chord: Chord, place: Place) -> Int {
   spec at_noon = jar.capacity - jar.tuned_hollow(chord)
   claim result == at_noon + steady_loss(jar, place, minutes_to_noon)
   claim at_noon <= result <= at_noon + minutes_to_noon * sweat.most_in_a_minute
+  claim result >= at_noon + minutes_to_noon * sweat.least_in_a_minute(jar, place.is_door_open)
 
   var lost = 0
   for minute in 0..minutes_to_noon {
     // This is the sum that an undisturbed diary's tally comes to, in `loses_as_planned`.
     invariant lost == steady_loss(jar, place, minute)
+    invariant lost >= minute * sweat.least_in_a_minute(jar, place.is_door_open)
 
     lost += sweat.in_minute(jar, place, minute)
   }
@@ -84,7 +86,12 @@ pub fn Diary.change(edit self, take places: List<Place>) {
 }
 
 // What the jar was filled to lose by noon.
-pub fn Diary.planned_loss(self) -> Int { @filling - (@jar.capacity - @jar.tuned_hollow(@chord)) }
+pub fn Diary.planned_loss(self) -> Int {
+  claim result >= minutes_to_noon * sweat.least_in_a_minute(@jar, @planned.is_door_open)
+  claim 0 <= result <= minutes_to_noon * sweat.most_in_a_minute
+
+  @filling - (@jar.capacity - @jar.tuned_hollow(@chord))
+}
 
 pub fn Diary.lost_in(self, minute: hours.Minute) -> Int { @losses[minute + 1] - @losses[minute] }
 
@@ -126,6 +133,21 @@ pub proof fn sings_its_part_at_noon(diary: Diary) {
 
   loses_as_planned(diary, minutes_to_noon)
   jars.tuned_hollow_sings_the_part(diary.jar, diary.chord)
+}
+
+pub proof fn loses_what_it_was_filled_for(diary: Diary) {
+  require diary.is_left_alone(minutes_to_noon)
+  claim diary.lost(hours.noon) == diary.planned_loss()
+
+  loses_as_planned(diary, minutes_to_noon)
+}
+
+pub proof fn same_places_lose_the_same(one: Diary, other: Diary, minutes: Int) {
+  require one.jar == other.jar and 0 <= minutes <= minutes_to_dusk
+  require every minute in 0..minutes { one.places[minute] == other.places[minute] }
+  claim every minute in 0..=minutes { one.losses[minute] == other.losses[minute] }
+
+  if minutes > 0 { same_places_lose_the_same(one, other, minutes - 1) }
 }
 
 proof fn loses_as_planned(diary: Diary, minutes: Int) {

@@ -22,9 +22,15 @@ pub fn first_day() -> Keepsake {
 
 pub fn Keepsake.today(self) -> Day { Day.with_changes(@planned, @chord, @changes) }
 
-pub fn write(day_number: DayNumber, today: Day, next_chord: Chord) -> Text {
+fn Keepsake.new(day_number: DayNumber, today: Day, next_chord: Chord) -> Keepsake {
   (planned, chord, changes) = (today.planned, today.chord, today.changes())
-  json.encode(Keepsake { day_number, planned, chord, changes, next_chord })
+  Keepsake { day_number, planned, chord, changes, next_chord }
+}
+
+pub fn write(day_number: DayNumber, today: Day, next_chord: Chord) -> Text {
+  claim parse(result) == Keepsake(day_number, today, next_chord)
+
+  json.encode(Keepsake(day_number, today, next_chord))
 }
 
 // This is none if the text is damaged, or breaks a rule of the room.
@@ -35,4 +41,8 @@ pub proof fn reload_brings_back_the_same_day(day_number: DayNumber, today: Day, 
     and kept.day_number == day_number
     and kept.today() == today
     and kept.next_chord == next_chord
+
+  if parse(write(day_number, today, next_chord)) is some(kept) {
+    day.changes_tell_the_whole_day(today, kept.changes)
+  }
 }

@@ -6,6 +6,7 @@ import ./diary { Diary }
 import ./hours { Second }
 import ./jars { Jar, gram }
 import ./notes
+import ./sweat
 
 // Heat is in joules, and temperatures are in tenths of a degree Celsius.
 pub const joules_per_gram = 2_400
@@ -125,13 +126,39 @@ pub proof fn cooler_room_swelters_less(cooler: Ledger, warmer: Ledger, mild: Int
 
 // The drone is silent from this temperature down. Shaded jars may never cool the room to 30 °C.
 pub fn silent_temperature(day: Day) -> Int {
-  claim result == max(300, of(Day(day.planned, day.chord), hours.noon).temperature)
+  // Any room is cooler by noon than at dawn, so the drone always has some way to fall.
+  claim 300 <= result < 360
 
   // This runs at every frame, so it reads the fillings and doesn't work out a second day.
   sweated = day.diaries.sum(diary => diary.planned_loss() / gram)
+  prove every at in 0..12 {
+    day.diaries[at].planned_loss() / gram
+      >= 360 * sweat.least_in_a_minute(Jar.all[at], day.planned.is_door_open) / gram
+  }
+
+  prove sweated
+    >= Jar.all.sum(jar => 360 * sweat.least_in_a_minute(jar, day.planned.is_door_open) / gram)
   with_door_open = if day.planned.is_door_open { hours.minutes_to_noon } else { 0 }
   warmed = warming(hours.minutes_to_noon, with_door_open)
   max(mild_temperature, dawn_temperature + warmed - sweated * joules_per_gram / joules_per_tenth)
+}
+
+// The mark is the undisturbed noon's own temperature, and no disturbance moves it.
+pub proof fn drone_ends_at_the_undisturbed_noon(day: Day, undisturbed: Day) {
+  require undisturbed.is_morning_undisturbed() and day.is_filled_like(undisturbed)
+  claim silent_temperature(day) == max(300, of(undisturbed, hours.noon).temperature)
+
+  lines = of(undisturbed, hours.noon).lines
+  prove every at in 0..12 {
+    undisturbed.diaries[at].lost(hours.noon) == day.diaries[at].planned_loss()
+  } by {
+    diary.loses_what_it_was_filled_for(undisturbed.diaries[at])
+  }
+
+  prove every at in 0..12 { lines[at].sweated == day.diaries[at].planned_loss() / gram }
+  prove lines.sum(row => row.sweated) == day.diaries.sum(diary => diary.planned_loss() / gram)
+  prove undisturbed.minutes_door_was_open(hours.noon)
+    == if day.planned.is_door_open { 360 } else { 0 }
 }
 
 pub data Refill { jar: Jar, today: Int, change: Int, tomorrow: Int }

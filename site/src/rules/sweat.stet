@@ -24,7 +24,10 @@ pub data Draw { source: Source, water: Int }
 
 // What each source draws from the jar in one minute. A pane may be listed more than once.
 pub fn draws(jar: Jar, place: Place, minute: Minute) -> List<Draw> {
-  claim 0 < result.sum(draw => draw.water) <= most_in_a_minute
+  claim 0
+    < least_in_a_minute(jar, place.is_door_open)
+    <= result.sum(draw => draw.water)
+    <= most_in_a_minute
   claim result.any(draw => draw.source == :draught) == place.is_door_open
 
   // Whatever is listed is shown as lighting the jar or as causing its notes, so it has to be real.
@@ -47,9 +50,14 @@ pub fn draws(jar: Jar, place: Place, minute: Minute) -> List<Draw> {
 
 // The clay stays wet however full the jar is, so this doesn't depend on its filling.
 pub fn in_minute(jar: Jar, place: Place, minute: Minute) -> Int {
-  claim 0 < result <= most_in_a_minute
+  claim 0 < least_in_a_minute(jar, place.is_door_open) <= result <= most_in_a_minute
 
   draws(jar, place, minute).sum(draw => draw.water)
+}
+
+// This is in the shade, and in the corner that's furthest from the door.
+pub spec fn least_in_a_minute(jar: Jar, is_door_open: Bool) -> Int {
+  jar.seepage + if is_door_open { 65 } else { 0 }
 }
 
 fn sunshine(pane: Pane, minute: Minute) -> Int { pane.clearness * rose.brightness(minute) / 10 }
