@@ -11,7 +11,7 @@ import ./rules/keepsake { DayNumber }
 import ./rules/ledger
 import ./rules/notes { Note }
 import ./rules/playhead { Playhead }
-import ./rules/room { Room, Spot }
+import ./rules/room { Spot }
 import ./shelf
 
 // After a longer gap, as when a laptop has slept, the piece goes on from where it was.

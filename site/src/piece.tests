@@ -3,7 +3,7 @@
 import random
 import test_tabs { BrowserTab, css, wait }
 import ./helpers { SilentSpeaker, go_to, hummed_pitches, open_piece, puffs }
-import ./rules/room { Place }
+import ./rules/room { Place, Room }
 import ./rules/sweat
 
 with test_tabs, Speaker = SilentSpeaker {}

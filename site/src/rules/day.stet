@@ -40,6 +40,7 @@ pub fn Day.changes(self) -> Changes {
 
   var changes = Changes()
   for minute, now in @rooms {
+    // The minutes so far are told, and nothing is yet said of a later one.
     invariant are_told_by(@rooms[..minute], @planned, changes)
     invariant every changed, _ in changes { changed < minute }
 
@@ -77,8 +78,6 @@ pub proof fn changes_tell_the_whole_day(day: Day, changes: Changes) {
 
   again = Day.with_changes(day.planned, day.chord, changes)
   same_changes_tell_the_same_rooms(again.rooms, day.rooms, day.planned, changes, day.rooms.size)
-  prove again.rooms == day.rooms
-  prove every at in 0..jar_count { again.diaries[at].places == day.diaries[at].places }
   prove every at in 0..jar_count { again.diaries[at].losses == day.diaries[at].losses } by {
     diary.same_places_lose_the_same(again.diaries[at], day.diaries[at], minutes_to_dusk)
   }

@@ -131,13 +131,13 @@ pub fn silent_temperature(day: Day) -> Int {
 
   // This runs at every frame, so it reads the fillings and doesn't work out a second day.
   sweated = day.diaries.sum(diary => diary.planned_loss() / gram)
+
+  // Even the least that the jars can sweat outweighs the walls and the door.
   prove every at in 0..12 {
     day.diaries[at].planned_loss() / gram
       >= 360 * sweat.least_in_a_minute(Jar.all[at], day.planned.is_door_open) / gram
   }
 
-  prove sweated
-    >= Jar.all.sum(jar => 360 * sweat.least_in_a_minute(jar, day.planned.is_door_open) / gram)
   with_door_open = if day.planned.is_door_open { hours.minutes_to_noon } else { 0 }
   warmed = warming(hours.minutes_to_noon, with_door_open)
   max(mild_temperature, dawn_temperature + warmed - sweated * joules_per_gram / joules_per_tenth)
@@ -159,6 +159,11 @@ pub proof fn drone_ends_at_the_undisturbed_noon(day: Day, undisturbed: Day) {
   prove lines.sum(row => row.sweated) == day.diaries.sum(diary => diary.planned_loss() / gram)
   prove undisturbed.minutes_door_was_open(hours.noon)
     == if day.planned.is_door_open { 360 } else { 0 }
+
+  // The same warmth is let in, and the same water carries it off.
+  prove of(undisturbed, hours.noon).warmed == if day.planned.is_door_open { 28 } else { 10 }
+  prove of(undisturbed, hours.noon).totals.sweated
+    == day.diaries.sum(diary => diary.planned_loss() / gram)
 }
 
 pub data Refill { jar: Jar, today: Int, change: Int, tomorrow: Int }

@@ -24,10 +24,8 @@ pub data Draw { source: Source, water: Int }
 
 // What each source draws from the jar in one minute. A pane may be listed more than once.
 pub fn draws(jar: Jar, place: Place, minute: Minute) -> List<Draw> {
-  claim 0
-    < least_in_a_minute(jar, place.is_door_open)
-    <= result.sum(draw => draw.water)
-    <= most_in_a_minute
+  claim 0 < result.sum(draw => draw.water) <= most_in_a_minute
+  claim result.sum(draw => draw.water) >= least_in_a_minute(jar, place.is_door_open)
   claim result.any(draw => draw.source == :draught) == place.is_door_open
 
   // Whatever is listed is shown as lighting the jar or as causing its notes, so it has to be real.
