@@ -19,6 +19,7 @@ has been tried only in Chromium.
   its warmth to its pane. Touching a jar, or pressing Enter on it, traces its latest note.
 - **Drag a jar** (or use the arrow keys), **or open the door.** The page shows what noon will now
   be, lets you hear it, and works out tomorrow's fillings, for any of four chords.
+- **Come back later,** and the room is as you left it. "Start afresh" goes back to Day 1.
 
 ## The owner's rules
 
@@ -66,8 +67,17 @@ mark. So it's gone at every undisturbed noon.
 - Tomorrow is filled for the chosen chord, and for the room as it's left tonight, wherever the slider
   is. Undo goes back to the room and the chord that the day was filled for. Both leave an undisturbed
   day. This is proved of the page's own functions, and that its buttons call them is only tested.
-- A disturbance never alters the water that a jar held up to that second. It counts from the next
-  whole minute, and replaces any that came later.
+- A disturbance never alters the room or the water up to that second. Moving a jar never alters the
+  door or another jar's spot at any minute, and the door never alters a jar's. The change holds for
+  the rest of the day, and a jar that stays changes nothing at all.
+- A jar that's named as being in the way is another one, and does move at the time that's given.
+  That it's the right one, and is named whenever it should be, is only tested.
+- Undo sets aside the whole day, and Redo brings back what's set aside. A change or a new day
+  discards it.
+- The text that's written for a day reads back as exactly that day, with its number and tomorrow's
+  chord. So it has the same notes, noon and fresh fillings. That the page writes it at each change,
+  and reads it as it opens, is only tested.
+- The page only starts afresh after a yes.
 - Whatever is done, no jar overflows or runs dry, no hollow shrinks, no voice rises or leaves the
   range from 80 to 2,000 Hz, and any two jars are far enough apart for their bellies to clear.
 - A jar's pitch follows from the water that's in it. The hums and the notes that are made for the
@@ -77,8 +87,11 @@ mark. So it's gone at every undisturbed noon.
   each jar, what's left and what's sweated make what was poured, the water and the hollow make the
   whole jar, and the notes and the warmth follow from what's sweated. What's left is within 1 ml of
   the water that sets the pitch. The totals are the sums of the rows, and the room's cooling comes
-  from the total that's sweated. The drone's level falls with each tenth of a degree from 36 °C,
-  and is zero just when that room is at 30 °C or less.
+  from the total that's sweated.
+- The drone's level is full from 36 °C up, falls with each tenth of a degree, and is zero just when
+  the room is at its mark or below. The mark is the undisturbed noon's temperature, or 30 °C if that's
+  warmer, whatever is done that day. An undisturbed morning has no drone at noon. That it falls
+  evenly is only tested.
 - A note's causes add up to its whole spoonful. Each of them drew some water from that jar in the
   minutes since its previous note, and the draught draws only when the door is open. The one that
   weighed most comes first, and rounding moves no share by a whole hundredth. Weighing them is only
@@ -88,7 +101,7 @@ mark. So it's gone at every undisturbed noon.
 - A step of the playhead never passes over noon, runs backward or goes past dusk, however slow a
   frame is. In the morning, any step of a millisecond to a second brings noon nearer. That the page
   keeps taking those steps is only tested.
-- Filling a day, moving a jar in the room and recording a disturbance never panic.
+- Filling a day, rebuilding one from its changes, and recording a disturbance never panic.
 
 **Where the proofs stop.** They end at the values that are handed to the views and the loudspeaker.
 No claim says which day and second a view asks for, what it draws, or what's heard. They're about
@@ -105,7 +118,9 @@ trace, the ledger, the sound and the views don't panic is only tested.
 - That each of a note's shares is within a hundredth of a spoonful of a count of each milligram,
   that no other shares that add up are nearer, and that a traced note is always one of today's.
 - That the page shows and forecasts the right day. It's compared with a plain model through several
-  days of moving, undoing and going back. Another test checks that noon sounds as it was forecast.
+  days of moving, undoing, redoing, reloading and going back. Another test checks that noon sounds
+  as it was forecast.
+- What happens with damaged text, a browser that keeps nothing, and several tabs.
 - What the page sends to the synthesizer: each note once, and none of the present's over a forecast.
 - The synthesizer's samples: that all twelve jars sound at their pitches and from their sides, that
   each chord is still at noon, that the wobble that's shown for a stray jar in the major chord is
@@ -114,7 +129,7 @@ trace, the ledger, the sound and the views don't panic is only tested.
   loudspeakers, and finds the drone, the pure chord, a note and silence. It also tries the warning
   that there's no sound, and a browser that refuses it once. Nobody has judged the mix by ear.
 - All that's drawn or written on the page, and its controls, including that a jar goes where it's
-  put. test/carry.mjs tries a mouse button whose release is lost.
+  put, and the phone's layout. test/carry.mjs tries a mouse button whose release is lost.
 
 ## What was decided where the brief is silent
 
@@ -125,12 +140,23 @@ trace, the ledger, the sound and the views don't panic is only tested.
   wobble that's shown is the fastest between two jars on the same part, or an octave apart.
 - A note in the shade has no pane, and is traced to the hot air or the door's draught.
 - One jar is carried at a time, so a second finger can't pick up another.
+- A jar that can't budge hasn't been moved, so its later moves stand, and so does Redo.
+- A later move is named only if it keeps a jar from the spot where it would otherwise have gone. If
+  several do, it's the earliest.
+- Undo, Redo, choosing a chord, beginning tomorrow and starting afresh all count as changing a tab.
+  Opening one or playing it doesn't. What can't be used stays in the browser until the next change.
+- Choosing tomorrow's chord doesn't end Redo, and "Start afresh" leaves Mute as it is.
+- The wall's hot colours fade toward 30 °C on every day, and the gauge above the tabs always gives
+  the present wobble as a figure.
 
 ## The code
 
 In site/src, rules/ has the water and all that follows from it, with no vars or views. piece.stet
-has the state, audio/ the synthesizer, picture/ the glass, and panels/ the rest of the page.
+has the state, shelf.stet the browser's storage, audio/ the synthesizer, picture/ the glass, and
+panels/ the rest of the page. After changing a type that's kept, run `stet accept`.
 
-The tables are extra/data_table, and the tabs, icons and look are Stet's too. Two parts that might
-have fitted were left: widgets/shortcuts, since the only keys belong to the jar or the door that has
-the focus, and widgets/tooltips, since a note's cause has to stay in view after a touch.
+The tables are extra/data_table, and the tabs, dialog, toasts, icons and look are Stet's too. Three
+parts that might have fitted were left: widgets/shortcuts, since the only keys belong to the jar or
+the door that has the focus; widgets/tooltips, since a note's cause has to stay in view after a
+touch; and extra/undo, since Undo goes straight back to the undisturbed day, even after a reload,
+and has no steps to remember.
