@@ -121,7 +121,7 @@ fn perform(tab: BrowserTab, edit model: Model, deed: Deed) {
       model.chosen = chord
     }
     :begin => {
-      tab.click("Begin tomorrow")
+      tab.click(css("aside button", text: "Begin tomorrow"))
       tab.click("Pause")
       model = model.next_day()
     }
