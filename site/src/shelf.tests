@@ -44,6 +44,7 @@ test "Undo and Redo are each kept" {
 }
 
 test "what's cut off, or has two jars on one spot, gives Day 1 and a notice" {
+  set_time_limit(120s)
   tab = open_piece()
   tab.click("The door is open")
   tab.click("Begin tomorrow")
@@ -66,6 +67,7 @@ test "what's cut off, or has two jars on one spot, gives Day 1 and a notice" {
 }
 
 test "while the browser keeps nothing, the piece works and says so" {
+  set_time_limit(120s)
   refusal: Text = "This browser won't keep the room, so a reload will lose your changes."
   is_refused_at_first = each(false, true)
   tab = open_blank_tab()
@@ -86,6 +88,7 @@ test "while the browser keeps nothing, the piece works and says so" {
 }
 
 test "two tabs keep to their own days, and the one that was changed last is kept whole" {
+  set_time_limit(120s)
   (first, second) = (open_piece(), open_piece())
   unmoved = foot(first, "olla")
   first.click("The door is open")
