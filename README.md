@@ -32,14 +32,34 @@ has been tried only in Chromium.
 - Redo takes back "Undo today's changes", until the room is next changed, another day begins, or the
   page is reloaded.
 
+**Pours,** which means ladling too
+
+- A pour is a spoonful (5 ml) or a cup (50 ml). It starts at the next whole minute, and flows evenly
+  through it. None can start at 18:00.
+- A jar's pours in the same minute add into one, and vanish if they cancel. A pour replaces only that
+  jar's later pours, and the page says when it has. Moves and the door never alter a pour, nor a pour
+  them.
+- A jar's supply is its dawn filling, plus what's been poured in, less what's been ladled. It stays
+  between the water that the jar holds at a pure noon and 1,550 ml more, both included. A pour that
+  would break this is refused whole, says why, and changes nothing.
+- Only sweat makes notes and cools the room. A pour alters no note's time, number or shares, no
+  temperature, no drone, and none of tomorrow's fillings. A jar's pitch follows its water, and rises
+  only while some is poured in.
+- A pour is one of today's changes, for Undo, Redo and what's kept. Tomorrow starts with none.
+- "Rescue noon" gives each jar that would miss noon the exact pour that lands it on its part, under
+  these same rules, and leaves the others alone. It's offered whenever noon wouldn't be pure and a
+  pour can still start by 11:59. After that, the page says that it's too late. The amounts stay
+  fixed, so a further change can sour noon again.
+
 **What's kept**
 
 - The browser keeps the day's number, the room and chord that today was filled for, today's changes,
   and tomorrow's chord. The page reopens on that day, paused at 6:00, with the same notes, noon and
   fresh fillings.
 - "Start afresh" asks first, and then goes back to Day 1 as it first was.
-- If what's kept can't be read, or breaks a rule of the room, the page opens on Day 1 and says so.
-  If the browser refuses to keep anything, the piece still works, and says so.
+- If what's kept can't be read, or breaks a rule of the room or the supply's limit, the page opens on
+  Day 1 and says so. A day that was kept before there were pours still opens. If the browser refuses
+  to keep anything, the piece still works, and says so.
 - Two tabs don't disturb each other's day. The one that was changed last is kept, whole.
 
 **The drone** is full at 36 °C, and falls evenly to silence at 30 °C, or at the noon temperature of
@@ -49,14 +69,24 @@ mark. So it's gone at every undisturbed noon.
 **What's shown**
 
 - A difference that's too small to show is said in words, and such a noon isn't called pure. A
-  filling changes by "under 1 ml", a needle reads "<1", the jars miss by "less than a cent" if every
-  stray needle does, and the forecast's wobble is "less than 0.1". The page says what a cent is.
+  filling's change or a pour is "under 1 ml", a needle reads "<1", the jars miss by "less than a
+  cent" if every stray needle does, and the wobble is "less than 0.1", in the forecast and the gauge.
+  The page says what a cent is.
 - A note's colour and ray go to its largest single source, even if two panes together weigh more.
   Its shares are the nearest hundredths that add up.
 - On a narrow screen, a line under the picture gives the traced note's jar and chief source, and
   another noon's verdict. Each leads to the rest. Nothing shifts under a finger that carries a jar.
 - At dusk, Play reads "Replay today", and has "Begin tomorrow" next to it.
-- The ledger counts up to the start of the minute on the clock, and says so.
+- The ledger counts up to the start of the minute on the clock, and says so. In each row and in the
+  sum, poured + added − sweated = left, and "Added" is negative for ladling.
+- A pour's amount, and "Added", are the supply after less the supply before, each rounded down to
+  millilitres.
+- A pour is seen at its jar, with that jar's noon needle, on a phone too. Today's pours are listed by
+  time, and then in the ledger's order. Each is marked on the score, where the thread steps at that
+  minute. The chosen jar's thread is highlighted and named.
+- A note's trace tells of any water that was poured or ladled during its spoonful, with the amount,
+  and never says that a voice was lowered when it rose. The forecast doesn't blame sweat for a miss
+  that a pour caused.
 
 ## What's proved and what's tested
 
@@ -146,8 +176,7 @@ trace, the ledger, the sound and the views don't panic is only tested.
 - Undo, Redo, choosing a chord, beginning tomorrow and starting afresh all count as changing a tab.
   Opening one or playing it doesn't. What can't be used stays in the browser until the next change.
 - Choosing tomorrow's chord doesn't end Redo, and "Start afresh" leaves Mute as it is.
-- The wall's hot colours fade toward 30 °C on every day, and the gauge above the tabs always gives
-  the present wobble as a figure.
+- The wall's hot colours fade toward 30 °C on every day.
 
 ## The code
 
