@@ -22,6 +22,14 @@ test "the ledger and the gauges at noon" {
   expect tab.attribute(css(".spirit"), "height") == "48"
 }
 
+test "the gauge doesn't give a missed chord's wobble as nothing" {
+  tab = open_piece()
+  go_to(tab, 11, 59)
+  tab.click("The door is open")
+  go_to(tab, 12, 0)
+  expect tab.texts(css(".gauges p")) == ["The chord is missed", "less than 0.1 wobbles a second"]
+}
+
 test "the amounts on the screen add up, all through a disturbed day" {
   tab = open_piece()
   go_to(tab, 7, 13)

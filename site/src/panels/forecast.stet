@@ -52,7 +52,7 @@ fn explanation(voices: [Voice]) -> Text {
   strays = voices.filter(voice => not voice.is_true())
   worst = strays.max_by(voice => voice.cents().abs())
     else return "Every jar lands exactly on its part, and the wobble stops."
-  wobbling = "The chord wobbles {rate(harmony.wobble(voices))} times a second."
+  wobbling = "The chord wobbles {wording.rate(harmony.wobble(voices))} times a second."
   if whole_cents(worst) == 0 {
     missing = if strays.size == 1 {
       "The {worst.jar.title} misses"
@@ -76,11 +76,6 @@ fn explanation(voices: [Voice]) -> Text {
   }
 
   "{who} loses {way}. {wobbling}"
-}
-
-fn rate(wobble: F64) -> Text {
-  figure = wobble.to_fixed(1)
-  if wobble > 0.0 and figure == "0.0" { "less than 0.1" } else { figure }
 }
 
 fn whole_cents(voice: Voice) -> Int { voice.cents().round().to_int_clamped() }

@@ -58,7 +58,7 @@ test "words stand in only for a miss or a wobble that would show as nothing" {
   expect explanation(voices[..2])
     == "The Olla misses by less than a cent. The chord wobbles 0.1 times a second."
   expect explanation(voices[..4]).starts_with("3 jars miss. The worst is the Olla")
-  expect [rate(0.0), rate(0.049), rate(0.051)] == ["0.0", "less than 0.1", "0.1"]
+  expect [0.0, 0.049, 0.051].map(wobble => wording.rate(wobble)) == ["0.0", "less than 0.1", "0.1"]
 }
 
 test "a door that's shut again at once does no harm, but an hour later it has" {

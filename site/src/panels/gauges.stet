@@ -4,15 +4,17 @@ import ../picture/glazing
 import ../piece
 import ../rules/harmony
 import ../rules/hours
+import ./wording
 
 pub view Gauges() {
-  live wobble = harmony.wobble(piece.voices).round_to(1)
+  live exact_wobble = harmony.wobble(piece.voices)
+  live wobble = @exact_wobble.round_to(1)
   live is_pure = harmony.is_pure(piece.voices)
 
   <div class="gauges" class.pure={@is_pure}>
     <div class="row">
       <p class="mood">{mood(piece.second, @is_pure, @wobble)}</p>
-      <p class="wobble end muted">"{@wobble.to_fixed(1)} wobbles a second"</p>
+      <p class="wobble end muted">"{wording.rate(@exact_wobble)} wobbles a second"</p>
     </div>
     <svg viewBox="0 -20 400 40" preserveAspectRatio="none" aria-hidden="true">
       <path d={ribbon(@wobble)}/>

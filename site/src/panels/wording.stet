@@ -1,4 +1,4 @@
-// How amounts are written. They come as whole numbers, so writing one never rounds it.
+// How amounts are written. Water and warmth come as whole numbers, so writing one never rounds it.
 import ../rules/sweat { Source }
 
 // Writes a count of tenths, or of hundredths, as a decimal.
@@ -11,6 +11,11 @@ pub fn decimal(units: Int, places: Int) -> Text {
 pub fn signed(number: Int) -> Text {
   sign = if number > 0 { "+" } else if number < 0 { "−" } else { "" }
   sign + number.abs().with_commas()
+}
+
+pub fn rate(wobble: F64) -> Text {
+  figure = wobble.to_fixed(1)
+  if wobble > 0.0 and figure == "0.0" { "less than 0.1" } else { figure }
 }
 
 pub fn source(from: Source) -> Text {
