@@ -1,6 +1,6 @@
 // A whole day of the piece, from dawn to dusk. What's still to come is worked out from the changes
 // made so far, so a forecast of noon and noon itself are the same numbers.
-import ./diary { Diary }
+import ./diary { Diary, Spare }
 import ./hours { Second, minutes_to_dusk, minutes_to_noon }
 import ./jars { Chord, Jar, jar_count }
 import ./room { Place, Room, Spot }
@@ -113,7 +113,7 @@ pub fn Day.diary(self, jar: Jar) -> read Diary {
 }
 
 // A change counts from the next whole minute, so it can't alter a note that has been heard.
-fn first_open_minute(second: Second) -> Int { second.ceil_div(60) }
+pub fn first_open_minute(second: Second) -> Int { second.ceil_div(60) }
 
 pub fn Day.room(self, second: Second) -> Room { @rooms[first_open_minute(second)] }
 
@@ -140,7 +140,7 @@ pub fn Day.move_jar(edit self, second: Second, jar: Jar, wanted: Spot) -> Bool {
 
   for edit later in @rooms[from..] { later.put(jar, spot) }
   @diaries[Int(jar)].change(places(@rooms, jar))
-  proof same_rooms_make_the_same_past(self, old self, second)
+  proof same_changes_make_the_same_past(self, old self, second)
   true
 }
 
@@ -183,7 +183,39 @@ pub fn Day.toggle_door(edit self, second: Second) {
   is_open = not @rooms[from].is_door_open
   for edit later in @rooms[from..] { later.is_door_open = is_open }
   for edit diary in @diaries { diary.change(places(@rooms, diary.jar)) }
-  proof same_rooms_make_the_same_past(self, old self, second)
+  proof same_changes_make_the_same_past(self, old self, second)
+}
+
+pub type Refusal = too_late | too_little | too_much
+
+// Adds to the jar's pour in the next whole minute, and drops its later ones. `water` is negative
+// for ladling.
+pub fn Day.pour(edit self, second: Second, jar: Jar, water: Int) {
+  // It's refused just when it can't start, or the supply would leave its limits.
+  spec start = second.ceil_div(60) * 60
+  spec at_noon = jar.capacity - jar.tuned_hollow(old @chord)
+  claim succeeds
+    == (start < hours.dusk
+      and at_noon <= old @diary(jar).supply(start + 60) + water <= at_noon + 1_550_000)
+
+  claim if fails { identical(self, old self) }
+  claim if succeeds {
+    every later in start + 60..=hours.dusk {
+      @diary(jar).supply(later) == old @diary(jar).supply(start + 60) + water
+    }
+  }
+
+  claim @differs_only_in_pours(old self) and @has_same_past(old self, second)
+  claim every other: Jar { other == jar or @diary(other) == old @diary(other) }
+  claim never panics
+
+  from = first_open_minute(second)
+  if from == minutes_to_dusk { fail Refusal.too_late }
+  spare = @diary(jar).spares[from + 1]
+  if water < -spare { fail Refusal.too_little }
+  if water > diary.most_spare - spare { fail Refusal.too_much }
+  @diaries[Int(jar)].pour_to(from, Spare(spare + water))
+  proof same_changes_make_the_same_past(self, old self, second)
 }
 
 // What a jar feels in each minute of the day.
@@ -193,7 +225,7 @@ fn places(rooms: [Room], jar: Jar) -> List<Place> {
 
 // A jar's place includes the door, so this covers that too.
 pub spec fn Day.differs_only_in_jar(self, before: Day, jar: Jar) -> Bool {
-  every minute, now in @rooms {
+  @has_same_pours(before) and every minute, now in @rooms {
     every other: Jar {
       other == jar or now.place(other) == before.rooms[minute].place(other)
     }
@@ -201,9 +233,19 @@ pub spec fn Day.differs_only_in_jar(self, before: Day, jar: Jar) -> Bool {
 }
 
 pub spec fn Day.differs_only_in_door(self, before: Day) -> Bool {
-  every minute, now in @rooms {
+  @has_same_pours(before) and every minute, now in @rooms {
     every jar: Jar { now.spot(jar) == before.rooms[minute].spot(jar) }
   }
+}
+
+spec fn Day.has_same_pours(self, before: Day) -> Bool {
+  every jar: Jar { @diary(jar).spares == before.diary(jar).spares }
+}
+
+pub spec fn Day.differs_only_in_pours(self, before: Day) -> Bool {
+  @is_filled_like(before)
+    and @rooms == before.rooms
+    and every jar: Jar { @diary(jar).losses == before.diary(jar).losses }
 }
 
 // Nothing that has been heard is altered, so the afternoon is too late to spoil noon.
@@ -218,9 +260,15 @@ pub spec fn Day.has_same_past(self, before: Day, second: Second) -> Bool {
     and (second < hours.noon or @is_morning_undisturbed() == before.is_morning_undisturbed())
 }
 
-proof fn same_rooms_make_the_same_past(one: Day, other: Day, second: Second) {
+proof fn same_changes_make_the_same_past(one: Day, other: Day, second: Second) {
   require one.is_filled_like(other)
   require every minute, now in one.rooms { minute * 60 >= second or now == other.rooms[minute] }
+  require every jar: Jar {
+    every minute in 0..=first_open_minute(second) {
+      one.diary(jar).spares[minute] == other.diary(jar).spares[minute]
+    }
+  }
+
   claim one.has_same_past(other, second)
 
   prove every jar: Jar {
@@ -233,17 +281,27 @@ proof fn same_rooms_make_the_same_past(one: Day, other: Day, second: Second) {
 }
 
 pub fn Day.is_morning_undisturbed(self) -> Bool {
-  claim result == every minute in 0..6 * 60 { @rooms[minute] == @planned }
+  claim result
+    == ((every minute in 0..6 * 60 { @rooms[minute] == @planned }) and @has_no_pours(6 * 60))
   claim if @is_undisturbed() { result }
 
   @rooms[..minutes_to_noon].all(room => room == @planned)
+    and @diaries.all(diary => diary.has_no_pours(minutes_to_noon))
 }
 
 pub fn Day.is_undisturbed(self) -> Bool {
   // The claims on Undo and on tomorrow rely on this, so it has to cover the night as well.
-  claim result == every minute in 0..=12 * 60 { @rooms[minute] == @planned }
+  claim result
+    == ((every minute in 0..=12 * 60 { @rooms[minute] == @planned }) and @has_no_pours(12 * 60))
 
   @rooms.all(room => room == @planned)
+    and @diaries.all(diary => diary.has_no_pours(minutes_to_dusk))
+}
+
+spec fn Day.has_no_pours(self, minutes: ChangeMinute) -> Bool {
+  every diary in @diaries {
+    every minute in 0..=minutes { diary.spares[minute] == diary.spares[0] }
+  }
 }
 
 pub fn Day.minutes_door_was_open(self, second: Second) -> Int {

@@ -80,3 +80,56 @@ test "a jar stays if everywhere near is taken at some later time" {
   expect day.move_in_the_way(3_600, :kendi, corner) == LaterMove { jar: :olla, second: 7_200 }
   expect not day.move_jar(3_600, :kendi, corner) and day == before
 }
+
+const cup = 50_000
+
+test "a pour waits for the next whole minute, and flows evenly through it" {
+  var day = Day(Room(), :major)
+  day.pour(3_541, :olla, cup)
+  olla = day.diary(:olla)
+  added = [3_599, 3_600, 3_615, 3_630, 3_660, hours.dusk].map(at => olla.supply(at) - olla.filling)
+  expect added == [0, 0, 12_500, 25_000, cup, cup]
+  for second in 3_500..3_700 {
+    expect (olla.pitch(second + 1) > olla.pitch(second)) == (3_600 <= second < 3_660)
+  }
+}
+
+test "pours in the same minute add into one, and vanish if they cancel" {
+  var day = Day(Room(), :major)
+  for water in [cup, cup, -5_000] { day.pour(600, :olla, water) }
+  expect day.diary(:olla).poured_in(10) == 95_000 and not day.is_morning_undisturbed()
+  day.pour(600, :olla, -95_000)
+  expect day == Day(Room(), :major) and day.is_undisturbed()
+}
+
+test "a pour replaces only its own jar's later pours, and moves and the door leave it alone" {
+  var day = Day(Room(), :major)
+  for jar in [Jar.olla, :kendi] { day.pour(7_200, jar, cup) }
+  expect day.move_jar(7_200, :olla, corner)
+  day.pour(3_600, :olla, -5_000)
+  expect day.move_jar(0, :kendi, Spot { x: 606, depth: 350 })
+  day.toggle_door(0)
+  expect [60, 120].map(minute => day.diary(:olla).poured_in(minute)) == [-5_000, 0]
+  expect day.diary(:kendi).poured_in(120) == cup and day.room(7_200).spot(:olla) == corner
+}
+
+test "the supply can reach either limit, and a milligram more is refused and changes nothing" {
+  var day = Day(Room(), :major)
+  spare = day.diary(:qulla).filling - 3_207_900
+  day.pour(7_200, :qulla, cup)
+  before = copy day
+  expect day.pour(0, :qulla, -spare - 1) fails Refusal.too_little
+  expect day.pour(0, :qulla, 1_550_001 - spare) fails Refusal.too_much
+  expect day == before
+  day.pour(0, :qulla, -spare)
+  day.pour(60, :qulla, 1_550_000)
+  expect [60, 120].map(second => day.diary(:qulla).supply(second)) == [3_207_900, 4_757_900]
+}
+
+test "the last pour starts at 17:59, which disturbs the day but not its morning" {
+  var day = Day(Room(), :major)
+  expect day.pour(each(hours.dusk - 59, hours.dusk), :olla, cup) fails Refusal.too_late
+  day.pour(hours.dusk - 60, :olla, cup)
+  expect day.is_morning_undisturbed() and not day.is_undisturbed()
+  expect day.next(:major) == Day(Room(), :major)
+}

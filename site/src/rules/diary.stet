@@ -1,9 +1,15 @@
-// One jar's day: how it was filled, where it stands in each minute, and the water that it loses.
-// Its pitch, its notes and its cooling are all read from this one record.
-import ./hours { Second, minutes_to_dusk, minutes_to_noon }
+// One jar's day: how it was filled, where it stands in each minute, what's poured in or ladled out,
+// and the water that it loses. Its pitch, its notes and its cooling are all read from this one
+// record.
+import ./hours { Minute, Second, minutes_to_dusk, minutes_to_noon }
 import ./jars { Chord, Jar }
 import ./room { Place }
 import ./sweat
+
+// A jar's supply is its filling, plus what's been poured in, less what's been ladled. Its spare
+// water is how far that's above what it holds at a pure noon, so it's what the jar has to sweat.
+pub type Spare = Int where 0 <= it <= most_spare
+pub const most_spare = 1_550 * jars.gram
 
 pub type Diary {
   pub readonly jar: Jar,
@@ -14,10 +20,13 @@ pub type Diary {
   pub readonly places: List<Place>,
   // The water that's gone by the start of each minute, and by dusk.
   pub readonly losses: List<Int>,
+  // The spare water at the same times. A pour is a step from one to the next.
+  pub readonly spares: List<Spare>,
 }
   claim @places.size == minutes_to_dusk and is_tally(@losses, @jar, @places)
   claim every minute, lost in @losses { 0 <= lost <= minute * sweat.most_in_a_minute }
   claim @filling == filling_for(@jar, @chord, @planned)
+  claim @spares.size == minutes_to_dusk + 1 and @jar.tuned_water(@chord) + @spares[0] == @filling
 
 spec fn is_tally(losses: [Int], jar: Jar, places: [Place]) -> Bool {
   losses.size == places.size + 1 and losses[0] == 0 and every minute, place in places {
@@ -47,7 +56,7 @@ pub fn filling_for(jar: Jar, chord: Chord, place: Place) -> Int {
     lost += sweat.in_minute(jar, place, minute)
   }
 
-  jar.capacity - jar.tuned_hollow(chord) + lost
+  jar.tuned_water(chord) + lost
 }
 
 fn tally(jar: Jar, places: [Place]) -> List<Int> {
@@ -66,7 +75,9 @@ fn tally(jar: Jar, places: [Place]) -> List<Int> {
 pub fn Diary.new(jar: Jar, chord: Chord, planned: Place) -> Diary {
   places = List.filled(minutes_to_dusk, planned)
   losses = tally(jar, places)
-  Diary { jar, chord, planned, filling: filling_for(jar, chord, planned), places, losses }
+  filling = filling_for(jar, chord, planned)
+  spares = List.filled(minutes_to_dusk + 1, Spare(filling - jar.tuned_water(chord)))
+  Diary { jar, chord, planned, filling, places, losses, spares }
 }
 
 // Gives the jar a new place for each minute of the day.
@@ -85,15 +96,26 @@ pub fn Diary.change(edit self, take places: List<Place>) {
   @losses = tally(@jar, @places)
 }
 
+// Makes this minute's pour whatever leaves this much to spare, and drops the later pours.
+pub fn Diary.pour_to(edit self, minute: Minute, spare: Spare) {
+  claim identical(self, Diary { ..old self, spares: @spares })
+  claim every at, now in @spares { now == if at <= minute { (old @spares)[at] } else { spare } }
+
+  @spares[minute + 1..].fill(spare)
+}
+
+// This is negative for ladling.
+pub fn Diary.poured_in(self, minute: Minute) -> Int { @spares[minute + 1] - @spares[minute] }
+
 // What the jar was filled to lose by noon.
 pub fn Diary.planned_loss(self) -> Int {
   claim result >= minutes_to_noon * sweat.least_in_a_minute(@jar, @planned.is_door_open)
   claim 0 <= result <= minutes_to_noon * sweat.most_in_a_minute
 
-  @filling - (@jar.capacity - @jar.tuned_hollow(@chord))
+  @filling - @jar.tuned_water(@chord)
 }
 
-pub fn Diary.lost_in(self, minute: hours.Minute) -> Int { @losses[minute + 1] - @losses[minute] }
+pub fn Diary.lost_in(self, minute: Minute) -> Int { @losses[minute + 1] - @losses[minute] }
 
 // Within a minute, the water goes at a steady rate.
 pub fn Diary.lost(self, second: Second) -> Int {
@@ -104,12 +126,23 @@ pub fn Diary.lost(self, second: Second) -> Int {
   @losses[minute] + (@losses[minute + 1] - @losses[minute]) * part / 60
 }
 
+// A pour flows evenly through its minute.
+pub fn Diary.supply(self, second: Second) -> Int {
+  spec at_noon = @jar.capacity - @jar.tuned_hollow(@chord)
+  claim at_noon <= result <= at_noon + 1_550_000
+  claim if second == 0 { result == @filling }
+
+  (minute, part) = (second / 60, second % 60)
+  flowed = if part == 0 { 0 } else { @poured_in(minute) * part / 60 }
+  @jar.tuned_water(@chord) + @spares[minute] + flowed
+}
+
 pub fn Diary.water(self, second: Second) -> Int {
   // Whatever is done to a jar, it never overflows and never runs dry.
   claim 0 < result < @jar.capacity
-  claim result + @lost(second) == @filling
+  claim result + @lost(second) == @supply(second)
 
-  @filling - @lost(second)
+  @supply(second) - @lost(second)
 }
 
 pub fn Diary.hollow(self, second: Second) -> Int { @jar.capacity - @water(second) }
@@ -127,8 +160,15 @@ pub spec fn Diary.is_left_alone(self, minutes: Int) -> Bool {
   every minute in 0..minutes { @places[minute] == @planned }
 }
 
+pub fn Diary.has_no_pours(self, minutes: Int) -> Bool {
+  require 0 <= minutes <= minutes_to_dusk
+  claim result == every minute in 0..=minutes { @spares[minute] == @spares[0] }
+
+  @spares[..=minutes].all(spare => spare == @spares[0])
+}
+
 pub proof fn sings_its_part_at_noon(diary: Diary) {
-  require diary.is_left_alone(minutes_to_noon)
+  require diary.is_left_alone(minutes_to_noon) and diary.has_no_pours(minutes_to_noon)
   claim diary.pitch(hours.noon) == F64(jars.part(diary.jar, diary.chord))
 
   loses_as_planned(diary, minutes_to_noon)
@@ -157,15 +197,16 @@ proof fn loses_as_planned(diary: Diary, minutes: Int) {
   if minutes > 0 { loses_as_planned(diary, minutes - 1) }
 }
 
-pub proof fn hollow_never_shrinks(diary: Diary, second: Second) {
-  require second < hours.dusk
+pub proof fn hollow_shrinks_only_in_a_pour(diary: Diary, second: Second) {
+  require second < hours.dusk and diary.poured_in(second / 60) <= 0
   claim diary.hollow(second) <= diary.hollow(second + 1)
 }
 
-pub proof fn voice_never_rises(diary: Diary, second: Second) {
-  require second < hours.dusk
+pub proof fn voice_rises_only_in_a_pour(diary: Diary, second: Second) {
+  require second < hours.dusk and diary.poured_in(second / 60) <= 0
   claim diary.pitch(second + 1) <= diary.pitch(second)
 
+  hollow_shrinks_only_in_a_pour(diary, second)
   if diary.hollow(second) < diary.hollow(second + 1) {
     jars.larger_hollow_sounds_lower(diary.jar, diary.hollow(second), diary.hollow(second + 1))
   }

@@ -60,6 +60,9 @@ pub fn Jar.tuned_hollow(self, chord: Chord) -> Int {
   root * root
 }
 
+// The water that the jar holds at a pure noon.
+pub fn Jar.tuned_water(self, chord: Chord) -> Int { @capacity - @tuned_hollow(chord) }
+
 pub proof fn tuned_hollow_sings_the_part(jar: Jar, chord: Chord) {
   claim jar.pitch(jar.tuned_hollow(chord)) == F64(part(jar, chord))
 }
