@@ -132,7 +132,7 @@ fn perform(tab: BrowserTab, edit model: Model, deed: Deed) {
 fn millilitres(milligrams: Int) -> Text { "{(milligrams / 1000).with_commas()} ml" }
 
 fn compare(tab: BrowserTab, model: Model) {
-  lines = tab.texts(css(".lines td")).chunks(8).map(row => [row[0], row[1], row[2], row[5]])
+  lines = tab.texts(css(".lines td")).chunks(9).map(row => [row[0], row[1], row[3], row[6]])
   expect lines == Jar.all.map(jar => {
     lost = model.lost(jar, model.minute)
     pitch = "{model.pitch(jar, lost).to_fixed(1)} Hz"

@@ -12,7 +12,7 @@ fn reload(tab: BrowserTab) {
   tab.click("Noon and tomorrow")
 }
 
-fn poured_into_matka(tab: BrowserTab) -> Text { tab.texts(css(".lines td"))[4 * 8 + 1] }
+fn poured_into_matka(tab: BrowserTab) -> Text { tab.texts(css(".lines td"))[4 * 9 + 1] }
 
 test "a reload reopens the same day, paused at dawn" {
   tab = open_piece()

@@ -15,12 +15,17 @@ pub view Accounts() {
 
 view Sums(book: Ledger) {
   live totals = book.totals
+  live added = if @totals.added < 0 {
+    "({millilitres(@totals.added)})"
+  } else {
+    millilitres(@totals.added)
+  }
 
   <div class="sums">
     <div>
       <h3>"Pitch: the water that's left"</h3>
       <p>
-        "{@totals.filled.with_commas()} ml poured − {@totals.sweated.with_commas()} ml sweated = {@totals.left.with_commas()} ml"
+        "{@totals.filled.with_commas()} ml poured + {@added} added − {@totals.sweated.with_commas()} ml sweated = {@totals.left.with_commas()} ml"
       </p>
     </div>
     <div>
@@ -48,6 +53,7 @@ view Lines() {
   live columns = [
     column("jar", "Jar"),
     column("filled", "Poured"),
+    column("added", "Added"),
     column("sweated", "Sweated"),
     column("left", "Left"),
     column("hollow", "Hollow"),
@@ -66,6 +72,7 @@ fn figure(line: Line, field: Str) -> Text {
   match field {
     "jar" => line.jar.title
     "filled" => "{line.filled.with_commas()} ml"
+    "added" => millilitres(line.added)
     "sweated" => "{line.sweated.with_commas()} ml"
     "left" => "{line.left.with_commas()} ml"
     "hollow" => "{line.hollow.with_commas()} ml"
@@ -73,6 +80,11 @@ fn figure(line: Line, field: Str) -> Text {
     "notes" => "{line.notes}"
     else => kilojoules(line.heat)
   }
+}
+
+fn millilitres(amount: Int) -> Text {
+  sign = if amount < 0 { "−" } else { "" }
+  "{sign}{amount.abs().with_commas()} ml"
 }
 
 fn kilojoules(joules: Int) -> Text { "{decimal(joules / 100, 1)} kJ" }

@@ -6,7 +6,8 @@ with test_tabs, Speaker = SilentSpeaker {}
 
 // Reads each figure in a text as a count of its last digit.
 fn figures(text: Str) -> List<Int> {
-  text.replace(",", "").replace(".", "").words().list().filter_map(word => word.to_int())
+  plain = text.replace(",", "").replace(".", "").replace("(", "").replace("−", "-")
+  plain.words().list().filter_map(word => word.to_int())
 }
 
 test "the ledger and the gauges at noon" {
@@ -15,8 +16,9 @@ test "the ledger and the gauges at noon" {
   // At dawn the Olla's overtone is 872.1 Hz, and the Qulla is at 770.6.
   expect tab.texts(css(".gauges p")) == ["Sourly out of tune", "101.5 wobbles a second"]
   go_to(tab, 12, 0)
-  expect tab.texts(css(".lines td"))[..8]
-    == ["Pithos", "7,172 ml", "172 ml", "7,000 ml", "4,000 ml", "120.0 Hz", "34", "412.8 kJ"]
+  expect tab.texts(css(".lines td"))[..9] == [
+    "Pithos", "7,172 ml", "0 ml", "172 ml", "7,000 ml", "4,000 ml", "120.0 Hz", "34", "412.8 kJ",
+  ]
   expect tab.texts(css(".gauges p")) == ["One pure chord", "0.0 wobbles a second"]
   expect tab.texts(css(".sums p"))[3] == "36.0 at dawn + 1.0 let in − 7.4 = 29.6 °C"
   expect tab.attribute(css(".spirit"), "height") == "48"
@@ -37,15 +39,15 @@ test "the amounts on the screen add up, all through a disturbed day" {
   tab.press_in("Olla jar", "left")
   for hour in 6..18 {
     go_to(tab, hour, 37)
-    rows = figures(tab.texts(css(".lines td")).join(" ")).chunks(7).map(row => row.list())
+    rows = figures(tab.texts(css(".lines td")).join(" ")).chunks(8).map(row => row.list())
     for row in rows {
-      expect row[0] - row[1] == row[2] and row[5] == row[1] / 5 and row[6] == row[1] * 24
+      expect row[0] + row[1] - row[2] == row[3] and row[6] == row[2] / 5 and row[7] == row[2] * 24
     }
 
-    [poured, sweated, left, _, _, notes, heat] =
-      List.filled_by(7, at => rows.sum(row => row[at])) else panic("no totals")
+    [poured, added, sweated, left, _, _, notes, heat] =
+      List.filled_by(8, at => rows.sum(row => row[at])) else panic("no totals")
     sums = tab.texts(css(".sums p")).map(text => figures(text))
-    expect sums[0] == [poured, sweated, left]
+    expect sums[0] == [poured, added, sweated, left]
     expect sums[1] == [notes, 5, sweated - 5 * notes, sweated]
     expect sums[2] == [sweated, 24, heat, heat / 1_500]
     temperature = 360 + sums[3][1] - heat / 1_500
@@ -63,6 +65,6 @@ test "the ledger says that it leaves out the minute that's under way" {
   tab.click("Pause")
   tab.press_in("Olla jar", "enter")
   expect clock(tab) == "9:08" and tab.is_visible("Olla, note 68")
-  expect tab.texts(css(".lines td"))[6 * 8 + 6] == "67"
+  expect tab.texts(css(".lines td"))[6 * 9 + 7] == "67"
   expect tab.is_visible("The same water, counted up to the start of 9:08")
 }

@@ -18,6 +18,8 @@ const mild_temperature = 300
 pub data Line {
   jar: Jar,
   filled: Int,
+  // This is negative if more has been ladled out than poured in.
+  added: Int,
   left: Int,
   sweated: Int,
   hollow: Int,
@@ -32,10 +34,12 @@ pub fn line(diary: Diary, second: Second) -> Line {
   claim adds_up(result) and tells_of(result, diary, second)
 
   (filled, sweated) = (diary.filling / gram, diary.lost(second) / gram)
-  left = filled - sweated
+  added = diary.supply(second) / gram - filled
+  left = filled + added - sweated
   Line {
     jar: diary.jar,
     filled,
+    added,
     left,
     sweated,
     hollow: diary.jar.capacity / gram - left,
@@ -46,7 +50,7 @@ pub fn line(diary: Diary, second: Second) -> Line {
 }
 
 spec fn adds_up(line: Line) -> Bool {
-  line.left + line.sweated == line.filled
+  line.left + line.sweated == line.filled + line.added
     and (line.left + line.hollow) * 1000 == line.jar.capacity
     and line.notes == line.sweated / 5
     and line.heat == line.sweated * 2_400
@@ -59,21 +63,31 @@ spec fn tells_of(line: Line, diary: Diary, second: Second) -> Bool {
     and line.pitch == diary.pitch(second)
     and line.notes == diary.lost(second) / 5_000
     and line.filled == diary.filling / 1000
+    and line.added == diary.supply(second) / 1000 - diary.filling / 1000
     and (line.left * 1000 - diary.water(second)).abs() < 1000
     and (line.sweated * 1000 - diary.lost(second)).abs() < 1000
 }
 
-pub data Totals { filled: Int, left: Int, sweated: Int, notes: Int, unsung: Int, heat: Int }
+pub data Totals {
+  filled: Int,
+  added: Int,
+  left: Int,
+  sweated: Int,
+  notes: Int,
+  unsung: Int,
+  heat: Int,
+}
 
 // `unsung` is the water that's gone toward each jar's next note.
 fn totals(lines: [Line]) -> Totals {
   proved require every line in lines { adds_up(line) }
-  claim result.left + result.sweated == result.filled
+  claim result.left + result.sweated == result.filled + result.added
   claim result.notes * 5 + result.unsung == result.sweated
   claim result.heat == result.sweated * 2_400
 
   Totals {
     filled: lines.sum(line => line.filled),
+    added: lines.sum(line => line.added),
     left: lines.sum(line => line.left),
     sweated: lines.sum(line => line.sweated),
     notes: lines.sum(line => line.notes),
@@ -90,6 +104,7 @@ pub fn of(day: Day, second: Second) -> Ledger {
   claim result.lines.size == 12 and every row in result.lines { adds_up(row) }
   claim every jar: Jar { tells_of(result.lines[Int(jar)], day.diary(jar), second) }
   claim result.totals.filled == result.lines.sum(row => row.filled)
+  claim result.totals.added == result.lines.sum(row => row.added)
   claim result.totals.left == result.lines.sum(row => row.left)
   claim result.totals.sweated == result.lines.sum(row => row.sweated)
   claim result.totals.notes == result.lines.sum(row => row.notes)
