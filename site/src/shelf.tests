@@ -33,6 +33,28 @@ test "a reload reopens the same day, paused at dawn" {
   expect hummed_pitches() == [120, 180, 240, 240, 288, 288, 360, 360, 480, 480, 576, 720]
 }
 
+// This is how the page wrote a room before there were pours.
+fn old_room(kendi_x: Int, is_door_open: Bool) -> Text {
+  spots = [
+    `{"x":95,"depth":90},{"x":700,"depth":70},{"x":300,"depth":110},{"x":905,"depth":250}`,
+    `{"x":190,"depth":270},{"x":545,"depth":150},{"x":405,"depth":285},{"x":775,"depth":330}`,
+    `{"x":100,"depth":440},{"x":KENDI,"depth":350},{"x":300,"depth":420},{"x":495,"depth":445}`,
+  ]
+
+  "\{\"spots\":[{spots.join(",").replace("KENDI", "{kendi_x}")}],\"is_door_open\":{is_door_open}\}"
+}
+
+test "a day that was kept before there were pours still opens" {
+  tab = open_piece()
+  text = `{"day_number":1,"planned":DAWN,"chord":"major","changes":LATER,"next_chord":"major"}`
+    .replace("DAWN", old_room(630, false))
+    .replace("LATER", "[[120,{old_room(606, false)}],[240,{old_room(606, true)}]]")
+  tab.store(:local, key, text)
+  reload(tab)
+  expect notices(tab).is_empty()
+  expect_noon_of_door_and_kendi(tab)
+}
+
 test "Undo and Redo are each kept" {
   tab = open_piece()
   is_redone = each(false, true)

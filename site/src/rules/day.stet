@@ -1,6 +1,6 @@
 // A whole day of the piece, from dawn to dusk. What's still to come is worked out from the changes
 // made so far, so a forecast of noon and noon itself are the same numbers.
-import ./diary { Diary, Spare }
+import ./diary { Diary, Pourings, Spare }
 import ./hours { Second, minutes_to_dusk, minutes_to_noon }
 import ./jars { Chord, Jar, jar_count }
 import ./room { Place, Room, Spot }
@@ -51,9 +51,18 @@ pub fn Day.changes(self) -> Changes {
   changes
 }
 
-pub fn Day.with_changes(planned: Room, chord: Chord, changes: Changes) -> Day {
+pub type PouringsByJar = Map<Jar, Pourings>
+
+pub fn Day.pourings(self) -> PouringsByJar {
+  claim pours_are_told_by(@diaries, result)
+
+  Map.of(@diaries, diary => (diary.jar, diary.pourings()))
+}
+
+pub fn Day.with_changes(planned: Room, chord: Chord, changes: Changes, pourings: PouringsByJar) -> Day {
   claim result.planned == planned and result.chord == chord
   claim are_told_by(result.rooms, planned, changes)
+  claim pours_are_told_by(result.diaries, pourings)
   claim never panics
 
   var rooms = List<Room>()
@@ -62,7 +71,11 @@ pub fn Day.with_changes(planned: Room, chord: Chord, changes: Changes) -> Day {
   }
 
   var diaries = Day(planned, chord).diaries
-  for edit diary in diaries { diary.change(places(rooms, diary.jar)) }
+  for edit diary in diaries {
+    diary.change(places(rooms, diary.jar))
+    diary.restore(pourings.get(diary.jar) else Pourings())
+  }
+
   Day { chord, planned, rooms, diaries }
 }
 
@@ -72,14 +85,23 @@ spec fn are_told_by(rooms: [Room], planned: Room, changes: Changes) -> Bool {
   }
 }
 
-pub proof fn changes_tell_the_whole_day(day: Day, changes: Changes) {
-  require changes == day.changes()
-  claim Day.with_changes(day.planned, day.chord, changes) == day
+spec fn pours_are_told_by(diaries: [Diary], pourings: PouringsByJar) -> Bool {
+  every one in diaries { diary.are_told_by(one.spares, pourings.get(one.jar) else Pourings()) }
+}
 
-  again = Day.with_changes(day.planned, day.chord, changes)
+pub proof fn changes_tell_the_whole_day(day: Day, changes: Changes, pourings: PouringsByJar) {
+  require changes == day.changes() and pourings == day.pourings()
+  claim Day.with_changes(day.planned, day.chord, changes, pourings) == day
+
+  again = Day.with_changes(day.planned, day.chord, changes, pourings)
   same_changes_tell_the_same_rooms(again.rooms, day.rooms, day.planned, changes, day.rooms.size)
   prove every at in 0..jar_count { again.diaries[at].losses == day.diaries[at].losses } by {
     diary.same_places_lose_the_same(again.diaries[at], day.diaries[at], minutes_to_dusk)
+  }
+
+  prove every at in 0..jar_count { again.diaries[at].spares == day.diaries[at].spares } by {
+    told = pourings.get(day.diaries[at].jar) else Pourings()
+    diary.same_pourings_tell_the_same(again.diaries[at], day.diaries[at], told, minutes_to_dusk)
   }
 }
 

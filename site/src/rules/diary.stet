@@ -107,6 +107,48 @@ pub fn Diary.pour_to(edit self, minute: Minute, spare: Spare) {
 // This is negative for ladling.
 pub fn Diary.poured_in(self, minute: Minute) -> Int { @spares[minute + 1] - @spares[minute] }
 
+// The spare water that each pour leaves, by the pour's minute. The supply's limit is in the type, so
+// text that breaks it isn't read.
+pub type Pourings = Map<Minute, Spare>
+
+pub fn Diary.pourings(self) -> Pourings {
+  claim are_told_by(@spares, result)
+
+  var pourings = Pourings()
+  for minute in 0..minutes_to_dusk {
+    // The minutes so far are told, and nothing is yet said of a later one.
+    invariant are_told_by(@spares[..=minute], pourings)
+    invariant every poured, _ in pourings { poured < minute }
+
+    if @poured_in(minute) != 0 { pourings[minute] = @spares[minute + 1] }
+  }
+
+  pourings
+}
+
+pub fn Diary.restore(edit self, pourings: Pourings) {
+  claim identical(self, Diary { ..old self, spares: @spares })
+  claim are_told_by(@spares, pourings)
+
+  var spares: List<Spare> = [@spares[0]]
+  for minute in 0..minutes_to_dusk { spares.push(pourings.get(minute) else spares[minute]) }
+  @spares = spares
+}
+
+pub spec fn are_told_by(spares: [Spare], pourings: Pourings) -> Bool {
+  every minute in 0..min(spares.size - 1, minutes_to_dusk) {
+    spares[minute + 1] == (pourings.get(minute) else spares[minute])
+  }
+}
+
+pub proof fn same_pourings_tell_the_same(one: Diary, other: Diary, told: Pourings, minutes: Int) {
+  require are_told_by(one.spares, told) and are_told_by(other.spares, told)
+  require one.spares[0] == other.spares[0] and 0 <= minutes <= minutes_to_dusk
+  claim every minute in 0..=minutes { one.spares[minute] == other.spares[minute] }
+
+  if minutes > 0 { same_pourings_tell_the_same(one, other, told, minutes - 1) }
+}
+
 // What the jar was filled to lose by noon.
 pub fn Diary.planned_loss(self) -> Int {
   claim result >= minutes_to_noon * sweat.least_in_a_minute(@jar, @planned.is_door_open)

@@ -24,6 +24,8 @@ pub table Jar | title: Str | capacity: Int | neck: Int | seepage: Int {
   qulla       | "Qulla"    | 5_800_000     | 1_159_200 | 241
 }
 
+pub Jar is Json
+
 pub table Chord | title: Str  | ratio: Str {
   major         | "Major"     | "4 : 5 : 6"
   minor         | "Minor"     | "10 : 12 : 15"

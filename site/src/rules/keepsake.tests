@@ -8,10 +8,15 @@ test "a day comes back whole, however it was meddled with" (
   chord: Chord,
   moves: [(Second, Jar, Spot); 3],
   swing: Second,
+  pours: [(Second, Jar, i16); 4],
 ) {
   var day = Day(Room(), chord)
   for (second, jar, spot) in moves { _ = day.move_jar(second, jar, spot) }
   day.toggle_door(swing)
+  for (second, jar, water) in pours {
+    day.pour(second, jar, Int(water) * 7) catch _ {}
+  }
+
   expect reloaded(day) == day
 }
 
@@ -27,6 +32,7 @@ test "two jars that trade places within a minute come back, at dawn or at dusk" 
 fn sample() -> Text {
   var day = Day(Room(), :major)
   expect day.move_jar(3_600, :olla, Spot { x: 901, depth: 443 })
+  day.pour(7_200, :qulla, 50_000)
   write(3, day, :minor)
 }
 
@@ -51,4 +57,19 @@ test "text that breaks a rule of the room isn't read" {
   )
 
   expect parse(sample().replace(sound, broken)) is none
+}
+
+// The Qulla was filled with 329,032 mg to spare.
+test "a pour is read only if it's within the day, and keeps the supply within its limits" {
+  (pour, is_read) = each(
+    ("[120,0]", true),
+    ("[719,1550000]", true),
+    ("[120,-1]", false),
+    ("[120,1550001]", false),
+    ("[720,379032]", false),
+    ("[-1,379032]", false),
+  )
+
+  expect sample().contains(`["qulla",[[120,379032]]]`)
+  expect (parse(sample().replace("[120,379032]", pour)) is not none) == is_read
 }
