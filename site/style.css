@@ -13,7 +13,7 @@
 main {
   display: grid;
   /* The stage is as wide as it can be with the room and its score both in view. */
-  grid-template-columns: minmax(0, max(46rem, (100vh - 21.5rem) * 1.5625)) 25rem;
+  grid-template-columns: minmax(0, max(46rem, (100vh - 24.5rem) * 1.5625)) 25rem;
   justify-content: center;
   align-content: start;
   gap: 0.75rem 1.75rem;

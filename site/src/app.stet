@@ -3,6 +3,7 @@ import widgets/toasts
 import ./audio/speaker { BrowserSpeaker, Speaker }
 import ./panels/accounts { Accounts }
 import ./panels/glance { Glance }
+import ./panels/ladle { Ladle }
 import ./panels/score { Score }
 import ./panels/sidebar { Sidebar }
 import ./panels/transport { Transport }
@@ -37,6 +38,7 @@ view Page() {
     </header>
     <div class="stage">
       <Scene/>
+      <Ladle/>
       <Glance/>
       <Transport/>
       <Score/>

@@ -54,6 +54,23 @@ pub fn expect_noon_of_door_and_kendi(tab: BrowserTab) {
     and fillings[0] == "Pithos 7,274 ml"
 }
 
+// Presses the buttons that pour this many millilitres into a jar, or ladle them out.
+pub fn pour(tab: BrowserTab, name: Str, millilitres: Int) {
+  tab.type("Chosen jar", name)
+  verb = if millilitres < 0 { "Ladle" } else { "Pour" }
+  for _ in 0..millilitres.abs() / 50 { tab.click("{verb} 50 ml a cup") }
+  for _ in 0..millilitres.abs() % 50 / 5 { tab.click("{verb} 5 ml a spoonful") }
+}
+
+pub fn ledger_row(tab: BrowserTab, index: Int) -> Text {
+  tab.texts(css(".lines td"))[9 * index..9 * index + 9].join(", ")
+}
+
+pub fn is_on_screen(tab: BrowserTab, selector: Str) -> Bool {
+  box = tab.bounding_box(css(selector))
+  box.height > 0.0 and box.y >= 0.0 and box.y + box.height <= 740.0
+}
+
 // Tests listen by reading the calls that this has had.
 pub data SilentSpeaker {}
 

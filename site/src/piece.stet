@@ -2,15 +2,17 @@
 import widgets/toasts
 import ./audio/mix
 import ./audio/speaker { Speaker }
+import ./panels/wording
 import ./rules/cause
 import ./rules/day { Day, LaterMove }
 import ./rules/harmony
 import ./rules/hours { Second }
-import ./rules/jars { Chord, Jar }
+import ./rules/jars { Chord, Jar, gram }
 import ./rules/keepsake { DayNumber }
 import ./rules/ledger
 import ./rules/notes { Note }
 import ./rules/playhead { Playhead }
+import ./rules/pours { Measure, Pour }
 import ./rules/room { Spot }
 import ./shelf
 
@@ -32,6 +34,7 @@ pub var is_playing = false
 pub var is_muted = false
 pub var traced: Note? = none
 pub var topic = Topic.note
+pub var chosen_jar = Jar.pithos
 
 // Today as it was before Undo, for as long as that can be taken back.
 var undone: Day? = none
@@ -43,6 +46,7 @@ pub live whole_minute: Second = @second - @second % 60
 pub live arrangement = @today.room(@second)
 pub live tomorrow = @today.next(@next_chord)
 pub live can_redo = @undone is not none
+pub live todays_pours = pours.of_all_jars(@today)
 pub live voices = harmony.voices(@today, @second)
 pub live accounts = ledger.of(@today, @whole_minute)
 
@@ -78,6 +82,8 @@ pub fn toggle_mute() { @is_muted = not @is_muted }
 
 pub fn show(chosen: Topic) { @topic = chosen }
 
+pub fn choose_jar(jar: Jar) { @chosen_jar = jar }
+
 // Sounds a note again, and shows its cause.
 pub fn trace_note(note: Note) {
   @traced = note
@@ -108,12 +114,47 @@ pub fn toggle_door() {
   follow_disturbance()
 }
 
-fn follow_disturbance() {
+pub fn pour(measure: Measure, is_ladled: Bool) {
+  claim @today.differs_only_in_pours(old @today) and @today.has_same_past(old @today, old @second)
+  claim @today == old @today or @undone is none
+
+  before = copy @todays_pours
+  water = measure.millilitres * (if is_ladled { -gram } else { gram })
+  @today.pour(@second, @chosen_jar, water) catch why {
+    tell(wording.refusal(why, @chosen_jar, measure))
+    return
+  }
+
+  follow_pour(before)
+}
+
+// A pour alters no note's time, so the one that's traced stays.
+fn follow_pour(before: [Pour]) {
+  claim identical(@today, old @today) and @undone is none
+
+  follow_change()
+  if wording.replacement(pours.replaced(before, @today, @second)) is some(text) { tell(text) }
+}
+
+// A toast that has a button goes when its action stops, so quick presses don't pile them up.
+action tell(text: Text) {
+  restart if running
+
+  _ = await toasts.show_with_button(text, "OK")
+}
+
+fn follow_change() {
   claim identical(@today, old @today) and @undone is none
 
   @undone = none
   @topic = :noon
   keep()
+}
+
+fn follow_disturbance() {
+  claim identical(@today, old @today) and @undone is none
+
+  follow_change()
 
   // A note that was still to come may never happen now.
   if @traced is some(note) and note.second > @second { stop_tracing() }
@@ -165,6 +206,7 @@ fn refill_jars() {
 pub fn start_afresh() {
   stop_tracing()
   hear_noon.stop()
+  tell.stop()
   pause()
   seek(0)
   first = keepsake.first_day()
@@ -173,6 +215,7 @@ pub fn start_afresh() {
   @next_chord = first.next_chord
   @undone = none
   @topic = :note
+  @chosen_jar = :pithos
   keep()
 }
 

@@ -142,6 +142,7 @@ test "Start afresh asks first, and then goes back to the page as it first was" {
   tab.click("Pause")
   go_to(tab, 9, 0)
   tab.press_in("Olla jar", "enter")
+  tab.click("Pour 50 ml a cup")
   (before, kept) = (tab.screen(), tab.stored(:local, key))
   tab.click("Start afresh")
   tab.click("Cancel")

@@ -1,6 +1,6 @@
 import test_tabs { css, wait }
 import ../audio/speaker { Speaker }
-import ../helpers { SilentSpeaker, clock, go_to, open_piece }
+import ../helpers { SilentSpeaker, clock, go_to, open_piece, pour }
 
 with test_tabs, Speaker = SilentSpeaker {}
 
@@ -37,6 +37,9 @@ test "the amounts on the screen add up, all through a disturbed day" {
   go_to(tab, 7, 13)
   tab.click("The door is open")
   tab.press_in("Olla jar", "left")
+  pour(tab, "olla", -55)
+  go_to(tab, 12, 36)
+  pour(tab, "zeer", 100)
   for hour in 6..18 {
     go_to(tab, hour, 37)
     rows = figures(tab.texts(css(".lines td")).join(" ")).chunks(8).map(row => row.list())

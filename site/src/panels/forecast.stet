@@ -8,7 +8,7 @@ import ./wording
 // Few ears would call a chord sour if no voice is further out than this many cents.
 const barely_heard = 5.0
 
-live noon_voices = harmony.voices(piece.today, hours.noon)
+pub live noon_voices = harmony.voices(piece.today, hours.noon)
 
 live tense = if piece.second < hours.noon {
   "will be"
@@ -80,19 +80,20 @@ fn explanation(voices: [Voice]) -> Text {
 
 fn whole_cents(voice: Voice) -> Int { voice.cents().round().to_int_clamped() }
 
-fn reading(voice: Voice) -> Text {
+pub fn reading(voice: Voice) -> Text {
   cents = whole_cents(voice)
   if cents == 0 and not voice.is_true() { "<1" } else { wording.signed(cents) }
 }
 
-// The scale is squeezed toward its ends, so that both a few cents and a few hundred show.
-view Needle(voice: Voice) {
-  live cents = voice.cents()
+// How far a needle swings, from -50 to 50. The scale is squeezed toward its ends, so that both a few
+// cents and a few hundred show.
+pub fn swing(voice: Voice) -> F64 { 50.0 * voice.cents() / (voice.cents().abs() + 40.0) }
 
+view Needle(voice: Voice) {
   <li class.stray={not voice.is_true()}>
     <span class="name">{voice.jar.title}</span>
     <div class="gauge">
-      <div class="mark" style.top="{(50.0 - 50.0 * @cents / (@cents.abs() + 40.0)).round()}%"></div>
+      <div class="mark" style.top="{(50.0 - swing(voice)).round()}%"></div>
     </div>
     <span class="cents">{reading(voice)}</span>
   </li>

@@ -1,13 +1,8 @@
-import test_tabs { BrowserTab, css }
+import test_tabs { css }
 import ../audio/speaker { Speaker }
-import ../helpers { SilentSpeaker, go_to, notices, open_phone }
+import ../helpers { SilentSpeaker, go_to, is_on_screen, notices, open_phone }
 
 with test_tabs, Speaker = SilentSpeaker {}
-
-fn is_on_screen(tab: BrowserTab, selector: Str) -> Bool {
-  box = tab.bounding_box(css(selector))
-  box.height > 0.0 and box.y >= 0.0 and box.y + box.height <= 740.0
-}
 
 test "a phone shows a note's cause and noon's verdict with the picture" {
   tab = open_phone()

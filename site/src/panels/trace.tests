@@ -104,7 +104,7 @@ fn touch(tab: BrowserTab, x: F64, y: F64) {
 
 fn open_at_noon() -> BrowserTab {
   tab = open_piece()
-  tab.resize(1800, 1144)
+  tab.resize(1800, 1192)
   go_to(tab, 12, 0)
   tab
 }

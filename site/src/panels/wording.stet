@@ -1,4 +1,8 @@
 // How amounts are written. Water and warmth come as whole numbers, so writing one never rounds it.
+import ../rules/day { Refusal }
+import ../rules/diary
+import ../rules/jars { Jar, gram }
+import ../rules/pours { Measure, Pour }
 import ../rules/sweat { Source }
 
 // Writes a count of tenths, or of hundredths, as a decimal.
@@ -24,6 +28,25 @@ pub fn source(from: Source) -> Text {
     :hot_air => "The hot air"
     :draught => "The door's draught"
   }
+}
+
+pub fn refusal(why: Refusal, jar: Jar, measure: Measure) -> Text {
+  most = (diary.most_spare / gram).with_commas()
+  match why {
+    :too_late => "The day is over, so nothing can be poured or ladled at 18:00."
+    :too_little =>
+      "The {jar.title} can't spare a {measure.name}. Its supply would be less than it holds at a pure noon."
+    :too_much =>
+      "The {jar.title} can't take a {measure.name}. Its supply would be over {most} ml more than it holds at a pure noon."
+  }
+}
+
+// This is none if no pour was replaced.
+pub fn replacement(replaced: [Pour]) -> Text? {
+  owners = Jar.all.filter(jar => replaced.any(pour => pour.jar == jar)).map(jar => "{jar.title}'s")
+  last = try owners.last()
+  whose = if owners.size == 1 { last } else { "{owners[..owners.size - 1].join(", ")} and {last}" }
+  "The {whose} later {if replaced.size == 1 { "pour was" } else { "pours were" }} replaced."
 }
 
 expect [decimal(5, 2), decimal(123_456, 1), decimal(-7, 1)] == ["0.05", "12,345.6", "−0.7"]

@@ -21,6 +21,7 @@ pub fn pick_up(jar: Jar, event: PointerEvent) {
   // A first finger can always take over, so a grip that's left behind can't lock the jars.
   is_second_finger = @grip is not none and details(event)?.is_primary == false
   if event.button != 0 or is_second_finger { return }
+  piece.choose_jar(jar)
   from = piece.arrangement.spot(jar)
   @grip = Grip { jar, pointer: event.id, from, x: event.client_x, y: event.client_y }
 }
@@ -62,6 +63,8 @@ pub fn press_key(jar: Jar, event: KeyEvent) {
     else => return
   }
 
+  // The focus alone doesn't choose a jar, since Tab passes the others on its way to the ladle.
+  piece.choose_jar(jar)
   event.prevent_default()
 }
 

@@ -13,7 +13,7 @@ fn point(tab: BrowserTab, x: F64, y: F64) { tab.point_at(css(".room"), x, y) }
 // At this size, a unit of the picture is 1.25 pixels, so a drag has to be scaled.
 fn open_large() -> BrowserTab {
   tab = open_piece()
-  tab.resize(1800, 1144)
+  tab.resize(1800, 1192)
   tab
 }
 

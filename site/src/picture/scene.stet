@@ -57,7 +57,7 @@ view Jars() {
         role="button"
         tabindex="0"
         aria-label="{jar.title} jar"
-        aria-description="The arrow keys move it, and Enter traces its latest note."
+        aria-description="The arrow keys move it, and Enter traces its latest note. Both choose it for pouring."
         on.pointerdown={carrying.pick_up(jar, event)}
         on.keydown={carrying.press_key(jar, event)}
       />

@@ -1,0 +1,40 @@
+// The controls for tuning a jar with water, beside that jar's noon needle.
+import ../piece
+import ../rules/harmony { Voice }
+import ../rules/jars { Jar }
+import ../rules/pours { Measure }
+import ./forecast
+
+pub view Ladle() {
+  <div class="ladle" role="group" aria-label="Pouring and ladling">
+    <select aria-label="Chosen jar" value={piece.chosen_jar} on.change={piece.choose_jar(value)}>
+      for jar in Jar.all { <option value={jar.name}>{jar.title}</option> }
+    </select>
+    <Tuner voice={forecast.noon_voices[Int(piece.chosen_jar)]}/>
+    <div class="measures">
+      <Scoop measure={:cup} is_ladled={true}/>
+      <Scoop measure={:spoonful} is_ladled={true}/>
+      <Scoop measure={:spoonful} is_ladled={false}/>
+      <Scoop measure={:cup} is_ladled={false}/>
+    </div>
+  </div>
+}
+
+view Tuner(voice: Voice) {
+  live reading = forecast.reading(voice)
+  live unit = if @reading is "<1" | "+1" | "−1" { "cent" } else { "cents" }
+
+  <div class="tuner" class.off={not voice.is_true()}>
+    <div class="scale">
+      <div class="pointer" style.left="{(50.0 + forecast.swing(voice)).round()}%"></div>
+    </div>
+    <output>"Noon: {@reading} {@unit}"</output>
+  </div>
+}
+
+view Scoop(measure: Measure, is_ladled: Bool) {
+  <button on.click={piece.pour(measure, is_ladled)}>
+    "{if is_ladled { "Ladle" } else { "Pour" }} {measure.millilitres} ml "
+    <small class="muted">"a {measure.name}"</small>
+  </button>
+}

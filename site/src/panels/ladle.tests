@@ -1,0 +1,120 @@
+import test_tabs { BrowserTab, css, wait }
+import ../audio/speaker { Speaker }
+import ../helpers {
+  SilentSpeaker, go_to, hummed_pitches, is_on_screen, ledger_row, notices, open_phone, open_piece,
+  pour,
+}
+
+with test_tabs, Speaker = SilentSpeaker {}
+
+fn needle(tab: BrowserTab) -> Text { tab.texts(css(".tuner"))[0] }
+
+test "a cup flows into the Olla through its minute and sours noon, and ladling it out cancels it" {
+  tab = open_piece()
+  go_to(tab, 9, 0)
+  pour(tab, "olla", 50)
+  expect ledger_row(tab, 6)
+    .starts_with("Olla, 5,254 ml, 0 ml, 319 ml, 4,935 ml, 2,065 ml, 400.9 Hz")
+  go_to(tab, 9, 1)
+  expect ledger_row(tab, 6)
+    == "Olla, 5,254 ml, 50 ml, 321 ml, 4,983 ml, 2,017 ml, 405.6 Hz, 64, 770.4 kJ"
+  expect tab.texts(css(".sums p"))[0]
+    == "63,167 ml poured + 50 ml added − 2,079 ml sweated = 61,138 ml"
+  expect tab.texts(css(".thermometer text")) == ["33.2 °C"]
+  expect tab.is_visible("Noon will be sour") and tab.has_text(css(".forecast"), "wobbles 7.1 times")
+  expect tab.texts(css(".stray .cents")) == ["+17"] and needle(tab) == "Noon: +17 cents"
+  expect tab.count(css(".refills")) == 0 and tab.is_enabled("Undo today's changes")
+
+  go_to(tab, 9, 0)
+  pour(tab, "olla", -50)
+  expect tab.is_visible("Noon will be pure") and tab.is_disabled("Undo today's changes")
+  expect notices(tab).is_empty()
+}
+
+test "an earlier pour replaces only that jar's later ones, and says so" {
+  tab = open_piece()
+  go_to(tab, 10, 0)
+  pour(tab, "olla", 50)
+  pour(tab, "kendi", 5)
+  go_to(tab, 8, 0)
+  expect notices(tab).is_empty()
+  pour(tab, "olla", -5)
+  expect notices(tab) == ["The Olla's later pour was replaced."]
+  expect tab.texts(css(".stray .cents")) == ["−2", "+2"]
+  go_to(tab, 7, 0)
+  tab.press_in("Kendi jar", "left")
+  expect tab.texts(css(".stray .cents")) == ["−2", "−18"] and needle(tab) == "Noon: −18 cents"
+  go_to(tab, 9, 0)
+  expect ledger_row(tab, 6).starts_with("Olla, 5,254 ml, −5 ml, ")
+  expect tab.texts(css(".sums p"))[0].starts_with("63,167 ml poured + (−5 ml) added − ")
+}
+
+test "a pour that would take the supply past either limit is refused, and says why" {
+  set_time_limit(120s)
+  tab = open_piece()
+  pour(tab, "qulla", -325)
+  expect needle(tab) == "Noon: −102 cents" and notices(tab).is_empty()
+  for _ in 0..2 { pour(tab, "qulla", -5) }
+  expect needle(tab) == "Noon: −102 cents"
+  expect notices(tab)
+    == ["The Qulla can't spare a spoonful. Its supply would be less than it holds at a pure noon."]
+
+  tab.click("Undo today's changes")
+  pour(tab, "qulla", 1_220)
+  expect needle(tab) == "Noon: +551 cents"
+  pour(tab, "qulla", 5)
+  expect needle(tab) == "Noon: +551 cents"
+  expect notices(tab) == [
+    "The Qulla can't take a spoonful. Its supply would be over 1,550 ml more than it holds at a pure noon.",
+  ]
+}
+
+test "nothing can be poured at dusk, and only a pour that's made ends Redo" {
+  tab = open_piece()
+  pour(tab, "olla", 50)
+  tab.click("Undo today's changes")
+  go_to(tab, 18, 0)
+  pour(tab, "olla", 5)
+  expect notices(tab) == ["The day is over, so nothing can be poured or ladled at 18:00."]
+  expect tab.is_enabled("Redo") and tab.is_disabled("Undo today's changes")
+  go_to(tab, 17, 59)
+  pour(tab, "olla", 5)
+  expect tab.is_disabled("Redo") and tab.is_enabled("Undo today's changes")
+}
+
+test "the hum glides up through a pour's minute" {
+  tab = open_piece()
+  tab.set_frame_rate(20)
+  pour(tab, "olla", 50)
+  tab.click("Play")
+  var heard = List<F64>()
+  for _ in 0..6 {
+    wait(50ms)
+    heard.push(hummed_pitches()[6])
+  }
+
+  for at in 1..6 { expect 0.5 < heard[at] - heard[at - 1] < 1.5 }
+}
+
+test "a jar is chosen by a click or a key, and stays chosen while the focus passes the others" {
+  tab = open_piece()
+  tab.click("Zeer jar")
+  expect tab.value("Chosen jar") == "zeer"
+  tab.press_in("Olla jar", "enter")
+  tab.focus("Qulla jar")
+  tab.press_in("Pour 50 ml a cup", "enter")
+  expect tab.texts(css(".stray .name")) == ["Olla"] and tab.is_focused("Pour 50 ml a cup")
+}
+
+test "a finger can pour on a phone, with the picture and the jar's needle in view" {
+  tab = open_phone(width: each(360, 390))
+  tab.tap("Olla jar")
+  go_to(tab, 6, 15)
+  tab.tap("Pithos jar")
+  before = tab.bounding_boxes(css(".stage > *"))
+  tab.tap("Pour 50 ml a cup")
+  expect needle(tab) == "Noon: +11 cents" and tab.texts(css(".stray .name")) == ["Pithos"]
+  for part in ["h1", ".room", ".ladle", ".seeking"] { expect is_on_screen(tab, part) }
+  expect tab.bounding_boxes(css(".stage > *")) == before
+  expect not tab.overflows_horizontally(css("html"))
+}
