@@ -62,6 +62,10 @@ pub fn pour(tab: BrowserTab, name: Str, millilitres: Int) {
   for _ in 0..millilitres.abs() % 50 / 5 { tab.click("{verb} 5 ml a spoonful") }
 }
 
+pub fn listed_pours(tab: BrowserTab) -> List<Text> {
+  tab.texts(css(".pours td")).chunks(3).map(row => row.join(", "))
+}
+
 pub fn ledger_row(tab: BrowserTab, index: Int) -> Text {
   tab.texts(css(".lines td"))[9 * index..9 * index + 9].join(", ")
 }

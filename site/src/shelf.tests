@@ -2,7 +2,7 @@ import test_tabs { BrowserTab, css, open_blank_tab, wait }
 import ./audio/speaker { Speaker }
 import ./helpers {
   SilentSpeaker, change_door_then_kendi, clock, expect_noon_of_door_and_kendi, foot, go_to,
-  hummed_pitches, is_door_open, notices, open_piece, sustained,
+  hummed_pitches, is_door_open, listed_pours, notices, open_piece, pour, sustained,
 }
 
 with test_tabs, Speaker = SilentSpeaker {}
@@ -51,8 +51,19 @@ test "a day that was kept before there were pours still opens" {
     .replace("LATER", "[[120,{old_room(606, false)}],[240,{old_room(606, true)}]]")
   tab.store(:local, key, text)
   reload(tab)
-  expect notices(tab).is_empty()
+  expect notices(tab).is_empty() and listed_pours(tab).is_empty()
   expect_noon_of_door_and_kendi(tab)
+}
+
+// The Pithos is filled with 172.8 ml to spare.
+test "a kept day that breaks the supply's limit gives Day 1 and a notice" {
+  tab = open_piece()
+  pour(tab, "pithos", 50)
+  text = tab.stored(:local, key) else panic("nothing was kept")
+  tab.store(:local, key, text.replace("222800", each("-1", "1550001")))
+  reload(tab)
+  expect listed_pours(tab).is_empty() and tab.is_visible("Noon will be pure")
+  expect notices(tab) == ["What was kept from your last visit couldn't be used, so this is Day 1."]
 }
 
 test "Undo and Redo are each kept" {

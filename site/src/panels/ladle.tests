@@ -1,8 +1,8 @@
 import test_tabs { BrowserTab, css, wait }
 import ../audio/speaker { Speaker }
 import ../helpers {
-  SilentSpeaker, go_to, hummed_pitches, is_on_screen, ledger_row, notices, open_phone, open_piece,
-  pour,
+  SilentSpeaker, go_to, hummed_pitches, is_on_screen, ledger_row, listed_pours, notices, open_phone,
+  open_piece, pour,
 }
 
 with test_tabs, Speaker = SilentSpeaker {}
@@ -28,7 +28,7 @@ test "a cup flows into the Olla through its minute and sours noon, and ladling i
   go_to(tab, 9, 0)
   pour(tab, "olla", -50)
   expect tab.is_visible("Noon will be pure") and tab.is_disabled("Undo today's changes")
-  expect notices(tab).is_empty()
+  expect notices(tab).is_empty() and listed_pours(tab).is_empty()
 }
 
 test "an earlier pour replaces only that jar's later ones, and says so" {
@@ -41,8 +41,10 @@ test "an earlier pour replaces only that jar's later ones, and says so" {
   pour(tab, "olla", -5)
   expect notices(tab) == ["The Olla's later pour was replaced."]
   expect tab.texts(css(".stray .cents")) == ["−2", "+2"]
+  expect listed_pours(tab) == ["8:00, Olla, −5 ml", "10:00, Kendi, +5 ml"]
   go_to(tab, 7, 0)
   tab.press_in("Kendi jar", "left")
+  expect listed_pours(tab) == ["8:00, Olla, −5 ml", "10:00, Kendi, +5 ml"]
   expect tab.texts(css(".stray .cents")) == ["−2", "−18"] and needle(tab) == "Noon: −18 cents"
   go_to(tab, 9, 0)
   expect ledger_row(tab, 6).starts_with("Olla, 5,254 ml, −5 ml, ")
@@ -55,7 +57,7 @@ test "a pour that would take the supply past either limit is refused, and says w
   pour(tab, "qulla", -325)
   expect needle(tab) == "Noon: −102 cents" and notices(tab).is_empty()
   for _ in 0..2 { pour(tab, "qulla", -5) }
-  expect needle(tab) == "Noon: −102 cents"
+  expect needle(tab) == "Noon: −102 cents" and listed_pours(tab) == ["6:00, Qulla, −325 ml"]
   expect notices(tab)
     == ["The Qulla can't spare a spoonful. Its supply would be less than it holds at a pure noon."]
 
@@ -63,7 +65,7 @@ test "a pour that would take the supply past either limit is refused, and says w
   pour(tab, "qulla", 1_220)
   expect needle(tab) == "Noon: +551 cents"
   pour(tab, "qulla", 5)
-  expect needle(tab) == "Noon: +551 cents"
+  expect needle(tab) == "Noon: +551 cents" and listed_pours(tab) == ["6:00, Qulla, +1,220 ml"]
   expect notices(tab) == [
     "The Qulla can't take a spoonful. Its supply would be over 1,550 ml more than it holds at a pure noon.",
   ]

@@ -3,6 +3,7 @@ import widgets/tabs
 import ../piece { Topic }
 import ./forecast { Forecast }
 import ./gauges { Gauges }
+import ./pour_list { PourList }
 import ./tomorrow { Tomorrow }
 import ./trace { Trace }
 
@@ -30,6 +31,7 @@ pub view Sidebar() {
         :note => <Trace/>
         :noon => {
           <Forecast/>
+          if not piece.todays_pours.is_empty() { <PourList/> }
           <Tomorrow/>
         }
       }

@@ -47,8 +47,7 @@ view Refills(refills: List<Refill>) {
       match field {
         "jar" => "{refill.jar.title}"
         "today" => "{refill.today.with_commas()} ml"
-        "change" if refill.change == 0 => "under 1 ml"
-        "change" => "{wording.signed(refill.change)} ml"
+        "change" => "{wording.change(refill.change)}"
         else => "{refill.tomorrow.with_commas()} ml"
       }
     }

@@ -17,6 +17,11 @@ pub fn signed(number: Int) -> Text {
   sign + number.abs().with_commas()
 }
 
+// A change that's real, though it may come to no whole millilitre.
+pub fn change(millilitres: Int) -> Text {
+  if millilitres == 0 { "under 1 ml" } else { "{signed(millilitres)} ml" }
+}
+
 pub fn rate(wobble: F64) -> Text {
   figure = wobble.to_fixed(1)
   if wobble > 0.0 and figure == "0.0" { "less than 0.1" } else { figure }

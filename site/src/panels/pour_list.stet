@@ -1,0 +1,29 @@
+// Today's pours, by time and then in the ledger's order.
+import extra/data_table { column }
+import ../piece
+import ../rules/hours
+import ./wording
+
+pub view PourList() {
+  live columns = [
+    column("minute", "Time", sortable: false),
+    column("jar", "Jar", sortable: false),
+    column("amount", "Amount", sortable: false),
+  ]
+  live table =
+    data_table.table(piece.todays_pours, pour => "{pour.minute} {pour.jar.name}", @columns)
+
+  <section class="pour-list stack">
+    <h2>"Today's pours"</h2>
+    <data_table.Table table={@table} label="Today's pours" cards={false} class="pours">
+      view cell(pour, field) {
+        match field {
+          "minute" => "{hours.clock(pour.minute * 60)}"
+          "jar" => "{pour.jar.title}"
+          else => "{wording.change(pour.amount)}"
+        }
+      }
+    </data_table.Table>
+    if @table.page_count > 1 { <data_table.Footer table={@table} label="Pages of pours"/> }
+  </section>
+}
