@@ -116,7 +116,10 @@ test "a finger can pour on a phone, with the picture and the jar's needle in vie
   before = tab.bounding_boxes(css(".stage > *"))
   tab.tap("Pour 50 ml a cup")
   expect needle(tab) == "Noon: +11 cents" and tab.texts(css(".stray .name")) == ["Pithos"]
-  for part in ["h1", ".room", ".ladle", ".seeking"] { expect is_on_screen(tab, part) }
+  for part in ["h1", ".room", "#splash-pithos", ".ladle", ".seeking"] {
+    expect is_on_screen(tab, part)
+  }
+
   expect tab.bounding_boxes(css(".stage > *")) == before
   expect not tab.overflows_horizontally(css("html"))
 }

@@ -1,5 +1,6 @@
 .jar { outline: none }
 .jar:is(:hover, :focus-visible) .outline { stroke: #fff3c4 }
+.chosen { fill: #0006; stroke: #fff; stroke-width: 4; pointer-events: none }
 .shadow { fill: #000; opacity: 0.4 }
 
 .halo { pointer-events: none }

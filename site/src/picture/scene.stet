@@ -9,6 +9,7 @@ import ./door { Door }
 import ./glazing { height, skirting, width }
 import ./jar_glass { JarGlass }
 import ./light { RoseWindow, Sunlight }
+import ./pouring { Pouring }
 import ./rising_notes { RisingNotes }
 import ./thermometer { Thermometer }
 import ./tracing { Tracing }
@@ -33,6 +34,7 @@ pub view Scene() {
       <RoseWindow minute={@minute}/>
       <Jars/>
       <RisingNotes/>
+      <Pouring/>
       if piece.traced_cause is some(found) { <Tracing found={found}/> }
       <Border/>
     </svg>

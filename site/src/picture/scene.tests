@@ -1,7 +1,8 @@
-import test_tabs { css }
-import ../helpers { go_to, open_piece }
+import test_tabs { css, wait }
+import ../audio/speaker { Speaker }
+import ../helpers { SilentSpeaker, clock, go_to, listed_pours, open_piece, pour }
 
-with test_tabs
+with test_tabs, Speaker = SilentSpeaker {}
 
 test "a jar takes the colour of the light that it stands in" {
   tab = open_piece()
@@ -58,4 +59,34 @@ test "no jar is lit once the sun has gone" {
   expect tab.count(css(".lit")) == 5
   go_to(tab, 18, 0)
   expect tab.attribute(css(".sunlight"), "opacity") == "0" and tab.count(css(".lit")) == 0
+}
+
+test "a pour is seen at its jar as soon as it's made, and for a while after it has flowed" {
+  tab = open_piece()
+  go_to(tab, 9, 0)
+  level = tab.attribute(css("#jar-olla .water"), "height")?.to_float() else panic("no water")
+  pour(tab, "kendi", -5)
+  pour(tab, "olla", 100)
+  expect tab.count(css(".chosen")) == 1 and tab.count(css("#jar-olla .chosen")) == 1
+  expect tab.texts(css(".splash text")) == ["+100 ml", "−5 ml"]
+  expect tab.count(css("#splash-olla .jug")) == 1 and tab.count(css("#splash-kendi .dipper")) == 1
+  expect tab.attribute(css("#splash-olla"), "transform") == "translate(405 496.75)"
+  for (hour, minute, shown) in [(8, 59, 0), (9, 9, 0), (9, 8, 2)] {
+    go_to(tab, hour, minute)
+    expect tab.count(css(".splash")) == shown and tab.count(css(".jug")) == 0
+  }
+
+  risen = tab.attribute(css("#jar-olla .water"), "height")?.to_float() else panic("no water")
+  expect risen > level
+}
+
+test "a pour that's made partway through a minute is seen at once" {
+  tab = open_piece()
+  tab.set_frame_rate(20)
+  tab.click("Play")
+  wait(120ms)
+  tab.click("Pause")
+  pour(tab, "olla", 5)
+  expect clock(tab) == "6:00" and listed_pours(tab) == ["6:01, Olla, +5 ml"]
+  expect tab.texts(css(".splash text")) == ["+5 ml"]
 }

@@ -37,6 +37,16 @@ pub fn added(diary: Diary, from: Second, to: Second) -> Int {
   diary.supply(to) / gram - diary.supply(from) / gram
 }
 
+// The jar's pours that flow at some time between these two seconds.
+pub fn between(diary: Diary, from: Second, to: Second) -> List<Pour> {
+  var found = List<Pour>()
+  for minute in from / 60..to.ceil_div(60) {
+    if at(diary, minute) is some(pour) { found.push(pour) }
+  }
+
+  found
+}
+
 // They're in order of time, and then of the jars.
 pub fn of_all_jars(today: Day) -> List<Pour> {
   var found = List<Pour>()
