@@ -7,6 +7,7 @@ import ./staff { Staff }
 
 pub view Score() {
   live layout = Staff(piece.today)
+  live chosen = piece.today.diary(piece.chosen_jar)
 
   fn touch(event: PointerEvent) {
     found = @layout.note_near(piece.today, (event.x, event.y), (event.width, event.height))
@@ -18,9 +19,13 @@ pub view Score() {
     <div class="score" role="presentation" on.click={touch(event)}>
       <svg viewBox="0 0 100 100" preserveAspectRatio="none" role="img" aria-label="The day's score">
         <path class="meridian" d="M50 0V100"/>
+        <path class="highlight" d={@layout.thread(@chosen)}/>
         for diary in piece.today.diaries key diary.jar { <Thread diary={diary} layout={@layout}/> }
       </svg>
       <div class="to-come" style.translate="{staff.across(piece.whole_minute)}%"></div>
+      <span class="thread-name" style.--down="{@layout.down(@chosen.pitch(hours.dusk))}%">
+        {piece.chosen_jar.title}
+      </span>
       if piece.traced is some(note) {
         pitch = piece.today.diary(note.jar).pitch(note.second)
         <div
@@ -34,7 +39,7 @@ pub view Score() {
       for second in 0..=hours.dusk by 7_200 { <span>{hours.clock(second)}</span> }
     </div>
     <figcaption class="muted">
-      "Each bead is a note in its pane's colour. Hot air is brown, a draught is grey, and the marks at noon are the chord."
+      "Each bead is a note in its pane's colour. Hot air is brown, a draught is grey, a blue upright is a pour, and the marks at noon are the chord."
     </figcaption>
   </figure>
 }
@@ -45,6 +50,7 @@ view Thread(diary: Diary, layout: Staff) {
     for source, dots in layout.beads(diary) key source.word() {
       <path class="beads tint-{source.word()}" d={dots}/>
     }
+    <path class="uprights" d={layout.uprights(diary)}/>
     <path class="part" d="M49.2 {layout.down(F64(jars.part(diary.jar, diary.chord)))}h1.6"/>
   </g>
 }

@@ -1,5 +1,6 @@
 import test_tabs { BrowserTab, css }
-import ../helpers { go_to, open_piece }
+import ../helpers { go_to, open_piece, pour }
+import ../rules/keepsake
 
 with test_tabs
 
@@ -34,4 +35,35 @@ test "the playhead is a quarter of the way across at nine" {
 test "a sunlit note's bead has its pane's colour" {
   tab = open_piece()
   expect path(tab, "#thread-matka .beads.tint-pearl").starts_with("M0.308 ")
+}
+
+// The Olla goes from 400.9 Hz to 405.6, which is from 35.53% of the way down to 34.96%.
+test "a pour is marked on its jar's thread, which steps in that minute" {
+  tab = open_piece()
+  go_to(tab, 9, 0)
+  pour(tab, "olla", 50)
+  expect path(tab, "#thread-olla .thread").contains("L25 35.53L25.139 34.96L27.083 ")
+  expect path(tab, "#thread-olla .uprights") == "M25.069 32.46V38.03"
+  expect path(tab, "#thread-ghara .uprights") == ""
+}
+
+test "the chosen jar's thread is highlighted and named" {
+  tab = open_piece()
+  for (name, title) in [("olla", "Olla"), ("zeer", "Zeer")] {
+    tab.type("Chosen jar", name)
+    expect path(tab, ".highlight") == path(tab, "#thread-{name} .thread")
+    expect tab.texts(css(".thread-name")) == ["{title}"]
+  }
+}
+
+test "the score has room for a voice at its highest and its lowest, whenever those come" {
+  var day = keepsake.first_day().today()
+  day.pour(3_660, :qulla, 1_200_000)
+  day.pour(3_720, :qulla, -1_200_000)
+  day.toggle_door(0)
+  day.pour(42_060, :pithos, -170_000)
+  day.pour(42_120, :pithos, 1_500_000)
+  layout = Staff(day)
+  expect layout.highest == day.diary(:qulla).pitch(3_720) * 1.08
+  expect layout.lowest == day.diary(:pithos).pitch(42_120) / 1.08
 }
