@@ -5,7 +5,8 @@ figcaption, .hours { margin-top: 0.15rem; font-size: 0.78rem }
 .hours span:first-child { justify-content: flex-start }
 .hours span:last-child { justify-content: flex-end }
 
-.score { position: relative; height: 12rem; overflow: hidden; border-radius: 6px; background: #0b0908; cursor: pointer }
+/* In a short window, the score gives up the height that the ladle takes. */
+.score { position: relative; height: clamp(9.25rem, 100vh - 40.6rem, 12rem); overflow: hidden; border-radius: 6px; background: #0b0908; cursor: pointer }
 svg { width: 100%; height: 100%; will-change: transform }
 path { fill: none; stroke-linecap: round; vector-effect: non-scaling-stroke }
 .meridian { stroke: var(--gold); stroke-opacity: 0.16; stroke-width: 16 }
