@@ -2,10 +2,12 @@
 import icons { Icon }
 import ../piece
 import ../rules/cause { Cause, Share }
+import ../rules/diary { Diary }
 import ../rules/hours
 import ../rules/jars { gram }
 import ../rules/ledger { joules_per_gram }
 import ../rules/notes { Note, spoonful }
+import ../rules/pours { Pour }
 import ./wording
 
 const spoonful_heat = spoonful / gram * joules_per_gram
@@ -30,7 +32,8 @@ view Introduction() {
     </p>
     <button on.click={piece.trace_latest(jars.Jar.all)}>"Trace the latest note"</button>
     <p class="muted">
-      "Or meddle. Drag a jar into the light, or open the door, and see what becomes of noon."
+      "Or meddle. Drag a jar into the light, open the door or pour in some water, and see what "
+      "becomes of noon."
     </p>
   </div>
 }
@@ -39,6 +42,7 @@ view Chain(found: Cause) {
   live note = found.note
   live diary = piece.today.diary(@note.jar)
   live line = ledger.line(@diary, @note.second)
+  live poured = pours.between(@diary, found.began, @note.second)
 
   <header class="row">
     <h2>"{@note.jar.title}, note {@note.number}"</h2>
@@ -62,9 +66,15 @@ view Chain(found: Cause) {
     <li>
       <h3>"The spoonful"</h3>
       <p>
-        "{spoonful / gram} ml seeped out between {hours.clock(found.began)} and {hours.clock(@note.second)}. It left {@line.left.with_commas()} ml, and lowered the voice from {@diary.pitch(found.began).to_fixed(2)} Hz."
+        "{spoonful / gram} ml seeped out between {hours.clock(found.began)} and {hours.clock(@note.second)}. It left {@line.left.with_commas()} ml, and {course(@diary, found, not @poured.is_empty())} Hz."
       </p>
     </li>
+    if not @poured.is_empty() {
+      <li>
+        <h3>"Meanwhile"</h3>
+        for pour in @poured key pour.minute { <p>{telling(pour, @diary, found)}</p> }
+      </li>
+    }
     <li>
       <h3>"The warmth"</h3>
       <p>
@@ -78,6 +88,25 @@ view Chain(found: Cause) {
       </ul>
     </li>
   </ol>
+}
+
+// What the voice did over the spoonful. With a pour, that isn't the spoonful's doing alone.
+fn course(diary: Diary, found: Cause, has_pours: Bool) -> Text {
+  (before, after) = (diary.pitch(found.began), diary.pitch(found.note.second))
+  figure = before.to_fixed(2)
+  if not has_pours { return "lowered the voice from {figure}" }
+  if after.to_fixed(2) == figure { return "the voice came back to {figure}" }
+  "the voice {if after > before { "rose" } else { "sank" }} from {figure}"
+}
+
+// A note can sound partway through a pour, which two spoonfuls then share.
+fn telling(pour: Pour, diary: Diary, found: Cause) -> Text {
+  start = pour.minute * 60
+  deed = if pour.is_ladled { "ladled out" } else { "poured in" }
+  whole = "At {hours.clock(start)}, {wording.volume(pour.amount)} was {deed}"
+  (from, to) = (max(start, found.began), min(start + 60, found.note.second))
+  if to - from == 60 { return "{whole}." }
+  "{whole}, {wording.volume(pours.added(diary, from, to))} of it during this spoonful."
 }
 
 view Step(label: Str, to: Note?, children: view()) {

@@ -1,6 +1,6 @@
 import test_tabs { BrowserTab, css }
 import ../audio/speaker { Speaker }
-import ../helpers { SilentSpeaker, go_to, open_piece, puffs }
+import ../helpers { SilentSpeaker, go_to, open_piece, pour, puffs }
 import ../rules/day { Day }
 import ../rules/room { Room }
 
@@ -164,4 +164,64 @@ test "each jar's last spoonfuls of a draughty day are seen to lower its voice" {
     tab.click("Earlier note")
     expect after < before and traced_pitches(tab).0 == before
   }
+}
+
+// The Pithos's notes come at 6:10:25, 6:20:50 and 6:31:15. This traces the second.
+fn trace_after(pours_made: [(Int, Int)]) -> BrowserTab {
+  tab = open_piece()
+  for (minute, millilitres) in pours_made {
+    go_to(tab, 6, minute)
+    pour(tab, "pithos", millilitres)
+  }
+
+  go_to(tab, 6, 24)
+  tab.press_in("Pithos jar", "enter")
+  tab
+}
+
+test "a cup that's poured during a spoonful raises its note, and alters nothing else about it" {
+  tab = trace_after([(15, 50)])
+  expect tab.is_visible("Pithos, note 2")
+  expect tab.texts(css(".chain p")) == [
+    "123.33 Hz at 6:20, from a hollow of 3,788 ml. Its part at noon is 120 Hz.",
+    "5 ml seeped out between 6:10 and 6:20. It left 7,212 ml, and the voice rose from 122.60 Hz.",
+    "At 6:15, 50 ml was poured in.",
+    "As it dried, it carried off 12 kJ, which cools the room by 0.008 °C.",
+  ]
+  expect tab.texts(css(".shares span")) == ["The hot air", "5.00 ml", "12.00 kJ"]
+  expect puffs().map(puff => puff.tone.pitch.round_to(2)) == [123.33]
+  tab.click("Later note")
+  expect tab.count(css(".chain p")) == 3 and tab.has_text(css(".chain"), "lowered the voice")
+}
+
+test "pours that cancel within a spoonful are each told" {
+  expect trace_after([(12, 50), (17, -50)]).texts(css(".chain p"))[1..4] == [
+    "5 ml seeped out between 6:10 and 6:20. It left 7,162 ml, and the voice sank from 122.60 Hz.",
+    "At 6:12, 50 ml was poured in.",
+    "At 6:17, 50 ml was ladled out.",
+  ]
+}
+
+test "a spoonful that's poured straight back leaves the voice where it was" {
+  expect trace_after([(12, 5)]).has_text(css(".chain"), "and the voice came back to 122.60 Hz.")
+}
+
+// Five sixths of the cup has gone by the note, which takes the supply from 7,172.8 ml to 7,131.1.
+test "a pour that a note interrupts is shared between two spoonfuls" {
+  tab = trace_after([(20, -50)])
+  expect tab.texts(css(".chain p"))[2]
+    == "At 6:20, 50 ml was ladled out, 41 ml of it during this spoonful."
+  expect tab.has_text(css(".chain"), "It left 7,121 ml")
+  tab.click("Later note")
+  expect tab.texts(css(".chain p"))[2]
+    == "At 6:20, 50 ml was ladled out, 9 ml of it during this spoonful."
+  expect tab.has_text(css(".chain"), "It left 7,107 ml")
+}
+
+test "a pour doesn't end the trace of a note to come, which then tells of it" {
+  tab = open_piece()
+  tab.press_in("Pithos jar", "enter")
+  pour(tab, "pithos", 50)
+  tab.click("A note's cause")
+  expect tab.is_visible("Pithos, note 1") and tab.is_visible("At 6:00, 50 ml was poured in.")
 }

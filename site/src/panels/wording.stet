@@ -22,6 +22,11 @@ pub fn change(millilitres: Int) -> Text {
   if millilitres == 0 { "under 1 ml" } else { "{signed(millilitres)} ml" }
 }
 
+// The same, without its sign.
+pub fn volume(millilitres: Int) -> Text {
+  if millilitres == 0 { change(0) } else { "{millilitres.abs().with_commas()} ml" }
+}
+
 pub fn rate(wobble: F64) -> Text {
   figure = wobble.to_fixed(1)
   if wobble > 0.0 and figure == "0.0" { "less than 0.1" } else { figure }
