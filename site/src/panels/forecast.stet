@@ -1,7 +1,8 @@
 // What noon sounds like, with the room as it is.
 import icons { Icon }
 import ../piece
-import ../rules/harmony { Voice }
+import ../rules/day { Day }
+import ../rules/harmony { Blame, Voice }
 import ../rules/hours
 import ./wording
 
@@ -23,7 +24,7 @@ pub live headline: Text = "Noon {@tense} {verdict(@noon_voices)}"
 pub view Forecast() {
   <section class="forecast stack">
     <h2 aria-live="polite">{@headline}</h2>
-    <p>{explanation(@noon_voices)}</p>
+    <p>{explanation(@noon_voices, piece.today)}</p>
     <ul class="needles" aria-label="How far each jar is from its part, in cents">
       for voice in @noon_voices { <Needle voice={voice}/> }
     </ul>
@@ -48,7 +49,7 @@ fn verdict(voices: [Voice]) -> Text {
   if voices.all(voice => voice.cents().abs() < barely_heard) { "a shade off" } else { "sour" }
 }
 
-fn explanation(voices: [Voice]) -> Text {
+fn explanation(voices: [Voice], today: Day) -> Text {
   strays = voices.filter(voice => not voice.is_true())
   worst = strays.max_by(voice => voice.cents().abs())
     else return "Every jar lands exactly on its part, and the wobble stops."
@@ -63,19 +64,24 @@ fn explanation(voices: [Voice]) -> Text {
     return "{missing} by less than a cent. {wobbling}"
   }
 
-  way = if worst.cents() > 0.0 {
-    "too little water, and is sharp"
-  } else {
-    "too much water, and is flat"
-  }
-
   who = if strays.size == 1 {
     "The {worst.jar.title}"
   } else {
     "{strays.size} jars miss. The worst is the {worst.jar.title}, which"
   }
 
-  "{who} loses {way}. {wobbling}"
+  "{who} {fault(harmony.blame(today.diary(worst.jar)), worst.cents() > 0.0)}. {wobbling}"
+}
+
+table fault(blame: Blame, is_sharp: Bool) -> Str {
+  :sweat     | true  => "loses too little water, and is sharp"
+  :sweat     | false => "loses too much water, and is flat"
+  :pours     | true  => "has too much poured in, and is sharp"
+  :pours     | false => "has too much ladled out, and is flat"
+  :both      | true  => "has water poured in as well as sweating less, and is sharp"
+  :both      | false => "has water ladled out as well as sweating more, and is flat"
+  :shortfall | true  => "has too little ladled out to make up for sweating less, and is sharp"
+  :shortfall | false => "has too little poured in to make up for sweating more, and is flat"
 }
 
 fn whole_cents(voice: Voice) -> Int { voice.cents().round().to_int_clamped() }
@@ -85,8 +91,8 @@ pub fn reading(voice: Voice) -> Text {
   if cents == 0 and not voice.is_true() { "<1" } else { wording.signed(cents) }
 }
 
-// How far a needle swings, from -50 to 50. The scale is squeezed toward its ends, so that both a few
-// cents and a few hundred show.
+// How far a needle swings, from -50 to 50. The scale is squeezed toward its ends, so that both a
+// few cents and a few hundred show.
 pub fn swing(voice: Voice) -> F64 { 50.0 * voice.cents() / (voice.cents().abs() + 40.0) }
 
 view Needle(voice: Voice) {

@@ -2,8 +2,9 @@ import test_tabs { BrowserTab, css, wait }
 import ../audio/speaker { Speaker }
 import ../helpers {
   SilentSpeaker, change_door_then_kendi, clock, expect_noon_of_door_and_kendi, go_to,
-  hummed_pitches, major, open_piece, puffs, sustained,
+  hummed_pitches, major, open_piece, pour, puffs, sustained,
 }
+import ../rules/room { Room }
 
 with test_tabs, Speaker = SilentSpeaker {}
 
@@ -55,9 +56,10 @@ test "words stand in only for a miss or a wobble that would show as nothing" {
   voices =
     [360.0, 360.1, 359.9, 360.11, 359.89].map(pitch => Voice { jar: :olla, pitch, part: 360 })
   expect voices.map(voice => reading(voice)) == ["0", "<1", "<1", "+1", "−1"]
-  expect explanation(voices[..2])
+  day = Day(Room(), :major)
+  expect explanation(voices[..2], day)
     == "The Olla misses by less than a cent. The chord wobbles 0.1 times a second."
-  expect explanation(voices[..4]).starts_with("3 jars miss. The worst is the Olla")
+  expect explanation(voices[..4], day).starts_with("3 jars miss. The worst is the Olla")
   expect [0.0, 0.049, 0.051].map(wobble => wording.rate(wobble)) == ["0.0", "less than 0.1", "0.1"]
 }
 
@@ -163,4 +165,31 @@ test "Redo ends the trace of a note from the day that it replaces" {
   expect tab.count(css(".tracing")) == 1
   tab.click("Redo")
   expect tab.count(css(".tracing")) == 0
+}
+
+// Left takes the Kendi toward the morning's light, and Right away from it.
+test "the forecast puts a miss down to sweat, to pours or to both, as each had a part in it" {
+  (key, millilitres, said) = each(
+    ("enter", 50, "has too much poured in, and is sharp"),
+    ("enter", -50, "has too much ladled out, and is flat"),
+    ("left", 100, "has too much poured in, and is sharp"),
+    ("left", 5, "has too little poured in to make up for sweating more, and is flat"),
+    ("left", -5, "has water ladled out as well as sweating more, and is flat"),
+    ("right", -100, "has too much ladled out, and is flat"),
+    ("right", -5, "has too little ladled out to make up for sweating less, and is sharp"),
+    ("right", 5, "has water poured in as well as sweating less, and is sharp"),
+  )
+
+  tab = open_piece()
+  tab.press_in("Kendi jar", key)
+  pour(tab, "kendi", millilitres)
+  expect tab.texts(css(".forecast p"))[0].starts_with("The Kendi {said}. The chord wobbles ")
+}
+
+test "a pour at noon has no part in the miss" {
+  tab = open_piece()
+  tab.press_in("Kendi jar", "left")
+  go_to(tab, 12, 0)
+  pour(tab, "kendi", -50)
+  expect tab.has_text(css(".forecast"), "The Kendi loses too much water, and is flat.")
 }

@@ -1,5 +1,6 @@
 // How far the jars are from their chord.
 import ./day { Day }
+import ./diary { Diary }
 import ./hours { Second }
 import ./jars { Jar }
 
@@ -56,4 +57,21 @@ pub fn wobble(voices: [Voice]) -> F64 {
   }
 
   fastest
+}
+
+// Why a jar misses noon. `shortfall` is for pours that go only part of the way to mend its sweating.
+pub type Blame = sweat | pours | both | shortfall
+
+pub fn blame(diary: Diary) -> Blame {
+  // Sweat is never blamed alone if pours moved noon, nor at all unless it pushed the jar that way.
+  spec miss = diary.water(hours.noon) - diary.jar.tuned_water(diary.chord)
+  spec unsweated = diary.planned_loss() - diary.lost(hours.noon)
+  claim (result == :sweat) == (diary.supply(hours.noon) == diary.filling)
+  claim if miss != 0 { (result == :pours) == (unsweated == 0 or (unsweated > 0) != (miss > 0)) }
+
+  added = diary.supply(hours.noon) - diary.filling
+  kept = diary.planned_loss() - diary.lost(hours.noon)
+  if added == 0 { return :sweat }
+  if (added > 0) != (added + kept > 0) { return :shortfall }
+  if kept != 0 and (kept > 0) == (added > 0) { :both } else { :pours }
 }
