@@ -128,6 +128,21 @@ pub fn pour(measure: Measure, is_ladled: Bool) {
   follow_pour(before)
 }
 
+pub fn rescue_noon() {
+  claim if day.is_in_time_for_noon(old @second) {
+    harmony.is_pure(harmony.voices(@today, hours.noon))
+  }
+
+  claim @today.differs_only_in_pours(old @today) and @today.has_same_past(old @today, old @second)
+  claim @today == old @today or @undone is none
+
+  // The clock may have moved on since the button was drawn.
+  if not day.is_in_time_for_noon(@second) { return }
+  before = copy @todays_pours
+  @today.rescue(@second)
+  follow_pour(before)
+}
+
 // A pour alters no note's time, so the one that's traced stays.
 fn follow_pour(before: [Pour]) {
   claim identical(@today, old @today) and @undone is none

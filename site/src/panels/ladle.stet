@@ -1,5 +1,6 @@
 // The controls for tuning a jar with water, beside that jar's noon needle.
 import ../piece
+import ../rules/day
 import ../rules/harmony { Voice }
 import ../rules/jars { Jar }
 import ../rules/pours { Measure }
@@ -11,6 +12,7 @@ pub view Ladle() {
       for jar in Jar.all { <option value={jar.name}>{jar.title}</option> }
     </select>
     <Tuner voice={forecast.noon_voices[Int(piece.chosen_jar)]}/>
+    <Rescue/>
     <div class="measures">
       <Scoop measure={:cup} is_ladled={true}/>
       <Scoop measure={:spoonful} is_ladled={true}/>
@@ -30,6 +32,18 @@ view Tuner(voice: Voice) {
     </div>
     <output>"Noon: {@reading} {@unit}"</output>
   </div>
+}
+
+view Rescue() {
+  live is_needed = not harmony.is_pure(forecast.noon_voices)
+
+  if @is_needed and not day.is_in_time_for_noon(piece.second) {
+    <p class="rescue">"Too late to rescue noon"</p>
+  } else {
+    <button class="rescue" disabled={not @is_needed} on.click={piece.rescue_noon()}>
+      "Rescue noon"
+    </button>
+  }
 }
 
 view Scoop(measure: Measure, is_ladled: Bool) {

@@ -1,8 +1,8 @@
 import test_tabs { BrowserTab, css, wait }
 import ../audio/speaker { Speaker }
 import ../helpers {
-  SilentSpeaker, go_to, hummed_pitches, is_on_screen, ledger_row, listed_pours, notices, open_phone,
-  open_piece, pour,
+  SilentSpeaker, change_door_then_kendi, go_to, hummed_pitches, is_on_screen, ledger_row,
+  listed_pours, major, notices, open_phone, open_piece, pour, sustained,
 }
 
 with test_tabs, Speaker = SilentSpeaker {}
@@ -69,6 +69,8 @@ test "a pour that would take the supply past either limit is refused, and says w
   expect notices(tab) == [
     "The Qulla can't take a spoonful. Its supply would be over 1,550 ml more than it holds at a pure noon.",
   ]
+  tab.click("Rescue noon")
+  expect listed_pours(tab).is_empty() and needle(tab) == "Noon: 0 cents"
 }
 
 test "nothing can be poured at dusk, and only a pour that's made ends Redo" {
@@ -121,5 +123,95 @@ test "a finger can pour on a phone, with the picture and the jar's needle in vie
   }
 
   expect tab.bounding_boxes(css(".stage > *")) == before
+  go_to(tab, 12, 0)
+  expect tab.is_visible("Too late to rescue noon")
+  expect tab.bounding_boxes(css(".stage > *")) == before
   expect not tab.overflows_horizontally(css("html"))
+}
+
+fn rescue_door_and_kendi() -> BrowserTab {
+  tab = open_piece()
+  change_door_then_kendi(tab)
+  go_to(tab, 11, 0)
+  tab.click("Rescue noon")
+  tab
+}
+
+fn expect_rescued_noon(tab: BrowserTab) {
+  listed = listed_pours(tab)
+  expect listed.size == 12 and listed.all(row => row.starts_with("11:00, "))
+  expect listed[0] == "11:00, Pithos, +34 ml" and listed[9] == "11:00, Kendi, +102 ml"
+  go_to(tab, 12, 0)
+  expect tab.is_visible("Noon is pure") and tab.is_disabled("Rescue noon")
+  expect ledger_row(tab, 9)
+    .starts_with("Kendi, 4,018 ml, 102 ml, 370 ml, 3,750 ml, 2,250 ml, 480.0 Hz")
+  expect tab.texts(css(".sums p"))[0]
+    == "63,167 ml poured + 581 ml added − 5,242 ml sweated = 58,506 ml"
+  expect tab.texts(css(".refills td"))[9 * 4 + 3] == "4,218 ml"
+}
+
+test "a rescue makes noon pure, and outlasts Undo and Redo and a reload, but not the day" {
+  set_time_limit(120s)
+  tab = rescue_door_and_kendi()
+  expect_rescued_noon(tab)
+  for button in ["Undo today's changes", "Redo"] { tab.click(button) }
+  expect_rescued_noon(tab)
+  tab.reload()
+  tab.click("Noon and tomorrow")
+  expect_rescued_noon(tab)
+  tab.click("Begin tomorrow")
+  expect listed_pours(tab).is_empty()
+}
+
+test "a rescue's amounts stay fixed, so a further change needs another" {
+  tab = rescue_door_and_kendi()
+  first = listed_pours(tab)
+  go_to(tab, 11, 30)
+  tab.click("The door is open")
+  expect listed_pours(tab) == first and tab.is_visible("Noon will be a shade off")
+  expect tab.texts(css(".cents"))[9] == "+5"
+  go_to(tab, 11, 59)
+  tab.click("Rescue noon")
+  listed = listed_pours(tab)
+  expect listed.size == 24 and listed[..12] == first and listed[21] == "11:59, Kendi, −12 ml"
+  expect tab.is_visible("Noon will be pure") and notices(tab).is_empty()
+}
+
+test "noon can be rescued at 11:59 and no later, which leaves the heat and its drone alone" {
+  tab = open_piece()
+  for _ in 0..3 { tab.press_in("Surahi jar", "down") }
+  go_to(tab, 12, 0)
+  tab.click("Hear noon")
+  expect needle(tab) == "Noon: +250 cents" and sustained().drone == 5.0 / 60.0
+  expect tab.texts(css(".rescue")) == ["Too late to rescue noon"]
+  go_to(tab, 11, 59)
+  tab.click("Rescue noon")
+  expect listed_pours(tab) == ["11:59, Surahi, −573 ml"]
+    and ledger_row(tab, 10).contains("693.1 Hz")
+  go_to(tab, 12, 0)
+  expect tab.is_visible("Noon is pure") and tab.texts(css(".thermometer text")) == ["30.5 °C"]
+  expect hummed_pitches() == major and sustained().drone == 5.0 / 60.0
+  expect tab.texts(css(".rescue")) == ["Rescue noon"] and tab.is_disabled("Rescue noon")
+}
+
+test "a rescue pours however little is needed" {
+  tab = open_piece()
+  go_to(tab, 11, 59)
+  tab.click("The door is open")
+  tab.click("Rescue noon")
+  listed = listed_pours(tab)
+  expect listed[0] == "11:59, Pithos, +1 ml" and listed[2] == "11:59, Tinaja, under 1 ml"
+  expect listed.size == 12 and tab.is_visible("Noon will be pure")
+}
+
+test "a rescue replaces the later pours of the jars that miss, and no others" {
+  tab = open_piece()
+  go_to(tab, 10, 0)
+  for name in ["zeer", "olla", "qulla"] { pour(tab, name, 5) }
+  go_to(tab, 15, 0)
+  for name in ["olla", "kendi"] { pour(tab, name, 5) }
+  go_to(tab, 9, 0)
+  tab.click("Rescue noon")
+  expect listed_pours(tab) == ["15:00, Kendi, +5 ml"] and tab.is_visible("Noon will be pure")
+  expect notices(tab) == ["The Zeer's, Olla's and Qulla's later pours were replaced."]
 }

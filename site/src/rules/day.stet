@@ -59,7 +59,12 @@ pub fn Day.pourings(self) -> PouringsByJar {
   Map.of(@diaries, diary => (diary.jar, diary.pourings()))
 }
 
-pub fn Day.with_changes(planned: Room, chord: Chord, changes: Changes, pourings: PouringsByJar) -> Day {
+pub fn Day.with_changes(
+  planned: Room,
+  chord: Chord,
+  changes: Changes,
+  pourings: PouringsByJar,
+) -> Day {
   claim result.planned == planned and result.chord == chord
   claim are_told_by(result.rooms, planned, changes)
   claim pours_are_told_by(result.diaries, pourings)
@@ -86,7 +91,9 @@ spec fn are_told_by(rooms: [Room], planned: Room, changes: Changes) -> Bool {
 }
 
 spec fn pours_are_told_by(diaries: [Diary], pourings: PouringsByJar) -> Bool {
-  every one in diaries { diary.are_told_by(one.spares, pourings.get(one.jar) else Pourings()) }
+  every one in diaries {
+    diary.are_told_by(one.spares, pourings.get(one.jar) else Pourings())
+  }
 }
 
 pub proof fn changes_tell_the_whole_day(day: Day, changes: Changes, pourings: PouringsByJar) {
@@ -237,6 +244,30 @@ pub fn Day.pour(edit self, second: Second, jar: Jar, water: Int) {
   if water < -spare { fail Refusal.too_little }
   if water > diary.most_spare - spare { fail Refusal.too_much }
   @diaries[Int(jar)].pour_to(from, Spare(spare + water))
+  proof same_changes_make_the_same_past(self, old self, second)
+}
+
+// The last pour that can help starts at 11:59.
+pub fn is_in_time_for_noon(second: Second) -> Bool {
+  claim result == (second <= (5 * 60 + 59) * 60)
+
+  first_open_minute(second) < minutes_to_noon
+}
+
+// Gives each jar that would miss noon the pour that lands it on its part.
+pub fn Day.rescue(edit self, second: Second) {
+  proved require is_in_time_for_noon(second)
+  claim every jar: Jar { @diary(jar).pitch(hours.noon) == F64(jars.part(jar, @chord)) }
+  claim every jar: Jar {
+    if old @diary(jar).pitch(hours.noon) == F64(jars.part(jar, @chord)) {
+      @diary(jar) == old @diary(jar)
+    }
+  }
+
+  claim @differs_only_in_pours(old self) and @has_same_past(old self, second)
+  claim never panics
+
+  for edit diary in @diaries { diary.rescue(first_open_minute(second)) }
   proof same_changes_make_the_same_past(self, old self, second)
 }
 

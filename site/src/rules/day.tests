@@ -133,3 +133,34 @@ test "the last pour starts at 17:59, which disturbs the day but not its morning"
   expect day.is_morning_undisturbed() and not day.is_undisturbed()
   expect day.next(:major) == Day(Room(), :major)
 }
+
+test "a rescue makes noon pure, whatever came before, and alters neither the past nor the sweat" (
+  chord: Chord,
+  meddlings: [Meddling; 2],
+  pours: [(Second, Jar, i16); 4],
+  minute: hours.Minute,
+) {
+  var day = Day(Room(), chord)
+  for meddling in meddlings { meddle(edit day, meddling) }
+  for (second, jar, water) in pours {
+    day.pour(second, jar, Int(water) * 20) catch _ {}
+  }
+
+  before = copy day
+  now = minute % 360 * 60
+  if is_in_time_for_noon(now) { day.rescue(now) }
+  expect noon_pitches(day) == noon_pitches(Day(Room(), chord))
+  for index, diary in day.diaries {
+    was = before.diaries[index]
+    expect diary.water(now) == was.water(now) and diary.losses == was.losses
+    expect (diary == was) == (was.pitch(hours.noon) == diary.pitch(hours.noon))
+  }
+}
+
+test "a rescue mends a single milligram, and can't be made once 11:59 has begun" {
+  var day = Day(Room(), :major)
+  day.pour(0, :pithos, 1)
+  expect noon_pitches(day) != major and not is_in_time_for_noon(hours.noon - 59)
+  day.rescue(hours.noon - 60)
+  expect noon_pitches(day) == major and day.diary(:pithos).poured_in(359) == -1
+}

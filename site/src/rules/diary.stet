@@ -198,6 +198,28 @@ pub fn Diary.pitch(self, second: Second) -> F64 {
   @jar.pitch(@hollow(second))
 }
 
+pub fn Diary.lands_on_its_part(self) -> Bool {
+  @pitch(hours.noon) == F64(jars.part(@jar, @chord))
+}
+
+// Leaves a jar that would miss noon with just as much to spare as it will have sweated by then.
+pub fn Diary.rescue(edit self, minute: Minute) {
+  require minute < minutes_to_noon
+  claim @lands_on_its_part()
+  claim identical(self, Diary { ..old self, spares: @spares })
+  claim if old @lands_on_its_part() {
+    identical(self, old self)
+  } else {
+    every at, now in @spares {
+      now == if at <= minute { (old @spares)[at] } else { @losses[minutes_to_noon] }
+    }
+  }
+
+  if @lands_on_its_part() { return }
+  @pour_to(minute, Spare(@lost(hours.noon)))
+  proof jars.tuned_hollow_sings_the_part(@jar, @chord)
+}
+
 pub spec fn Diary.is_left_alone(self, minutes: Int) -> Bool {
   every minute in 0..minutes { @places[minute] == @planned }
 }
