@@ -2,7 +2,7 @@
 // the jars' sizes, the rate of sweating and the way that a jar slides round its neighbours.
 import random
 import test_tabs { BrowserTab, css, wait }
-import ./helpers { SilentSpeaker, go_to, hummed_pitches, open_piece, puffs }
+import ./helpers { SilentSpeaker, go_to, hummed_pitches, listed_pours, open_piece, puffs }
 import ./rules/room { Place, Room }
 import ./rules/sweat
 
@@ -15,8 +15,10 @@ data Model {
   // Each has the minute that it counts from. For one jar, or the door, the last that was made wins.
   moves: List<(Int, Jar, Spot)> = [],
   swings: List<(Int, Bool)> = [],
+  // Each press is kept apart, in milligrams, until an earlier one for its jar replaces it.
+  presses: List<(Int, Jar, Int)> = [],
   minute: Int = 0,
-  undone: (List<(Int, Jar, Spot)>, List<(Int, Bool)>)? = none,
+  undone: (List<(Int, Jar, Spot)>, List<(Int, Bool)>, List<(Int, Jar, Int)>)? = none,
 }
 
 fn Model.place(self, jar: Jar, minute: Int) -> Place {
@@ -37,7 +39,7 @@ fn Model.is_disturbed(self) -> Bool {
     if Jar.all.map(jar => @place(jar, minute)) != @planned { return true }
   }
 
-  false
+  not @listed().is_empty()
 }
 
 fn Model.is_clear(self, jar: Jar, spot: Spot, last_minute: Int) -> Bool {
@@ -76,8 +78,46 @@ fn Model.filling(self, jar: Jar) -> Int {
   jar.capacity - noon_hollow + Model { planned: @planned }.lost(jar, 360)
 }
 
-fn Model.pitch(self, jar: Jar, lost: Int) -> F64 {
-  F64(jar.neck) / F64(jar.capacity - @filling(jar) + lost).sqrt()
+fn Model.added(self, jar: Jar, minutes: Int) -> Int {
+  @presses.filter(press => press.0 < minutes and press.1 == jar).sum(press => press.2)
+}
+
+fn Model.pitch(self, jar: Jar, lost: Int, added: Int = 0) -> F64 {
+  F64(jar.neck) / F64(jar.capacity - @filling(jar) - added + lost).sqrt()
+}
+
+fn Model.pure_water(self, jar: Jar) -> Int {
+  jar.capacity - (jar.neck / jars.part(jar, @chord)).pow(2)
+}
+
+fn Model.pour(edit self, jar: Jar, water: Int) {
+  now = @minute
+  supply = @filling(jar) + @added(jar, now + 1) + water
+  if now == 720 or not (0 <= supply - @pure_water(jar) <= 1_550_000) { return }
+  @presses.retain(press => press.1 != jar or press.0 <= now)
+  @presses.push((now, jar, water))
+  @undone = none
+}
+
+// How much more the jar holds at noon than it should, counting the pours of these first minutes.
+fn Model.excess(self, jar: Jar, minutes: Int) -> Int {
+  @filling(jar) + @added(jar, minutes) - @lost(jar, 360) - @pure_water(jar)
+}
+
+fn Model.listed(self) -> List<Text> {
+  var rows = List<Text>()
+  for minute in minutes_visited {
+    for jar in Jar.all {
+      (before, after) = (@added(jar, minute), @added(jar, minute + 1))
+      if before == after { continue }
+      filling = @filling(jar)
+      amount = (filling + after) / 1000 - (filling + before) / 1000
+      figure = if amount == 0 { "under 1" } else { wording.signed(amount) }
+      rows.push("{hours.clock(minute * 60)}, {jar.title}, {figure} ml")
+    }
+  }
+
+  rows
 }
 
 fn Model.next_day(self) -> Model {
@@ -87,7 +127,17 @@ fn Model.next_day(self) -> Model {
 // With few times, a change often lands before, on or after an earlier one.
 const minutes_visited = [0, 97, 359, 360, 500, 720]
 
-type Deed = door | nudge(Jar) | undo | choose(Chord) | begin | look | redo | reload
+type Deed =
+  | door
+  | nudge(Jar)
+  | undo
+  | choose(Chord)
+  | begin
+  | look
+  | redo
+  | reload
+  | pour(Jar, Int)
+  | rescue
 
 fn perform(tab: BrowserTab, edit model: Model, deed: Deed) {
   match deed {
@@ -104,12 +154,13 @@ fn perform(tab: BrowserTab, edit model: Model, deed: Deed) {
       expect tab.is_enabled("Undo today's changes") == model.is_disturbed()
       if not model.is_disturbed() { return }
       tab.click("Undo today's changes")
-      model = Model { ..model, moves: [], swings: [], undone: (model.moves, model.swings) }
+      set_aside = (model.moves, model.swings, model.presses)
+      model = Model { ..model, moves: [], swings: [], presses: [], undone: set_aside }
     }
     :redo => {
-      (moves, swings) = model.undone else return
+      (moves, swings, presses) = model.undone else return
       tab.click("Redo")
-      model = Model { ..model, moves, swings, undone: none }
+      model = Model { ..model, moves, swings, presses, undone: none }
     }
     :reload => {
       tab.reload()
@@ -125,6 +176,19 @@ fn perform(tab: BrowserTab, edit model: Model, deed: Deed) {
       tab.click("Pause")
       model = model.next_day()
     }
+    :pour(jar, amount) => {
+      helpers.pour(tab, jar.name, amount)
+      for _ in 0..max(1, amount.abs() / 50) { model.pour(jar, amount.clamp(-50, 50) * 1000) }
+    }
+    :rescue => {
+      missing = Jar.all.filter(jar => model.excess(jar, 360) != 0)
+      is_too_late = not missing.is_empty() and model.minute > 359
+      expect tab.is_visible("Too late to rescue noon") == is_too_late
+      if is_too_late { return }
+      expect tab.is_disabled("Rescue noon") == missing.is_empty()
+      if not missing.is_empty() { tab.click("Rescue noon") }
+      for jar in missing { model.pour(jar, -model.excess(jar, model.minute + 1)) }
+    }
     :look => {}
   }
 }
@@ -132,12 +196,17 @@ fn perform(tab: BrowserTab, edit model: Model, deed: Deed) {
 fn millilitres(milligrams: Int) -> Text { "{(milligrams / 1000).with_commas()} ml" }
 
 fn compare(tab: BrowserTab, model: Model) {
-  lines = tab.texts(css(".lines td")).chunks(9).map(row => [row[0], row[1], row[3], row[6]])
+  lines = tab.texts(css(".lines td")).chunks(9).map(row => [row[0], row[1], row[3], row[4], row[6]])
   expect lines == Jar.all.map(jar => {
-    lost = model.lost(jar, model.minute)
-    pitch = "{model.pitch(jar, lost).to_fixed(1)} Hz"
-    ["{jar.title}", millilitres(model.filling(jar)), millilitres(lost), pitch]
+    (lost, added) = (model.lost(jar, model.minute), model.added(jar, model.minute))
+    pitch = "{model.pitch(jar, lost, added: added).to_fixed(1)} Hz"
+    left = millilitres(model.filling(jar) + added - lost / 1000 * 1000)
+    ["{jar.title}", millilitres(model.filling(jar)), millilitres(lost), left, pitch]
   })
+
+  // The list's first page has 25 rows.
+  listed = model.listed()
+  expect listed_pours(tab) == listed[..min(listed.size, 25)]
 
   next = model.next_day()
   refills = tab.texts(css(".refills td")).chunks(4).map(row => [row[0], row[1], row[3]])
@@ -147,7 +216,8 @@ fn compare(tab: BrowserTab, model: Model) {
 
   expect tab.is_enabled("Redo") == (model.undone is not none)
   tab.click("Hear noon")
-  expect hummed_pitches() == Jar.all.map(jar => model.pitch(jar, model.lost(jar, 360)))
+  expect hummed_pitches()
+    == Jar.all.map(jar => model.pitch(jar, model.lost(jar, 360), added: model.added(jar, 360)))
 }
 
 // A few long sessions reach later days, and cost far less than hundreds of generated ones.
@@ -164,6 +234,28 @@ test "the ledger, the forecast and tomorrow's fillings agree with a plain model"
     perform(tab, edit model, deeds[chance.below(deeds.size)])
     if step % 3 == 2 { perform(tab, edit model, :redo) }
     if step % 8 == 7 { perform(tab, edit model, :reload) }
+    compare(tab, model)
+  }
+}
+
+// The Kendi is filled with 268 ml to spare, so it's soon ladled to its limit.
+test "pours and rescues agree with the plain model, among all the other changes" {
+  set_time_limit(120s)
+  tab = open_piece()
+  tab.click("Noon and tomorrow")
+  var model = Model {}, chance = random.new(each(1, 2, 3))
+  for step in 0..20 {
+    model.minute = minutes_visited[chance.below(minutes_visited.size)]
+    go_to(tab, 6, model.minute)
+    jar = [Jar.kendi, :olla][chance.below(2)]
+    perform(tab, edit model, :pour(jar, [-200, -50, -5, 5, 50][chance.below(5)]))
+    deeds = [Deed.rescue, :rescue, :rescue, :door, :nudge(jar), :undo, :reload, :look]
+    perform(tab, edit model, deeds[chance.below(deeds.size)])
+    if step % 3 == 2 { perform(tab, edit model, :redo) }
+    if step == 12 {
+      for deed in [Deed.choose(:seventh), :begin] { perform(tab, edit model, deed) }
+    }
+
     compare(tab, model)
   }
 }
