@@ -39,6 +39,7 @@ pub var chosen_jar = Jar.pithos
 // Today as it was before Undo, for as long as that can be taken back.
 var undone: Day? = none
 var blocking_move: LaterMove? = none
+var pour_notice: Text? = none
 var last_step = Clock.monotonic()
 
 pub live second: Second = @position.second()
@@ -121,7 +122,7 @@ pub fn pour(measure: Measure, is_ladled: Bool) {
   before = copy @todays_pours
   water = measure.millilitres * (if is_ladled { -gram } else { gram })
   @today.pour(@second, @chosen_jar, water) catch why {
-    tell(wording.refusal(why, @chosen_jar, measure))
+    @pour_notice = wording.refusal(why, @chosen_jar, measure)
     return
   }
 
@@ -148,14 +149,9 @@ fn follow_pour(before: [Pour]) {
   claim identical(@today, old @today) and @undone is none
 
   follow_change()
-  if wording.replacement(pours.replaced(before, @today, @second)) is some(text) { tell(text) }
-}
-
-// A toast that has a button goes when its action stops, so quick presses don't pile them up.
-action tell(text: Text) {
-  restart if running
-
-  _ = await toasts.show_with_button(text, "OK")
+  if wording.replacement(pours.replaced(before, @today, @second)) is some(text) {
+    @pour_notice = text
+  }
 }
 
 fn follow_change() {
@@ -221,7 +217,6 @@ fn refill_jars() {
 pub fn start_afresh() {
   stop_tracing()
   hear_noon.stop()
-  tell.stop()
   pause()
   seek(0)
   first = keepsake.first_day()
@@ -231,6 +226,7 @@ pub fn start_afresh() {
   @undone = none
   @topic = :note
   @chosen_jar = :pithos
+  @pour_notice = none
   keep()
 }
 
@@ -273,6 +269,15 @@ task name_blocking_move {
   toasts.show(text, duration: notice_time)
   await sleep(notice_time)
   @blocking_move = none
+}
+
+// A toast that has a button goes when its task stops, so quick presses don't pile them up.
+task tell_of_pour {
+  restart on @pour_notice
+
+  text = @pour_notice else return
+  _ = await toasts.show_with_button(text, "OK")
+  @pour_notice = none
 }
 
 task hum {

@@ -44,10 +44,8 @@ pub fn refusal(why: Refusal, jar: Jar, measure: Measure) -> Text {
   most = (diary.most_spare / gram).with_commas()
   match why {
     :too_late => "The day is over, so nothing can be poured or ladled at 18:00."
-    :too_little =>
-      "The {jar.title} can't spare a {measure.name}. Its supply would be less than it holds at a pure noon."
-    :too_much =>
-      "The {jar.title} can't take a {measure.name}. Its supply would be over {most} ml more than it holds at a pure noon."
+    :too_little => "The {jar.title} can't spare a {measure.name}. Its supply would be less than it holds at a pure noon."
+    :too_much => "The {jar.title} can't take a {measure.name}. Its supply would be over {most} ml more than it holds at a pure noon."
   }
 }
 

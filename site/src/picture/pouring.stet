@@ -34,7 +34,9 @@ view Splash(pour: Pour) {
         if pour.is_ladled { <Dipper/> } else { <Jug/> }
       </g>
     }
-    <text y={-@form.height * @form.belly_at + 7.0}>{if pour.amount == 0 { "<1 ml" } else { wording.change(pour.amount) }}</text>
+    <text y={-@form.height * @form.belly_at + 7.0}>
+      {if pour.amount == 0 { "<1 ml" } else { wording.change(pour.amount) }}
+    </text>
   </g>
 }
 

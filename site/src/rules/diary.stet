@@ -99,7 +99,9 @@ pub fn Diary.change(edit self, take places: List<Place>) {
 // Makes this minute's pour whatever leaves this much to spare, and drops the later pours.
 pub fn Diary.pour_to(edit self, minute: Minute, spare: Spare) {
   claim identical(self, Diary { ..old self, spares: @spares })
-  claim every at, now in @spares { now == if at <= minute { (old @spares)[at] } else { spare } }
+  claim every at, now in @spares {
+    now == if at <= minute { (old @spares)[at] } else { spare }
+  }
 
   @spares[minute + 1..].fill(spare)
 }
@@ -107,8 +109,8 @@ pub fn Diary.pour_to(edit self, minute: Minute, spare: Spare) {
 // This is negative for ladling.
 pub fn Diary.poured_in(self, minute: Minute) -> Int { @spares[minute + 1] - @spares[minute] }
 
-// The spare water that each pour leaves, by the pour's minute. The supply's limit is in the type, so
-// text that breaks it isn't read.
+// The spare water that each pour leaves, by the pour's minute. The supply's limit is in the type,
+// so text that breaks it isn't read.
 pub type Pourings = Map<Minute, Spare>
 
 pub fn Diary.pourings(self) -> Pourings {
@@ -195,12 +197,11 @@ pub fn Diary.pitch(self, second: Second) -> F64 {
   // Whatever is done to a jar, it stays well within hearing.
   claim 80.0 < result < 2_000.0
 
+  proof jars.stays_within_hearing(@jar, @chord, @hollow(second))
   @jar.pitch(@hollow(second))
 }
 
-pub fn Diary.lands_on_its_part(self) -> Bool {
-  @pitch(hours.noon) == F64(jars.part(@jar, @chord))
-}
+pub fn Diary.lands_on_its_part(self) -> Bool { @pitch(hours.noon) == F64(jars.part(@jar, @chord)) }
 
 // Leaves a jar that would miss noon with just as much to spare as it will have sweated by then.
 pub fn Diary.rescue(edit self, minute: Minute) {

@@ -59,7 +59,8 @@ pub fn wobble(voices: [Voice]) -> F64 {
   fastest
 }
 
-// Why a jar misses noon. `shortfall` is for pours that go only part of the way to mend its sweating.
+// Why a jar misses noon. `shortfall` is for pours that go only part of the way to mend its
+// sweating.
 pub type Blame = sweat | pours | both | shortfall
 
 pub fn blame(diary: Diary) -> Blame {
@@ -67,7 +68,9 @@ pub fn blame(diary: Diary) -> Blame {
   spec miss = diary.water(hours.noon) - diary.jar.tuned_water(diary.chord)
   spec unsweated = diary.planned_loss() - diary.lost(hours.noon)
   claim (result == :sweat) == (diary.supply(hours.noon) == diary.filling)
-  claim if miss != 0 { (result == :pours) == (unsweated == 0 or (unsweated > 0) != (miss > 0)) }
+  claim if miss != 0 {
+    (result == :pours) == (unsweated == 0 or (unsweated > 0) != (miss > 0))
+  }
 
   added = diary.supply(hours.noon) - diary.filling
   kept = diary.planned_loss() - diary.lost(hours.noon)

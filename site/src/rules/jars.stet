@@ -69,6 +69,17 @@ pub proof fn tuned_hollow_sings_the_part(jar: Jar, chord: Chord) {
   claim jar.pitch(jar.tuned_hollow(chord)) == F64(part(jar, chord))
 }
 
+// These are the hollows of the fullest supply before any sweat, and the least after a day's most.
+pub proof fn stays_within_hearing(jar: Jar, chord: Chord, hollow: Int) {
+  require -1_550_000 <= hollow - jar.tuned_hollow(chord) <= 3_024_000
+  claim 80.0 < jar.pitch(hollow) < 2_000.0
+
+  // The Pithos has the lowest voice, and the Qulla the highest.
+  prove 354_400 <= hollow <= 7_024_000
+  prove 595.0 < F64(hollow).sqrt() < 2_651.0
+  prove 240_000.0 <= F64(jar.neck) <= 1_159_200.0
+}
+
 pub proof fn larger_hollow_sounds_lower(jar: Jar, small: Int, large: Int) {
   require 0 < small < large <= jar.capacity
   claim jar.pitch(large) < jar.pitch(small)

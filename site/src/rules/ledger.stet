@@ -181,6 +181,31 @@ pub proof fn drone_ends_at_the_undisturbed_noon(day: Day, undisturbed: Day) {
     == day.diaries.sum(diary => diary.planned_loss() / gram)
 }
 
+// Only sweat cools the room, so a pour alters neither the temperature nor the drone's mark.
+pub proof fn pours_leave_the_heat_alone(poured: Day, day: Day, second: Second) {
+  require poured.differs_only_in_pours(day)
+  claim of(poured, second).temperature == of(day, second).temperature
+    and silent_temperature(poured) == silent_temperature(day)
+
+  // Each jar sweats the same, and was filled to.
+  (one, other) = (of(poured, second), of(day, second))
+  prove every at in 0..12 { poured.diaries[at].losses == day.diaries[at].losses }
+  prove every at in 0..12 { one.lines[at].sweated == other.lines[at].sweated }
+  prove one.totals.sweated == other.totals.sweated
+  prove one.warmed == other.warmed
+  prove every at in 0..12 {
+    poured.diaries[at].planned_loss() == day.diaries[at].planned_loss()
+  }
+
+  prove poured.diaries.sum(diary => diary.planned_loss() / gram)
+    == day.diaries.sum(diary => diary.planned_loss() / gram)
+}
+
+pub proof fn pours_leave_tomorrow_alone(poured: Day, day: Day, chord: jars.Chord, jar: Jar) {
+  require poured.differs_only_in_pours(day)
+  claim poured.next(chord).diary(jar).filling == day.next(chord).diary(jar).filling
+}
+
 pub data Refill { jar: Jar, today: Int, change: Int, tomorrow: Int }
 
 pub Refill is fields.Fields
@@ -202,8 +227,13 @@ pub fn refills(today: Day, tomorrow: Day) -> List<Refill> {
   claim every at in 1..result.size { Int(result[at - 1].jar) < Int(result[at].jar) }
 
   changed = Jar.all.filter(jar => today.diary(jar).filling != tomorrow.diary(jar).filling)
-  changed.map(jar => {
+  listed = changed.map(jar => {
     (before, after) = (today.diary(jar).filling / gram, tomorrow.diary(jar).filling / gram)
     Refill { jar, today: before, change: after - before, tomorrow: after }
   })
+
+  // The list has just the jars that changed.
+  prove every at, jar in changed { listed[at].jar == jar }
+  prove every jar: Jar { listed.any(refill => refill.jar == jar) == changed.has(jar) }
+  listed
 }

@@ -67,6 +67,11 @@ pub fn latest(day: Day, among: [Jar], second: Second) -> Note? {
   nearest.min_by(note => (note.second > second, (note.second - second).abs()))
 }
 
+pub proof fn pours_leave_the_notes_alone(poured: Day, day: Day, jar: Jar, number: Int) {
+  require poured.differs_only_in_pours(day)
+  claim numbered(poured.diary(jar), number) == numbered(day.diary(jar), number)
+}
+
 // The first second by which this much water has gone.
 fn when_lost(diary: Diary, water: Int) -> Second {
   require 0 < water <= diary.lost(hours.dusk)

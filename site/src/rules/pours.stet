@@ -39,6 +39,16 @@ pub fn added(diary: Diary, from: Second, to: Second) -> Int {
 
 // The jar's pours that flow at some time between these two seconds.
 pub fn between(diary: Diary, from: Second, to: Second) -> List<Pour> {
+  claim every pour in result {
+    at(diary, pour.minute) == pour and from < pour.minute * 60 + 60 and pour.minute * 60 < to
+  }
+
+  claim every minute in 0..minutes_to_dusk {
+    if from < minute * 60 + 60 and minute * 60 < to and at(diary, minute) is some(pour) {
+      result.has(pour)
+    }
+  }
+
   var found = List<Pour>()
   for minute in from / 60..to.ceil_div(60) {
     if at(diary, minute) is some(pour) { found.push(pour) }
@@ -47,16 +57,36 @@ pub fn between(diary: Diary, from: Second, to: Second) -> List<Pour> {
   found
 }
 
-// They're in order of time, and then of the jars.
 pub fn of_all_jars(today: Day) -> List<Pour> {
+  // Every pour is listed, and nothing else, by time and then in the order of the jars.
+  claim every pour in result { at(today.diary(pour.jar), pour.minute) == pour }
+  claim every minute in 0..minutes_to_dusk {
+    every diary in today.diaries {
+      if at(diary, minute) is some(pour) { result.has(pour) }
+    }
+  }
+
+  claim every index in 1..result.size { rank(result[index - 1]) < rank(result[index]) }
+
   var found = List<Pour>()
   for minute in 0..minutes_to_dusk {
-    for diary in today.diaries {
+    invariant is_in_order_before(found, minute * 12)
+
+    for index, diary in today.diaries {
+      invariant is_in_order_before(found, minute * 12 + index)
+
       if at(diary, minute) is some(pour) { found.push(pour) }
     }
   }
 
   found
+}
+
+spec fn rank(pour: Pour) -> Int { pour.minute * 12 + Int(pour.jar) }
+
+spec fn is_in_order_before(pours: [Pour], limit: Int) -> Bool {
+  (every pour in pours { rank(pour) < limit })
+    and every index in 1..pours.size { rank(pours[index - 1]) < rank(pours[index]) }
 }
 
 // Those of an earlier list that were to start after a change at this second, and are now gone.
