@@ -109,12 +109,10 @@ pub proof fn changes_tell_the_whole_day(day: Day, changes: Changes, pourings: Po
   prove every at in 0..jar_count { again.diaries[at].spares == day.diaries[at].spares } by {
     told = pourings.get(day.diaries[at].jar) else Pourings()
     own = day.pourings().get(day.diaries[at].jar) else Pourings()
+
+    // Equal maps may be in different orders, but they give the same for each minute.
     prove told == own
     prove every minute in 0..minutes_to_dusk { told.get(minute) == own.get(minute) }
-    prove diary.are_told_by(day.diaries[at].spares, own)
-    prove diary.are_told_by(day.diaries[at].spares, told)
-    prove diary.are_told_by(again.diaries[at].spares, told)
-    prove again.diaries[at].spares[0] == day.diaries[at].spares[0]
     diary.same_pourings_tell_the_same(again.diaries[at], day.diaries[at], told, minutes_to_dusk)
   }
 }

@@ -271,7 +271,6 @@ pub proof fn voice_rises_only_in_a_pour(diary: Diary, second: Second) {
   require second < hours.dusk and diary.poured_in(second / 60) <= 0
   claim diary.pitch(second + 1) <= diary.pitch(second)
 
-  hollow_shrinks_only_in_a_pour(diary, second)
   if diary.hollow(second) < diary.hollow(second + 1) {
     jars.larger_hollow_sounds_lower(diary.jar, diary.hollow(second), diary.hollow(second + 1))
   }

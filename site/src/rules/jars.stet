@@ -76,8 +76,6 @@ pub proof fn stays_within_hearing(jar: Jar, chord: Chord, hollow: Int) {
 
   // The Pithos has the lowest voice, and the Qulla the highest.
   prove 354_400 <= hollow <= 7_024_000
-  prove 595.0 < F64(hollow).sqrt() < 2_651.0
-  prove 240_000.0 <= F64(jar.neck) <= 1_159_200.0
 }
 
 pub proof fn larger_hollow_sounds_lower(jar: Jar, small: Int, large: Int) {
