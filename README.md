@@ -19,6 +19,8 @@ has been tried only in Chromium.
   its warmth to its pane. Touching a jar, or pressing Enter on it, traces its latest note.
 - **Drag a jar** (or use the arrow keys), **or open the door.** The page shows what noon will now
   be, lets you hear it, and works out tomorrow's fillings, for any of four chords.
+- **Tune a jar with water.** Touch it, press Enter on it or pick it from the list under the picture,
+  and then pour or ladle while you watch its needle. "Rescue noon" does that exactly, for every jar.
 - **Come back later,** and the room is as you left it. "Start afresh" goes back to Day 1.
 
 ## The owner's rules
@@ -94,30 +96,45 @@ mark. So it's gone at every undisturbed noon.
 
 - If the morning is undisturbed, every jar's pitch at noon is exactly its part in the chord. That
   those parts have the ratios that the chord is named by is only tested.
+- After a rescue that starts by 11:59, every jar's pitch at noon is exactly its part, whatever was
+  done before. A jar that was already on its part is left alone. When it's offered is only tested.
+- A jar's supply is always within its limits. A pour is refused just when it would break them or
+  can't start, and then the day is unchanged. Otherwise the supply has changed by just that amount
+  when its minute ends, and stays there, and no other jar is touched. That it flows evenly, that the
+  buttons pour the amounts that they name, and what the page then says, are only tested.
+- A pour or a rescue alters no jar's spot or sweat, nor the door. So it alters no note's time or
+  number, no temperature, no drone, and none of tomorrow's fillings. That it alters no note's shares
+  is only tested.
+- The list of pours has each one once, in order, with its amount. The list for a stretch of time,
+  which a trace uses, has just the jar's pours that flow in it.
+- The forecast's rule blames sweat alone just when pours leave the noon supply as it was, and pours
+  alone just when sweat didn't push the jar that way. The words for each are only tested.
 - Tomorrow is filled for the chosen chord, and for the room as it's left tonight, wherever the slider
   is. Undo goes back to the room and the chord that the day was filled for. Both leave an undisturbed
   day. This is proved of the page's own functions, and that its buttons call them is only tested.
-- A disturbance never alters the room or the water up to that second. Moving a jar never alters the
-  door or another jar's spot at any minute, and the door never alters a jar's. The change holds for
-  the rest of the day, and a jar that stays changes nothing at all.
+- A move, the door, a pour or a rescue never alters the room or the water up to that second. Moving a
+  jar never alters the door or another jar's spot at any minute, the door never alters a jar's, and
+  neither alters a pour. The change holds for the rest of the day, and a jar that stays changes
+  nothing at all.
 - A jar that's named as being in the way is another one, and does move at the time that's given.
   That it's the right one, and is named whenever it should be, is only tested.
 - Undo sets aside the whole day, and Redo brings back what's set aside. A change or a new day
   discards it.
 - The text that's written for a day reads back as exactly that day, with its number and tomorrow's
-  chord. So it has the same notes, noon and fresh fillings. That the page writes it at each change,
-  and reads it as it opens, is only tested.
+  chord. So it has the same pours, notes, noon and fresh fillings. That the page writes it at each
+  change, and reads it as it opens, is only tested.
 - The page only starts afresh after a yes.
-- Whatever is done, no jar overflows or runs dry, no hollow shrinks, no voice rises or leaves the
-  range from 80 to 2,000 Hz, and any two jars are far enough apart for their bellies to clear.
+- Whatever is done, no jar overflows or runs dry, no voice leaves the range from 80 to 2,000 Hz, and
+  any two jars are far enough apart for their bellies to clear. A hollow only shrinks, and a voice
+  only rises, in a minute when water is poured into that jar.
 - A jar's pitch follows from the water that's in it. The hums and the notes that are made for the
   synthesizer have that pitch, and so do the ledger and the voices that the forecast shows.
 - Each jar has one note for each 5 ml that it loses, in the second that it finishes losing it.
 - The ledger's rows are the day's twelve jars at the second that's asked for, and they add up. For
-  each jar, what's left and what's sweated make what was poured, the water and the hollow make the
-  whole jar, and the notes and the warmth follow from what's sweated. What's left is within 1 ml of
-  the water that sets the pitch. The totals are the sums of the rows, and the room's cooling comes
-  from the total that's sweated.
+  each jar, what's left and what's sweated make what was poured and added, the water and the hollow
+  make the whole jar, and the notes and the warmth follow from what's sweated. What's left is within
+  1 ml of the water that sets the pitch. The totals are the sums of the rows, and the room's cooling
+  comes from the total that's sweated.
 - The drone's level is full from 36 °C up, falls with each tenth of a degree, and is zero just when
   the room is at its mark or below. The mark is the undisturbed noon's temperature, or 30 °C if that's
   warmer, whatever is done that day. An undisturbed morning has no drone at noon. That it falls
@@ -131,7 +148,8 @@ mark. So it's gone at every undisturbed noon.
 - A step of the playhead never passes over noon, runs backward or goes past dusk, however slow a
   frame is. In the morning, any step of a millisecond to a second brings noon nearer. That the page
   keeps taking those steps is only tested.
-- Filling a day, rebuilding one from its changes, and recording a disturbance never panic.
+- Filling a day, rebuilding one from its changes, and recording a disturbance, a pour or a rescue
+  never panic.
 
 **Where the proofs stop.** They end at the values that are handed to the views and the loudspeaker.
 No claim says which day and second a view asks for, what it draws, or what's heard. They're about
@@ -148,9 +166,10 @@ trace, the ledger, the sound and the views don't panic is only tested.
 - That each of a note's shares is within a hundredth of a spoonful of a count of each milligram,
   that no other shares that add up are nearer, and that a traced note is always one of today's.
 - That the page shows and forecasts the right day. It's compared with a plain model through several
-  days of moving, undoing, redoing, reloading and going back. Another test checks that noon sounds
-  as it was forecast.
-- What happens with damaged text, a browser that keeps nothing, and several tabs.
+  days of moving, pouring, rescuing, undoing, redoing, reloading and going back. Another test checks
+  that noon sounds as it was forecast.
+- What happens with damaged text, a day from before there were pours, a browser that keeps nothing,
+  and several tabs.
 - What the page sends to the synthesizer: each note once, and none of the present's over a forecast.
 - The synthesizer's samples: that all twelve jars sound at their pitches and from their sides, that
   each chord is still at noon, that the wobble that's shown for a stray jar in the major chord is
@@ -159,7 +178,8 @@ trace, the ledger, the sound and the views don't panic is only tested.
   loudspeakers, and finds the drone, the pure chord, a note and silence. It also tries the warning
   that there's no sound, and a browser that refuses it once. Nobody has judged the mix by ear.
 - All that's drawn or written on the page, and its controls, including that a jar goes where it's
-  put, and the phone's layout. test/carry.mjs tries a mouse button whose release is lost.
+  put, and the phone's layout. test/carry.mjs tries a mouse button whose release is lost, and
+  test/fullest_day.mjs a day with a pour for every jar in every minute.
 
 ## What was decided where the brief is silent
 
@@ -176,6 +196,17 @@ trace, the ledger, the sound and the views don't panic is only tested.
 - Undo, Redo, choosing a chord, beginning tomorrow and starting afresh all count as changing a tab.
   Opening one or playing it doesn't. What can't be used stays in the browser until the next change.
 - Choosing tomorrow's chord doesn't end Redo, and "Start afresh" leaves Mute as it is.
+- One jar is always chosen, at first the Pithos, and has a ring round its foot. Touching or moving a
+  jar chooses it. Tabbing past one or tracing a note doesn't, and the choice isn't kept.
+- A refused pour isn't a change, so Redo and later pours stand. A pour doesn't end a note's trace.
+- Once 11:59 has begun, a pour would start at noon, so it's too late for a rescue. Likewise nothing
+  can be poured once 17:59 has begun.
+- A rescue replaces all the later pours of a jar that would miss, the afternoon's too. If that's
+  enough, the jar gets no new pour.
+- If a note sounds partway through a pour, each spoonful's trace gives the whole pour and its own part.
+- If sweat and pours both bear on a miss, the forecast names both, unless the pours overshot.
+- A pour's amount stays on its jar for eight minutes of the day, where "under 1 ml" is "<1 ml". The
+  list of pours comes 25 to a page.
 - The wall's hot colours fade toward 30 °C on every day.
 
 ## The code
