@@ -34,8 +34,8 @@ pub view Scene() {
       <RoseWindow minute={@minute}/>
       <Jars/>
       <RisingNotes/>
-      <Pouring/>
       if piece.traced_cause is some(found) { <Tracing found={found}/> }
+      <Pouring/>
       <Border/>
     </svg>
   </div>
