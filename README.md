@@ -11,6 +11,14 @@ has been tried only in Chromium.
     stet test --scripts   # also hears and drives the built page, with `chromium` or CHROME_PATH
     stet release          # writes site/dist, which has to be served by https to make sound
 
+## An open question for the owner
+
+**What should "Take back" do when a later pour depends on that one?** Pour four cups into the Pithos,
+rescue noon, which ladles them out again, and take back the cups. The ladling would then leave less
+than the jar holds at a pure noon. The supply's limit forbids that, and no other pour may be altered,
+so for now it's refused, and the page names the later pour. Taking that one back first clears the way,
+unless a still later one depends on it in turn. A jar's last pour can always be taken back.
+
 ## How to use it
 
 - **Play.** The morning takes 141 seconds. It slows to a rest on noon, and the afternoon unravels.
@@ -21,6 +29,7 @@ has been tried only in Chromium.
   be, lets you hear it, and works out tomorrow's fillings, for any of four chords.
 - **Tune a jar with water.** Touch it, press Enter on it or pick it from the list under the picture,
   and then pour or ladle while you watch its needle. "Rescue noon" does that exactly, for every jar.
+  "Take back" strikes one line from "Today's pours".
 - **Come back later,** and the room is as you left it. "Start afresh" goes back to Day 1.
 
 ## The owner's rules
@@ -53,6 +62,19 @@ has been tried only in Chromium.
   pour can still start by 11:59. After that, the page says that it's too late. The amounts stay
   fixed, so a further change can sour noon again.
 
+**Taking back a pour**
+
+- Each line of "Today's pours" has a "Take back" button, which a screen reader names by its jar and
+  time. It takes that pour out of the day, whether it was poured, ladled or part of a rescue. The
+  jar's other pours keep their times and their water, and one that it had replaced doesn't come back.
+- It alters no other pour, no move, no change of the door, and nothing before that pour's minute. Once
+  every pour has been taken back, the day is just as if there had been none.
+- It works wherever the clock is. It doesn't move the clock, pause the piece, choose another jar or
+  end a trace. All that's heard and shown follows at once, and the day is kept that way.
+- If a later pour would then break the supply's limit, it's refused, says why, and changes nothing.
+- The focus goes to the next line's button, or to the last one's if there's no next, or to "Hear noon"
+  if the list empties. If a page of the list empties, the page before it shows.
+
 **What's kept**
 
 - The browser keeps the day's number, the room and chord that today was filled for, today's changes,
@@ -80,7 +102,7 @@ mark. So it's gone at every undisturbed noon.
   another noon's verdict. Each leads to the rest. Nothing shifts under a finger that carries a jar.
 - At dusk, Play reads "Replay today", and has "Begin tomorrow" next to it.
 - The ledger counts up to the start of the minute on the clock, and says so. In each row and in the
-  sum, poured + added − sweated = left, and "Added" is negative for ladling.
+  sum, filled + added − sweated = left, and "Added" is negative for ladling.
 - A pour's amount, and "Added", are the supply after less the supply before, each rounded down to
   millilitres.
 - A pour is seen at its jar, with that jar's noon needle, on a phone too. Today's pours are listed by
