@@ -153,7 +153,7 @@ mark. So it's gone at every undisturbed noon.
   synthesizer have that pitch, and so do the ledger and the voices that the forecast shows.
 - Each jar has one note for each 5 ml that it loses, in the second that it finishes losing it.
 - The ledger's rows are the day's twelve jars at the second that's asked for, and they add up. For
-  each jar, what's left and what's sweated make what was poured and added, the water and the hollow
+  each jar, what's left and what's sweated make what was filled and added, the water and the hollow
   make the whole jar, and the notes and the warmth follow from what's sweated. What's left is within
   1 ml of the water that sets the pitch. The totals are the sums of the rows, and the room's cooling
   comes from the total that's sweated.

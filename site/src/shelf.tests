@@ -12,7 +12,7 @@ fn reload(tab: BrowserTab) {
   tab.click("Noon and tomorrow")
 }
 
-fn poured_into_matka(tab: BrowserTab) -> Text { tab.texts(css(".lines td"))[4 * 9 + 1] }
+fn matka_filling(tab: BrowserTab) -> Text { tab.texts(css(".lines td"))[4 * 9 + 1] }
 
 test "a reload reopens the same day, paused at dawn" {
   tab = open_piece()
@@ -27,7 +27,7 @@ test "a reload reopens the same day, paused at dawn" {
 
   tab.click("Begin tomorrow")
   reload(tab)
-  expect tab.is_visible("Day 2") and is_door_open(tab) and poured_into_matka(tab) == "5,738 ml"
+  expect tab.is_visible("Day 2") and is_door_open(tab) and matka_filling(tab) == "5,738 ml"
   expect tab.is_visible("Noon will be pure")
   tab.click("Hear noon")
   expect hummed_pitches() == [120, 180, 240, 240, 288, 288, 360, 360, 480, 480, 576, 720]
@@ -163,7 +163,7 @@ test "Start afresh asks first, and then goes back to the page as it first was" {
   tab.click("Go back to Day 1")
   expect tab.screen() == at_first
   reload(tab)
-  expect tab.is_visible("Day 1") and not is_door_open(tab) and poured_into_matka(tab) == "5,885 ml"
+  expect tab.is_visible("Day 1") and not is_door_open(tab) and matka_filling(tab) == "5,885 ml"
   expect tab.value("Tomorrow's chord") == "major"
 }
 

@@ -25,7 +25,7 @@ view Sums(book: Ledger) {
     <div>
       <h3>"Pitch: the water that's left"</h3>
       <p>
-        "{@totals.filled.with_commas()} ml poured + {@added} added − {@totals.sweated.with_commas()} ml sweated = {@totals.left.with_commas()} ml"
+        "{@totals.filled.with_commas()} ml filled + {@added} added − {@totals.sweated.with_commas()} ml sweated = {@totals.left.with_commas()} ml"
       </p>
     </div>
     <div>
@@ -52,7 +52,7 @@ view Sums(book: Ledger) {
 view Lines() {
   live columns = [
     column("jar", "Jar"),
-    column("filled", "Poured"),
+    column("filled", "Filled"),
     column("added", "Added"),
     column("sweated", "Sweated"),
     column("left", "Left"),

@@ -16,6 +16,7 @@ test "the ledger and the gauges at noon" {
   // At dawn the Olla's overtone is 872.1 Hz, and the Qulla is at 770.6.
   expect tab.texts(css(".gauges p")) == ["Sourly out of tune", "101.5 wobbles a second"]
   go_to(tab, 12, 0)
+  expect tab.texts(css(".lines th"))[..5] == ["Jar", "Filled", "Added", "Sweated", "Left"]
   expect tab.texts(css(".lines td"))[..9] == [
     "Pithos", "7,172 ml", "0 ml", "172 ml", "7,000 ml", "4,000 ml", "120.0 Hz", "34", "412.8 kJ",
   ]
@@ -47,10 +48,10 @@ test "the amounts on the screen add up, all through a disturbed day" {
       expect row[0] + row[1] - row[2] == row[3] and row[6] == row[2] / 5 and row[7] == row[2] * 24
     }
 
-    [poured, added, sweated, left, _, _, notes, heat] =
+    [filled, added, sweated, left, _, _, notes, heat] =
       List.filled_by(8, at => rows.sum(row => row[at])) else panic("no totals")
     sums = tab.texts(css(".sums p")).map(text => figures(text))
-    expect sums[0] == [poured, added, sweated, left]
+    expect sums[0] == [filled, added, sweated, left]
     expect sums[1] == [notes, 5, sweated - 5 * notes, sweated]
     expect sums[2] == [sweated, 24, heat, heat / 1_500]
     temperature = 360 + sums[3][1] - heat / 1_500

@@ -19,7 +19,7 @@ test "a cup flows into the Olla through its minute and sours noon, and ladling i
   expect ledger_row(tab, 6)
     == "Olla, 5,254 ml, 50 ml, 321 ml, 4,983 ml, 2,017 ml, 405.6 Hz, 64, 770.4 kJ"
   expect tab.texts(css(".sums p"))[0]
-    == "63,167 ml poured + 50 ml added − 2,079 ml sweated = 61,138 ml"
+    == "63,167 ml filled + 50 ml added − 2,079 ml sweated = 61,138 ml"
   expect tab.texts(css(".thermometer text")) == ["33.2 °C"]
   expect tab.is_visible("Noon will be sour") and tab.has_text(css(".forecast"), "wobbles 7.1 times")
   expect tab.texts(css(".stray .cents")) == ["+17"] and needle(tab) == "Noon: +17 cents"
@@ -48,7 +48,7 @@ test "an earlier pour replaces only that jar's later ones, and says so" {
   expect tab.texts(css(".stray .cents")) == ["−2", "−18"] and needle(tab) == "Noon: −18 cents"
   go_to(tab, 9, 0)
   expect ledger_row(tab, 6).starts_with("Olla, 5,254 ml, −5 ml, ")
-  expect tab.texts(css(".sums p"))[0].starts_with("63,167 ml poured + (−5 ml) added − ")
+  expect tab.texts(css(".sums p"))[0].starts_with("63,167 ml filled + (−5 ml) added − ")
 }
 
 test "a pour that would take the supply past either limit is refused, and says why" {
@@ -146,7 +146,7 @@ fn expect_rescued_noon(tab: BrowserTab) {
   expect ledger_row(tab, 9)
     .starts_with("Kendi, 4,018 ml, 102 ml, 370 ml, 3,750 ml, 2,250 ml, 480.0 Hz")
   expect tab.texts(css(".sums p"))[0]
-    == "63,167 ml poured + 581 ml added − 5,242 ml sweated = 58,506 ml"
+    == "63,167 ml filled + 581 ml added − 5,242 ml sweated = 58,506 ml"
   expect tab.texts(css(".refills td"))[9 * 4 + 3] == "4,218 ml"
 }
 
