@@ -1,7 +1,7 @@
 // A whole day of the piece, from dawn to dusk. What's still to come is worked out from the changes
 // made so far, so a forecast of noon and noon itself are the same numbers.
 import ./diary { Diary, Pourings, Spare }
-import ./hours { Second, minutes_to_dusk, minutes_to_noon }
+import ./hours { Minute, Second, minutes_to_dusk, minutes_to_noon }
 import ./jars { Chord, Jar, jar_count }
 import ./room { Place, Room, Spot }
 
@@ -251,6 +251,9 @@ pub fn Day.pour(edit self, second: Second, jar: Jar, water: Int) {
   @diaries[Int(jar)].pour_to(from, Spare(spare + water))
   proof same_changes_make_the_same_past(self, old self, second)
 }
+
+// Takes one pour out of the day, unless a later one depends on it.
+pub fn Day.take_back(edit self, jar: Jar, minute: Minute) { @diaries[Int(jar)].take_back(minute) }
 
 // The last pour that can help starts at 11:59.
 pub fn is_in_time_for_noon(second: Second) -> Bool {

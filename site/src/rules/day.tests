@@ -164,3 +164,67 @@ test "a rescue mends a single milligram, and can't be made once 11:59 has begun"
   day.rescue(hours.noon - 60)
   expect noon_pitches(day) == major and day.diary(:pithos).poured_in(359) == -1
 }
+
+test "taking back a pour leaves the jar's others, and doesn't bring back one that it replaced" {
+  var day = Day(Room(), :major)
+  day.pour(9_000, :olla, cup)
+  day.pour(0, :olla, 7)
+  var without = copy day
+  day.pour(3_600, :olla, -cup)
+  for (second, jar) in [(3_600, Jar.kendi), (3_660, :olla), (hours.dusk - 60, :olla)] {
+    day.pour(second, jar, 1_234)
+    without.pour(second, jar, 1_234)
+  }
+
+  day.take_back(:olla, 60)
+  expect day == without and day.diary(:olla).poured_in(150) == 0
+}
+
+// The Qulla was filled with 329,032 mg to spare.
+test "a pour is taken back if the later ones just reach a limit, and not if they'd pass it" {
+  (sign, room_left) = each((1, 329_032), (-1, 1_550_000 - 329_032))
+  last = each(61, 719)
+  var day = Day(Room(), :major)
+  day.pour(0, :qulla, sign * cup)
+  day.pour(3_600, :qulla, -sign * room_left)
+  var beyond = copy day
+  day.take_back(:qulla, 0)
+  expect day.diary(:qulla).spares.last() == if sign == 1 { 0 } else { 1_550_000 }
+
+  beyond.pour(last * 60, :qulla, -sign)
+  before = copy beyond
+  expect beyond.take_back(:qulla, 0) fails diary.DependentPour { minute: last }
+  expect beyond == before
+}
+
+test "a pour isn't taken back if the supply would leave its limits for just a minute" {
+  var day = Day(Room(), :major)
+  for (second, water) in [(0, cup), (60, -350_000), (120, 350_000)] {
+    day.pour(second, :qulla, water)
+  }
+
+  expect day.take_back(:qulla, 0) fails diary.DependentPour { minute: 1 }
+}
+
+test "once every pour is taken back, in any order that's allowed, it's as if there had been none" (
+  meddlings: [Meddling; 2],
+  pours: [(Second, Bool, i16); 5],
+) {
+  var day = Day(Room(), :major)
+  for meddling in meddlings { meddle(edit day, meddling) }
+  unpoured = copy day
+  made = pours.map(pour => (pour.0, if pour.1 { Jar.olla } else { :kendi }, Int(pour.2) * 20))
+  for (second, jar, water) in made.sorted_by(pour => pour.0) {
+    day.pour(second, jar, water) catch _ {}
+  }
+
+  // Each round takes back each jar's last pour, at least.
+  for _ in made {
+    for (second, jar, _) in made {
+      minute = Minute.of(first_open_minute(second)) else continue
+      day.take_back(jar, minute) catch _ {}
+    }
+  }
+
+  expect day == unpoured
+}

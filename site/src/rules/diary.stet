@@ -109,6 +109,19 @@ pub fn Diary.pour_to(edit self, minute: Minute, spare: Spare) {
 // This is negative for ladling.
 pub fn Diary.poured_in(self, minute: Minute) -> Int { @spares[minute + 1] - @spares[minute] }
 
+// The first later pour that would take the supply past a limit, if an earlier one were taken back.
+pub data DependentPour { minute: Minute }
+
+// Takes this minute's pour out of the day. The later ones keep their water.
+pub fn Diary.take_back(edit self, minute: Minute) {
+  water = @poured_in(minute)
+  for later in minute + 1..minutes_to_dusk {
+    if Spare.of(@spares[later + 1] - water) is none { fail DependentPour { minute: later } }
+  }
+
+  for edit spare in @spares[minute + 1..] { spare = Spare(spare - water) }
+}
+
 // The spare water that each pour leaves, by the pour's minute. The supply's limit is in the type,
 // so text that breaks it isn't read.
 pub type Pourings = Map<Minute, Spare>
