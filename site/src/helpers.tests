@@ -63,8 +63,10 @@ pub fn pour(tab: BrowserTab, name: Str, millilitres: Int) {
 }
 
 pub fn listed_pours(tab: BrowserTab) -> List<Text> {
-  tab.texts(css(".pours td")).chunks(3).map(row => row.join(", "))
+  tab.texts(css(".pours td")).chunks(4).map(row => row[..3].join(", "))
 }
+
+pub fn take_back_button(title: Str, time: Str) -> Text { "Take back the {title}'s pour of {time}" }
 
 pub fn ledger_row(tab: BrowserTab, index: Int) -> Text {
   tab.texts(css(".lines td"))[9 * index..9 * index + 9].join(", ")

@@ -144,6 +144,19 @@ pub fn rescue_noon() {
   follow_pour(before)
 }
 
+// Returns false if it's refused.
+pub fn take_back(unwanted: Pour) -> Bool {
+  @today.take_back(unwanted.jar, unwanted.minute) catch dependent {
+    @pour_notice = wording.dependence(unwanted, dependent.minute)
+    return false
+  }
+
+  // What was last said of a pour may no longer be so.
+  @pour_notice = none
+  follow_change()
+  true
+}
+
 // A pour alters no note's time, so the one that's traced stays.
 fn follow_pour(before: [Pour]) {
   claim identical(@today, old @today) and @undone is none

@@ -9,6 +9,7 @@ pub view PourList() {
     column("minute", "Time", sortable: false),
     column("jar", "Jar", sortable: false),
     column("amount", "Amount", sortable: false),
+    data_table.actions_column("Take back", width: 104),
   ]
   live table =
     data_table.table(piece.todays_pours, pour => "{pour.minute} {pour.jar.name}", @columns)
@@ -20,7 +21,14 @@ pub view PourList() {
         match field {
           "minute" => "{hours.clock(pour.minute * 60)}"
           "jar" => "{pour.jar.title}"
-          else => "{wording.change(pour.amount)}"
+          "amount" => "{wording.change(pour.amount)}"
+          else => <button
+            class="small"
+            aria-label="Take back {wording.pour_name(pour)}"
+            on.click={_ = piece.take_back(pour)}
+          >
+            "Take back"
+          </button>
         }
       }
     </data_table.Table>

@@ -1,6 +1,10 @@
-import test_tabs
+import test_tabs { BrowserTab, css, wait }
 import ../audio/speaker { Speaker }
-import ../helpers { SilentSpeaker, go_to, listed_pours, notices, open_piece, pour }
+import ../helpers {
+  SilentSpeaker, change_door_then_kendi, clock, go_to, hummed_pitches, ledger_row, listed_pours,
+  notices, open_piece, pour, take_back_button,
+}
+import ../rules/day { Day }
 import ../rules/keepsake
 import ../shelf
 
@@ -26,13 +30,17 @@ test "pours are listed by time and then as the ledger is, through Undo, Redo and
   expect listed_pours(tab).is_empty()
 }
 
+fn reopen(tab: BrowserTab, day: Day) {
+  tab.store(:local, shelf.key, keepsake.write(1, day, :major))
+  tab.reload()
+  tab.click("Noon and tomorrow")
+}
+
 test "a long list goes on to a second page, and comes back when that's emptied" {
   var day = keepsake.first_day().today()
   for minute in 60..86 { day.pour(minute * 60, :olla, 5_000) }
   tab = open_piece()
-  tab.store(:local, shelf.key, keepsake.write(1, day, :major))
-  tab.reload()
-  tab.click("Noon and tomorrow")
+  reopen(tab, day)
   expect listed_pours(tab).size == 25
   tab.click("Next page")
   expect listed_pours(tab) == ["7:25, Olla, +5 ml"]
@@ -40,4 +48,107 @@ test "a long list goes on to a second page, and comes back when that's emptied" 
   pour(tab, "olla", 5)
   expect listed_pours(tab) == ["7:00, Olla, +10 ml"]
   expect notices(tab) == ["The Olla's later pours were replaced."]
+}
+
+fn olla_needle(tab: BrowserTab) -> Text { tab.texts(css(".cents"))[6] }
+
+test "when the only pour is taken back, the day is undisturbed" {
+  tab = open_piece()
+  go_to(tab, 9, 0)
+  thread = tab.attribute(css("#thread-olla .thread"), "d")
+  pour(tab, "olla", 50)
+  expect tab.count(css("#splash-olla")) == 1
+  tab.click(take_back_button("Olla", "9:00"))
+  expect listed_pours(tab).is_empty() and tab.is_visible("Noon will be pure")
+  expect tab.is_disabled("Undo today's changes") and tab.is_disabled("Redo")
+  expect tab.count(css("#splash-olla")) == 0
+  expect tab.attribute(css("#thread-olla .thread"), "d") == thread
+  expect tab.attribute(css("#thread-olla .uprights"), "d") == ""
+  go_to(tab, 9, 1)
+  expect ledger_row(tab, 6)
+    .starts_with("Olla, 5,254 ml, 0 ml, 321 ml, 4,933 ml, 2,067 ml, 400.6 Hz")
+  expect tab.texts(css(".sums p"))[0]
+    == "63,167 ml filled + 0 ml added − 2,079 ml sweated = 61,088 ml"
+}
+
+test "a pour that has flowed is taken back by keyboard, and the jar's others stand" {
+  tab = open_piece()
+  for (hour, millilitres) in [(7, 50), (8, -5), (10, 100)] {
+    go_to(tab, hour, 0)
+    pour(tab, "olla", millilitres)
+  }
+
+  expect olla_needle(tab) == "+50"
+  go_to(tab, 15, 0)
+  tab.type("Chosen jar", "zeer")
+  tab.press_in(take_back_button("Olla", "8:00"), each("enter", "space"))
+  listed: List<Text> = ["7:00, Olla, +50 ml", "10:00, Olla, +100 ml"]
+  expect listed_pours(tab) == listed and notices(tab).is_empty()
+  expect clock(tab) == "15:00" and tab.value("Chosen jar") == "zeer" and olla_needle(tab) == "+52"
+  expect ledger_row(tab, 6)
+    .starts_with("Olla, 5,254 ml, 150 ml, 1,153 ml, 4,251 ml, 2,749 ml, 347.4 Hz")
+  tab.reload()
+  tab.click("Noon and tomorrow")
+  expect listed_pours(tab) == listed and olla_needle(tab) == "+52"
+}
+
+test "one line of a rescue is taken back, and noon can be rescued again" {
+  tab = open_piece()
+  change_door_then_kendi(tab)
+  go_to(tab, 11, 0)
+  tab.click("Rescue noon")
+  others = listed_pours(tab).filter(row => not row.contains("Kendi"))
+  tab.click(take_back_button("Kendi", "11:00"))
+  expect listed_pours(tab) == others and others.size == 11
+  expect tab.texts(css(".stray .name")) == ["Kendi"] and tab.texts(css(".stray .cents")) == ["−39"]
+  go_to(tab, 11, 30)
+  tab.click("Rescue noon")
+  expect listed_pours(tab) == others + ["11:30, Kendi, +102 ml"]
+  expect tab.is_visible("Noon will be pure")
+}
+
+test "a rescue stands when the pour that it mended is taken back, through Undo and Redo" {
+  tab = open_piece()
+  go_to(tab, 9, 0)
+  pour(tab, "olla", 50)
+  go_to(tab, 11, 0)
+  tab.click("Rescue noon")
+  tab.click(take_back_button("Olla", "9:00"))
+  for _ in 0..2 {
+    expect listed_pours(tab) == ["11:00, Olla, −50 ml"]
+    expect tab.is_visible("Noon will be sour") and olla_needle(tab) == "−17"
+    for button in ["Undo today's changes", "Redo"] { tab.click(button) }
+  }
+}
+
+test "the piece plays on when a pour is taken back, and its hum falls at once" {
+  tab = open_piece()
+  pour(tab, "olla", 50)
+  go_to(tab, 9, 1)
+  tab.click("Play")
+  expect hummed_pitches()[6].round_to(1) == 405.6
+  tab.click(take_back_button("Olla", "6:00"))
+  expect hummed_pitches()[6].round_to(1) == 400.6 and clock(tab) == "9:01"
+  wait(1s)
+  expect tab.is_visible("Pause") and clock(tab) != "9:01"
+}
+
+// The Pithos is filled with 172 ml to spare, so it has room for 1,377 ml more.
+test "a pour that a later one depends on isn't taken back until that one is, and the page says so" {
+  (first, second, breach) = each((200, -200, "less"), (-50, 1_400, "over 1,550 ml more"))
+  var day = keepsake.first_day().today()
+  for (hour, millilitres) in [(7, first), (8, 5), (9, second)] {
+    day.pour((hour - 6) * 3_600, :pithos, millilitres * 1_000)
+  }
+
+  tab = open_piece()
+  reopen(tab, day)
+  (listed, kept) = (listed_pours(tab), tab.stored(:local, shelf.key))
+  tab.click(take_back_button("Pithos", "7:00"))
+  expect listed_pours(tab) == listed and tab.stored(:local, shelf.key) == kept
+  expect notices(tab) == [
+    "Without the Pithos's pour of 7:00, its pour of 9:00 would leave its supply {breach} than it holds at a pure noon. Take that one back first.",
+  ]
+  for time in ["9:00", "7:00"] { tab.click(take_back_button("Pithos", time)) }
+  expect listed_pours(tab) == ["8:00, Pithos, +5 ml"] and notices(tab).is_empty()
 }

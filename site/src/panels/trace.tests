@@ -194,6 +194,23 @@ test "a cup that's poured during a spoonful raises its note, and alters nothing 
   expect tab.count(css(".chain p")) == 3 and tab.has_text(css(".chain"), "lowered the voice")
 }
 
+test "a note stays traced when its pour is taken back, and then tells of none" {
+  tab = trace_after([(15, 50)])
+  expect tab.has_text(css(".chain"), "123.33 Hz at 6:20")
+  tab.click("Noon and tomorrow")
+
+  // The note is still to come, as well as past.
+  go_to(tab, 6, each(0, 24))
+  tab.click(helpers.take_back_button("Pithos", "6:15"))
+  tab.click("A note's cause")
+  expect tab.is_visible("Pithos, note 2")
+  expect tab.texts(css(".chain p")) == [
+    "122.52 Hz at 6:20, from a hollow of 3,838 ml. Its part at noon is 120 Hz.",
+    "5 ml seeped out between 6:10 and 6:20. It left 7,162 ml, and lowered the voice from 122.60 Hz.",
+    "As it dried, it carried off 12 kJ, which cools the room by 0.008 °C.",
+  ]
+}
+
 test "pours that cancel within a spoonful are each told" {
   expect trace_after([(12, 50), (17, -50)]).texts(css(".chain p"))[1..4] == [
     "5 ml seeped out between 6:10 and 6:20. It left 7,162 ml, and the voice sank from 122.60 Hz.",

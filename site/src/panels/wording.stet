@@ -1,9 +1,12 @@
 // How amounts are written. Water and warmth come as whole numbers, so writing one never rounds it.
 import ../rules/day { Refusal }
 import ../rules/diary
+import ../rules/hours { Minute }
 import ../rules/jars { Jar, gram }
 import ../rules/pours { Measure, Pour }
 import ../rules/sweat { Source }
+
+const most_spare = (diary.most_spare / gram).with_commas()
 
 // Writes a count of tenths, or of hundredths, as a decimal.
 pub fn decimal(units: Int, places: Int) -> Text {
@@ -41,12 +44,21 @@ pub fn source(from: Source) -> Text {
 }
 
 pub fn refusal(why: Refusal, jar: Jar, measure: Measure) -> Text {
-  most = (diary.most_spare / gram).with_commas()
   match why {
     :too_late => "The day is over, so nothing can be poured or ladled at 18:00."
     :too_little => "The {jar.title} can't spare a {measure.name}. Its supply would be less than it holds at a pure noon."
-    :too_much => "The {jar.title} can't take a {measure.name}. Its supply would be over {most} ml more than it holds at a pure noon."
+    :too_much => "The {jar.title} can't take a {measure.name}. Its supply would be over {most_spare} ml more than it holds at a pure noon."
   }
+}
+
+pub fn pour_name(pour: Pour) -> Text {
+  "the {pour.jar.title}'s pour of {hours.clock(pour.minute * 60)}"
+}
+
+// Why a pour can't be taken back.
+pub fn dependence(pour: Pour, later: Minute) -> Text {
+  breach = if pour.is_ladled { "over {most_spare} ml more" } else { "less" }
+  "Without {pour_name(pour)}, its pour of {hours.clock(later * 60)} would leave its supply {breach} than it holds at a pure noon. Take that one back first."
 }
 
 // This is none if no pour was replaced.
