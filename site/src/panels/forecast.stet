@@ -30,7 +30,7 @@ pub view Forecast() {
     </ul>
     <small class="muted">"The needles are in cents. A cent is a hundredth of a semitone."</small>
     <div class="row">
-      <button on.click={piece.hear_noon()}>
+      <button id="hear-noon" on.click={piece.hear_noon()}>
         <Icon name={if piece.hear_noon.running { icons.audio_waveform } else { icons.ear }}/>
         "Hear noon"
       </button>

@@ -2,7 +2,10 @@
 import extra/data_table { column }
 import ../piece
 import ../rules/hours
+import ../rules/pours { Pour }
 import ./wording
+
+fn button_id(pour: Pour) -> HtmlName { "take-back-{pour.minute}-{pour.jar.name}" }
 
 pub view PourList() {
   live columns = [
@@ -14,6 +17,17 @@ pub view PourList() {
   live table =
     data_table.table(piece.todays_pours, pour => "{pour.minute} {pour.jar.name}", @columns)
 
+  fn take_back(pour: Pour) {
+    line = piece.todays_pours.find(pour) else return
+    if not piece.take_back(pour) { return }
+    next = piece.todays_pours.get(line) else piece.todays_pours.last() else {
+      Window.focus("hear-noon")
+      return
+    }
+
+    Window.focus(button_id(next))
+  }
+
   <section class="pour-list stack">
     <h2>"Today's pours"</h2>
     <data_table.Table table={@table} label="Today's pours" cards={false} class="pours">
@@ -23,9 +37,10 @@ pub view PourList() {
           "jar" => "{pour.jar.title}"
           "amount" => "{wording.change(pour.amount)}"
           else => <button
+            id={button_id(pour)}
             class="small"
             aria-label="Take back {wording.pour_name(pour)}"
-            on.click={_ = piece.take_back(pour)}
+            on.click={take_back(pour)}
           >
             "Take back"
           </button>

@@ -2,7 +2,7 @@ import test_tabs { BrowserTab, css, wait }
 import ../audio/speaker { Speaker }
 import ../helpers {
   SilentSpeaker, change_door_then_kendi, clock, go_to, hummed_pitches, ledger_row, listed_pours,
-  notices, open_piece, pour, take_back_button,
+  notices, open_phone, open_piece, pour, take_back_button,
 }
 import ../rules/day { Day }
 import ../rules/keepsake
@@ -61,6 +61,7 @@ test "when the only pour is taken back, the day is undisturbed" {
   tab.click(take_back_button("Olla", "9:00"))
   expect listed_pours(tab).is_empty() and tab.is_visible("Noon will be pure")
   expect tab.is_disabled("Undo today's changes") and tab.is_disabled("Redo")
+  expect tab.is_focused("Hear noon")
   expect tab.count(css("#splash-olla")) == 0
   expect tab.attribute(css("#thread-olla .thread"), "d") == thread
   expect tab.attribute(css("#thread-olla .uprights"), "d") == ""
@@ -84,6 +85,7 @@ test "a pour that has flowed is taken back by keyboard, and the jar's others sta
   tab.press_in(take_back_button("Olla", "8:00"), each("enter", "space"))
   listed: List<Text> = ["7:00, Olla, +50 ml", "10:00, Olla, +100 ml"]
   expect listed_pours(tab) == listed and notices(tab).is_empty()
+  expect tab.is_focused(take_back_button("Olla", "10:00"))
   expect clock(tab) == "15:00" and tab.value("Chosen jar") == "zeer" and olla_needle(tab) == "+52"
   expect ledger_row(tab, 6)
     .starts_with("Olla, 5,254 ml, 150 ml, 1,153 ml, 4,251 ml, 2,749 ml, 347.4 Hz")
@@ -146,9 +148,75 @@ test "a pour that a later one depends on isn't taken back until that one is, and
   (listed, kept) = (listed_pours(tab), tab.stored(:local, shelf.key))
   tab.click(take_back_button("Pithos", "7:00"))
   expect listed_pours(tab) == listed and tab.stored(:local, shelf.key) == kept
+  expect tab.is_focused(take_back_button("Pithos", "7:00"))
   expect notices(tab) == [
     "Without the Pithos's pour of 7:00, its pour of 9:00 would leave its supply {breach} than it holds at a pure noon. Take that one back first.",
   ]
   for time in ["9:00", "7:00"] { tab.click(take_back_button("Pithos", time)) }
   expect listed_pours(tab) == ["8:00, Pithos, +5 ml"] and notices(tab).is_empty()
+}
+
+// Has a spoonful poured into the Pithos in each of the day's first minutes.
+fn reopen_with_spoonfuls(tab: BrowserTab, minutes: Int) {
+  var day = keepsake.first_day().today()
+  for minute in 0..minutes { day.pour(minute * 60, :pithos, 5_000) }
+  reopen(tab, day)
+}
+
+test "the focus goes to the next line, even one from the next page, or else to the last" {
+  (page, taken, focused, lines) = each(
+    (1, "6:00", "6:01", 25),
+    (1, "6:24", "6:25", 25),
+    (2, "6:25", "6:26", 25),
+    (3, "6:50", "6:51", 1),
+    (3, "6:51", "6:50", 1),
+  )
+
+  tab = open_piece()
+  reopen_with_spoonfuls(tab, 52)
+  for _ in 1..page { tab.click("Next page") }
+  tab.press_in(take_back_button("Pithos", taken), "enter")
+  expect tab.is_focused(take_back_button("Pithos", focused)) and listed_pours(tab).size == lines
+}
+
+test "when a page empties the one before it shows, and stays when the list grows again" {
+  tab = open_piece()
+  reopen_with_spoonfuls(tab, 51)
+  for _ in 0..2 { tab.click("Next page") }
+  tab.click(take_back_button("Pithos", "6:50"))
+  listed = listed_pours(tab)
+  expect listed.size == 25 and listed[0] == "6:25, Pithos, +5 ml"
+  expect tab.is_focused(take_back_button("Pithos", "6:49"))
+  go_to(tab, 9, 0)
+  pour(tab, "olla", 5)
+  expect listed_pours(tab) == listed
+}
+
+test "a finger takes back the only pour on the second page" {
+  set_time_limit(120s)
+  tab = open_phone()
+  for minute in 0..=25 {
+    go_to(tab, 6, minute)
+    tab.tap("Pour 5 ml a spoonful")
+  }
+
+  tab.tap("Next page")
+  tab.tap(take_back_button("Pithos", "6:25"))
+  expect listed_pours(tab) == List.filled_by(25, at => "6:{at.zero_pad(2)}, Pithos, +5 ml")
+  expect tab.texts(css(".cents"))[0] == "+27"
+  expect tab.is_focused(take_back_button("Pithos", "6:24"))
+  expect helpers.is_on_screen(tab, ".pours :focus")
+}
+
+test "the widest lines fit on a phone without scrolling sideways" {
+  var day = keepsake.first_day().today()
+  day.pour(hours.noon, :amphora, 1)
+  day.pour(hours.noon + 60, :amphora, 1_300_000)
+  tab = open_phone(width: each(320, 360, 390))
+  reopen(tab, day)
+  expect listed_pours(tab) == ["12:00, Amphora, under 1 ml", "12:01, Amphora, +1,300 ml"]
+  for part in ["html", ".pours"] { expect not tab.overflows_horizontally(css(part)) }
+  button = tab.bounding_box(take_back_button("Amphora", "12:01"))
+  list = tab.bounding_box(css(".pours"))
+  expect button.x + button.width <= list.x + list.width
 }
