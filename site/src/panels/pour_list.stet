@@ -39,7 +39,7 @@ pub view PourList() {
           else => <button
             id={button_id(pour)}
             class="small"
-            aria-label="Take back {wording.pour_name(pour)}"
+            aria-label="Take back the {pour.jar.title}'s pour of {hours.clock(pour.minute * 60)}"
             on.click={take_back(pour)}
           >
             "Take back"
