@@ -99,6 +99,18 @@ fn Model.pour(edit self, jar: Jar, water: Int) {
   @undone = none
 }
 
+// Returns false if the jar's supply would then be outside its limits at any time.
+fn Model.take_back(edit self, minute: Int, jar: Jar) -> Bool {
+  rest = Model { ..self, presses: @presses.filter(press => (press.0, press.1) != (minute, jar)) }
+  spare = @filling(jar) - @pure_water(jar)
+  for at in 0..=720 {
+    if not (0 <= spare + rest.added(jar, at) <= 1_550_000) { return false }
+  }
+
+  self = Model { ..rest, undone: none }
+  true
+}
+
 // How much more the jar holds at noon than it should, counting the pours of these first minutes.
 fn Model.excess(self, jar: Jar, minutes: Int) -> Int {
   @filling(jar) + @added(jar, minutes) - @lost(jar, 360) - @pure_water(jar)
@@ -138,6 +150,7 @@ type Deed =
   | reload
   | pour(Jar, Int)
   | rescue
+  | take_back(minute: Int, jar: Jar)
 
 fn perform(tab: BrowserTab, edit model: Model, deed: Deed) {
   match deed {
@@ -188,6 +201,12 @@ fn perform(tab: BrowserTab, edit model: Model, deed: Deed) {
       expect tab.is_disabled("Rescue noon") == missing.is_empty()
       if not missing.is_empty() { tab.click("Rescue noon") }
       for jar in missing { model.pour(jar, -model.excess(jar, model.minute + 1)) }
+    }
+    :take_back(minute, jar) => {
+      if model.added(jar, minute) == model.added(jar, minute + 1) { return }
+      tab.click(helpers.take_back_button(jar.title, hours.clock(minute * 60)))
+      is_refused = not model.take_back(minute, jar)
+      expect tab.has_text(css("body"), "has to be taken back first") == is_refused
     }
     :look => {}
   }
@@ -256,6 +275,35 @@ test "pours and rescues agree with the plain model, among all the other changes"
       for deed in [Deed.choose(:seventh), :begin] { perform(tab, edit model, deed) }
     }
 
+    compare(tab, model)
+  }
+}
+
+// The Kendi has 268 ml to spare, so its ladling depends on the pour before it.
+test "taking back pours agrees with the plain model, among all the other changes" {
+  set_time_limit(120s)
+  tab = open_piece()
+  tab.click("Noon and tomorrow")
+  var model = Model {}, chance = random.new(each(1, 2, 3))
+  for _ in 0..3 {
+    for (minute, amount) in [(0, 100), (97, -300), (359, 5), (500, -50)] {
+      model.minute = minute
+      go_to(tab, 6, minute)
+      perform(tab, edit model, :pour(:kendi, amount))
+      deeds = [Deed.rescue, :nudge(:kendi), :nudge(:olla), :pour(:olla, 5), :look]
+      perform(tab, edit model, deeds[chance.below(deeds.size)])
+    }
+
+    for _ in 0..4 {
+      model.minute = minutes_visited[chance.below(minutes_visited.size)]
+      go_to(tab, 6, model.minute)
+      (minute, jar, _) = model.presses[chance.below(model.presses.size)]
+      perform(tab, edit model, :take_back(minute, jar))
+      compare(tab, model)
+      if model.presses.is_empty() { break }
+    }
+
+    for deed in [Deed.undo, :redo, :reload] { perform(tab, edit model, deed) }
     compare(tab, model)
   }
 }
