@@ -31,7 +31,16 @@ await withChromium(process.env.SITE, async openTab => {
   await tab.click("Redo")
   await shows(tab, ".pour-list", /of 8,?640/)
 
-  console.log("a pour replaces its jar's 719 later ones, and a rescue all the rest")
+  console.log("a jar's first pour can't be taken back, and its last can")
+  await tab.click("Take back the Pithos's pour of 6:00")
+  await shows(tab, ".toast", /pour of 6:01 has to be taken back first/)
+  await tab.click("Page 346")
+  await tab.click("Take back the Pithos's pour of 17:59")
+  await shows(tab, ".pour-list", /of 8,?639/)
+  const focused = await tab.run(() => document.activeElement.ariaLabel)
+  assert.equal(focused, "Take back the Zeer's pour of 17:59")
+
+  console.log("a pour replaces its jar's 718 later ones, and a rescue all the rest")
   await tab.click("Ladle 50 ml a cup")
   await shows(tab, ".pour-list", /of 7,?921/)
   await tab.click("Rescue noon")
