@@ -146,6 +146,18 @@ pub fn rescue_noon() {
 
 // Returns false if it's refused.
 pub fn take_back(unwanted: Pour) -> Bool {
+  claim result == (old @today).can_do_without(unwanted.jar, unwanted.minute)
+  claim if result {
+    @today.lacks_only(old @today, unwanted.jar, unwanted.minute) and @undone is none
+  } else {
+    identical(@today, old @today)
+  }
+
+  claim @today.differs_only_in_pours(old @today)
+    and @today.has_same_past(old @today, unwanted.minute * 60)
+  claim identical(@position, old @position) and @is_playing == old @is_playing
+  claim @chosen_jar == old @chosen_jar and @traced == old @traced
+
   @today.take_back(unwanted.jar, unwanted.minute) catch dependent {
     @pour_notice = wording.dependence(unwanted, dependent.minute)
     return false

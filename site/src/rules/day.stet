@@ -100,6 +100,36 @@ pub proof fn changes_tell_the_whole_day(day: Day, changes: Changes, pourings: Po
   require changes == day.changes() and pourings == day.pourings()
   claim Day.with_changes(day.planned, day.chord, changes, pourings) == day
 
+  prove every one in day.diaries {
+    diary.are_told_by(one.spares, pourings.get(one.jar) else Pourings())
+  } by {
+    told = pourings.get(one.jar) else Pourings()
+    own = day.pourings().get(one.jar) else Pourings()
+
+    // Equal maps may be in different orders, but they give the same for each minute.
+    prove told == own
+    prove every minute in 0..minutes_to_dusk { told.get(minute) == own.get(minute) }
+  }
+
+  is_rebuilt_from(day, changes, pourings)
+}
+
+// A day that has no pours left is the one that its moves and its door make by themselves.
+pub proof fn pours_leave_no_trace(day: Day, changes: Changes) {
+  require changes == day.changes()
+  require every one in day.diaries {
+    every minute in 0..minutes_to_dusk { one.poured_in(minute) == 0 }
+  }
+
+  claim Day.with_changes(day.planned, day.chord, changes, Map()) == day
+
+  is_rebuilt_from(day, changes, Map())
+}
+
+proof fn is_rebuilt_from(day: Day, changes: Changes, pourings: PouringsByJar) {
+  require changes == day.changes() and pours_are_told_by(day.diaries, pourings)
+  claim Day.with_changes(day.planned, day.chord, changes, pourings) == day
+
   again = Day.with_changes(day.planned, day.chord, changes, pourings)
   same_changes_tell_the_same_rooms(again.rooms, day.rooms, day.planned, changes, day.rooms.size)
   prove every at in 0..jar_count { again.diaries[at].losses == day.diaries[at].losses } by {
@@ -108,11 +138,6 @@ pub proof fn changes_tell_the_whole_day(day: Day, changes: Changes, pourings: Po
 
   prove every at in 0..jar_count { again.diaries[at].spares == day.diaries[at].spares } by {
     told = pourings.get(day.diaries[at].jar) else Pourings()
-    own = day.pourings().get(day.diaries[at].jar) else Pourings()
-
-    // Equal maps may be in different orders, but they give the same for each minute.
-    prove told == own
-    prove every minute in 0..minutes_to_dusk { told.get(minute) == own.get(minute) }
     diary.same_pourings_tell_the_same(again.diaries[at], day.diaries[at], told, minutes_to_dusk)
   }
 }
@@ -253,7 +278,38 @@ pub fn Day.pour(edit self, second: Second, jar: Jar, water: Int) {
 }
 
 // Takes one pour out of the day, unless a later one depends on it.
-pub fn Day.take_back(edit self, jar: Jar, minute: Minute) { @diaries[Int(jar)].take_back(minute) }
+pub fn Day.take_back(edit self, jar: Jar, minute: Minute) {
+  // It's refused just when the supply would leave its limits, and never for a jar's last pour.
+  claim succeeds == (old self).can_do_without(jar, minute)
+  claim if every later in minute + 1..minutes_to_dusk { old @diary(jar).poured_in(later) == 0 } {
+    succeeds
+  }
+
+  claim if fails { identical(self, old self) } else { @lacks_only(old self, jar, minute) }
+  claim @differs_only_in_pours(old self) and @has_same_past(old self, minute * 60)
+  claim never panics
+
+  @diaries[Int(jar)].take_back(minute)
+  proof same_changes_make_the_same_past(self, old self, minute * 60)
+}
+
+pub spec fn Day.can_do_without(self, jar: Jar, minute: Minute) -> Bool {
+  water = @diary(jar).supply(minute * 60 + 60) - @diary(jar).supply(minute * 60)
+  at_noon = jar.capacity - jar.tuned_hollow(@chord)
+  every later in minute + 1..=minutes_to_dusk {
+    at_noon <= @diary(jar).supply(later * 60) - water <= at_noon + 1_550_000
+  }
+}
+
+// That pour is gone, and every other has the same time and the same water.
+pub spec fn Day.lacks_only(self, before: Day, jar: Jar, minute: Minute) -> Bool {
+  every other: Jar {
+    every at in 0..minutes_to_dusk {
+      @diary(other).poured_in(at)
+        == if other == jar and at == minute { 0 } else { before.diary(other).poured_in(at) }
+    }
+  }
+}
 
 // The last pour that can help starts at 11:59.
 pub fn is_in_time_for_noon(second: Second) -> Bool {

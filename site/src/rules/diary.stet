@@ -114,12 +114,39 @@ pub data DependentPour { minute: Minute }
 
 // Takes this minute's pour out of the day. The later ones keep their water.
 pub fn Diary.take_back(edit self, minute: Minute) {
+  claim identical(self, Diary { ..old self, spares: @spares })
+  claim succeeds == every later in minute + 1..=minutes_to_dusk {
+    0 <= (old @spares)[later] - old @poured_in(minute) <= most_spare
+  }
+
+  claim if fails { identical(self, old self) }
+  claim if succeeds {
+    every at, now in @spares {
+      now == (old @spares)[at] - if at <= minute { 0 } else { old @poured_in(minute) }
+    }
+  }
+
+  // The pour that's named is a later one the other way, and it would pass a limit.
+  claim if fails DependentPour { minute: later } {
+    later > minute
+      and @poured_in(later) != 0
+      and (@poured_in(later) < 0) == (@poured_in(minute) > 0)
+      and not (0 <= @spares[later + 1] - @poured_in(minute) <= most_spare)
+  }
+
+  claim never panics
+
   water = @poured_in(minute)
   for later in minute + 1..minutes_to_dusk {
     if Spare.of(@spares[later + 1] - water) is none { fail DependentPour { minute: later } }
   }
 
-  for edit spare in @spares[minute + 1..] { spare = Spare(spare - water) }
+  for later in minute + 1..=minutes_to_dusk {
+    // Those still to be shifted are the ones that were just checked.
+    invariant every at in later..=minutes_to_dusk { 0 <= @spares[at] - water <= most_spare }
+
+    @spares[later] = Spare(@spares[later] - water)
+  }
 }
 
 // The spare water that each pour leaves, by the pour's minute. The supply's limit is in the type,

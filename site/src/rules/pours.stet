@@ -1,6 +1,6 @@
 // A day's pours, as the page tells of them. Ladling is a pour too.
 import fields
-import ./day { Day }
+import ./day { Changes, Day }
 import ./diary { Diary }
 import ./hours { Minute, Second, minutes_to_dusk }
 import ./jars { Jar, gram }
@@ -80,6 +80,13 @@ pub fn of_all_jars(today: Day) -> List<Pour> {
   }
 
   found
+}
+
+pub proof fn empty_list_is_a_day_without_pours(today: Day, changes: Changes) {
+  require of_all_jars(today).is_empty() and changes == today.changes()
+  claim today == Day.with_changes(today.planned, today.chord, changes, Map())
+
+  day.pours_leave_no_trace(today, changes)
 }
 
 spec fn rank(pour: Pour) -> Int { pour.minute * 12 + Int(pour.jar) }
