@@ -108,7 +108,6 @@ pub proof fn changes_tell_the_whole_day(day: Day, changes: Changes, pourings: Po
 
     // Equal maps may be in different orders, but they give the same for each minute.
     prove told == own
-    prove every minute in 0..minutes_to_dusk { told.get(minute) == own.get(minute) }
   }
 
   is_rebuilt_from(day, changes, pourings)
