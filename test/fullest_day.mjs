@@ -33,7 +33,7 @@ await withChromium(process.env.SITE, async openTab => {
 
   console.log("a jar's first pour can't be taken back, and its last can")
   await tab.click("Take back the Pithos's pour of 6:00")
-  await shows(tab, ".toast", /pour of 6:01 has to be taken back first/)
+  await shows(tab, ".toast", /First take back the Pithos's pour of 6:01/)
   await tab.click("Page 346")
   await tab.click("Take back the Pithos's pour of 17:59")
   await shows(tab, ".pour-list", /of 8,?639/)

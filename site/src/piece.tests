@@ -206,7 +206,7 @@ fn perform(tab: BrowserTab, edit model: Model, deed: Deed) {
       if model.added(jar, minute) == model.added(jar, minute + 1) { return }
       tab.click(helpers.take_back_button(jar.title, hours.clock(minute * 60)))
       is_refused = not model.take_back(minute, jar)
-      expect tab.has_text(css("body"), "has to be taken back first") == is_refused
+      expect tab.has_text(css("body"), "First take back the {jar.title}'s pour") == is_refused
     }
     :look => {}
   }

@@ -150,7 +150,7 @@ test "a pour that a later one depends on isn't taken back until that one is, and
   expect listed_pours(tab) == listed and tab.stored(:local, shelf.key) == kept
   expect tab.is_focused(take_back_button("Pithos", "7:00"))
   expect notices(tab) == [
-    "The Pithos's pour of 9:00 has to be taken back first. Without the one of 7:00, it would leave the jar's supply {breach} than it holds at a pure noon.",
+    "First take back the Pithos's pour of 9:00. Without the one of 7:00, it would leave the jar's supply {breach} than it holds at a pure noon.",
   ]
   for time in ["9:00", "7:00"] { tab.click(take_back_button("Pithos", time)) }
   expect listed_pours(tab) == ["8:00, Pithos, +5 ml"] and notices(tab).is_empty()

@@ -54,7 +54,7 @@ pub fn refusal(why: Refusal, jar: Jar, measure: Measure) -> Text {
 // Why a pour can't be taken back.
 pub fn dependence(pour: Pour, later: Minute) -> Text {
   breach = if pour.is_ladled { "over {most_spare} ml more" } else { "less" }
-  "The {pour.jar.title}'s pour of {hours.clock(later * 60)} has to be taken back first. Without the one of {hours.clock(pour.minute * 60)}, it would leave the jar's supply {breach} than it holds at a pure noon."
+  "First take back the {pour.jar.title}'s pour of {hours.clock(later * 60)}. Without the one of {hours.clock(pour.minute * 60)}, it would leave the jar's supply {breach} than it holds at a pure noon."
 }
 
 // This is none if no pour was replaced.
