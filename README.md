@@ -16,8 +16,8 @@ has been tried only in Chromium.
 **What should "Take back" do when a later pour depends on that one?** Pour four cups into the Pithos,
 rescue noon, which ladles them out again, and take back the cups. The ladling would then leave less
 than the jar holds at a pure noon. The supply's limit forbids that, and no other pour may be altered,
-so for now it's refused, and the page names the later pour. Taking that one back first clears the way,
-unless a still later one depends on it in turn. A jar's last pour can always be taken back.
+so for now it's refused, and the page names the first later pour that would break the limit. A jar's
+last pour can always be taken back, so working backward always clears the way.
 
 ## How to use it
 
@@ -124,9 +124,15 @@ mark. So it's gone at every undisturbed noon.
   can't start, and then the day is unchanged. Otherwise the supply has changed by just that amount
   when its minute ends, and stays there, and no other jar is touched. That it flows evenly, that the
   buttons pour the amounts that they name, and what the page then says, are only tested.
-- A pour or a rescue alters no jar's spot or sweat, nor the door. So it alters no note's time or
-  number, no temperature, no drone, and none of tomorrow's fillings. That it alters no note's shares
-  is only tested.
+- A pour, a rescue or taking a pour back alters no jar's spot or sweat, nor the door. So it alters no
+  note's time or number, no temperature, no drone, and none of tomorrow's fillings. That it alters no
+  note's shares is only tested.
+- Taking back a pour removes it, leaves every other pour's time and water, and alters nothing before
+  its minute. It leaves the clock, Play, the chosen jar and the trace as they were. It's refused just
+  when the supply would leave its limits, never for a jar's last pour, and then the day is unchanged.
+  The pour that's then named is a later one of that jar's, which would break a limit. That each
+  button takes back its own line, what the page says, and where the focus goes, are only tested.
+- A day whose list of pours is empty is exactly the day that its moves and its door make by themselves.
 - The list of pours has each one once, in order, with its amount. The list for a stretch of time,
   which a trace uses, has just the jar's pours that flow in it.
 - The forecast's rule blames sweat alone just when pours leave the noon supply as it was, and pours
@@ -170,8 +176,8 @@ mark. So it's gone at every undisturbed noon.
 - A step of the playhead never passes over noon, runs backward or goes past dusk, however slow a
   frame is. In the morning, any step of a millisecond to a second brings noon nearer. That the page
   keeps taking those steps is only tested.
-- Filling a day, rebuilding one from its changes, and recording a disturbance, a pour or a rescue
-  never panic.
+- Filling a day, rebuilding one from its changes, recording a disturbance, a pour or a rescue, and
+  taking a pour back never panic.
 
 **Where the proofs stop.** They end at the values that are handed to the views and the loudspeaker.
 No claim says which day and second a view asks for, what it draws, or what's heard. They're about
@@ -188,8 +194,8 @@ trace, the ledger, the sound and the views don't panic is only tested.
 - That each of a note's shares is within a hundredth of a spoonful of a count of each milligram,
   that no other shares that add up are nearer, and that a traced note is always one of today's.
 - That the page shows and forecasts the right day. It's compared with a plain model through several
-  days of moving, pouring, rescuing, undoing, redoing, reloading and going back. Another test checks
-  that noon sounds as it was forecast.
+  days of moving, pouring, rescuing, taking back, undoing, redoing, reloading and going back. Another
+  test checks that noon sounds as it was forecast.
 - What happens with damaged text, a day from before there were pours, a browser that keeps nothing,
   and several tabs.
 - What the page sends to the synthesizer: each note once, and none of the present's over a forecast.
@@ -225,6 +231,10 @@ trace, the ledger, the sound and the views don't panic is only tested.
   can be poured once 17:59 has begun.
 - A rescue replaces all the later pours of a jar that would miss, the afternoon's too. If that's
   enough, the jar gets no new pour.
+- "Take back" doesn't ask first, and Redo doesn't bring the pour back. It clears any notice about an
+  earlier pour. If it's refused, the focus stays on its button.
+- Amounts come from rounded supplies, so taking back a rescue's pour can change what's listed for that
+  jar's later pours by 1 ml. Their water is the same.
 - If a note sounds partway through a pour, each spoonful's trace gives the whole pour and its own part.
 - If sweat and pours both bear on a miss, the forecast names both, unless the pours overshot.
 - A pour's amount stays on its jar for eight minutes of the day, where "under 1 ml" is "<1 ml". The
