@@ -13,11 +13,12 @@ has been tried only in Chromium.
 
 ## An open question for the owner
 
-**What should "Take back" do when a later pour depends on that one?** Pour four cups into the Pithos,
-rescue noon, which ladles them out again, and take back the cups. The ladling would then leave less
-than the jar holds at a pure noon. The supply's limit forbids that, and no other pour may be altered,
-so for now it's refused, and the page names the first later pour that would break the limit. A jar's
-last pour can always be taken back, so working backward always clears the way.
+**What should "Take back" do when a later pour depends on that one?** Pour four cups into the
+Pithos, rescue noon an hour later, which ladles them out again, and take back the cups. The ladling
+would then leave less than the jar holds at a pure noon. The supply's limit forbids that, and no
+other pour may be altered, so for now it's refused, and the page names the first later pour that
+would break the limit. A jar's last pour can always be taken back, so working backward always clears
+the way.
 
 ## How to use it
 
