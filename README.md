@@ -115,78 +115,94 @@ mark. So it's gone at every undisturbed noon.
 
 ## What's proved and what's tested
 
-**Proved,** for every arrangement of the room and every chord:
+These rules are proved for every arrangement of the room and every chord.
+
+**Where the proofs stop.** They cover the amounts that the page works out, and not what it draws,
+says or sounds. So for every rule below, two things are only tested: that each control does what it
+says, to the right jar, line or note, and that the page shows the right day and time. The proofs about
+the page's own state rest on Stet's experimental model of a page.
+
+**Noon and tomorrow**
 
 - If the morning is undisturbed, every jar's pitch at noon is exactly its part in the chord. That
   those parts have the ratios that the chord is named by is only tested.
 - After a rescue that starts by 11:59, every jar's pitch at noon is exactly its part, whatever was
-  done before. A jar that was already on its part is left alone. When it's offered is only tested.
-- A jar's supply is always within its limits. A pour is refused just when it would break them or
-  can't start, and then the day is unchanged. Otherwise the supply has changed by just that amount
-  when its minute ends, and stays there, and no other jar is touched. That it flows evenly, that the
-  buttons pour the amounts that they name, and what the page then says, are only tested.
+  done before. A jar that would have reached its part anyway is left alone. When a rescue is offered
+  is only tested.
+- A jar's miss is blamed on sweat alone exactly when its morning's pours add up to nothing. It's
+  blamed on pours alone exactly when sweat didn't push the jar in the direction of that miss.
+- Tomorrow starts undisturbed. It's filled for the chosen chord, and for the room as it's left
+  tonight, wherever the slider is.
+- The list of fresh fillings has each jar whose filling differs tomorrow, once, and no other. Its
+  figures are the two days' real fillings, rounded down to millilitres, and their difference.
+
+**Moves and the door**
+
+- A move, the door, a pour or a rescue never alters the room or the water up to that second.
+- Moving a jar never alters the door, another jar's spot or a pour. The door never alters a jar's
+  spot or a pour. Either change holds for the rest of the day, and if a jar can't be moved, the day
+  is unchanged. That a jar goes where it's put is only tested.
+- Any two jars are always far enough apart for their bellies to clear.
+- A jar that's named as being in the way is another one, and does move at the time that's given.
+  That it's the right one, and is named whenever it should be, is only tested.
+
+**Pours**
+
+- A jar's supply is always within its limits. A pour is refused exactly when it would break them or
+  is too late to start, and then the day is unchanged.
+- Any other pour has changed its jar's supply by just its amount when its minute ends. The supply
+  then stays there, and no other jar is touched. That it flows evenly is only tested.
 - A pour, a rescue or taking a pour back alters no jar's spot or sweat, nor the door. So it alters no
   note's time or number, no temperature, no drone, and none of tomorrow's fillings. That it alters no
   note's shares is only tested.
-- Taking back a pour removes it, leaves every other pour's time and water, and alters nothing before
-  its minute. It leaves the clock, Play, the chosen jar and the trace as they were. It's refused just
-  when the supply would leave its limits, never for a jar's last pour, and then the day is unchanged.
-  The pour that's then named is a later one of that jar's, which would break a limit. That each
-  button takes back its own line, what the page says, and where the focus goes, are only tested.
-- A day whose list of pours is empty is exactly the day that its moves and its door make by themselves.
-- The list of pours has each one once, in order, with its amount. The list for a stretch of time,
-  which a trace uses, has just the jar's pours that flow in it.
-- The forecast's rule blames sweat alone just when pours leave the noon supply as it was, and pours
-  alone just when sweat didn't push the jar that way. The words for each are only tested.
-- Tomorrow is filled for the chosen chord, and for the room as it's left tonight, wherever the slider
-  is. Undo goes back to the room and the chord that the day was filled for. Both leave an undisturbed
-  day. This is proved of the page's own functions, and that its buttons call them is only tested.
-- A move, the door, a pour or a rescue never alters the room or the water up to that second. Moving a
-  jar never alters the door or another jar's spot at any minute, the door never alters a jar's, and
-  neither alters a pour. The change holds for the rest of the day, and a jar that stays changes
-  nothing at all.
-- A jar that's named as being in the way is another one, and does move at the time that's given.
-  That it's the right one, and is named whenever it should be, is only tested.
-- Undo sets aside the whole day, and Redo brings back what's set aside. A change or a new day
-  discards it.
+- Taking back a pour removes it, keeps every other pour's time and water, and alters nothing before
+  its minute. It doesn't move the clock, pause the piece, choose another jar or end a trace.
+- Taking back a pour is refused exactly when the supply would leave its limits, and then the day is
+  unchanged. The refusal names a later pour of that jar's that would break a limit. A jar's last pour
+  can always be taken back.
+- Once no pour is listed, the day is exactly what its moves and its door make by themselves.
+- The list of pours has each one once, in order, with its amount. A trace's list has just that jar's
+  pours that flow in the time that it asks about.
+
+**Undo, and what's kept**
+
+- Undo goes back to the undisturbed day that the jars were filled for, and sets the changed day
+  aside, whole. Redo brings back what's set aside.
+- A pour, a rescue, taking a pour back or beginning tomorrow ends Redo. That a move, the door or
+  "Start afresh" ends it, and that playing or choosing a chord doesn't, are only tested.
 - The text that's written for a day reads back as exactly that day, with its number and tomorrow's
   chord. So it has the same pours, notes, noon and fresh fillings. That the page writes it at each
   change, and reads it as it opens, is only tested.
 - The page only starts afresh after a yes.
-- Whatever is done, no jar overflows or runs dry, no voice leaves the range from 80 to 2,000 Hz, and
-  any two jars are far enough apart for their bellies to clear. A hollow only shrinks, and a voice
-  only rises, in a minute when water is poured into that jar.
-- A jar's pitch follows from the water that's in it. The hums and the notes that are made for the
-  synthesizer have that pitch, and so do the ledger and the voices that the forecast shows.
+
+**Water, sound and warmth**
+
+- Whatever is done, no jar overflows or runs dry, and no voice leaves the range from 80 to 2,000 Hz.
+  A hollow never shrinks and a voice never rises, except while water is poured into that jar.
+- A jar's pitch follows from the water that's in it. Its hum, its notes, the ledger and the forecast
+  all take that pitch.
 - Each jar has one note for each 5 ml that it loses, in the second that it finishes losing it.
-- The ledger's rows are the day's twelve jars at the second that's asked for, and they add up. For
-  each jar, what's left and what's sweated make what was filled and added, the water and the hollow
-  make the whole jar, and the notes and the warmth follow from what's sweated. What's left is within
-  1 ml of the water that sets the pitch. The totals are the sums of the rows, and the room's cooling
-  comes from the total that's sweated.
-- The drone's level is full from 36 °C up, falls with each tenth of a degree, and is zero just when
-  the room is at its mark or below. The mark is the undisturbed noon's temperature, or 30 °C if that's
-  warmer, whatever is done that day. An undisturbed morning has no drone at noon. That it falls
+- A note's shares add up to its whole spoonful. Each source that's named drew water from that jar in
+  the minutes since its previous note, and the draught draws only when the door is open. The source
+  that weighs most comes first, and rounding moves a share by less than a hundredth of the spoonful.
+  Weighing the sources is only tested.
+- The ledger has a row for each of the twelve jars. In each, filled + added − sweated = left, the
+  water and the hollow make the whole jar, and the notes and the warmth follow from what's sweated.
+  What's left is within 1 ml of the water that sets the pitch. The totals are the sums of the rows,
+  and the room's cooling comes from the total that's sweated.
+- The drone is full from 36 °C up, falls with each tenth of a degree, and is silent exactly when the
+  room is at its mark or below. The mark is the undisturbed noon's temperature, or 30 °C if that's
+  warmer, whatever is done that day. So an undisturbed morning has no drone at noon. That it falls
   evenly is only tested.
-- A note's causes add up to its whole spoonful. Each of them drew some water from that jar in the
-  minutes since its previous note, and the draught draws only when the door is open. The one that
-  weighed most comes first, and rounding moves no share by a whole hundredth. Weighing them is only
-  tested.
-- The list of fresh fillings has each jar whose filling differs tomorrow, once, and no other. Its
-  figures are the two days' real fillings, rounded down to millilitres, and their difference.
-- A step of the playhead never passes over noon, runs backward or goes past dusk, however slow a
-  frame is. In the morning, any step of a millisecond to a second brings noon nearer. That the page
-  keeps taking those steps is only tested.
-- Filling a day, rebuilding one from its changes, recording a disturbance, a pour or a rescue, and
-  taking a pour back never panic.
+- A frame of play never skips noon, runs backward or goes past dusk, however slow it is. In the
+  morning, any frame of a millisecond to a second brings noon nearer. That the frames keep coming is
+  only tested.
 
-**Where the proofs stop.** They end at the values that are handed to the views and the loudspeaker.
-No claim says which day and second a view asks for, what it draws, or what's heard. They're about
-calls that return, and those on the page's state rest on Stet's experimental model of a page.
-
-**Checked at run time.** An index or a `require` that isn't proved is checked as it runs, and panics
-if it fails. For instance, a note that's traced has to have drawn some water. That the notes, the
-trace, the ledger, the sound and the views don't panic is only tested.
+**Panics.** It's proved that working out a day never panics, whether it's filled, rebuilt from its
+changes, disturbed, poured into or rescued, or has a pour taken back. For writing and reading what's
+kept, the notes, the trace, the ledger, the sound and the views, that's only tested. There, an index
+or a `require` that isn't proved is checked as it runs, and panics if it fails. The other proofs say
+nothing about a call that panics.
 
 **Only tested:**
 
@@ -206,9 +222,10 @@ trace, the ledger, the sound and the views don't panic is only tested.
 - That the sound gets out. test/listen.mjs records what the built page sends to Chromium's
   loudspeakers, and finds the drone, the pure chord, a note and silence. It also tries the warning
   that there's no sound, and a browser that refuses it once. Nobody has judged the mix by ear.
-- All that's drawn or written on the page, and its controls, including that a jar goes where it's
-  put, and the phone's layout. test/carry.mjs tries a mouse button whose release is lost, and
-  test/fullest_day.mjs a day with a pour for every jar in every minute.
+- All that's drawn or written on the page, its controls, where the focus goes, and the phone's layout.
+  test/carry.mjs tries a mouse button whose release is lost, and test/fullest_day.mjs a day with a
+  pour for every jar in every minute. On a phone, only one note is touched with a finger, and
+  REVIEWS.md lists others for which that goes wrong.
 
 ## What was decided where the brief is silent
 
