@@ -1,5 +1,74 @@
 # Reviews
 
+## 2027-01-08, a second look at the same code
+
+Three more bugs were found, all in how the picture takes a finger or a click. The first review's bug,
+further down, is still open. Each input starts on Day 1, paused, with nothing kept. The touch screen
+was Chromium's emulated one, driven by `Input.dispatchTouchEvent`, and no real phone was tried.
+
+### Bug 1: pinching to zoom moves a jar, and sours noon
+
+**Input.** A touch screen of 390 by 740, at 9:00. Put two fingers down together, one on the middle of
+the Zeer and one on the wall 100 pixels above it, and spread them by 30 pixels each.
+
+**The right answer.** The page zooms, and the day is unchanged. The listener only looked closer, as one
+would at notes that are 6 pixels wide, and SPEC.md says that an undisturbed morning reaches its chord.
+
+**What it did.** The page zooms, and the Zeer also moves forward by 78 of the floor's units. "Noon will
+be sour", by −9 cents, and the day is kept that way. If Undo had just been pressed, Redo is gone, and
+that day with it. The same pinch moved 10 of the 12 jars, and soured noon for 7, by up to 109 cents.
+A pinch with both fingers on the wall changes nothing.
+
+### Bug 2: on a phone that's held sideways, a swipe doesn't scroll to Play
+
+**Input.** A touch screen of 740 by 390. Play is 340 pixels below the screen, so swipe up to find it,
+from (370, 370) to (370, 170). Try again from (148, 300), which is bare wall.
+
+**The right answer.** An ordinary swipe can bring the controls into view, since nothing can be played
+without them. At least the one from the wall should scroll.
+
+**What it did.** Neither scrolls at all. The first drags the Hydria, so noon is sour by +96 cents, and
+that's kept. The picture is taller than the screen, so once the heading has gone by, the only ways on
+are a 15-pixel margin at each side, or two fingers. It doesn't scroll at 844 by 390 either.
+
+### Bug 3: a note that can't be seen takes a click that's meant for a jar
+
+**Input.** A mouse, at 1,400 by 1,000. Go to 14:50, and pick the Zeer from the list. Click the middle of
+the Pithos, which has no note to be seen on it or near it. Press "Pour 50 ml".
+
+**The right answer.** The Pithos is chosen, its latest note is traced, and it gets the cup. README.md
+says "Touching or moving a jar chooses it", and "Touching a jar … traces its latest note".
+
+**What it did.** It traces the Botijo's note 76, which has faded away. The Zeer stays chosen, and the
+list reads "14:50, Zeer, +50 ml". A drag from the same point doesn't move the Pithos. Unlike the first
+review's bug, this needs no touch screen.
+
+### For the owner to decide
+
+1. **Should a near miss on a note win over a direct hit on a jar?** The near miss is deliberate. But at
+   9:00 a click on the Tinaja's middle, 15 pixels from the middle of the Surahi's note 69, traces that
+   note, and neither chooses nor drags the Tinaja. Two fifths of its bare clay do the like then. It's
+   one way to "pour into the wrong jar", as the ticket puts it.
+2. **Should a double click or a held key count once?** A double click on the sidebar's "Begin tomorrow"
+   can go from Day 1 to Day 3, and a held Enter opens and shuts the door at every repeat.
+3. **Do these two small things matter?** At 320 pixels wide, dusk's buttons make the page 19 pixels too
+   wide. In forced colours the needles vanish, though their figures stay.
+
+### What else was tried
+
+All of this was in the built page, in Chromium, and found nothing wrong.
+
+- A whole day in real time, with a jar carried for two minutes of it and then rescued. Noon came on time
+  and was pure, memory stayed at 8 MB, and a reload gave the same score, ledger and forecast.
+- Each of that jar's 173 traces, whose amounts added up, and four more days, one in each chord, with the
+  door changed each afternoon. Every noon was pure.
+- Leaving the page and coming Back, with and without the browser's page cache.
+- Sorting the ledger by each column, 45 clicks on the score, and windows from 320 to 2,560 pixels wide.
+- During play: the slider, the list of jars, backing out of "Start afresh", and the focus on a jar that
+  passes another. Also where Tab goes after a button has been disabled or has gone.
+
+The sound wasn't listened to this time.
+
 ## 2027-01-08, after "Let me take back one pour"
 
 One bug was found, and it isn't in taking back a pour.
