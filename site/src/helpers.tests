@@ -97,3 +97,38 @@ pub fn sustained() -> Sustain {
 pub fn hummed_pitches() -> List<F64> { sustained().tones.map(tone => tone.pitch) }
 
 pub fn puffs() -> List<Puff> { Speaker.blow.calls.map(call => call.args.puff) }
+
+// Turns a point of the window into the picture's own units, which the steps that point take.
+pub fn in_picture(tab: BrowserTab, x: F64, y: F64) -> (F64, F64) {
+  room = tab.bounding_box(css(".room"))
+  ((x - room.x) * 1000.0 / room.width, (y - room.y) * 1000.0 / room.width)
+}
+
+pub fn middle(tab: BrowserTab, selector: Str) -> (F64, F64) {
+  box = tab.bounding_box(css(selector))
+  in_picture(tab, box.x + box.width / 2.0, box.y + box.height / 2.0)
+}
+
+pub fn middle_of_note(tab: BrowserTab, name: Str) -> (F64, F64) {
+  middle(tab, "[data-note=\"{name}\"]")
+}
+
+pub fn middle_of_jar(tab: BrowserTab, name: Str) -> (F64, F64) {
+  middle(tab, "#jar-{name} .outline")
+}
+
+pub fn tap_at(tab: BrowserTab, point: (F64, F64)) {
+  tab.finger_down(css(".room"), point.0, point.1)
+  tab.finger_up()
+}
+
+pub fn click_at(tab: BrowserTab, point: (F64, F64)) {
+  tab.point_at(css(".room"), point.0, point.1)
+  tab.pointer_down()
+  tab.pointer_up()
+}
+
+pub fn has_nothing_to_undo(tab: BrowserTab) -> Bool {
+  tab.press_in("Noon and tomorrow", "enter")
+  tab.is_disabled("Undo today's changes")
+}
