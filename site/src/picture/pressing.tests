@@ -1,8 +1,8 @@
 import test_tabs { BrowserTab, css }
 import ../audio/speaker { Speaker }
 import ../helpers {
-  SilentSpeaker, go_to, has_nothing_to_undo, is_door_open, middle, middle_of_note, open_phone,
-  tap_at,
+  SilentSpeaker, click_at, go_to, has_nothing_to_undo, is_door_open, listed_pours, middle,
+  middle_of_jar, middle_of_note, open_phone, open_piece, tap_at,
 }
 
 with test_tabs, Speaker = SilentSpeaker {}
@@ -34,4 +34,29 @@ test "tapping a note beside a jar traces that very note, and chooses no jar" {
   }
 
   expect tab.value("Chosen jar") == "pithos" and not is_door_open(tab) and has_nothing_to_undo(tab)
+}
+
+fn open_desktop() -> BrowserTab {
+  tab = open_piece()
+  tab.resize(1400, 1000)
+  tab
+}
+
+test "a note that has faded away doesn't take a click on the jar behind it" {
+  tab = open_desktop()
+  go_to(tab, 14, 50)
+  tab.type("Chosen jar", "zeer")
+  click_at(tab, middle_of_jar(tab, "pithos"))
+  expect traced(tab) == "Pithos, note 50" and tab.value("Chosen jar") == "pithos"
+  tab.click("Pour 50 ml a cup")
+  expect listed_pours(tab) == ["14:50, Pithos, +50 ml"]
+}
+
+test "a note in front of a jar takes a click on its own glass, and not one on the jar" {
+  tab = open_desktop()
+  go_to(tab, 9, 0)
+  click_at(tab, middle_of_jar(tab, "tinaja"))
+  expect traced(tab) == "Tinaja, note 44" and tab.value("Chosen jar") == "tinaja"
+  click_at(tab, middle_of_note(tab, "Surahi 69"))
+  expect traced(tab) == "Surahi, note 69" and tab.value("Chosen jar") == "tinaja"
 }
