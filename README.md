@@ -44,6 +44,13 @@ the way.
 - Redo takes back "Undo today's changes", until the room is next changed, another day begins, or the
   page is reloaded.
 
+**Presses,** by mouse and by finger alike
+
+- A press goes to the note, jar or door that's seen on top at that point. Only where there's none of
+  these may a near miss trace a note, and only a note that can be seen.
+- A note can be seen while it's at least 15% opaque, which is for all but the last 39 seconds of its
+  13 minutes in the air. After that, a press goes through it.
+
 **Pours,** which means ladling too
 
 - A pour is a spoonful (5 ml) or a cup (50 ml). It starts at the next whole minute, and flows evenly
@@ -224,8 +231,10 @@ nothing about a call that panics.
   that there's no sound, and a browser that refuses it once. Nobody has judged the mix by ear.
 - All that's drawn or written on the page, its controls, where the focus goes, and the phone's layout.
   test/carry.mjs tries a mouse button whose release is lost, and test/fullest_day.mjs a day with a
-  pour for every jar in every minute. On a phone, only one note is touched with a finger, and
-  REVIEWS.md lists others for which that goes wrong.
+  pour for every jar in every minute.
+- Where a press goes. Presses on and beside each note, each jar and the door are compared with a
+  model of what's seen, by mouse and by finger. The touch screen is Chromium's emulated one, and no
+  real phone has been tried.
 
 ## What was decided where the brief is silent
 
@@ -235,6 +244,11 @@ nothing about a call that panics.
 - Between notes, each jar hums at its pitch. That hum is what wobbles, and it's the noon chord. The
   wobble that's shown is the fastest between two jars on the same part, or an octave apart.
 - A note in the shade has no pane, and is traced to the hot air or the door's draught.
+- A note is its chip of glass, and a jar includes its name and its shadow. A press goes through all
+  else: light, a note's flash, a halo, a trace's ray and time, and a pour's jug.
+- A near miss is within 17 thousandths of the picture's width of a note's middle, and traces the
+  nearest such note. There's no near miss for a jar or the door.
+- A press is aimed when it lands, and acts when it lifts. Sliding off the door takes it back.
 - One jar is carried at a time, so a second finger can't pick up another.
 - A jar that can't budge hasn't been moved, so its later moves stand, and so does Redo.
 - A later move is named only if it keeps a jar from the spot where it would otherwise have gone. If

@@ -116,7 +116,7 @@ test "touching the foot of a chattering jar's note doesn't trace the next one" {
   expect tab.is_visible("Qulla, note 64")
 }
 
-test "each note in the air is traced by a touch on its glass, and a lone one by a near miss" {
+test "each note that can be seen is traced by a touch on its glass, and a lone one by a near miss" {
   set_time_limit(120s)
   tab = open_at_noon()
   aloft = notes.of_all_jars(Day(Room(), :major), hours.noon - 780, hours.noon)
@@ -125,6 +125,9 @@ test "each note in the air is traced by a touch on its glass, and a lone one by 
   for index, note in aloft {
     (x, y) = (middles[index].0, middles[index].1 + 4.0)
     if middles.count(it => (it.0 - x).abs() / 9.5 + (it.1 - y).abs() / 14.0 < 1.05) > 1 { continue }
+
+    // In its last 39 seconds, a note is under 15% opaque.
+    if hours.noon - note.second > 741 { continue }
     touch(tab, x, y)
     expect tab.texts(css("aside h2")) == ["{note.jar.title}, note {note.number}"]
     touched += 1

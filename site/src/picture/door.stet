@@ -2,6 +2,7 @@
 import ../piece
 import ../rules/sweat
 import ./glazing
+import ./pressing
 
 const arch = "M-52 0V-150Q-52-200 0-228Q52-200 52-150V0Z"
 
@@ -15,7 +16,7 @@ pub view Door() {
     tabindex="0"
     aria-label="The door is open"
     aria-checked={@is_open}
-    on.click={piece.toggle_door()}
+    on.click={if not pressing.made(event) { piece.toggle_door() }}
     on.keydown.enter={piece.toggle_door()}
     on.keydown.space.prevent={piece.toggle_door()}
   >

@@ -60,3 +60,33 @@ test "a note in front of a jar takes a click on its own glass, and not one on th
   click_at(tab, middle_of_note(tab, "Surahi 69"))
   expect traced(tab) == "Surahi, note 69" and tab.value("Chosen jar") == "tinaja"
 }
+
+test "a note is traced if it has risen from under the press, but not if its day has gone" {
+  tab = open_desktop()
+  tab.click("The door is open")
+  go_to(tab, 6, 8)
+  (x, y) = middle_of_note(tab, "Pithos 1")
+  tab.point_at(css(".room"), x, y)
+  tab.pointer_down()
+  is_undone = each(false, true)
+  if is_undone { tab.press_in("Undo today's changes", "enter") } else { go_to(tab, 6, 30) }
+  tab.pointer_up()
+  expect tab.texts(css(".tracing text")) == if is_undone { [] } else { ["6:06"] }
+}
+
+test "a press that slides off the door leaves it shut, and one that slides within it opens it" {
+  tab = open_desktop()
+  for (x, opens) in [(600.0, false), (860.0, true)] {
+    tab.point_at(css(".room"), 820.0, 240.0)
+    tab.pointer_down()
+    tab.point_at(css(".room"), x, 240.0)
+    tab.pointer_up()
+    expect is_door_open(tab) == opens
+  }
+}
+
+test "a click that no pointer made, as a screen reader's may be, opens the door" {
+  tab = open_piece()
+  tab.fire_event("The door is open", "click")
+  expect is_door_open(tab)
+}

@@ -10,6 +10,7 @@ import ./glazing { height, skirting, width }
 import ./jar_glass { JarGlass }
 import ./light { RoseWindow, Sunlight }
 import ./pouring { Pouring }
+import ./pressing
 import ./rising_notes { RisingNotes }
 import ./thermometer { Thermometer }
 import ./tracing { Tracing }
@@ -17,14 +18,22 @@ import ./tracing { Tracing }
 pub view Scene() {
   live minute = hours.minute_of(piece.second)
 
-  <div class="scene">
+  // An element that hears both a press and its moves takes the pointer, and the cursor with it.
+  // So the moves are heard on the <svg>, which is the same size.
+  <div
+    class="scene"
+    role="presentation"
+    on.pointerdown={pressing.land(event)}
+    on.pointerup={pressing.lift(event)}
+    on.pointercancel={pressing.cancel(event)}
+  >
     <Backdrop swelter={piece.accounts.swelter()} sweetness={harmony.sweetness(piece.voices)}/>
     <svg
       class="room"
       viewBox="0 0 {width} {height}"
       role="group"
       aria-label="The room"
-      on.pointermove={carrying.carry(event)}
+      on.pointermove={pressing.slide(event)}
     >
       <defs><Sheen/></defs>
       <path class="skirting" d="M0 {skirting}H{width}"/>
@@ -46,13 +55,7 @@ pub view Scene() {
 view Jars() {
   live back_to_front = Jar.all.sorted_by(jar => piece.arrangement.spot(jar).depth)
 
-  <g
-    class="jars"
-    on.pointerdown={}
-    on.pointermove={}
-    on.pointerup={carrying.put_down(event)}
-    on.pointercancel={carrying.let_go(event)}
-  >
+  <g class="jars" on.pointerdown={} on.pointermove={}>
     for jar in @back_to_front {
       <JarGlass
         jar={jar}
@@ -60,7 +63,6 @@ view Jars() {
         tabindex="0"
         aria-label="{jar.title} jar"
         aria-description="The arrow keys move it, and Enter traces its latest note. Both choose it for pouring."
-        on.pointerdown={carrying.pick_up(jar, event)}
         on.keydown={carrying.press_key(jar, event)}
       />
     }

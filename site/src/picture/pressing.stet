@@ -1,0 +1,77 @@
+// A press in the picture, by mouse or by finger, from when it lands until it lifts.
+import browser
+import ../piece
+import ../rules/notes { Note }
+import ../rules/room { Spot }
+import ./aim { Target }
+import ./carrying
+import ./glazing
+
+// A press that strays less than this many pixels is a touch, and mustn't spoil the morning.
+const slack = 5.0
+
+// A press's click comes within this many milliseconds of its lifting.
+const click_delay = 500.0
+
+// `carried_from` is where a jar stood when the press began to carry it.
+data Press { target: Target, pointer: Int, x: F64, y: F64, carried_from: Spot? = none }
+
+var press: Press? = none
+var lifted_at: F64? = none
+
+fn details(event: PointerEvent) -> browser.PointerEvent? {
+  browser.event_of(event.handle)?.as<browser.PointerEvent>()
+}
+
+// These events have to be the whole picture's, since its width gives the scale.
+pub fn land(event: PointerEvent) {
+  // A first finger can always take over, so a press that's left behind can't lock the picture.
+  is_second_finger = @press is not none and details(event)?.is_primary == false
+  if event.button != 0 or is_second_finger { return }
+  @press = aim.target(event)
+    .map(target => Press { target, pointer: event.id, x: event.client_x, y: event.client_y })
+  if @press?.target is some(:jar(jar)) { piece.choose_jar(jar) }
+}
+
+pub fn slide(event: PointerEvent) {
+  // A menu can take the button's release, so that the page never hears of it.
+  if details(event)?.buttons == 0 { cancel(event) }
+  held = @press else return
+  :jar(jar) = held.target else return
+  (across, down) = (event.client_x - held.x, event.client_y - held.y)
+  if event.id != held.pointer or (held.carried_from is none and across.hypot(down) < slack) {
+    return
+  }
+
+  from = held.carried_from else piece.arrangement.spot(jar)
+  scale = glazing.width / event.width
+  carrying.carry(jar, from, across * scale, down * scale)
+  @press = Press { ..held, carried_from: from }
+}
+
+pub fn lift(event: PointerEvent) {
+  @lifted_at = event.time_stamp
+  held = @press else return
+  if event.id != held.pointer { return }
+  @press = none
+  match held.target {
+    // The keys may have changed the day while the note was held.
+    :note(note) => if is_todays(note) { piece.trace_note(note) }
+    :jar(jar) => if held.carried_from is none { piece.trace_latest([jar]) }
+    // As with a button, sliding off the door takes the press back.
+    :door => if aim.target(event) is some(:door) { piece.toggle_door() }
+  }
+}
+
+fn is_todays(note: Note) -> Bool {
+  notes.numbered(piece.today.diary(note.jar), note.number) == note
+}
+
+// Whether a click comes from a press, which has been dealt with. A screen reader's may not.
+pub fn made(click: PointerEvent) -> Bool {
+  @lifted_at is some(time) and click.time_stamp - time < click_delay
+}
+
+pub fn cancel(event: PointerEvent) {
+  if @press?.pointer == event.id { @press = none }
+}
