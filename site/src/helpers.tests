@@ -132,3 +132,13 @@ pub fn has_nothing_to_undo(tab: BrowserTab) -> Bool {
   tab.press_in("Noon and tomorrow", "enter")
   tab.is_disabled("Undo today's changes")
 }
+
+// Slides a finger by so many pixels, and returns how far down the page has scrolled meanwhile.
+pub fn swipe(tab: BrowserTab, from: (F64, F64), across: F64, down: F64) -> F64 {
+  tab.finger_down(css(".room"), from.0, from.1)
+  room = tab.bounding_box(css(".room"))
+  scale = 1000.0 / room.width
+  tab.finger_move(css(".room"), from.0 + across * scale, from.1 + down * scale)
+  tab.finger_up()
+  room.y - tab.bounding_box(css(".room")).y
+}

@@ -38,7 +38,8 @@ export async function withChromium(site, work) {
   const exited = once(chromium, "exit")
   const send = connect(chromium, exited)
   try {
-    await work(setUp => openTab(send, `http://127.0.0.1:${server.address().port}/`, setUp))
+    const url = `http://127.0.0.1:${server.address().port}/`
+    await work((setUp, phone) => openTab(send, url, setUp, phone))
   } finally {
     chromium.kill()
     await exited
@@ -77,11 +78,18 @@ function connect(chromium, exited) {
   }
 }
 
-// `setUp` runs in the tab before the page's own script does.
-async function openTab(send, url, setUp) {
+// `setUp` runs in the tab before the page's own script does. `phone` is the width and height of a
+// touch screen, if the tab is to have one.
+async function openTab(send, url, setUp, phone) {
   const { targetId } = await send("Target.createTarget", { url: "about:blank" })
   const { sessionId } = await send("Target.attachToTarget", { targetId, flatten: true })
   await send("Page.enable", {}, sessionId)
+  if (phone) {
+    const screen = { ...phone, deviceScaleFactor: 1, mobile: true }
+    await send("Emulation.setDeviceMetricsOverride", screen, sessionId)
+    await send("Emulation.setTouchEmulationEnabled", { enabled: true, maxTouchPoints: 5 }, sessionId)
+  }
+
   await send("Page.addScriptToEvaluateOnNewDocument", { source: `(${setUp})()` }, sessionId)
   await send("Page.navigate", { url }, sessionId)
 
@@ -93,6 +101,7 @@ async function openTab(send, url, setUp) {
   }
 
   const mouse = event => send("Input.dispatchMouseEvent", event, sessionId)
+  const touch = event => send("Input.dispatchTouchEvent", event, sessionId)
 
   // It has to be a real click, or the browser wouldn't let sound begin.
   async function click(label) {
@@ -103,7 +112,7 @@ async function openTab(send, url, setUp) {
   }
 
   const text = selector => run(it => document.querySelector(it)?.textContent ?? "", selector)
-  return { run, click, mouse, text, close: () => send("Target.closeTarget", { targetId }) }
+  return { run, click, mouse, touch, text, close: () => send("Target.closeTarget", { targetId }) }
 }
 
 function middleOfButton(label) {

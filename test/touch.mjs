@@ -1,0 +1,60 @@
+#!/usr/bin/env node
+// What a page test can't do with a finger, such as putting it at a given point of the screen.
+import assert from "node:assert/strict"
+import { setTimeout as sleep } from "node:timers/promises"
+import { eventually, withChromium } from "./support/chromium.mjs"
+
+const sideways = { width: 740, height: 390 }
+
+// Each finger is an [x, y].
+const touch = (tab, type, ...fingers) =>
+  tab.touch({ type, touchPoints: fingers.map(([x, y], id) => ({ x, y, id })) })
+
+// Each path is a finger's [from, to].
+async function slide(tab, ...paths) {
+  for (let step = 1; step <= 10; step++) {
+    const at = ([from, to]) => from.map((start, axis) => start + ((to[axis] - start) * step) / 10)
+    await touch(tab, "touchMove", ...paths.map(at))
+  }
+}
+
+// The fingers rest before they lift, so that the page doesn't glide on.
+async function gesture(tab, ...paths) {
+  await touch(tab, "touchStart", ...paths.map(([from]) => from))
+  await slide(tab, ...paths)
+  await sleep(200)
+  await touch(tab, "touchEnd")
+}
+
+const box = (tab, selector) =>
+  tab.run(it => document.querySelector(it).getBoundingClientRect().toJSON(), selector)
+const scrolled = tab => tab.run(() => visualViewport.pageTop)
+
+// Every change is kept, so a day that isn't kept hasn't been changed.
+const isKept = tab => tab.run(() => localStorage.getItem("jars-tuned-by-noon") !== null)
+
+await withChromium(process.env.SITE, async openTab => {
+  async function onPhone(screen, title, check) {
+    console.log(title)
+    const tab = await openTab(() => localStorage.clear(), screen)
+    await eventually(60, () => box(tab, ".room"))
+
+    // Until it has drawn a frame, the browser doesn't know where the page listens for fingers.
+    await tab.run(() => void requestAnimationFrame(() => requestAnimationFrame(() => (window.isDrawn = true))))
+    await eventually(60, async () => assert.ok(await tab.run(() => window.isDrawn)))
+    await check(tab)
+    await tab.close()
+  }
+
+  await onPhone(sideways, "swipes on the picture bring Play into view", async tab => {
+    await gesture(tab, [[148, 300], [148, 100]])
+    await eventually(10, async () => assert.ok((await scrolled(tab)) > 150, "it hasn't scrolled"))
+    await gesture(tab, [[520, 330], [520, 100]])
+    await eventually(10, async () => {
+      const play = await box(tab, ".play")
+      assert.ok(play.top >= 0 && play.bottom <= sideways.height, "Play is out of view")
+    })
+
+    assert.equal(await isKept(tab), false)
+  })
+})
