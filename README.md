@@ -50,6 +50,8 @@ the way.
   these may a near miss trace a note, and only a note that can be seen.
 - A note can be seen while it's at least 15% opaque, which is for all but the last 39 seconds of its
   13 minutes in the air. After that, a press goes through it.
+- A swipe scrolls from anywhere in the picture but a jar, at any size, and changes nothing. One finger
+  that starts on a jar carries it, in any direction, without scrolling.
 
 **Pours,** which means ladling too
 
@@ -249,6 +251,7 @@ nothing about a call that panics.
 - A near miss is within 17 thousandths of the picture's width of a note's middle, and traces the
   nearest such note. There's no near miss for a jar or the door.
 - A press is aimed when it lands, and acts when it lifts. Sliding off the door takes it back.
+- A finger that lands while the page is still gliding from a swipe only stops it, or scrolls on.
 - One jar is carried at a time, so a second finger can't pick up another.
 - A jar that can't budge hasn't been moved, so its later moves stand, and so does Redo.
 - A later move is named only if it keeps a jar from the spot where it would otherwise have gone. If

@@ -40,7 +40,7 @@ await withChromium(process.env.SITE, async openTab => {
     await eventually(60, () => box(tab, ".room"))
 
     // Until it has drawn a frame, the browser doesn't know where the page listens for fingers.
-    await tab.run(() => void requestAnimationFrame(() => requestAnimationFrame(() => (window.isDrawn = true))))
+    await tab.run(() => requestAnimationFrame(() => setTimeout(() => (window.isDrawn = true), 100)))
     await eventually(60, async () => assert.ok(await tab.run(() => window.isDrawn)))
     await check(tab)
     await tab.close()
@@ -55,6 +55,29 @@ await withChromium(process.env.SITE, async openTab => {
       assert.ok(play.top >= 0 && play.bottom <= sideways.height, "Play is out of view")
     })
 
+    assert.equal(await isKept(tab), false)
+  })
+
+  await onPhone(sideways, "a finger that stops a glide doesn't open the door", async tab => {
+    await tab.run(() => addEventListener("touchstart", event => (window.landing = event), true))
+
+    // A busy machine may let the glide end first, and then this tries again.
+    await eventually(40, async () => {
+      await tab.run(() => (localStorage.clear(), scrollTo(0, 0)))
+      await sleep(300)
+      const start = Date.now() / 1000
+      for (let step = 0; step <= 7; step++) {
+        const type = step === 0 ? "touchStart" : step < 7 ? "touchMove" : "touchEnd"
+        const touchPoints = step < 7 ? [{ x: 148, y: 300 - 7 * step }] : []
+        await tab.touch({ type, touchPoints, timestamp: start + step / 100 })
+      }
+
+      await touch(tab, "touchStart", [611, 215])
+      await touch(tab, "touchEnd")
+      assert.ok(await tab.run(() => !landing.cancelable && !!landing.target.closest(".door")))
+    })
+
+    await sleep(300)
     assert.equal(await isKept(tab), false)
   })
 })

@@ -128,10 +128,10 @@ test "a swipe from anywhere but a jar scrolls, and changes nothing" {
   points = places_to_press(aloft)
     .filter(((x, y)) => { seen_at(aloft, x, y) is not (:jar(_) | :too_close_to_call) })
 
-  // Each run takes half of the points, and swipes up and down by turns.
+  // Each run takes a quarter of the points, and swipes up and down by turns.
   var down = if tab.bounding_box(css(".room")).y < 100.0 { 60.0 } else { -60.0 }
-  half = each(0, 1)
-  for index in half..points.size by 2 {
+  quarter = each(0..4)
+  for index in quarter..points.size by 4 {
     expect (points[index], swipe(tab, points[index], 0.0, down) * down < 0.0)
       == (points[index], true)
     down = -down

@@ -17,6 +17,7 @@ const click_delay = 500.0
 data Press { target: Target, pointer: Int, x: F64, y: F64, carried_from: Spot? = none }
 
 var press: Press? = none
+var touched: Element? = none
 var lifted_at: F64? = none
 
 fn details(event: PointerEvent) -> browser.PointerEvent? {
@@ -30,7 +31,14 @@ pub fn land(event: PointerEvent) {
   if event.button != 0 or is_second_finger { return }
   @press = aim.target(event)
     .map(target => Press { target, pointer: event.id, x: event.client_x, y: event.client_y })
+  @touched = details(event)?.target?.as<Element>()
   if @press?.target is some(:jar(jar)) { piece.choose_jar(jar) }
+}
+
+// This follows a finger's landing. While the page is still gliding from a swipe, nothing can keep
+// that finger from scrolling it, so it isn't a press.
+pub fn touch(handle: EventHandle) {
+  if browser.event_of(handle)?.cancelable == false { @press = none }
 }
 
 pub fn slide(event: PointerEvent) {
@@ -74,4 +82,15 @@ pub fn made(click: PointerEvent) -> Bool {
 
 pub fn cancel(event: PointerEvent) {
   if @press?.pointer == event.id { @press = none }
+}
+
+// `touch-action` does nothing on a part of an <svg>. This listens on the shape that was touched,
+// since the finger's events still go there if it leaves the picture, as a note or a jar's light
+// may.
+task hold_page_still {
+  run while @press?.target is some(:jar(_))
+  restart on @touched
+
+  shape = @touched else return
+  shape.on_touchmove(event => event.prevent_default(), passive: false)
 }

@@ -24,6 +24,7 @@ pub view Scene() {
     class="scene"
     role="presentation"
     on.pointerdown={pressing.land(event)}
+    on.touchstart={pressing.touch(event.handle)}
     on.pointerup={pressing.lift(event)}
     on.pointercancel={pressing.cancel(event)}
   >
