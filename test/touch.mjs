@@ -1,10 +1,13 @@
 #!/usr/bin/env node
-// What a page test can't do with a finger, such as putting it at a given point of the screen.
+// What a page test can't do with a finger, such as putting it at a given point of the screen, or
+// seeing that the page has zoomed.
 import assert from "node:assert/strict"
 import { setTimeout as sleep } from "node:timers/promises"
 import { eventually, withChromium } from "./support/chromium.mjs"
 
+const upright = { width: 390, height: 740 }
 const sideways = { width: 740, height: 390 }
+const jars = "pithos zeer tinaja amphora matka hydria olla ghara botijo kendi surahi qulla".split(" ")
 
 // Each finger is an [x, y].
 const touch = (tab, type, ...fingers) =>
@@ -28,7 +31,23 @@ async function gesture(tab, ...paths) {
 
 const box = (tab, selector) =>
   tab.run(it => document.querySelector(it).getBoundingClientRect().toJSON(), selector)
+const zoom = tab => tab.run(() => visualViewport.scale)
 const scrolled = tab => tab.run(() => visualViewport.pageTop)
+
+// Where an element's middle is on the screen, however the page is zoomed.
+function middle(tab, selector) {
+  return tab.run(it => {
+    const { x, y, width, height } = document.querySelector(it).getBoundingClientRect()
+    const { offsetLeft, offsetTop } = visualViewport
+    return [x + width / 2 - offsetLeft, y + height / 2 - offsetTop]
+  }, selector)
+}
+
+function goToNine() {
+  const slider = document.querySelector("[aria-label='Time of day']")
+  slider.value = 180
+  for (const type of ["input", "change"]) slider.dispatchEvent(new Event(type, { bubbles: true }))
+}
 
 // Every change is kept, so a day that isn't kept hasn't been changed.
 const isKept = tab => tab.run(() => localStorage.getItem("jars-tuned-by-noon") !== null)
@@ -80,4 +99,14 @@ await withChromium(process.env.SITE, async openTab => {
     await sleep(300)
     assert.equal(await isKept(tab), false)
   })
+
+  for (const jar of jars) {
+    await onPhone(upright, `a pinch on the ${jar} zooms, and changes nothing`, async tab => {
+      await tab.run(goToNine)
+      const [x, y] = await middle(tab, `#jar-${jar} .outline`)
+      await gesture(tab, [[x, y], [x, y + 30]], [[x, y - 100], [x, y - 130]])
+      await eventually(10, async () => assert.ok((await zoom(tab)) > 1.2, "it hasn't zoomed"))
+      assert.equal(await isKept(tab), false)
+    })
+  }
 })

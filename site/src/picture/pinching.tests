@@ -1,8 +1,12 @@
 import test_tabs { BrowserTab, css }
 import ../audio/speaker { Speaker }
 import ../helpers {
-  SilentSpeaker, foot, go_to, has_nothing_to_undo, middle_of_jar, open_phone, swipe,
+  SilentSpeaker, foot, go_to, has_nothing_to_undo, middle, middle_of_jar, middle_of_note,
+  open_phone, puffs, swipe,
 }
+
+import ../rules/jars { Jar }
+import ../shelf
 
 with test_tabs, Speaker = SilentSpeaker {}
 
@@ -31,4 +35,40 @@ test "a pinch with a finger on the Zeer leaves it, where one finger alone moves 
   expect tab.texts(css(".glance p"))[1] == "Noon will be pure" and has_nothing_to_undo(tab)
   expect swipe(tab, (x, y), 0.0, 30.0) == 0.0 and foot(tab, "zeer") != "translate(700 378.5)"
   expect tab.texts(css(".glance p"))[1] == "Noon will be sour"
+}
+
+type Sequel = both_lift | first_slides | second_lifts_and_first_slides | second_slides
+
+test "two fingers change nothing, wherever they land and whatever they do next" {
+  set_time_limit(120s)
+  tab = open_phone()
+  go_to(tab, 9, 0)
+  for label in ["The door is open", "Undo today's changes"] { tab.press_in(label, "enter") }
+  kept = tab.stored(:local, shelf.key)
+  places = Jar.all.map(jar => middle_of_jar(tab, jar.name))
+    + [middle(tab, ".door"), middle_of_note(tab, "Kendi 9"), (350.0, 100.0)]
+
+  // Every place has each finger in turn, and the other is on the next place, or on the heading.
+  sequel = each(Sequel.both_lift, :first_slides, :second_lifts_and_first_slides, :second_slides)
+  is_on_heading = each(false, true)
+  for index, (x, y) in places {
+    (other, other_x, other_y) = if is_on_heading {
+      (css("h1"), 20.0, 10.0)
+    } else {
+      (css(".room"), places[(index + 1) % places.size].0, places[(index + 1) % places.size].1)
+    }
+
+    // Swipes may have scrolled the heading away.
+    tab.scroll_by(css(".room"), 0.0, -1_000.0)
+    if sequel == :second_slides { tab.finger_down(other, other_x, other_y, finger: 2) }
+    tab.finger_down(css(".room"), x, y)
+    if sequel != :second_slides { tab.finger_down(other, other_x, other_y, finger: 2) }
+    if sequel == :second_lifts_and_first_slides { tab.finger_up(finger: 2) }
+    if sequel != :both_lift { tab.finger_move(css(".room"), x, y + 30.0 * pixel) }
+    tab.finger_up()
+    if sequel != :second_lifts_and_first_slides { tab.finger_up(finger: 2) }
+    expect tab.stored(:local, shelf.key) == kept and tab.value("Chosen jar") == "pithos"
+  }
+
+  expect puffs().is_empty() and tab.is_enabled("Redo")
 }
