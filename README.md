@@ -52,6 +52,9 @@ the way.
   13 minutes in the air. After that, a press goes through it.
 - A swipe scrolls from anywhere in the picture but a jar, at any size, and changes nothing. One finger
   that starts on a jar carries it, in any direction, without scrolling.
+- A second finger that lands before the jar has moved makes a pinch, which changes nothing. One that
+  lands later sets the jar down where it is, and makes a pinch from there.
+- Tracing a note, scrolling and zooming never change the day or what's kept, and never end Redo.
 
 **Pours,** which means ladling too
 
@@ -252,7 +255,8 @@ nothing about a call that panics.
   nearest such note. There's no near miss for a jar or the door.
 - A press is aimed when it lands, and acts when it lifts. Sliding off the door takes it back.
 - A finger that lands while the page is still gliding from a swipe only stops it, or scrolls on.
-- One jar is carried at a time, so a second finger can't pick up another.
+- A second finger counts wherever on the page it lands. Neither finger then presses or carries
+  anything until both have lifted.
 - A jar that can't budge hasn't been moved, so its later moves stand, and so does Redo.
 - A later move is named only if it keeps a jar from the spot where it would otherwise have gone. If
   several do, it's the earliest.

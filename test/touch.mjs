@@ -109,4 +109,20 @@ await withChromium(process.env.SITE, async openTab => {
       assert.equal(await isKept(tab), false)
     })
   }
+
+  await onPhone(upright, "a late second finger zooms, and a tap then finds its note", async tab => {
+    await tab.run(goToNine)
+    const [x, y] = await middle(tab, "#jar-ghara .outline")
+    await touch(tab, "touchStart", [x, y])
+    await slide(tab, [[x, y], [x, y + 20]])
+    await touch(tab, "touchStart", [x, y + 20], [x, y - 80])
+    await slide(tab, [[x, y + 20], [x, y + 50]], [[x, y - 80], [x, y - 110]])
+    await sleep(200)
+    await touch(tab, "touchEnd")
+    await eventually(10, async () => assert.ok((await zoom(tab)) > 1.2, "it hasn't zoomed"))
+
+    await touch(tab, "touchStart", await middle(tab, "[data-note='Kendi 9']"))
+    await touch(tab, "touchEnd")
+    await eventually(10, async () => assert.equal(await tab.text("aside h2"), "Kendi, note 9"))
+  })
 })

@@ -39,16 +39,6 @@ test "a shaky touch traces a jar's latest note, and doesn't move it" {
   expect foot(tab, "zeer") == "translate(700 378.5)" and tab.is_visible("Zeer, note 5")
 }
 
-test "a second finger doesn't disturb the jar that the first is carrying" {
-  tab = open_large()
-  tab.finger_down(css(".room"), 700.0, 330.0)
-  tab.finger_down(css(".room"), 100.0, 100.0, finger: 2)
-  tab.finger_up(finger: 2)
-  tab.finger_move(css(".room"), 880.0, 550.0)
-  tab.finger_up()
-  expect foot(tab, "zeer") == "translate(880 598.5)"
-}
-
 test "the arrow keys move a jar as far as the wall, from that moment on" {
   tab = open_piece()
   go_to(tab, 9, 0)
@@ -106,29 +96,21 @@ test "a jar that's pushed against another isn't drawn inside it" {
   expect 0.0 <= tinaja.x - (pithos.x + pithos.width) < 10.0
 }
 
-test "a second finger on another jar doesn't make the first let go" {
-  tab = open_large()
-  tab.finger_down(css(".room"), 700.0, 330.0)
-  tab.finger_down(css(".room"), 95.0, 340.0, finger: 2)
-  tab.finger_up(finger: 2)
-  tab.finger_move(css(".room"), 880.0, 550.0)
-  tab.finger_up()
-  expect foot(tab, "zeer") == "translate(880 598.5)"
-}
-
-test "whatever a second finger does, only the first one's jar moves, and to where it's taken" {
+test "a second finger sets down the jar that's being carried, and moves no other" {
   set_time_limit(120s)
   tab = open_large()
   before = jars.Jar.all.map(jar => foot(tab, jar.name))
 
-  // These are on the jar that's held, another jar and the floor.
-  (x, y) = each((705.0, 350.0), (905.0, 420.0), (250.0, 530.0))
+  // These are on the jar that's held, two other jars, the floor and the wall.
+  (x, y) = each((885.0, 560.0), (905.0, 420.0), (95.0, 340.0), (250.0, 530.0), (100.0, 100.0))
   tab.finger_down(css(".room"), 700.0, 330.0)
-  tab.finger_down(css(".room"), x, y, finger: 2)
-  if each(false, true) { tab.finger_move(css(".room"), x + 3.0, y, finger: 2) }
-  tab.finger_up(finger: 2)
   tab.finger_move(css(".room"), 880.0, 550.0)
+  tab.finger_down(css(".room"), x, y, finger: 2)
+  if each(false, true) { tab.finger_move(css(".room"), x + 30.0, y, finger: 2) }
+  tab.finger_up(finger: 2)
+  tab.finger_move(css(".room"), 700.0, 330.0)
   tab.finger_up()
+  expect tab.value("Chosen jar") == "zeer"
   for jar in jars.Jar.all {
     expect foot(tab, jar.name)
       == if jar == :zeer { "translate(880 598.5)" } else { before[Int(jar)] }

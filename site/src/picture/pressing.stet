@@ -26,13 +26,11 @@ fn details(event: PointerEvent) -> browser.PointerEvent? {
 
 // These events have to be the whole picture's, since its width gives the scale.
 pub fn land(event: PointerEvent) {
-  // A first finger can always take over, so a press that's left behind can't lock the picture.
-  is_second_finger = @press is not none and details(event)?.is_primary == false
+  is_second_finger = details(event)?.is_primary == false
   if event.button != 0 or is_second_finger { return }
   @press = aim.target(event)
     .map(target => Press { target, pointer: event.id, x: event.client_x, y: event.client_y })
   @touched = details(event)?.target?.as<Element>()
-  if @press?.target is some(:jar(jar)) { piece.choose_jar(jar) }
 }
 
 // This follows a finger's landing. While the page is still gliding from a swipe, nothing can keep
@@ -53,6 +51,7 @@ pub fn slide(event: PointerEvent) {
 
   from = held.carried_from else piece.arrangement.spot(jar)
   scale = glazing.width / event.width
+  piece.choose_jar(jar)
   carrying.carry(jar, from, across * scale, down * scale)
   @press = Press { ..held, carried_from: from }
 }
@@ -65,7 +64,10 @@ pub fn lift(event: PointerEvent) {
   match held.target {
     // The keys may have changed the day while the note was held.
     :note(note) => if is_todays(note) { piece.trace_note(note) }
-    :jar(jar) => if held.carried_from is none { piece.trace_latest([jar]) }
+    :jar(jar) => if held.carried_from is none {
+      piece.choose_jar(jar)
+      piece.trace_latest([jar])
+    }
     // As with a button, sliding off the door takes the press back.
     :door => if aim.target(event) is some(:door) { piece.toggle_door() }
   }
@@ -83,6 +85,10 @@ pub fn made(click: PointerEvent) -> Bool {
 pub fn cancel(event: PointerEvent) {
   if @press?.pointer == event.id { @press = none }
 }
+
+// A second finger ends the first one's press, even from outside the picture, and they may then
+// pinch. This is heard before `land`.
+task end_press_at_the_next { document.on_pointerdown(_ => @press = none, capture: true) }
 
 // `touch-action` does nothing on a part of an <svg>. This listens on the shape that was touched,
 // since the finger's events still go there if it leaves the picture, as a note or a jar's light
