@@ -43,9 +43,9 @@ function middle(tab, selector) {
   }, selector)
 }
 
-function goToNine() {
+function goTo(hour) {
   const slider = document.querySelector("[aria-label='Time of day']")
-  slider.value = 180
+  slider.value = (hour - 6) * 60
   for (const type of ["input", "change"]) slider.dispatchEvent(new Event(type, { bubbles: true }))
 }
 
@@ -102,7 +102,7 @@ await withChromium(process.env.SITE, async openTab => {
 
   for (const jar of jars) {
     await onPhone(upright, `a pinch on the ${jar} zooms, and changes nothing`, async tab => {
-      await tab.run(goToNine)
+      await tab.run(goTo, 9)
       const [x, y] = await middle(tab, `#jar-${jar} .outline`)
       await gesture(tab, [[x, y], [x, y + 30]], [[x, y - 100], [x, y - 130]])
       await eventually(10, async () => assert.ok((await zoom(tab)) > 1.2, "it hasn't zoomed"))
@@ -111,7 +111,7 @@ await withChromium(process.env.SITE, async openTab => {
   }
 
   await onPhone(upright, "a late second finger zooms, and a tap then finds its note", async tab => {
-    await tab.run(goToNine)
+    await tab.run(goTo, 9)
     const [x, y] = await middle(tab, "#jar-ghara .outline")
     await touch(tab, "touchStart", [x, y])
     await slide(tab, [[x, y], [x, y + 20]])
@@ -125,4 +125,27 @@ await withChromium(process.env.SITE, async openTab => {
     await touch(tab, "touchEnd")
     await eventually(10, async () => assert.equal(await tab.text("aside h2"), "Kendi, note 9"))
   })
+
+  for (const button of [".tomorrow button", ".playing button + button"]) {
+    await onPhone(upright, `a double tap on ${button} begins one day`, async tab => {
+      await tab.run(goTo, 18)
+      await tab.click("Noon and tomorrow")
+      await eventually(10, () => box(tab, ".tomorrow"))
+      await tab.run(it => document.querySelector(it).scrollIntoView({ block: "center" }), button)
+      await sleep(600)
+      const [x, y] = await middle(tab, button)
+      const start = Date.now() / 1000
+      await Promise.all(
+        ["touchStart", "touchEnd", "touchStart", "touchEnd"].map((type, step) => {
+          const touchPoints = type === "touchStart" ? [{ x, y }] : []
+          return tab.touch({ type, touchPoints, timestamp: start + 0.06 * step })
+        }),
+      )
+
+      await eventually(10, async () => assert.equal(await tab.text(".play"), "Pause"))
+      await sleep(500)
+      assert.equal(await tab.text(".playing .muted"), "Day 2")
+      assert.equal(await tab.text(".play"), "Pause")
+    })
+  }
 })

@@ -1,7 +1,10 @@
 // Some controls count a double click or a held key once, and others count all of it.
 import test_tabs { BrowserTab, css }
 import ./audio/speaker { Speaker }
-import ./helpers { SilentSpeaker, foot, go_to, is_door_open, listed_pours, open_piece }
+import ./helpers {
+  SilentSpeaker, clock, foot, go_to, has_nothing_to_undo, is_door_open, listed_pours, open_phone,
+  open_piece, pour,
+}
 
 with test_tabs, Speaker = SilentSpeaker {}
 
@@ -42,4 +45,29 @@ test "a held arrow goes on moving a jar" {
   tab = open_piece()
   hold(tab, "Qulla jar", "right", 3)
   expect foot(tab, "qulla") == "translate(591 584.75)"
+}
+
+// Beginning a day moves things about, so the second half of a press may land on something else.
+test "however either button is pressed once, it begins just one day, and does nothing else" {
+  set_time_limit(120s)
+  tab = if each(false, true) { open_phone() } else { open_piece() }
+  if each(false, true) { pour(tab, "olla", 5) } else { tab.click("Noon and tomorrow") }
+  go_to(tab, 18, 0)
+  button = css("{each("aside", ".playing")} button", text: "Begin tomorrow")
+  match each("double click", "enter", "space") {
+    "double click" => tab.double_click(button)
+    key => hold(tab, button, key, 5)
+  }
+
+  expect day_shown(tab) == "Day 2" and clock(tab) == "6:00" and tab.is_visible("Pause")
+  expect has_nothing_to_undo(tab)
+}
+
+test "however long a key is held on the door, it swings once" {
+  tab = open_piece()
+  (key, repeats) = (each("enter", "space"), each(0..4))
+  for is_open in [true, false] {
+    hold(tab, "The door is open", key, repeats)
+    expect is_door_open(tab) == is_open
+  }
 }
