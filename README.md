@@ -55,6 +55,9 @@ the way.
 - A second finger that lands before the jar has moved makes a pinch, which changes nothing. One that
   lands later sets the jar down where it is, and makes a pinch from there.
 - Tracing a note, scrolling and zooming never change the day or what's kept, and never end Redo.
+- A double click or double tap on either "Begin tomorrow" counts once, and so does a held Enter or
+  Space on those buttons or the door. Two quick clicks on a cup pour two cups, and a held arrow goes
+  on moving a jar.
 
 **Pours,** which means ladling too
 

@@ -27,7 +27,8 @@ pub view Tomorrow() {
           <option value={chord.name}>"{chord.title}, {chord.ratio}"</option>
         }
       </select>
-      <button on.click={piece.begin_tomorrow()}>"Begin tomorrow"</button>
+      // A double click counts once, since a day can't be gone back to.
+      <button on.click={if event.click_count <= 1 { piece.begin_tomorrow() }}>"Begin tomorrow"</button>
     </div>
     if not @refills.is_empty() { <Refills refills={@refills}/> }
   </section>

@@ -17,8 +17,8 @@ pub view Door() {
     aria-label="The door is open"
     aria-checked={@is_open}
     on.click={if not pressing.made(event) { piece.toggle_door() }}
-    on.keydown.enter={piece.toggle_door()}
-    on.keydown.space.prevent={piece.toggle_door()}
+    on.keydown.enter={if not event.repeat { piece.toggle_door() }}
+    on.keydown.space.prevent={if not event.repeat { piece.toggle_door() }}
   >
     <path class="frame-lead" d={arch}/>
     <path class="frame" d={arch}/>
