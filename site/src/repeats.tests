@@ -1,5 +1,5 @@
 // Some controls count a double click or a held key once, and others count all of it.
-import test_tabs { BrowserTab, css }
+import test_tabs { BrowserTab, css, wait }
 import ./audio/speaker { Speaker }
 import ./helpers {
   SilentSpeaker, clock, foot, go_to, has_nothing_to_undo, is_door_open, listed_pours, open_phone,
@@ -70,4 +70,20 @@ test "however long a key is held on the door, it swings once" {
     hold(tab, "The door is open", key, repeats)
     expect is_door_open(tab) == is_open
   }
+}
+
+test "a double click on any part of dusk's button leaves the new day at dawn" {
+  tab = open_piece()
+  tab.resize(each(820, 1400), 1000)
+  go_to(tab, 18, 0)
+  button = tab.bounding_box("Begin tomorrow")
+  tab.point_at("Begin tomorrow", each(0.05, 0.5, 0.95) * button.width, button.height / 2.0)
+  tab.double_click("Begin tomorrow")
+  expect day_shown(tab) == "Day 2" and clock(tab) == "6:00"
+
+  // The slider works again a moment later.
+  tab.press_in("Pause", "enter")
+  wait(1s)
+  tab.click("Time of day")
+  expect clock(tab) == "12:00"
 }
