@@ -258,6 +258,8 @@ nothing about a call that panics.
   nearest such note. There's no near miss for a jar or the door.
 - A press is aimed when it lands, and acts when it lifts. Sliding off the door takes it back.
 - A finger that lands while the page is still gliding from a swipe only stops it, or scrolls on.
+- For half a second after dusk's "Begin tomorrow", the slider takes no press, since it widens into
+  that button's place. Two quick clicks on the door still open it and shut it.
 - A second finger counts wherever on the page it lands. Neither finger then presses or carries
   anything until both have lifted.
 - A jar that can't budge hasn't been moved, so its later moves stand, and so does Redo.

@@ -4,6 +4,7 @@
 .play { min-width: 6rem }
 .clock { min-width: 3.7rem; font: 1.5rem var(--font-heading); text-align: center }
 input { flex: 1; width: 0 }
+.shielded { pointer-events: none }
 
 /* The slider has a row of its own, so that dusk's buttons can't push it from under a finger. */
 @container (max-width: 44rem) {

@@ -6,6 +6,13 @@ import ../rules/hours { Second }
 
 const approach_to_noon: Second = hours.noon - 30 * 60
 
+// The slider widens into the place of dusk's button, and would take the rest of a double click.
+action shield_slider() {
+  restart if running
+
+  await sleep(500ms)
+}
+
 pub view Transport() {
   <div class="transport">
     <Playing/>
@@ -24,6 +31,7 @@ view Playing() {
   fn begin_tomorrow() {
     // The button that was pressed goes with the dusk.
     Window.focus("play")
+    shield_slider()
     piece.begin_tomorrow()
   }
 
@@ -53,6 +61,7 @@ view Seeking() {
   <div class="seeking">
     <input
       type="range"
+      class.shielded={shield_slider.running}
       aria-label="Time of day"
       aria-valuetext={hours.clock(piece.second)}
       min="0"
