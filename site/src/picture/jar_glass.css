@@ -1,5 +1,5 @@
 .jar { outline: none }
-.jar:is(:hover, :focus-visible) .outline { stroke: #fff3c4 }
+.jar:focus-visible .outline { stroke: #fff3c4 }
 .chosen { fill: #0006; stroke: #fff; stroke-width: 4; pointer-events: none }
 .shadow { fill: #000; opacity: 0.4 }
 
@@ -25,6 +25,11 @@ text {
   paint-order: stroke;
   font: 15px var(--font-heading);
   text-anchor: middle;
+}
+
+/* A touch screen leaves :hover on whatever a finger last came near. */
+@media (hover: hover) {
+  .jar:hover .outline { stroke: #fff3c4 }
 }
 
 @media (max-width: 40rem) {

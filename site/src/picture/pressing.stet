@@ -31,6 +31,9 @@ pub fn land(event: PointerEvent) {
   @press = aim.target(event)
     .map(target => Press { target, pointer: event.id, x: event.client_x, y: event.client_y })
   @touched = details(event)?.target?.as<Element>()
+
+  // Otherwise the browser would give the focus to a jar or a door that's only nearby.
+  if event.touch and @press?.target is none | some(:note(_)) { event.prevent_default() }
 }
 
 // This follows a finger's landing. While the page is still gliding from a swipe, nothing can keep

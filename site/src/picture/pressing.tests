@@ -90,3 +90,19 @@ test "a click that no pointer made, as a screen reader's may be, opens the door"
   tab.fire_event("The door is open", "click")
   expect is_door_open(tab)
 }
+
+// With the focus on the door, a space that was meant to scroll would open it.
+test "a tap beside the door doesn't give it the focus, and a tap on it does" {
+  tab = open_phone()
+  go_to(tab, 10, 30)
+  tap_at(tab, middle_of_note(tab, "Ghara 15"))
+  expect not tab.is_focused("The door is open")
+  tap_at(tab, middle(tab, ".door"))
+  expect tab.is_focused("The door is open")
+}
+
+test "two quick clicks on the door open it and shut it" {
+  tab = open_desktop()
+  tab.double_click("The door is open")
+  expect not is_door_open(tab) and tab.is_visible("Noon will be pure")
+}
