@@ -28,7 +28,9 @@ pub view Tomorrow() {
         }
       </select>
       // A double click counts once, since a day can't be gone back to.
-      <button on.click={if event.click_count <= 1 { piece.begin_tomorrow() }}>"Begin tomorrow"</button>
+      <button on.click={if event.click_count <= 1 { piece.begin_tomorrow() }}>
+        "Begin tomorrow"
+      </button>
     </div>
     if not @refills.is_empty() { <Refills refills={@refills}/> }
   </section>
