@@ -87,6 +87,8 @@ pub fn choose_jar(jar: Jar) { @chosen_jar = jar }
 
 // Sounds a note again, and shows its cause.
 pub fn trace_note(note: Note) {
+  claim never uses Storage
+
   @traced = note
   @topic = :note
   Speaker.wake()
