@@ -11,15 +11,6 @@ has been tried only in Chromium.
     stet test --scripts   # also hears and drives the built page, with `chromium` or CHROME_PATH
     stet release          # writes site/dist, which has to be served by https to make sound
 
-## An open question for the owner
-
-**What should "Take back" do when a later pour depends on that one?** Pour four cups into the
-Pithos, rescue noon an hour later, which ladles them out again, and take back the cups. The ladling
-would then leave less than the jar holds at a pure noon. The supply's limit forbids that, and no
-other pour may be altered, so for now it's refused, and the page names the first later pour that
-would break the limit. A jar's last pour can always be taken back, so working backward always clears
-the way.
-
 ## How to use it
 
 - **Play.** The morning takes 141 seconds. It slows to a rest on noon, and the afternoon unravels.
@@ -87,7 +78,8 @@ the way.
   every pour has been taken back, the day is just as if there had been none.
 - It works wherever the clock is. It doesn't move the clock, pause the piece, choose another jar or
   end a trace. All that's heard and shown follows at once, and the day is kept that way.
-- If a later pour would then break the supply's limit, it's refused, says why, and changes nothing.
+- If a later pour would then break the supply's limit, it's refused, names the first such pour, and
+  changes nothing. A jar's last pour can always be taken back, so working backward clears the way.
 - The focus goes to the next line's button, or to the last one's if there's no next, or to "Hear noon"
   if the list empties. If a page of the list empties, the page before it shows.
 
@@ -188,6 +180,8 @@ the page's own state rest on Stet's experimental model of a page.
 - The text that's written for a day reads back as exactly that day, with its number and tomorrow's
   chord. So it has the same pours, notes, noon and fresh fillings. That the page writes it at each
   change, and reads it as it opens, is only tested.
+- Tracing a note doesn't itself write to what's kept. That tracing, scrolling and zooming leave the
+  day and Redo alone is only tested.
 - The page only starts afresh after a yes.
 
 **Water, sound and warmth**
@@ -241,8 +235,9 @@ nothing about a call that panics.
   test/carry.mjs tries a mouse button whose release is lost, and test/fullest_day.mjs a day with a
   pour for every jar in every minute.
 - Where a press goes. Presses on and beside each note, each jar and the door are compared with a
-  model of what's seen, by mouse and by finger. The touch screen is Chromium's emulated one, and no
-  real phone has been tried.
+  model of what's seen, by mouse and by finger. Swipes, pinches, double clicks and held keys are tried
+  too, and test/touch.mjs sees the built page scroll and zoom. The touch screen is Chromium's emulated
+  one, and no real phone has been tried.
 
 ## What was decided where the brief is silent
 
@@ -289,10 +284,13 @@ nothing about a call that panics.
 
 In site/src, rules/ has the water and all that follows from it, with no vars or views. piece.stet
 has the state, shelf.stet the browser's storage, audio/ the synthesizer, picture/ the glass, and
-panels/ the rest of the page. After changing a type that's kept, run `stet accept`.
+panels/ the rest of the page. In picture/, aim.stet says what a press is on, and pressing.stet what
+it does, so no note, jar or door should act on a pointer by itself. After changing a type that's
+kept, run `stet accept`.
 
-The tables are extra/data_table, and the tabs, dialog, toasts, icons and look are Stet's too. Three
-parts that might have fitted were left: widgets/shortcuts, since the only keys belong to the jar or
-the door that has the focus; widgets/tooltips, since a note's cause has to stay in view after a
-touch; and extra/undo, since Undo goes straight back to the undisturbed day, even after a reload,
-and has no steps to remember.
+The tables are extra/data_table, and the tabs, dialog, toasts, icons and look are Stet's too. Four
+parts that might have fitted were left: extra/sortable's dragging, since a finger has to rest before
+it lifts anything, and a jar is carried at once; widgets/shortcuts, since the only keys belong to
+the jar or the door that has the focus; widgets/tooltips, since a note's cause has to stay in view
+after a touch; and extra/undo, since Undo goes straight back to the undisturbed day, even after a
+reload, and has no steps to remember.

@@ -1,5 +1,9 @@
 # Reviews
 
+The four bugs below have since been mended, and the owner has settled the questions. A direct hit
+beats a near miss, a double click or a held key counts once where README.md says so, and all else
+stays as it was.
+
 ## 2027-01-08, a second look at the same code
 
 Three more bugs were found, all in how the picture takes a finger or a click. The first review's bug,
