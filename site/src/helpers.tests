@@ -9,6 +9,12 @@ pub fn open_piece() -> BrowserTab {
   tab
 }
 
+pub fn open_window(width: Int, height: Int) -> BrowserTab {
+  tab = open_piece()
+  tab.resize(width, height)
+  tab
+}
+
 // A touch screen gets larger text and buttons, so a narrow window alone isn't a fair test.
 pub fn open_phone(width: Int = 390) -> BrowserTab {
   tab = open_blank_tab()
@@ -22,12 +28,22 @@ pub fn go_to(tab: BrowserTab, hour: Int, minute: Int) {
   tab.type("Time of day", "{(hour - 6) * 60 + minute}")
 }
 
+// Switches the sidebar to the forecast, today's pours and tomorrow's fillings.
+pub fn show_noon(tab: BrowserTab) { tab.click("Noon and tomorrow") }
+
+pub fn reload_and_show_noon(tab: BrowserTab) {
+  tab.reload()
+  show_noon(tab)
+}
+
 pub fn clock(tab: BrowserTab) -> Text { tab.texts(css(".clock"))[0] }
 
 pub fn foot(tab: BrowserTab, name: Str) -> Text? { tab.attribute(css("#jar-{name}"), "transform") }
 
 pub fn is_door_open(tab: BrowserTab) -> Bool {
-  tab.attribute("The door is open", "aria-checked") == "true"
+  state = tab.attribute("The door is open", "aria-checked")
+  expect state == "true" or state == "false"
+  state == "true"
 }
 
 // Each toast's sentence, without its buttons.
@@ -126,11 +142,6 @@ pub fn click_at(tab: BrowserTab, point: (F64, F64)) {
   tab.point_at(css(".room"), point.0, point.1)
   tab.pointer_down()
   tab.pointer_up()
-}
-
-pub fn has_nothing_to_undo(tab: BrowserTab) -> Bool {
-  tab.press_in("Noon and tomorrow", "enter")
-  tab.is_disabled("Undo today's changes")
 }
 
 // Slides a finger by so many pixels, and returns how far down the page has scrolled meanwhile.

@@ -2,7 +2,10 @@
 // the jars' sizes, the rate of sweating and the way that a jar slides round its neighbours.
 import random
 import test_tabs { BrowserTab, css, wait }
-import ./helpers { SilentSpeaker, go_to, hummed_pitches, listed_pours, open_piece, puffs }
+import ./helpers {
+  SilentSpeaker, go_to, hummed_pitches, listed_pours, open_piece, puffs, reload_and_show_noon,
+  show_noon,
+}
 import ./rules/room { Place, Room }
 import ./rules/sweat
 
@@ -176,8 +179,7 @@ fn perform(tab: BrowserTab, edit model: Model, deed: Deed) {
       model = Model { ..model, moves, swings, presses, undone: none }
     }
     :reload => {
-      tab.reload()
-      tab.click("Noon and tomorrow")
+      reload_and_show_noon(tab)
       model = Model { ..model, minute: 0, undone: none }
     }
     :choose(chord) => {
@@ -243,7 +245,7 @@ fn compare(tab: BrowserTab, model: Model) {
 test "the ledger, the forecast and tomorrow's fillings agree with a plain model" {
   set_time_limit(120s)
   tab = open_piece()
-  tab.click("Noon and tomorrow")
+  show_noon(tab)
   var model = Model {}, chance = random.new(each(1, 2, 3, 4))
   for step in 0..25 {
     model.minute = minutes_visited[chance.below(minutes_visited.size)]
@@ -261,7 +263,7 @@ test "the ledger, the forecast and tomorrow's fillings agree with a plain model"
 test "pours and rescues agree with the plain model, among all the other changes" {
   set_time_limit(120s)
   tab = open_piece()
-  tab.click("Noon and tomorrow")
+  show_noon(tab)
   var model = Model {}, chance = random.new(each(1, 2, 3))
   for step in 0..20 {
     model.minute = minutes_visited[chance.below(minutes_visited.size)]
@@ -283,7 +285,7 @@ test "pours and rescues agree with the plain model, among all the other changes"
 test "taking back pours agrees with the plain model, among all the other changes" {
   set_time_limit(120s)
   tab = open_piece()
-  tab.click("Noon and tomorrow")
+  show_noon(tab)
   var model = Model {}, chance = random.new(each(1, 2, 3))
   for _ in 0..3 {
     for (minute, amount) in [(0, 100), (97, -300), (359, 5), (500, -50)] {

@@ -2,8 +2,8 @@
 import test_tabs { BrowserTab, css, wait }
 import ./audio/speaker { Speaker }
 import ./helpers {
-  SilentSpeaker, clock, foot, go_to, has_nothing_to_undo, is_door_open, listed_pours, open_phone,
-  open_piece, pour,
+  SilentSpeaker, clock, foot, go_to, is_door_open, listed_pours, open_phone, open_piece,
+  open_window, pour, show_noon,
 }
 
 with test_tabs, Speaker = SilentSpeaker {}
@@ -20,12 +20,12 @@ fn hold(tab: BrowserTab, target: Str, key: Str, repeats: Int) {
 test "a double click begins one day, and a separate click another" {
   tab = open_piece()
   go_to(tab, 10, 0)
-  tab.click("Noon and tomorrow")
+  show_noon(tab)
   tab.double_click("Begin tomorrow")
   expect day_shown(tab) == "Day 2"
   tab.reload()
   expect day_shown(tab) == "Day 2"
-  tab.click("Noon and tomorrow")
+  show_noon(tab)
   tab.click("Begin tomorrow")
   expect day_shown(tab) == "Day 3"
 }
@@ -51,7 +51,7 @@ test "a held arrow goes on moving a jar" {
 test "however either button is pressed once, it begins just one day, and does nothing else" {
   set_time_limit(120s)
   tab = if each(false, true) { open_phone() } else { open_piece() }
-  if each(false, true) { pour(tab, "olla", 5) } else { tab.click("Noon and tomorrow") }
+  if each(false, true) { pour(tab, "olla", 5) } else { show_noon(tab) }
   go_to(tab, 18, 0)
   button = css("{each("aside", ".playing")} button", text: "Begin tomorrow")
   match each("double click", "enter", "space") {
@@ -60,7 +60,8 @@ test "however either button is pressed once, it begins just one day, and does no
   }
 
   expect day_shown(tab) == "Day 2" and clock(tab) == "6:00" and tab.is_visible("Pause")
-  expect has_nothing_to_undo(tab)
+  show_noon(tab)
+  expect tab.is_disabled("Undo today's changes")
 }
 
 test "however long a key is held on the door, it swings once" {
@@ -73,8 +74,7 @@ test "however long a key is held on the door, it swings once" {
 }
 
 test "a double click on any part of dusk's button leaves the new day at dawn" {
-  tab = open_piece()
-  tab.resize(each(820, 1400), 1000)
+  tab = open_window(each(820, 1400), 1000)
   go_to(tab, 18, 0)
   button = tab.bounding_box("Begin tomorrow")
   tab.point_at("Begin tomorrow", each(0.05, 0.5, 0.95) * button.width, button.height / 2.0)

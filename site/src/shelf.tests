@@ -2,15 +2,11 @@ import test_tabs { BrowserTab, css, open_blank_tab, wait }
 import ./audio/speaker { Speaker }
 import ./helpers {
   SilentSpeaker, change_door_then_kendi, clock, expect_noon_of_door_and_kendi, foot, go_to,
-  hummed_pitches, is_door_open, listed_pours, notices, open_piece, pour, sustained,
+  hummed_pitches, is_door_open, listed_pours, notices, open_piece, pour, reload_and_show_noon,
+  show_noon, sustained,
 }
 
 with test_tabs, Speaker = SilentSpeaker {}
-
-fn reload(tab: BrowserTab) {
-  tab.reload()
-  tab.click("Noon and tomorrow")
-}
 
 fn matka_filling(tab: BrowserTab) -> Text { tab.texts(css(".lines td"))[4 * 9 + 1] }
 
@@ -19,14 +15,14 @@ test "a reload reopens the same day, paused at dawn" {
   change_door_then_kendi(tab)
   tab.type("Tomorrow's chord", "minor")
   tab.click("Play")
-  reload(tab)
+  reload_and_show_noon(tab)
   wait(2s)
   expect tab.is_visible("Day 1") and clock(tab) == "6:00" and notices(tab).is_empty()
   expect_noon_of_door_and_kendi(tab)
   expect tab.texts(css(".refills td"))[4 * 4 + 3] == "5,738 ml"
 
   tab.click("Begin tomorrow")
-  reload(tab)
+  reload_and_show_noon(tab)
   expect tab.is_visible("Day 2") and is_door_open(tab) and matka_filling(tab) == "5,738 ml"
   expect tab.is_visible("Noon will be pure")
   tab.click("Hear noon")
@@ -50,7 +46,7 @@ test "a day that was kept before there were pours still opens" {
     .replace("DAWN", old_room(630, false))
     .replace("LATER", "[[120,{old_room(606, false)}],[240,{old_room(606, true)}]]")
   tab.store(:local, key, text)
-  reload(tab)
+  reload_and_show_noon(tab)
   expect notices(tab).is_empty() and listed_pours(tab).is_empty()
   expect_noon_of_door_and_kendi(tab)
 }
@@ -61,7 +57,7 @@ test "a kept day that breaks the supply's limit gives Day 1 and a notice" {
   pour(tab, "pithos", 50)
   text = tab.stored(:local, key) else panic("nothing was kept")
   tab.store(:local, key, text.replace("222800", each("-1", "1550001")))
-  reload(tab)
+  reload_and_show_noon(tab)
   expect listed_pours(tab).is_empty() and tab.is_visible("Noon will be pure")
   expect notices(tab) == ["What was kept from your last visit couldn't be used, so this is Day 1."]
 }
@@ -72,7 +68,7 @@ test "Undo and Redo are each kept" {
   tab.click("The door is open")
   tab.click("Undo today's changes")
   if is_redone { tab.click("Redo") }
-  reload(tab)
+  reload_and_show_noon(tab)
   expect is_door_open(tab) == is_redone
 }
 
@@ -88,14 +84,14 @@ test "what's cut off, or has two jars on one spot, gives Day 1 and a notice" {
     key,
     if each(false, true) { crowded[..] } else { text.first_bytes(text.size / 2) },
   )
-  reload(tab)
+  reload_and_show_noon(tab)
   wait(60s)
   expect tab.is_visible("Day 1") and tab.is_visible("Noon will be pure") and not is_door_open(tab)
   expect notices(tab) == ["What was kept from your last visit couldn't be used, so this is Day 1."]
 
   tab.click("The door is open")
   expect notices(tab).is_empty()
-  reload(tab)
+  reload_and_show_noon(tab)
   expect is_door_open(tab) and notices(tab).is_empty()
 }
 
@@ -116,7 +112,7 @@ test "while the browser keeps nothing, the piece works and says so" {
   tab.set_storage_full(false)
   tab.type("Tomorrow's chord", "minor")
   expect notices(tab).is_empty()
-  reload(tab)
+  reload_and_show_noon(tab)
   expect_noon_of_door_and_kendi(tab)
 }
 
@@ -139,7 +135,7 @@ test "two tabs keep to their own days, and the one that was changed last is kept
   go_to(third, 9, 0)
   third.press_in("Olla jar", "enter")
   third.close()
-  reload(second)
+  reload_and_show_noon(second)
   expect second.is_visible("Day 1") and is_door_open(second) and foot(second, "olla") == unmoved
   expect second.value("Tomorrow's chord") == "seventh"
 }
@@ -162,7 +158,7 @@ test "Start afresh asks first, and then goes back to the page as it first was" {
   tab.click("Start afresh")
   tab.click("Go back to Day 1")
   expect tab.screen() == at_first
-  reload(tab)
+  reload_and_show_noon(tab)
   expect tab.is_visible("Day 1") and not is_door_open(tab) and matka_filling(tab) == "5,885 ml"
   expect tab.value("Tomorrow's chord") == "major"
 }
@@ -175,6 +171,6 @@ test "Start afresh stops the sound, and leaves nothing to redo" {
   }
 
   wait(1s)
-  tab.click("Noon and tomorrow")
+  show_noon(tab)
   expect clock(tab) == "6:00" and sustained().hum == 0.0 and tab.is_disabled("Redo")
 }

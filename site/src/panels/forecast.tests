@@ -2,7 +2,7 @@ import test_tabs { BrowserTab, css, wait }
 import ../audio/speaker { Speaker }
 import ../helpers {
   SilentSpeaker, change_door_then_kendi, clock, expect_noon_of_door_and_kendi, go_to,
-  hummed_pitches, major, open_piece, pour, puffs, sustained,
+  hummed_pitches, major, open_piece, pour, puffs, show_noon, sustained,
 }
 import ../rules/room { Room }
 
@@ -86,7 +86,7 @@ test "the afternoon is too late to spoil noon" {
 
 test "the forecast is heard alone, and the present comes back without the notes that it hid" {
   tab = open_piece()
-  tab.click("Noon and tomorrow")
+  show_noon(tab)
   tab.click("Play")
   tab.click("Hear noon")
   wait(4.9s)
@@ -100,7 +100,7 @@ test "the forecast is heard alone, and the present comes back without the notes 
 
 test "Hear noon undoes Mute, and Mute silences it" {
   tab = open_piece()
-  tab.click("Noon and tomorrow")
+  show_noon(tab)
   tab.click("Mute")
   tab.click("Hear noon")
   expect sustained().hum == 1.0 and tab.attribute("Mute", "aria-pressed") == "false"
@@ -110,7 +110,7 @@ test "Hear noon undoes Mute, and Mute silences it" {
 
 test "tomorrow begins with its own dawn, though the forecast was being heard" {
   tab = open_piece()
-  tab.click("Noon and tomorrow")
+  show_noon(tab)
   tab.click("Hear noon")
   tab.click("Begin tomorrow")
   expect hummed_pitches()[0] > 122.0 and sustained().drone == 1.0
@@ -142,7 +142,7 @@ test "Undo is for good once the room is changed, another day begins or the page 
     else => tab.reload()
   }
 
-  tab.click("Noon and tomorrow")
+  show_noon(tab)
   expect tab.is_disabled("Redo")
 }
 
@@ -161,7 +161,7 @@ test "Redo ends the trace of a note from the day that it replaces" {
   tab.click("The door is open")
   tab.click("Undo today's changes")
   tab.press_in("Zeer jar", "enter")
-  tab.click("Noon and tomorrow")
+  show_noon(tab)
   expect tab.count(css(".tracing")) == 1
   tab.click("Redo")
   expect tab.count(css(".tracing")) == 0

@@ -2,7 +2,7 @@ import test_tabs { BrowserTab, css, wait }
 import ../audio/speaker { Speaker }
 import ../helpers {
   SilentSpeaker, change_door_then_kendi, go_to, hummed_pitches, is_on_screen, ledger_row,
-  listed_pours, major, notices, open_phone, open_piece, pour, sustained,
+  listed_pours, major, notices, open_phone, open_piece, pour, reload_and_show_noon, sustained,
 }
 
 with test_tabs, Speaker = SilentSpeaker {}
@@ -156,8 +156,7 @@ test "a rescue makes noon pure, and outlasts Undo and Redo and a reload, but not
   expect_rescued_noon(tab)
   for button in ["Undo today's changes", "Redo"] { tab.click(button) }
   expect_rescued_noon(tab)
-  tab.reload()
-  tab.click("Noon and tomorrow")
+  reload_and_show_noon(tab)
   expect_rescued_noon(tab)
   tab.click("Begin tomorrow")
   expect listed_pours(tab).is_empty()

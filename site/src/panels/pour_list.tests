@@ -2,7 +2,7 @@ import test_tabs { BrowserTab, css, wait }
 import ../audio/speaker { Speaker }
 import ../helpers {
   SilentSpeaker, change_door_then_kendi, clock, go_to, hummed_pitches, ledger_row, listed_pours,
-  notices, open_phone, open_piece, pour, take_back_button,
+  notices, open_phone, open_piece, pour, reload_and_show_noon, take_back_button,
 }
 import ../rules/day { Day }
 import ../rules/keepsake
@@ -23,8 +23,7 @@ test "pours are listed by time and then as the ledger is, through Undo, Redo and
   expect listed_pours(tab).is_empty()
   tab.click("Redo")
   expect listed_pours(tab) == listed
-  tab.reload()
-  tab.click("Noon and tomorrow")
+  reload_and_show_noon(tab)
   expect listed_pours(tab) == listed
   tab.click("Begin tomorrow")
   expect listed_pours(tab).is_empty()
@@ -32,8 +31,7 @@ test "pours are listed by time and then as the ledger is, through Undo, Redo and
 
 fn reopen(tab: BrowserTab, day: Day) {
   tab.store(:local, shelf.key, keepsake.write(1, day, :major))
-  tab.reload()
-  tab.click("Noon and tomorrow")
+  reload_and_show_noon(tab)
 }
 
 test "a long list goes on to a second page, and comes back when that's emptied" {
@@ -89,8 +87,7 @@ test "a pour that has flowed is taken back by keyboard, and the jar's others sta
   expect clock(tab) == "15:00" and tab.value("Chosen jar") == "zeer" and olla_needle(tab) == "+52"
   expect ledger_row(tab, 6)
     .starts_with("Olla, 5,254 ml, 150 ml, 1,153 ml, 4,251 ml, 2,749 ml, 347.4 Hz")
-  tab.reload()
-  tab.click("Noon and tomorrow")
+  reload_and_show_noon(tab)
   expect listed_pours(tab) == listed and olla_needle(tab) == "+52"
 }
 

@@ -1,6 +1,8 @@
 import test_tabs { css, wait }
 import ../audio/speaker { Speaker }
-import ../helpers { SilentSpeaker, clock, go_to, hummed_pitches, major, open_piece }
+import ../helpers {
+  SilentSpeaker, clock, go_to, hummed_pitches, is_door_open, major, open_piece, show_noon,
+}
 
 with test_tabs, Speaker = SilentSpeaker {}
 
@@ -12,7 +14,7 @@ test "a door that's opened late is allowed for all of tomorrow morning, which en
   expect tab.texts(css(".refills td"))[..4] == ["Pithos", "7,172 ml", "+102 ml", "7,274 ml"]
   tab.click("Begin tomorrow")
   expect clock(tab) == "6:00" and tab.is_visible("Day 2") and tab.count(css(".refills")) == 0
-  expect tab.attribute("The door is open", "aria-checked") == "true"
+  expect is_door_open(tab)
   go_to(tab, 12, 0)
   expect hummed_pitches() == major
 }
@@ -27,7 +29,7 @@ test "only the jar that was moved needs a fresh filling" {
 
 test "tomorrow can be filled for another chord" {
   tab = open_piece()
-  tab.click("Noon and tomorrow")
+  show_noon(tab)
   tab.type("Tomorrow's chord", "minor")
   tab.click("Hear noon")
   expect hummed_pitches() == major
@@ -59,10 +61,10 @@ test "tomorrow is filled for tonight's room, even when the slider is taken back 
   go_to(tab, 10, 0)
   tab.click("The door is open")
   go_to(tab, 8, 0)
-  expect tab.attribute("The door is open", "aria-checked") == "false"
+  expect not is_door_open(tab)
   expect tab.texts(css(".refills td"))[..4] == ["Pithos", "7,172 ml", "+102 ml", "7,274 ml"]
   tab.click("Begin tomorrow")
-  expect tab.attribute("The door is open", "aria-checked") == "true"
+  expect is_door_open(tab)
   expect tab.texts(css(".lines td"))[..2] == ["Pithos", "7,274 ml"]
 }
 
@@ -76,14 +78,14 @@ test "undoing a later day's changes goes back to that day's own room and chord" 
   expect tab.is_visible("Noon will be sour")
   tab.click("Undo today's changes")
   expect tab.is_visible("Noon will be pure") and tab.is_visible("Day 2")
-  expect tab.attribute("The door is open", "aria-checked") == "true"
+  expect is_door_open(tab)
   tab.click("Hear noon")
   expect hummed_pitches() == [120, 180, 240, 240, 300, 300, 360, 420, 480, 480, 600, 840]
 }
 
 test "the days are counted" {
   tab = open_piece()
-  tab.click("Noon and tomorrow")
+  show_noon(tab)
   for number in 2..=4 {
     tab.click("Begin tomorrow")
     expect tab.is_visible("Day {number}")

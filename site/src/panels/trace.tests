@@ -1,6 +1,8 @@
 import test_tabs { BrowserTab, css }
 import ../audio/speaker { Speaker }
-import ../helpers { SilentSpeaker, go_to, open_piece, pour, puffs }
+import ../helpers {
+  SilentSpeaker, click_at, go_to, middle_of_note, open_piece, open_window, pour, puffs, show_noon,
+}
 import ../rules/day { Day }
 import ../rules/room { Room }
 
@@ -81,61 +83,44 @@ test "a draught's ray starts from the door, and goes when its day is undone or o
   tab.click("The door is open")
   go_to(tab, 18, 0)
   tab.press_in("Zeer jar", "enter")
-  tab.click("Noon and tomorrow")
+  show_noon(tab)
   expect tab.attribute(css(".ray"), "d") == "M840.0 210.0L700.0 250.5"
   tab.click(css("aside button", text: each("Undo today's changes", "Begin tomorrow")))
   tab.click("A note's cause")
   expect tab.count(css(".tracing")) == 0 and tab.is_visible("Every note has a cause")
 }
 
-// The middle of a rising note. Its glass is a diamond, 19 wide and 28 high with its lead.
-fn chip_at(tab: BrowserTab, name: Str) -> (F64, F64) {
-  shift = tab.attribute(css("[data-note=\"{name}\"]"), "transform") else panic("it isn't there")
-  numbers = shift.replace("translate(", "").replace(")", "")
-  [x, y] = numbers.words().list().filter_map(word => word.to_float()) else panic("no place")
-  (x, y)
-}
-
-fn touch(tab: BrowserTab, x: F64, y: F64) {
-  tab.point_at(css(".room"), x, y)
-  tab.pointer_down()
-  tab.pointer_up()
-}
-
-fn open_at_noon() -> BrowserTab {
-  tab = open_piece()
-  tab.resize(1800, 1192)
-  go_to(tab, 12, 0)
-  tab
-}
-
 test "touching the foot of a chattering jar's note doesn't trace the next one" {
-  tab = open_at_noon()
-  (x, y) = chip_at(tab, "Qulla 64")
-  touch(tab, x, y + 4.0)
+  tab = open_window(1800, 1192)
+  go_to(tab, 12, 0)
+  (x, y) = middle_of_note(tab, "Qulla 64")
+  click_at(tab, (x, y + 4.0))
   expect tab.is_visible("Qulla, note 64")
 }
 
 test "each note that can be seen is traced by a touch on its glass, and a lone one by a near miss" {
   set_time_limit(120s)
-  tab = open_at_noon()
+  tab = open_window(1800, 1192)
+  go_to(tab, 12, 0)
   aloft = notes.of_all_jars(Day(Room(), :major), hours.noon - 780, hours.noon)
-  middles = aloft.map(note => chip_at(tab, "{note.jar.title} {note.number}"))
+  middles = aloft.map(note => middle_of_note(tab, "{note.jar.title} {note.number}"))
   var touched = 0
   for index, note in aloft {
     (x, y) = (middles[index].0, middles[index].1 + 4.0)
+
+    // A note's glass is a diamond, 19 wide and 28 high with its lead.
     if middles.count(it => (it.0 - x).abs() / 9.5 + (it.1 - y).abs() / 14.0 < 1.05) > 1 { continue }
 
     // In its last 39 seconds, a note is under 15% opaque.
     if hours.noon - note.second > 741 { continue }
-    touch(tab, x, y)
+    click_at(tab, (x, y))
     expect tab.texts(css("aside h2")) == ["{note.jar.title}, note {note.number}"]
     touched += 1
   }
 
   expect touched > 25
-  lone = chip_at(tab, "Pithos 34")
-  touch(tab, lone.0 + 14.0, lone.1)
+  lone = middle_of_note(tab, "Pithos 34")
+  click_at(tab, (lone.0 + 14.0, lone.1))
   expect tab.is_visible("Pithos, note 34")
 }
 
@@ -200,7 +185,7 @@ test "a cup that's poured during a spoonful raises its note, and alters nothing 
 test "a note stays traced when its pour is taken back, and then tells of none" {
   tab = trace_after([(15, 50)])
   expect tab.has_text(css(".chain"), "123.33 Hz at 6:20")
-  tab.click("Noon and tomorrow")
+  show_noon(tab)
 
   // The note is still to come, as well as past.
   go_to(tab, 6, each(0, 24))

@@ -4,8 +4,8 @@
 import test_tabs { BrowserTab, css }
 import ../audio/speaker { Speaker }
 import ../helpers {
-  SilentSpeaker, click_at, foot, go_to, has_nothing_to_undo, is_door_open, open_phone, open_piece,
-  puffs, swipe, tap_at,
+  SilentSpeaker, click_at, foot, go_to, is_door_open, open_phone, open_window, puffs, show_noon,
+  swipe, tap_at,
 }
 import ../rules/day { Day }
 import ../rules/hours
@@ -87,8 +87,7 @@ fn places_to_press(aloft: [Chip]) -> List<Point> {
 test "a press goes to what's seen on top, and a near miss only to a note that can be seen" {
   set_time_limit(120s)
   is_finger = each(true, false)
-  tab = if is_finger { open_phone() } else { open_piece() }
-  if not is_finger { tab.resize(1400, 1000) }
+  tab = if is_finger { open_phone() } else { open_window(1400, 1000) }
 
   // Notes crowd in front of the jars in the morning, and in front of the door at 16:00.
   (hour, minute) = each((9, 0), (14, 50), (16, 0))
@@ -116,7 +115,9 @@ test "a press goes to what's seen on top, and a near miss only to a note that ca
     pressed += 1
   }
 
-  expect pressed > 60 and has_nothing_to_undo(tab)
+  expect pressed > 60
+  show_noon(tab)
+  expect tab.is_disabled("Undo today's changes")
 }
 
 test "a swipe from anywhere but a jar scrolls, and changes nothing" {

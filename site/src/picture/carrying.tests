@@ -2,7 +2,7 @@ import test_tabs { BrowserTab, css, wait }
 import ../audio/speaker { Speaker }
 import ../helpers {
   SilentSpeaker, change_door_then_kendi, expect_noon_of_door_and_kendi, foot, go_to, is_door_open,
-  notices, open_piece,
+  notices, open_piece, open_window,
 }
 
 with test_tabs, Speaker = SilentSpeaker {}
@@ -11,14 +11,8 @@ with test_tabs, Speaker = SilentSpeaker {}
 fn point(tab: BrowserTab, x: F64, y: F64) { tab.point_at(css(".room"), x, y) }
 
 // At this size, a unit of the picture is 1.25 pixels, so a drag has to be scaled.
-fn open_large() -> BrowserTab {
-  tab = open_piece()
-  tab.resize(1800, 1192)
-  tab
-}
-
 test "a jar follows the pointer past the others, and stays where it's dropped" {
-  tab = open_large()
+  tab = open_window(1800, 1192)
   point(tab, 700.0, 330.0)
   tab.pointer_down()
   point(tab, 700.0, 500.0)
@@ -30,7 +24,7 @@ test "a jar follows the pointer past the others, and stays where it's dropped" {
 }
 
 test "a shaky touch traces a jar's latest note, and doesn't move it" {
-  tab = open_large()
+  tab = open_window(1800, 1192)
   go_to(tab, 7, 0)
   point(tab, 700.0, 330.0)
   tab.pointer_down()
@@ -74,13 +68,13 @@ test "a disturbance ends the trace of a note to come, but not of one that was he
 test "Enter opens the door, and the space bar shuts it again" {
   tab = open_piece()
   tab.press_in("The door is open", "enter")
-  expect tab.attribute("The door is open", "aria-checked") == "true"
+  expect is_door_open(tab)
   tab.press_in("The door is open", "space")
-  expect tab.attribute("The door is open", "aria-checked") == "false"
+  expect not is_door_open(tab)
 }
 
 test "only the main button picks a jar up" {
-  tab = open_large()
+  tab = open_window(1800, 1192)
   tab.right_click("Zeer jar")
   expect not tab.is_visible("Zeer, note 1")
   tab.click("Zeer jar")
@@ -88,7 +82,7 @@ test "only the main button picks a jar up" {
 }
 
 test "a jar that's pushed against another isn't drawn inside it" {
-  tab = open_large()
+  tab = open_window(1800, 1192)
   tab.press_in("Tinaja jar", "up")
   for _ in 0..8 { tab.press("left") }
   pithos = tab.bounding_box(css("#jar-pithos .outline"))
@@ -98,7 +92,7 @@ test "a jar that's pushed against another isn't drawn inside it" {
 
 test "a second finger sets down the jar that's being carried, and moves no other" {
   set_time_limit(120s)
-  tab = open_large()
+  tab = open_window(1800, 1192)
   before = jars.Jar.all.map(jar => foot(tab, jar.name))
 
   // These are on the jar that's held, two other jars, the floor and the wall.
@@ -121,7 +115,7 @@ test "a second finger sets down the jar that's being carried, and moves no other
 }
 
 test "a touch that's interrupted leaves its jar, and the next touch works" {
-  tab = open_large()
+  tab = open_window(1800, 1192)
   tab.finger_down(css(".room"), 700.0, 330.0)
   tab.cancel_touch()
   tab.tap("Pithos jar")

@@ -1,8 +1,8 @@
 import test_tabs { BrowserTab, css }
 import ../audio/speaker { Speaker }
 import ../helpers {
-  SilentSpeaker, foot, go_to, has_nothing_to_undo, middle, middle_of_jar, middle_of_note,
-  open_phone, puffs, swipe,
+  SilentSpeaker, foot, go_to, middle, middle_of_jar, middle_of_note, open_phone, puffs, show_noon,
+  swipe,
 }
 
 import ../rules/jars { Jar }
@@ -32,7 +32,9 @@ test "a pinch with a finger on the Zeer leaves it, where one finger alone moves 
   go_to(tab, 9, 0)
   (x, y) = middle_of_jar(tab, "zeer")
   pinch(tab, (x, y), (x, y - 100.0 * pixel))
-  expect tab.texts(css(".glance p"))[1] == "Noon will be pure" and has_nothing_to_undo(tab)
+  expect tab.texts(css(".glance p"))[1] == "Noon will be pure"
+  show_noon(tab)
+  expect tab.is_disabled("Undo today's changes")
   expect swipe(tab, (x, y), 0.0, 30.0) == 0.0 and foot(tab, "zeer") != "translate(700 378.5)"
   expect tab.texts(css(".glance p"))[1] == "Noon will be sour"
 }

@@ -1,8 +1,8 @@
 import test_tabs { BrowserTab, css }
 import ../audio/speaker { Speaker }
 import ../helpers {
-  SilentSpeaker, click_at, go_to, has_nothing_to_undo, is_door_open, listed_pours, middle,
-  middle_of_jar, middle_of_note, open_phone, open_piece, tap_at,
+  SilentSpeaker, click_at, go_to, is_door_open, listed_pours, middle, middle_of_jar, middle_of_note,
+  open_phone, open_piece, open_window, show_noon, tap_at,
 }
 
 with test_tabs, Speaker = SilentSpeaker {}
@@ -33,17 +33,13 @@ test "tapping a note beside a jar traces that very note, and chooses no jar" {
     expect traced(tab) == "{jar}, note {number}"
   }
 
-  expect tab.value("Chosen jar") == "pithos" and not is_door_open(tab) and has_nothing_to_undo(tab)
-}
-
-fn open_desktop() -> BrowserTab {
-  tab = open_piece()
-  tab.resize(1400, 1000)
-  tab
+  expect tab.value("Chosen jar") == "pithos" and not is_door_open(tab)
+  show_noon(tab)
+  expect tab.is_disabled("Undo today's changes")
 }
 
 test "a note that has faded away doesn't take a click on the jar behind it" {
-  tab = open_desktop()
+  tab = open_window(1400, 1000)
   go_to(tab, 14, 50)
   tab.type("Chosen jar", "zeer")
   click_at(tab, middle_of_jar(tab, "pithos"))
@@ -53,7 +49,7 @@ test "a note that has faded away doesn't take a click on the jar behind it" {
 }
 
 test "a note in front of a jar takes a click on its own glass, and not one on the jar" {
-  tab = open_desktop()
+  tab = open_window(1400, 1000)
   go_to(tab, 9, 0)
   click_at(tab, middle_of_jar(tab, "tinaja"))
   expect traced(tab) == "Tinaja, note 44" and tab.value("Chosen jar") == "tinaja"
@@ -62,7 +58,7 @@ test "a note in front of a jar takes a click on its own glass, and not one on th
 }
 
 test "a note is traced if it has risen from under the press, but not if its day has gone" {
-  tab = open_desktop()
+  tab = open_window(1400, 1000)
   tab.click("The door is open")
   go_to(tab, 6, 8)
   (x, y) = middle_of_note(tab, "Pithos 1")
@@ -75,7 +71,7 @@ test "a note is traced if it has risen from under the press, but not if its day 
 }
 
 test "a press that slides off the door leaves it shut, and one that slides within it opens it" {
-  tab = open_desktop()
+  tab = open_window(1400, 1000)
   for (x, opens) in [(600.0, false), (860.0, true)] {
     tab.point_at(css(".room"), 820.0, 240.0)
     tab.pointer_down()
@@ -102,7 +98,7 @@ test "a tap beside the door doesn't give it the focus, and a tap on it does" {
 }
 
 test "two quick clicks on the door open it and shut it" {
-  tab = open_desktop()
+  tab = open_window(1400, 1000)
   tab.double_click("The door is open")
   expect not is_door_open(tab) and tab.is_visible("Noon will be pure")
 }

@@ -1,8 +1,8 @@
 import test_tabs { css }
 import ../audio/speaker { Speaker }
 import ../helpers {
-  SilentSpeaker, foot, has_nothing_to_undo, in_picture, is_door_open, middle, middle_of_jar,
-  open_phone, swipe, tap_at,
+  SilentSpeaker, foot, in_picture, is_door_open, middle, middle_of_jar, open_phone, show_noon,
+  swipe, tap_at,
 }
 
 with test_tabs, Speaker = SilentSpeaker {}
@@ -11,7 +11,9 @@ test "on an upright phone, a swipe scrolls from the wall and from the door" {
   tab = open_phone()
   from = each(in_picture(tab, 40.0, 200.0), middle(tab, ".door"))
   expect swipe(tab, from, 0.0, -100.0) > 50.0
-  expect not is_door_open(tab) and has_nothing_to_undo(tab)
+  expect not is_door_open(tab)
+  show_noon(tab)
+  expect tab.is_disabled("Undo today's changes")
 }
 
 test "a jar that's carried out of the light stays under the finger, and the page stays still" {
@@ -32,5 +34,7 @@ test "a swipe from just beside a jar scrolls, though that jar has been touched" 
   (x, y) = middle_of_jar(tab, "zeer")
   for across in [-35.0, -20.0, 0.0] { tap_at(tab, (x + across, y)) }
   expect tab.value("Chosen jar") == "zeer"
-  expect swipe(tab, (x - 55.0, y), 0.0, -100.0) > 50.0 and has_nothing_to_undo(tab)
+  expect swipe(tab, (x - 55.0, y), 0.0, -100.0) > 50.0
+  show_noon(tab)
+  expect tab.is_disabled("Undo today's changes")
 }
