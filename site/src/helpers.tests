@@ -1,6 +1,7 @@
 import test_tabs { BrowserTab, css, open_blank_tab, open_tab }
 import ./audio/speaker { Speaker }
 import ./audio/synth { Puff, Sustain }
+import ./rules/jars { Jar }
 
 // Opens the page with few enough frames that a test can afford to play it.
 pub fn open_piece() -> BrowserTab {
@@ -62,12 +63,10 @@ pub fn change_door_then_kendi(tab: BrowserTab) {
 pub fn expect_noon_of_door_and_kendi(tab: BrowserTab) {
   expect tab.texts(css(".forecast h2")) == ["Noon will be sour"]
   expect tab.has_text(css(".forecast"), "wobbles 9.3 times a second")
-  cents = tab.texts(css(".cents"))
-  expect cents[9] == "−39" and cents[0] == "−7"
-  fillings = tab.texts(css(".refills td")).chunks(4).map(row => "{row[0]} {row[3]}")
-  expect fillings.size == 12
-    and fillings[9] == "Kendi 4,218 ml"
-    and fillings[0] == "Pithos 7,274 ml"
+  expect needle(tab, "Kendi") == "−39" and needle(tab, "Pithos") == "−7"
+  expect listed_refills(tab).size == 12
+  expect tomorrows_filling(tab, "Kendi") == "4,218 ml"
+  expect tomorrows_filling(tab, "Pithos") == "7,274 ml"
 }
 
 // Presses the buttons that pour this many millilitres into a jar, or ladle them out.
@@ -79,14 +78,51 @@ pub fn pour(tab: BrowserTab, name: Str, millilitres: Int) {
 }
 
 pub fn listed_pours(tab: BrowserTab) -> List<Text> {
-  tab.texts(css(".pours td")).chunks(4).map(row => row[..3].join(", "))
+  rows(tab, ".pours").map(row => row[..3].join(", "))
 }
 
 pub fn take_back_button(title: Str, time: Str) -> Text { "Take back the {title}'s pour of {time}" }
 
-pub fn ledger_row(tab: BrowserTab, index: Int) -> Text {
-  tab.texts(css(".lines td"))[9 * index..9 * index + 9].join(", ")
+// The cells in each row of the ledger, which is ".lines", or of another table.
+pub fn rows(tab: BrowserTab, table: Str) -> List<List<Text>> {
+  cells = tab.texts(css("{table} td"))
+  if cells.is_empty() { return [] }
+  cells.chunks(tab.count(css("{table} th"))).map(row => row.list())
 }
+
+fn row_of(tab: BrowserTab, table: Str, title: Str) -> List<Text> {
+  rows(tab, table).first_where(row => row[0] == title) else panic("that jar has no row")
+}
+
+fn figure(tab: BrowserTab, table: Str, title: Str, heading: Str) -> Text {
+  column = tab.texts(css("{table} th")).find_where(it => it == heading)
+    else panic("there's no such column")
+  row_of(tab, table, title)[column]
+}
+
+pub fn ledger_row(tab: BrowserTab, title: Str) -> Text { row_of(tab, ".lines", title).join(", ") }
+
+pub fn ledger_figure(tab: BrowserTab, title: Str, heading: Str) -> Text {
+  figure(tab, ".lines", title, heading)
+}
+
+pub fn listed_refills(tab: BrowserTab) -> List<Text> {
+  rows(tab, ".refills").map(row => row.join(", "))
+}
+
+pub fn tomorrows_filling(tab: BrowserTab, title: Str) -> Text {
+  figure(tab, ".refills", title, "Tomorrow")
+}
+
+// What a jar's needle reads in the forecast, where they stand in the ledger's order.
+pub fn needle(tab: BrowserTab, title: Str) -> Text {
+  jar = Jar.all.first_where(it => it.title == title) else panic("there's no such jar")
+  expect tab.texts(css(".needles .name"))[Int(jar)] == title
+  tab.texts(css(".needles .cents"))[Int(jar)]
+}
+
+// What the chosen jar's needle reads, under the picture.
+pub fn tuner(tab: BrowserTab) -> Text { tab.texts(css(".tuner"))[0] }
 
 pub fn is_on_screen(tab: BrowserTab, selector: Str) -> Bool {
   box = tab.bounding_box(css(selector))

@@ -3,7 +3,7 @@
 import random
 import test_tabs { BrowserTab, css, wait }
 import ./helpers {
-  SilentSpeaker, go_to, hummed_pitches, listed_pours, open_piece, puffs, reload_and_show_noon,
+  SilentSpeaker, go_to, hummed_pitches, listed_pours, open_piece, puffs, reload_and_show_noon, rows,
   show_noon,
 }
 import ./rules/room { Place, Room }
@@ -120,7 +120,7 @@ fn Model.excess(self, jar: Jar, minutes: Int) -> Int {
 }
 
 fn Model.listed(self) -> List<Text> {
-  var rows = List<Text>()
+  var lines = List<Text>()
   for minute in minutes_visited {
     for jar in Jar.all {
       (before, after) = (@added(jar, minute), @added(jar, minute + 1))
@@ -128,11 +128,11 @@ fn Model.listed(self) -> List<Text> {
       filling = @filling(jar)
       amount = (filling + after) / 1000 - (filling + before) / 1000
       figure = if amount == 0 { "under 1" } else { wording.signed(amount) }
-      rows.push("{hours.clock(minute * 60)}, {jar.title}, {figure} ml")
+      lines.push("{hours.clock(minute * 60)}, {jar.title}, {figure} ml")
     }
   }
 
-  rows
+  lines
 }
 
 fn Model.next_day(self) -> Model {
@@ -217,7 +217,7 @@ fn perform(tab: BrowserTab, edit model: Model, deed: Deed) {
 fn millilitres(milligrams: Int) -> Text { "{(milligrams / 1000).with_commas()} ml" }
 
 fn compare(tab: BrowserTab, model: Model) {
-  lines = tab.texts(css(".lines td")).chunks(9).map(row => [row[0], row[1], row[3], row[4], row[6]])
+  lines = rows(tab, ".lines").map(row => [row[0], row[1], row[3], row[4], row[6]])
   expect lines == Jar.all.map(jar => {
     (lost, added) = (model.lost(jar, model.minute), model.added(jar, model.minute))
     pitch = "{model.pitch(jar, lost, added: added).to_fixed(1)} Hz"
@@ -230,7 +230,7 @@ fn compare(tab: BrowserTab, model: Model) {
   expect listed_pours(tab) == listed[..min(listed.size, 25)]
 
   next = model.next_day()
-  refills = tab.texts(css(".refills td")).chunks(4).map(row => [row[0], row[1], row[3]])
+  refills = rows(tab, ".refills").map(row => [row[0], row[1], row[3]])
   expect refills == Jar.all
     .filter(jar => model.filling(jar) != next.filling(jar))
     .map(jar => ["{jar.title}", millilitres(model.filling(jar)), millilitres(next.filling(jar))])

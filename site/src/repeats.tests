@@ -1,10 +1,7 @@
 // Some controls count a double click or a held key once, and others count all of it.
 import test_tabs { BrowserTab, css, wait }
 import ./audio/speaker { Speaker }
-import ./helpers {
-  SilentSpeaker, clock, foot, go_to, is_door_open, listed_pours, open_phone, open_piece,
-  open_window, pour, show_noon,
-}
+import ./helpers { SilentSpeaker, clock, foot, go_to, is_door_open, listed_pours, open_phone, open_piece, open_window, pour, show_noon }
 
 with test_tabs, Speaker = SilentSpeaker {}
 

@@ -1,14 +1,12 @@
-import test_tabs { BrowserTab, css, open_blank_tab, wait }
+import test_tabs { open_blank_tab, wait }
 import ./audio/speaker { Speaker }
 import ./helpers {
   SilentSpeaker, change_door_then_kendi, clock, expect_noon_of_door_and_kendi, foot, go_to,
-  hummed_pitches, is_door_open, listed_pours, notices, open_piece, pour, reload_and_show_noon,
-  show_noon, sustained,
+  hummed_pitches, is_door_open, ledger_figure, listed_pours, notices, open_piece, pour,
+  reload_and_show_noon, show_noon, sustained, tomorrows_filling,
 }
 
 with test_tabs, Speaker = SilentSpeaker {}
-
-fn matka_filling(tab: BrowserTab) -> Text { tab.texts(css(".lines td"))[4 * 9 + 1] }
 
 test "a reload reopens the same day, paused at dawn" {
   tab = open_piece()
@@ -19,11 +17,12 @@ test "a reload reopens the same day, paused at dawn" {
   wait(2s)
   expect tab.is_visible("Day 1") and clock(tab) == "6:00" and notices(tab).is_empty()
   expect_noon_of_door_and_kendi(tab)
-  expect tab.texts(css(".refills td"))[4 * 4 + 3] == "5,738 ml"
+  expect tomorrows_filling(tab, "Matka") == "5,738 ml"
 
   tab.click("Begin tomorrow")
   reload_and_show_noon(tab)
-  expect tab.is_visible("Day 2") and is_door_open(tab) and matka_filling(tab) == "5,738 ml"
+  expect tab.is_visible("Day 2") and is_door_open(tab)
+  expect ledger_figure(tab, "Matka", "Filled") == "5,738 ml"
   expect tab.is_visible("Noon will be pure")
   tab.click("Hear noon")
   expect hummed_pitches() == [120, 180, 240, 240, 288, 288, 360, 360, 480, 480, 576, 720]
@@ -159,7 +158,8 @@ test "Start afresh asks first, and then goes back to the page as it first was" {
   tab.click("Go back to Day 1")
   expect tab.screen() == at_first
   reload_and_show_noon(tab)
-  expect tab.is_visible("Day 1") and not is_door_open(tab) and matka_filling(tab) == "5,885 ml"
+  expect tab.is_visible("Day 1") and not is_door_open(tab)
+  expect ledger_figure(tab, "Matka", "Filled") == "5,885 ml"
   expect tab.value("Tomorrow's chord") == "major"
 }
 

@@ -1,6 +1,6 @@
 import test_tabs { css, wait }
 import ../audio/speaker { Speaker }
-import ../helpers { SilentSpeaker, clock, go_to, open_piece, pour }
+import ../helpers { SilentSpeaker, clock, go_to, ledger_figure, open_piece, pour, rows }
 
 with test_tabs, Speaker = SilentSpeaker {}
 
@@ -17,7 +17,7 @@ test "the ledger and the gauges at noon" {
   expect tab.texts(css(".gauges p")) == ["Sourly out of tune", "101.5 wobbles a second"]
   go_to(tab, 12, 0)
   expect tab.texts(css(".lines th"))[..5] == ["Jar", "Filled", "Added", "Sweated", "Left"]
-  expect tab.texts(css(".lines td"))[..9] == [
+  expect rows(tab, ".lines")[0] == [
     "Pithos", "7,172 ml", "0 ml", "172 ml", "7,000 ml", "4,000 ml", "120.0 Hz", "34", "412.8 kJ",
   ]
   expect tab.texts(css(".gauges p")) == ["One pure chord", "0.0 wobbles a second"]
@@ -43,13 +43,13 @@ test "the amounts on the screen add up, all through a disturbed day" {
   pour(tab, "zeer", 100)
   for hour in 6..18 {
     go_to(tab, hour, 37)
-    rows = figures(tab.texts(css(".lines td")).join(" ")).chunks(8).map(row => row.list())
-    for row in rows {
+    lines = rows(tab, ".lines").map(row => figures(row.join(" ")))
+    for row in lines {
       expect row[0] + row[1] - row[2] == row[3] and row[6] == row[2] / 5 and row[7] == row[2] * 24
     }
 
     [filled, added, sweated, left, _, _, notes, heat] =
-      List.filled_by(8, at => rows.sum(row => row[at])) else panic("no totals")
+      List.filled_by(8, at => lines.sum(row => row[at])) else panic("no totals")
     sums = tab.texts(css(".sums p")).map(text => figures(text))
     expect sums[0] == [filled, added, sweated, left]
     expect sums[1] == [notes, 5, sweated - 5 * notes, sweated]
@@ -69,6 +69,6 @@ test "the ledger says that it leaves out the minute that's under way" {
   tab.click("Pause")
   tab.press_in("Olla jar", "enter")
   expect clock(tab) == "9:08" and tab.is_visible("Olla, note 68")
-  expect tab.texts(css(".lines td"))[6 * 9 + 7] == "67"
+  expect ledger_figure(tab, "Olla", "Notes") == "67"
   expect tab.is_visible("The same water, counted up to the start of 9:08")
 }

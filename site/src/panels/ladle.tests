@@ -1,28 +1,27 @@
 import test_tabs { BrowserTab, css, wait }
 import ../audio/speaker { Speaker }
 import ../helpers {
-  SilentSpeaker, change_door_then_kendi, go_to, hummed_pitches, is_on_screen, ledger_row,
-  listed_pours, major, notices, open_phone, open_piece, pour, reload_and_show_noon, sustained,
+  SilentSpeaker, change_door_then_kendi, go_to, hummed_pitches, is_on_screen, ledger_figure,
+  ledger_row, listed_pours, major, needle, notices, open_phone, open_piece, pour,
+  reload_and_show_noon, sustained, tomorrows_filling, tuner,
 }
 
 with test_tabs, Speaker = SilentSpeaker {}
-
-fn needle(tab: BrowserTab) -> Text { tab.texts(css(".tuner"))[0] }
 
 test "a cup flows into the Olla through its minute and sours noon, and ladling it out cancels it" {
   tab = open_piece()
   go_to(tab, 9, 0)
   pour(tab, "olla", 50)
-  expect ledger_row(tab, 6)
+  expect ledger_row(tab, "Olla")
     .starts_with("Olla, 5,254 ml, 0 ml, 319 ml, 4,935 ml, 2,065 ml, 400.9 Hz")
   go_to(tab, 9, 1)
-  expect ledger_row(tab, 6)
+  expect ledger_row(tab, "Olla")
     == "Olla, 5,254 ml, 50 ml, 321 ml, 4,983 ml, 2,017 ml, 405.6 Hz, 64, 770.4 kJ"
   expect tab.texts(css(".sums p"))[0]
     == "63,167 ml filled + 50 ml added − 2,079 ml sweated = 61,138 ml"
   expect tab.texts(css(".thermometer text")) == ["33.2 °C"]
   expect tab.is_visible("Noon will be sour") and tab.has_text(css(".forecast"), "wobbles 7.1 times")
-  expect tab.texts(css(".stray .cents")) == ["+17"] and needle(tab) == "Noon: +17 cents"
+  expect tab.texts(css(".stray .cents")) == ["+17"] and tuner(tab) == "Noon: +17 cents"
   expect tab.count(css(".refills")) == 0 and tab.is_enabled("Undo today's changes")
 
   go_to(tab, 9, 0)
@@ -45,9 +44,9 @@ test "an earlier pour replaces only that jar's later ones, and says so" {
   go_to(tab, 7, 0)
   tab.press_in("Kendi jar", "left")
   expect listed_pours(tab) == ["8:00, Olla, −5 ml", "10:00, Kendi, +5 ml"]
-  expect tab.texts(css(".stray .cents")) == ["−2", "−18"] and needle(tab) == "Noon: −18 cents"
+  expect tab.texts(css(".stray .cents")) == ["−2", "−18"] and tuner(tab) == "Noon: −18 cents"
   go_to(tab, 9, 0)
-  expect ledger_row(tab, 6).starts_with("Olla, 5,254 ml, −5 ml, ")
+  expect ledger_row(tab, "Olla").starts_with("Olla, 5,254 ml, −5 ml, ")
   expect tab.texts(css(".sums p"))[0].starts_with("63,167 ml filled + (−5 ml) added − ")
 }
 
@@ -55,22 +54,22 @@ test "a pour that would take the supply past either limit is refused, and says w
   set_time_limit(120s)
   tab = open_piece()
   pour(tab, "qulla", -325)
-  expect needle(tab) == "Noon: −102 cents" and notices(tab).is_empty()
+  expect tuner(tab) == "Noon: −102 cents" and notices(tab).is_empty()
   for _ in 0..2 { pour(tab, "qulla", -5) }
-  expect needle(tab) == "Noon: −102 cents" and listed_pours(tab) == ["6:00, Qulla, −325 ml"]
+  expect tuner(tab) == "Noon: −102 cents" and listed_pours(tab) == ["6:00, Qulla, −325 ml"]
   expect notices(tab)
     == ["The Qulla can't spare a spoonful. Its supply would be less than it holds at a pure noon."]
 
   tab.click("Undo today's changes")
   pour(tab, "qulla", 1_220)
-  expect needle(tab) == "Noon: +551 cents"
+  expect tuner(tab) == "Noon: +551 cents"
   pour(tab, "qulla", 5)
-  expect needle(tab) == "Noon: +551 cents" and listed_pours(tab) == ["6:00, Qulla, +1,220 ml"]
+  expect tuner(tab) == "Noon: +551 cents" and listed_pours(tab) == ["6:00, Qulla, +1,220 ml"]
   expect notices(tab) == [
     "The Qulla can't take a spoonful. Its supply would be over 1,550 ml more than it holds at a pure noon.",
   ]
   tab.click("Rescue noon")
-  expect listed_pours(tab).is_empty() and needle(tab) == "Noon: 0 cents"
+  expect listed_pours(tab).is_empty() and tuner(tab) == "Noon: 0 cents"
 }
 
 test "nothing can be poured at dusk, and only a pour that's made ends Redo" {
@@ -117,7 +116,7 @@ test "a finger can pour on a phone, with the picture and the jar's needle in vie
   tab.tap("Pithos jar")
   before = tab.bounding_boxes(css(".stage > *"))
   tab.tap("Pour 50 ml a cup")
-  expect needle(tab) == "Noon: +11 cents" and tab.texts(css(".stray .name")) == ["Pithos"]
+  expect tuner(tab) == "Noon: +11 cents" and tab.texts(css(".stray .name")) == ["Pithos"]
   for part in ["h1", ".room", "#splash-pithos", ".ladle", ".seeking"] {
     expect is_on_screen(tab, part)
   }
@@ -143,11 +142,11 @@ fn expect_rescued_noon(tab: BrowserTab) {
   expect listed[0] == "11:00, Pithos, +34 ml" and listed[9] == "11:00, Kendi, +102 ml"
   go_to(tab, 12, 0)
   expect tab.is_visible("Noon is pure") and tab.is_disabled("Rescue noon")
-  expect ledger_row(tab, 9)
+  expect ledger_row(tab, "Kendi")
     .starts_with("Kendi, 4,018 ml, 102 ml, 370 ml, 3,750 ml, 2,250 ml, 480.0 Hz")
   expect tab.texts(css(".sums p"))[0]
     == "63,167 ml filled + 581 ml added − 5,242 ml sweated = 58,506 ml"
-  expect tab.texts(css(".refills td"))[9 * 4 + 3] == "4,218 ml"
+  expect tomorrows_filling(tab, "Kendi") == "4,218 ml"
 }
 
 test "a rescue makes noon pure, and outlasts Undo and Redo and a reload, but not the day" {
@@ -168,7 +167,7 @@ test "a rescue's amounts stay fixed, so a further change needs another" {
   go_to(tab, 11, 30)
   tab.click("The door is open")
   expect listed_pours(tab) == first and tab.is_visible("Noon will be a shade off")
-  expect tab.texts(css(".cents"))[9] == "+5"
+  expect needle(tab, "Kendi") == "+5"
   go_to(tab, 11, 59)
   tab.click("Rescue noon")
   listed = listed_pours(tab)
@@ -181,12 +180,12 @@ test "noon can be rescued at 11:59 and no later, which leaves the heat and its d
   for _ in 0..3 { tab.press_in("Surahi jar", "down") }
   go_to(tab, 12, 0)
   tab.click("Hear noon")
-  expect needle(tab) == "Noon: +250 cents" and sustained().drone == 5.0 / 60.0
+  expect tuner(tab) == "Noon: +250 cents" and sustained().drone == 5.0 / 60.0
   expect tab.texts(css(".rescue")) == ["Too late to rescue noon"]
   go_to(tab, 11, 59)
   tab.click("Rescue noon")
   expect listed_pours(tab) == ["11:59, Surahi, −573 ml"]
-    and ledger_row(tab, 10).contains("693.1 Hz")
+    and ledger_figure(tab, "Surahi", "Pitch") == "693.1 Hz"
   go_to(tab, 12, 0)
   expect tab.is_visible("Noon is pure") and tab.texts(css(".thermometer text")) == ["30.5 °C"]
   expect hummed_pitches() == major and sustained().drone == 5.0 / 60.0

@@ -2,7 +2,7 @@ import test_tabs { BrowserTab, css, wait }
 import ../audio/speaker { Speaker }
 import ../helpers {
   SilentSpeaker, change_door_then_kendi, clock, go_to, hummed_pitches, ledger_row, listed_pours,
-  notices, open_phone, open_piece, pour, reload_and_show_noon, take_back_button,
+  needle, notices, open_phone, open_piece, pour, reload_and_show_noon, take_back_button,
 }
 import ../rules/day { Day }
 import ../rules/keepsake
@@ -48,8 +48,6 @@ test "a long list goes on to a second page, and comes back when that's emptied" 
   expect notices(tab) == ["The Olla's later pours were replaced."]
 }
 
-fn olla_needle(tab: BrowserTab) -> Text { tab.texts(css(".cents"))[6] }
-
 test "when the only pour is taken back, the day is undisturbed" {
   tab = open_piece()
   go_to(tab, 9, 0)
@@ -64,7 +62,7 @@ test "when the only pour is taken back, the day is undisturbed" {
   expect tab.attribute(css("#thread-olla .thread"), "d") == thread
   expect tab.attribute(css("#thread-olla .uprights"), "d") == ""
   go_to(tab, 9, 1)
-  expect ledger_row(tab, 6)
+  expect ledger_row(tab, "Olla")
     .starts_with("Olla, 5,254 ml, 0 ml, 321 ml, 4,933 ml, 2,067 ml, 400.6 Hz")
   expect tab.texts(css(".sums p"))[0]
     == "63,167 ml filled + 0 ml added − 2,079 ml sweated = 61,088 ml"
@@ -77,18 +75,20 @@ test "a pour that has flowed is taken back by keyboard, and the jar's others sta
     pour(tab, "olla", millilitres)
   }
 
-  expect olla_needle(tab) == "+50"
+  expect needle(tab, "Olla") == "+50"
   go_to(tab, 15, 0)
   tab.type("Chosen jar", "zeer")
   tab.press_in(take_back_button("Olla", "8:00"), each("enter", "space"))
   listed: List<Text> = ["7:00, Olla, +50 ml", "10:00, Olla, +100 ml"]
   expect listed_pours(tab) == listed and notices(tab).is_empty()
   expect tab.is_focused(take_back_button("Olla", "10:00"))
-  expect clock(tab) == "15:00" and tab.value("Chosen jar") == "zeer" and olla_needle(tab) == "+52"
-  expect ledger_row(tab, 6)
+  expect clock(tab) == "15:00"
+    and tab.value("Chosen jar") == "zeer"
+    and needle(tab, "Olla") == "+52"
+  expect ledger_row(tab, "Olla")
     .starts_with("Olla, 5,254 ml, 150 ml, 1,153 ml, 4,251 ml, 2,749 ml, 347.4 Hz")
   reload_and_show_noon(tab)
-  expect listed_pours(tab) == listed and olla_needle(tab) == "+52"
+  expect listed_pours(tab) == listed and needle(tab, "Olla") == "+52"
 }
 
 test "one line of a rescue is taken back, and noon can be rescued again" {
@@ -115,7 +115,7 @@ test "a rescue stands when the pour that it mended is taken back, through Undo a
   tab.click(take_back_button("Olla", "9:00"))
   for _ in 0..2 {
     expect listed_pours(tab) == ["11:00, Olla, −50 ml"]
-    expect tab.is_visible("Noon will be sour") and olla_needle(tab) == "−17"
+    expect tab.is_visible("Noon will be sour") and needle(tab, "Olla") == "−17"
     for button in ["Undo today's changes", "Redo"] { tab.click(button) }
   }
 }
@@ -200,7 +200,7 @@ test "a finger takes back the only pour on the second page" {
   tab.tap("Next page")
   tab.tap(take_back_button("Pithos", "6:25"))
   expect listed_pours(tab) == List.filled_by(25, at => "6:{at.zero_pad(2)}, Pithos, +5 ml")
-  expect tab.texts(css(".cents"))[0] == "+27"
+  expect needle(tab, "Pithos") == "+27"
   expect tab.is_focused(take_back_button("Pithos", "6:24"))
   expect helpers.is_on_screen(tab, ".pours :focus")
 }

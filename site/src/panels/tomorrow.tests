@@ -1,7 +1,8 @@
 import test_tabs { css, wait }
 import ../audio/speaker { Speaker }
 import ../helpers {
-  SilentSpeaker, clock, go_to, hummed_pitches, is_door_open, major, open_piece, show_noon,
+  SilentSpeaker, clock, go_to, hummed_pitches, is_door_open, ledger_figure, listed_refills, major,
+  open_piece, show_noon,
 }
 
 with test_tabs, Speaker = SilentSpeaker {}
@@ -11,7 +12,7 @@ test "a door that's opened late is allowed for all of tomorrow morning, which en
   tab = open_piece()
   go_to(tab, 10, 0)
   tab.click("The door is open")
-  expect tab.texts(css(".refills td"))[..4] == ["Pithos", "7,172 ml", "+102 ml", "7,274 ml"]
+  expect listed_refills(tab)[0] == "Pithos, 7,172 ml, +102 ml, 7,274 ml"
   tab.click("Begin tomorrow")
   expect clock(tab) == "6:00" and tab.is_visible("Day 2") and tab.count(css(".refills")) == 0
   expect is_door_open(tab)
@@ -24,7 +25,7 @@ test "only the jar that was moved needs a fresh filling" {
   for _ in 0..17 { tab.press_in("Qulla jar", "right") }
 
   // It should hold 3,207.9 ml at noon, and will lose 86.8 in place of 329.0.
-  expect tab.texts(css(".refills td")) == ["Qulla", "3,536 ml", "−242 ml", "3,294 ml"]
+  expect listed_refills(tab) == ["Qulla, 3,536 ml, −242 ml, 3,294 ml"]
 }
 
 test "tomorrow can be filled for another chord" {
@@ -62,10 +63,10 @@ test "tomorrow is filled for tonight's room, even when the slider is taken back 
   tab.click("The door is open")
   go_to(tab, 8, 0)
   expect not is_door_open(tab)
-  expect tab.texts(css(".refills td"))[..4] == ["Pithos", "7,172 ml", "+102 ml", "7,274 ml"]
+  expect listed_refills(tab)[0] == "Pithos, 7,172 ml, +102 ml, 7,274 ml"
   tab.click("Begin tomorrow")
   expect is_door_open(tab)
-  expect tab.texts(css(".lines td"))[..2] == ["Pithos", "7,274 ml"]
+  expect ledger_figure(tab, "Pithos", "Filled") == "7,274 ml"
 }
 
 test "undoing a later day's changes goes back to that day's own room and chord" {
@@ -100,5 +101,5 @@ test "a filling that changes by less than its figures show is said to be under a
   tab.press_in("Olla jar", "up")
   tab.click("Begin tomorrow")
   tab.press_in("Olla jar", "left")
-  expect tab.texts(css(".refills td")) == ["Olla", "5,273 ml", "under 1 ml", "5,273 ml"]
+  expect listed_refills(tab) == ["Olla, 5,273 ml, under 1 ml, 5,273 ml"]
 }

@@ -1,8 +1,6 @@
 import test_tabs { BrowserTab, css }
 import ../audio/speaker { Speaker }
-import ../helpers {
-  SilentSpeaker, click_at, go_to, middle_of_note, open_piece, open_window, pour, puffs, show_noon,
-}
+import ../helpers { SilentSpeaker, click_at, go_to, middle_of_note, open_piece, open_window, pour, puffs, show_noon }
 import ../rules/day { Day }
 import ../rules/room { Room }
 

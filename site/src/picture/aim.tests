@@ -3,10 +3,7 @@
 // what's at a point.
 import test_tabs { BrowserTab, css }
 import ../audio/speaker { Speaker }
-import ../helpers {
-  SilentSpeaker, click_at, foot, go_to, is_door_open, open_phone, open_window, puffs, show_noon,
-  swipe, tap_at,
-}
+import ../helpers { SilentSpeaker, click_at, foot, go_to, is_door_open, open_phone, open_window, puffs, show_noon, swipe, tap_at }
 import ../rules/day { Day }
 import ../rules/hours
 import ../rules/jars { Jar }

@@ -2,7 +2,7 @@ import test_tabs { BrowserTab, css, wait }
 import ../audio/speaker { Speaker }
 import ../helpers {
   SilentSpeaker, change_door_then_kendi, expect_noon_of_door_and_kendi, foot, go_to, is_door_open,
-  notices, open_piece, open_window,
+  listed_refills, notices, open_piece, open_window, tomorrows_filling,
 }
 
 with test_tabs, Speaker = SilentSpeaker {}
@@ -157,14 +157,13 @@ test "a jar's later move outlasts the door's changes, and is replaced by its own
   expect foot(tab, "olla") == "translate(405 496.75)"
   go_to(tab, 11, 50)
   expect foot(tab, "olla")?.starts_with("translate(405 509.95") == true
-  expect tab.texts(css(".refills td")) == ["Olla", "5,254 ml", "−21 ml", "5,233 ml"]
+  expect listed_refills(tab) == ["Olla, 5,254 ml, −21 ml, 5,233 ml"]
 
   go_to(tab, 9, 0)
   tab.press_in("Olla jar", "up")
   go_to(tab, 11, 50)
   expect foot(tab, "olla") == "translate(405 483.55)"
-  expect tab.texts(css(".stray .cents")) == ["−8"]
-    and tab.texts(css(".refills td"))[3] == "5,273 ml"
+  expect tab.texts(css(".stray .cents")) == ["−8"] and tomorrows_filling(tab, "Olla") == "5,273 ml"
 }
 
 test "a jar falls short of a spot that another will need, and the page names that one" {

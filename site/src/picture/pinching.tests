@@ -1,9 +1,6 @@
 import test_tabs { BrowserTab, css }
 import ../audio/speaker { Speaker }
-import ../helpers {
-  SilentSpeaker, foot, go_to, middle, middle_of_jar, middle_of_note, open_phone, puffs, show_noon,
-  swipe,
-}
+import ../helpers { SilentSpeaker, foot, go_to, middle, middle_of_jar, middle_of_note, open_phone, puffs, show_noon, swipe }
 
 import ../rules/jars { Jar }
 import ../shelf

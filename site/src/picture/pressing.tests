@@ -1,9 +1,6 @@
 import test_tabs { BrowserTab, css }
 import ../audio/speaker { Speaker }
-import ../helpers {
-  SilentSpeaker, click_at, go_to, is_door_open, listed_pours, middle, middle_of_jar, middle_of_note,
-  open_phone, open_piece, open_window, show_noon, tap_at,
-}
+import ../helpers { SilentSpeaker, click_at, go_to, is_door_open, listed_pours, middle, middle_of_jar, middle_of_note, open_phone, open_piece, open_window, show_noon, tap_at }
 
 with test_tabs, Speaker = SilentSpeaker {}
 

@@ -1,9 +1,6 @@
 import test_tabs { css }
 import ../audio/speaker { Speaker }
-import ../helpers {
-  SilentSpeaker, foot, in_picture, is_door_open, middle, middle_of_jar, open_phone, show_noon,
-  swipe, tap_at,
-}
+import ../helpers { SilentSpeaker, foot, in_picture, is_door_open, middle, middle_of_jar, open_phone, show_noon, swipe, tap_at }
 
 with test_tabs, Speaker = SilentSpeaker {}
 
