@@ -1,5 +1,8 @@
 import test_tabs { BrowserTab, css, wait }
-import ./helpers { SilentSpeaker, clock, go_to, hummed_pitches, is_door_open, major, open_phone, open_piece, puffs, sustained }
+import ./helpers {
+  SilentSpeaker, clock, go_to, hummed_pitches, is_door_open, major, open_phone, open_piece, puffs,
+  sustained,
+}
 
 with test_tabs, Speaker = SilentSpeaker {}
 

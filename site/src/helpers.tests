@@ -37,7 +37,16 @@ pub fn reload_and_show_noon(tab: BrowserTab) {
   show_noon(tab)
 }
 
+pub fn hold_key(tab: BrowserTab, target: Str, key: Str, repeats: Int) {
+  tab.focus(target)
+  tab.key_down(key)
+  for _ in 0..repeats { tab.key_repeat(key) }
+  tab.key_up(key)
+}
+
 pub fn clock(tab: BrowserTab) -> Text { tab.texts(css(".clock"))[0] }
+
+pub fn day_shown(tab: BrowserTab) -> Text { tab.texts(css(".playing .muted"))[0] }
 
 pub fn foot(tab: BrowserTab, name: Str) -> Text? { tab.attribute(css("#jar-{name}"), "transform") }
 

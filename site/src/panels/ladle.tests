@@ -3,7 +3,7 @@ import ../audio/speaker { Speaker }
 import ../helpers {
   SilentSpeaker, change_door_then_kendi, go_to, hummed_pitches, is_on_screen, ledger_figure,
   ledger_row, listed_pours, major, needle, notices, open_phone, open_piece, pour,
-  reload_and_show_noon, sustained, tomorrows_filling, tuner,
+  reload_and_show_noon, show_noon, sustained, tomorrows_filling, tuner,
 }
 
 with test_tabs, Speaker = SilentSpeaker {}
@@ -212,4 +212,12 @@ test "a rescue replaces the later pours of the jars that miss, and no others" {
   tab.click("Rescue noon")
   expect listed_pours(tab) == ["15:00, Kendi, +5 ml"] and tab.is_visible("Noon will be pure")
   expect notices(tab) == ["The Zeer's, Olla's and Qulla's later pours were replaced."]
+}
+
+test "a double click pours two cups" {
+  tab = open_piece()
+  go_to(tab, 10, 0)
+  show_noon(tab)
+  tab.double_click("Pour 50 ml a cup")
+  expect listed_pours(tab) == ["10:00, Pithos, +100 ml"]
 }

@@ -1,8 +1,8 @@
 import test_tabs { css, wait }
 import ../audio/speaker { Speaker }
 import ../helpers {
-  SilentSpeaker, clock, go_to, hummed_pitches, is_door_open, ledger_figure, listed_refills, major,
-  open_piece, show_noon,
+  SilentSpeaker, clock, day_shown, go_to, hold_key, hummed_pitches, is_door_open, ledger_figure,
+  listed_refills, major, open_phone, open_piece, open_window, pour, show_noon,
 }
 
 with test_tabs, Speaker = SilentSpeaker {}
@@ -102,4 +102,49 @@ test "a filling that changes by less than its figures show is said to be under a
   tab.click("Begin tomorrow")
   tab.press_in("Olla jar", "left")
   expect listed_refills(tab) == ["Olla, 5,273 ml, under 1 ml, 5,273 ml"]
+}
+
+test "a double click begins one day, and a separate click another" {
+  tab = open_piece()
+  go_to(tab, 10, 0)
+  show_noon(tab)
+  tab.double_click("Begin tomorrow")
+  expect day_shown(tab) == "Day 2"
+  tab.reload()
+  expect day_shown(tab) == "Day 2"
+  show_noon(tab)
+  tab.click("Begin tomorrow")
+  expect day_shown(tab) == "Day 3"
+}
+
+// Beginning a day moves things about, so the second half of a press may land on something else.
+test "however either button is pressed once, it begins just one day, and does nothing else" {
+  set_time_limit(120s)
+  tab = if each(false, true) { open_phone() } else { open_piece() }
+  if each(false, true) { pour(tab, "olla", 5) } else { show_noon(tab) }
+  go_to(tab, 18, 0)
+  button = css("{each("aside", ".playing")} button", text: "Begin tomorrow")
+  match each("double click", "enter", "space") {
+    "double click" => tab.double_click(button)
+    key => hold_key(tab, button, key, 5)
+  }
+
+  expect day_shown(tab) == "Day 2" and clock(tab) == "6:00" and tab.is_visible("Pause")
+  show_noon(tab)
+  expect tab.is_disabled("Undo today's changes")
+}
+
+test "a double click on any part of dusk's button leaves the new day at dawn" {
+  tab = open_window(each(820, 1400), 1000)
+  go_to(tab, 18, 0)
+  button = tab.bounding_box("Begin tomorrow")
+  tab.point_at("Begin tomorrow", each(0.05, 0.5, 0.95) * button.width, button.height / 2.0)
+  tab.double_click("Begin tomorrow")
+  expect day_shown(tab) == "Day 2" and clock(tab) == "6:00"
+
+  // The slider works again a moment later.
+  tab.press_in("Pause", "enter")
+  wait(1s)
+  tab.click("Time of day")
+  expect clock(tab) == "12:00"
 }

@@ -1,8 +1,6 @@
 import test_tabs { BrowserTab, css }
 import ../audio/speaker { Speaker }
-import ../helpers { SilentSpeaker, click_at, go_to, middle_of_note, open_piece, open_window, pour, puffs, show_noon }
-import ../rules/day { Day }
-import ../rules/room { Room }
+import ../helpers { SilentSpeaker, go_to, open_piece, pour, puffs, show_noon }
 
 with test_tabs, Speaker = SilentSpeaker {}
 
@@ -86,40 +84,6 @@ test "a draught's ray starts from the door, and goes when its day is undone or o
   tab.click(css("aside button", text: each("Undo today's changes", "Begin tomorrow")))
   tab.click("A note's cause")
   expect tab.count(css(".tracing")) == 0 and tab.is_visible("Every note has a cause")
-}
-
-test "touching the foot of a chattering jar's note doesn't trace the next one" {
-  tab = open_window(1800, 1192)
-  go_to(tab, 12, 0)
-  (x, y) = middle_of_note(tab, "Qulla 64")
-  click_at(tab, (x, y + 4.0))
-  expect tab.is_visible("Qulla, note 64")
-}
-
-test "each note that can be seen is traced by a touch on its glass, and a lone one by a near miss" {
-  set_time_limit(120s)
-  tab = open_window(1800, 1192)
-  go_to(tab, 12, 0)
-  aloft = notes.of_all_jars(Day(Room(), :major), hours.noon - 780, hours.noon)
-  middles = aloft.map(note => middle_of_note(tab, "{note.jar.title} {note.number}"))
-  var touched = 0
-  for index, note in aloft {
-    (x, y) = (middles[index].0, middles[index].1 + 4.0)
-
-    // A note's glass is a diamond, 19 wide and 28 high with its lead.
-    if middles.count(it => (it.0 - x).abs() / 9.5 + (it.1 - y).abs() / 14.0 < 1.05) > 1 { continue }
-
-    // In its last 39 seconds, a note is under 15% opaque.
-    if hours.noon - note.second > 741 { continue }
-    click_at(tab, (x, y))
-    expect tab.texts(css("aside h2")) == ["{note.jar.title}, note {note.number}"]
-    touched += 1
-  }
-
-  expect touched > 25
-  lone = middle_of_note(tab, "Pithos 34")
-  click_at(tab, (lone.0 + 14.0, lone.1))
-  expect tab.is_visible("Pithos, note 34")
 }
 
 // The pitch that the trace gives for its note, and the one that it says the voice was lowered from.
@@ -227,4 +191,26 @@ test "a pour doesn't end the trace of a note to come, which then tells of it" {
   pour(tab, "pithos", 50)
   tab.click("A note's cause")
   expect tab.is_visible("Pithos, note 1") and tab.is_visible("At 6:00, 50 ml was poured in.")
+}
+
+test "an open door's draught joins the causes of later notes" {
+  tab = open_piece()
+  tab.click("The door is open")
+  go_to(tab, 7, 0)
+  tab.press_in("Zeer jar", "enter")
+
+  // The draught draws 595 mg a minute there, and the air 457.
+  expect tab.texts(css(".shares span"))
+    == ["The door's draught", "2.85 ml", "6.84 kJ", "The hot air", "2.15 ml", "5.16 kJ"]
+}
+
+test "a disturbance ends the trace of a note to come, but not of one that was heard" {
+  tab = open_piece()
+  tab.press_in("Zeer jar", "enter")
+  tab.click("The door is open")
+  expect tab.count(css(".tracing")) == 0
+  go_to(tab, 7, 0)
+  tab.press_in("Zeer jar", "enter")
+  tab.click("The door is open")
+  expect tab.count(css(".tracing")) == 1
 }

@@ -3,26 +3,27 @@
 // what's at a point.
 import test_tabs { BrowserTab, css }
 import ../audio/speaker { Speaker }
-import ../helpers { SilentSpeaker, click_at, foot, go_to, is_door_open, open_phone, open_window, puffs, show_noon, swipe, tap_at }
+import ../helpers {
+  SilentSpeaker, click_at, go_to, is_door_open, open_phone, open_window, puffs, show_noon, tap_at,
+}
 import ../rules/day { Day }
 import ../rules/hours
 import ../rules/jars { Jar }
 import ../rules/notes { Note }
 import ../rules/room { Room }
-import ../shelf
 import ./glazing { Point }
 import ./pottery { Form }
 
 with test_tabs, Speaker = SilentSpeaker {}
 
-data Chip { note: Note, x: F64, y: F64, opacity: F64 }
-type Seen = note(Note) | near_miss(Note) | jar(Jar) | door | nothing | too_close_to_call
+pub data Chip { note: Note, x: F64, y: F64, opacity: F64 }
+pub type Seen = note(Note) | near_miss(Note) | jar(Jar) | door | nothing | too_close_to_call
 
 const door_x = 840.0
 const door_foot = 340.0
 
 // They're in the order that they're drawn.
-fn chips(tab: BrowserTab, second: hours.Second) -> List<Chip> {
+pub fn chips(tab: BrowserTab, second: hours.Second) -> List<Chip> {
   notes.of_all_jars(Day(Room(), :major), max(0, second - 780), second).map(note => {
     chip = css("[data-note=\"{note.jar.title} {note.number}\"]")
     drawn = "{tab.attribute(chip, "transform") else ""} {tab.attribute(chip, "opacity") else ""}"
@@ -32,11 +33,11 @@ fn chips(tab: BrowserTab, second: hours.Second) -> List<Chip> {
   })
 }
 
-fn foot_of(jar: Jar) -> Point {
+pub fn foot_of(jar: Jar) -> Point {
   glazing.on_floor(F64(Room().spot(jar).x), F64(Room().spot(jar).depth))
 }
 
-fn seen_at(aloft: [Chip], x: F64, y: F64) -> Seen {
+pub fn seen_at(aloft: [Chip], x: F64, y: F64) -> Seen {
   plain = aloft.filter(chip => chip.opacity >= 0.15)
   for chip in reverse plain {
     // A note's glass is a diamond, 19 wide and 28 high with its lead.
@@ -64,7 +65,7 @@ fn seen_at(aloft: [Chip], x: F64, y: F64) -> Seen {
 }
 
 // These are on each note, beside it and further off, and on and beside each jar and the door.
-fn places_to_press(aloft: [Chip]) -> List<Point> {
+pub fn places_to_press(aloft: [Chip]) -> List<Point> {
   var points: List<Point> = [(door_x, 260.0), (door_x - 72.0, 260.0), (door_x, door_foot + 20.0)]
   for chip in aloft {
     side = if chip.note.number % 2 == 0 { 1.0 } else { -1.0 }
@@ -115,44 +116,4 @@ test "a press goes to what's seen on top, and a near miss only to a note that ca
   expect pressed > 60
   show_noon(tab)
   expect tab.is_disabled("Undo today's changes")
-}
-
-test "a swipe from anywhere but a jar scrolls, and changes nothing" {
-  set_time_limit(120s)
-  tab = open_phone()
-  go_to(tab, 9, 0)
-  for label in ["The door is open", "Undo today's changes"] { tab.press_in(label, "enter") }
-  (aloft, kept) = (chips(tab, 3 * 3_600), tab.stored(:local, shelf.key))
-  points = places_to_press(aloft)
-    .filter(((x, y)) => { seen_at(aloft, x, y) is not (:jar(_) | :too_close_to_call) })
-
-  // Each run takes a quarter of the points, and swipes up and down by turns.
-  var down = if tab.bounding_box(css(".room")).y < 100.0 { 60.0 } else { -60.0 }
-  quarter = each(0..4)
-  for index in quarter..points.size by 4 {
-    expect (points[index], swipe(tab, points[index], 0.0, down) * down < 0.0)
-      == (points[index], true)
-    down = -down
-  }
-
-  expect points.size > 60 and puffs().is_empty() and tab.value("Chosen jar") == "pithos"
-  expect tab.stored(:local, shelf.key) == kept and tab.is_enabled("Redo")
-}
-
-test "a finger on a jar carries it in any direction, and doesn't scroll" {
-  set_time_limit(120s)
-  tab = open_phone()
-  go_to(tab, 9, 0)
-  aloft = chips(tab, 3 * 3_600)
-  (across, down) = each((0.0, -40.0), (0.0, 40.0), (-40.0, 0.0), (40.0, 0.0))
-  for jar in Jar.all {
-    before = foot(tab, jar.name)
-    (x, y) = foot_of(jar)
-    rises = [0.4, 0.3, 0.2].map(rise => (x, y - rise * Form.for_jar(jar).height))
-    from =
-      rises.first_where(it => seen_at(aloft, it.0, it.1) == :jar(jar)) else panic("it's hidden")
-    expect swipe(tab, from, across, down) == 0.0
-    expect foot(tab, jar.name) != before and tab.value("Chosen jar") == jar.name
-    tab.press_in("Undo today's changes", "enter")
-  }
 }

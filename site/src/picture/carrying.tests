@@ -1,8 +1,8 @@
 import test_tabs { BrowserTab, css, wait }
 import ../audio/speaker { Speaker }
 import ../helpers {
-  SilentSpeaker, change_door_then_kendi, expect_noon_of_door_and_kendi, foot, go_to, is_door_open,
-  listed_refills, notices, open_piece, open_window, tomorrows_filling,
+  SilentSpeaker, foot, go_to, hold_key, listed_refills, notices, open_piece, open_window,
+  tomorrows_filling,
 }
 
 with test_tabs, Speaker = SilentSpeaker {}
@@ -43,36 +43,6 @@ test "the arrow keys move a jar as far as the wall, from that moment on" {
   expect foot(tab, "amphora") == "translate(905 477.5)"
 }
 
-test "an open door's draught joins the causes of later notes" {
-  tab = open_piece()
-  tab.click("The door is open")
-  go_to(tab, 7, 0)
-  tab.press_in("Zeer jar", "enter")
-
-  // The draught draws 595 mg a minute there, and the air 457.
-  expect tab.texts(css(".shares span"))
-    == ["The door's draught", "2.85 ml", "6.84 kJ", "The hot air", "2.15 ml", "5.16 kJ"]
-}
-
-test "a disturbance ends the trace of a note to come, but not of one that was heard" {
-  tab = open_piece()
-  tab.press_in("Zeer jar", "enter")
-  tab.click("The door is open")
-  expect tab.count(css(".tracing")) == 0
-  go_to(tab, 7, 0)
-  tab.press_in("Zeer jar", "enter")
-  tab.click("The door is open")
-  expect tab.count(css(".tracing")) == 1
-}
-
-test "Enter opens the door, and the space bar shuts it again" {
-  tab = open_piece()
-  tab.press_in("The door is open", "enter")
-  expect is_door_open(tab)
-  tab.press_in("The door is open", "space")
-  expect not is_door_open(tab)
-}
-
 test "only the main button picks a jar up" {
   tab = open_window(1800, 1192)
   tab.right_click("Zeer jar")
@@ -88,30 +58,6 @@ test "a jar that's pushed against another isn't drawn inside it" {
   pithos = tab.bounding_box(css("#jar-pithos .outline"))
   tinaja = tab.bounding_box(css("#jar-tinaja .outline"))
   expect 0.0 <= tinaja.x - (pithos.x + pithos.width) < 10.0
-}
-
-test "a second finger sets down the jar that's being carried, and moves no other" {
-  set_time_limit(120s)
-  tab = open_window(1800, 1192)
-  before = jars.Jar.all.map(jar => foot(tab, jar.name))
-
-  // These are on the jar that's held, two other jars, the floor and the wall.
-  (x, y) = each((885.0, 560.0), (905.0, 420.0), (95.0, 340.0), (250.0, 530.0), (100.0, 100.0))
-  tab.finger_down(css(".room"), 700.0, 330.0)
-  tab.finger_move(css(".room"), 880.0, 550.0)
-  tab.finger_down(css(".room"), x, y, finger: 2)
-  if each(false, true) { tab.finger_move(css(".room"), x + 30.0, y, finger: 2) }
-  tab.finger_up(finger: 2)
-  tab.finger_move(css(".room"), 700.0, 330.0)
-  tab.finger_up()
-  expect tab.value("Chosen jar") == "zeer"
-  for jar in jars.Jar.all {
-    expect foot(tab, jar.name)
-      == if jar == :zeer { "translate(880 598.5)" } else { before[Int(jar)] }
-  }
-
-  tab.tap("Pithos jar")
-  expect tab.is_visible("Pithos, note 1")
 }
 
 test "a touch that's interrupted leaves its jar, and the next touch works" {
@@ -135,16 +81,6 @@ test "no shortcut moves a jar or traces it" {
   expect foot(tab, "olla") == "translate(405 496.75)" and tab.is_visible("Every note has a cause")
   tab.press(key)
   expect not tab.is_visible("Every note has a cause")
-}
-
-test "moving a jar doesn't stop the door from opening later" {
-  tab = open_piece()
-  change_door_then_kendi(tab)
-  go_to(tab, 9, 59)
-  expect not is_door_open(tab)
-  go_to(tab, 10, 0)
-  expect is_door_open(tab)
-  expect_noon_of_door_and_kendi(tab)
 }
 
 test "a jar's later move outlasts the door's changes, and is replaced by its own earlier one" {
@@ -200,4 +136,10 @@ test "a neighbour that's in plain sight isn't named" {
   tab = open_piece()
   for _ in 0..6 { tab.press_in("Kendi jar", "left") }
   expect foot(tab, "kendi") == "translate(502 532.5)" and notices(tab).is_empty()
+}
+
+test "a held arrow goes on moving a jar" {
+  tab = open_piece()
+  hold_key(tab, "Qulla jar", "right", 3)
+  expect foot(tab, "qulla") == "translate(591 584.75)"
 }

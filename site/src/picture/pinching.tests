@@ -1,6 +1,9 @@
 import test_tabs { BrowserTab, css }
 import ../audio/speaker { Speaker }
-import ../helpers { SilentSpeaker, foot, go_to, middle, middle_of_jar, middle_of_note, open_phone, puffs, show_noon, swipe }
+import ../helpers {
+  SilentSpeaker, foot, go_to, middle, middle_of_jar, middle_of_note, open_phone, open_window, puffs,
+  show_noon, swipe,
+}
 
 import ../rules/jars { Jar }
 import ../shelf
@@ -70,4 +73,28 @@ test "two fingers change nothing, wherever they land and whatever they do next" 
   }
 
   expect puffs().is_empty() and tab.is_enabled("Redo")
+}
+
+test "a second finger sets down the jar that's being carried, and moves no other" {
+  set_time_limit(120s)
+  tab = open_window(1800, 1192)
+  before = Jar.all.map(jar => foot(tab, jar.name))
+
+  // These are on the jar that's held, two other jars, the floor and the wall.
+  (x, y) = each((885.0, 560.0), (905.0, 420.0), (95.0, 340.0), (250.0, 530.0), (100.0, 100.0))
+  tab.finger_down(css(".room"), 700.0, 330.0)
+  tab.finger_move(css(".room"), 880.0, 550.0)
+  tab.finger_down(css(".room"), x, y, finger: 2)
+  if each(false, true) { tab.finger_move(css(".room"), x + 30.0, y, finger: 2) }
+  tab.finger_up(finger: 2)
+  tab.finger_move(css(".room"), 700.0, 330.0)
+  tab.finger_up()
+  expect tab.value("Chosen jar") == "zeer"
+  for jar in Jar.all {
+    expect foot(tab, jar.name)
+      == if jar == :zeer { "translate(880 598.5)" } else { before[Int(jar)] }
+  }
+
+  tab.tap("Pithos jar")
+  expect tab.is_visible("Pithos, note 1")
 }

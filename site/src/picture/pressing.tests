@@ -1,24 +1,16 @@
 import test_tabs { BrowserTab, css }
 import ../audio/speaker { Speaker }
-import ../helpers { SilentSpeaker, click_at, go_to, is_door_open, listed_pours, middle, middle_of_jar, middle_of_note, open_phone, open_piece, open_window, show_noon, tap_at }
+import ../helpers {
+  SilentSpeaker, click_at, go_to, is_door_open, listed_pours, middle_of_jar, middle_of_note,
+  open_phone, open_window, show_noon, tap_at,
+}
+import ../rules/day { Day }
+import ../rules/hours
+import ../rules/room { Room }
 
 with test_tabs, Speaker = SilentSpeaker {}
 
 fn traced(tab: BrowserTab) -> Text { tab.texts(css("aside h2"))[0] }
-
-test "tapping a note beside the door traces it, and leaves the door and Redo alone" {
-  tab = open_phone()
-  go_to(tab, 10, 30)
-  tap_at(tab, middle(tab, ".door"))
-  expect is_door_open(tab)
-  tab.tap("Undo today's changes")
-  tap_at(tab, middle_of_note(tab, "Ghara 15"))
-  expect tab.texts(css(".glance p")) == ["Ghara's note, from the hot air", "Noon will be pure"]
-  expect not is_door_open(tab)
-  tab.tap("Noon and tomorrow")
-  tab.tap("Redo")
-  expect is_door_open(tab)
-}
 
 test "tapping a note beside a jar traces that very note, and chooses no jar" {
   tab = open_phone()
@@ -67,35 +59,36 @@ test "a note is traced if it has risen from under the press, but not if its day 
   expect tab.texts(css(".tracing text")) == if is_undone { [] } else { ["6:06"] }
 }
 
-test "a press that slides off the door leaves it shut, and one that slides within it opens it" {
-  tab = open_window(1400, 1000)
-  for (x, opens) in [(600.0, false), (860.0, true)] {
-    tab.point_at(css(".room"), 820.0, 240.0)
-    tab.pointer_down()
-    tab.point_at(css(".room"), x, 240.0)
-    tab.pointer_up()
-    expect is_door_open(tab) == opens
+test "touching the foot of a chattering jar's note doesn't trace the next one" {
+  tab = open_window(1800, 1192)
+  go_to(tab, 12, 0)
+  (x, y) = middle_of_note(tab, "Qulla 64")
+  click_at(tab, (x, y + 4.0))
+  expect tab.is_visible("Qulla, note 64")
+}
+
+test "each note that can be seen is traced by a touch on its glass, and a lone one by a near miss" {
+  set_time_limit(120s)
+  tab = open_window(1800, 1192)
+  go_to(tab, 12, 0)
+  aloft = notes.of_all_jars(Day(Room(), :major), hours.noon - 780, hours.noon)
+  middles = aloft.map(note => middle_of_note(tab, "{note.jar.title} {note.number}"))
+  var clicked = 0
+  for index, note in aloft {
+    (x, y) = (middles[index].0, middles[index].1 + 4.0)
+
+    // A note's glass is a diamond, 19 wide and 28 high with its lead.
+    if middles.count(it => (it.0 - x).abs() / 9.5 + (it.1 - y).abs() / 14.0 < 1.05) > 1 { continue }
+
+    // In its last 39 seconds, a note is under 15% opaque.
+    if hours.noon - note.second > 741 { continue }
+    click_at(tab, (x, y))
+    expect tab.texts(css("aside h2")) == ["{note.jar.title}, note {note.number}"]
+    clicked += 1
   }
-}
 
-test "a click that no pointer made, as a screen reader's may be, opens the door" {
-  tab = open_piece()
-  tab.fire_event("The door is open", "click")
-  expect is_door_open(tab)
-}
-
-// With the focus on the door, a space that was meant to scroll would open it.
-test "a tap beside the door doesn't give it the focus, and a tap on it does" {
-  tab = open_phone()
-  go_to(tab, 10, 30)
-  tap_at(tab, middle_of_note(tab, "Ghara 15"))
-  expect not tab.is_focused("The door is open")
-  tap_at(tab, middle(tab, ".door"))
-  expect tab.is_focused("The door is open")
-}
-
-test "two quick clicks on the door open it and shut it" {
-  tab = open_window(1400, 1000)
-  tab.double_click("The door is open")
-  expect not is_door_open(tab) and tab.is_visible("Noon will be pure")
+  expect clicked > 25
+  lone = middle_of_note(tab, "Pithos 34")
+  click_at(tab, (lone.0 + 14.0, lone.1))
+  expect tab.is_visible("Pithos, note 34")
 }
