@@ -1,4 +1,4 @@
-import test_tabs { open_blank_tab, wait }
+import test_tabs { css, open_blank_tab, wait }
 import ./audio/speaker { Speaker }
 import ./helpers {
   SilentSpeaker, change_door_then_kendi, clock, expect_noon_of_door_and_kendi, foot, go_to,
@@ -7,6 +7,9 @@ import ./helpers {
 }
 
 with test_tabs, Speaker = SilentSpeaker {}
+
+const unusable_notice: Text =
+  "What was kept from your last visit couldn't be used, so this is Day 1."
 
 test "a reload reopens the same day, paused at dawn" {
   tab = open_piece()
@@ -28,8 +31,8 @@ test "a reload reopens the same day, paused at dawn" {
   expect hummed_pitches() == [120, 180, 240, 240, 288, 288, 360, 360, 480, 480, 576, 720]
 }
 
-// This is how the page wrote a room before there were pours.
-fn old_room(kendi_x: Int, is_door_open: Bool) -> Text {
+// This is how the page has always written a room.
+fn written_room(kendi_x: Int, is_door_open: Bool) -> Text {
   spots = [
     `{"x":95,"depth":90},{"x":700,"depth":70},{"x":300,"depth":110},{"x":905,"depth":250}`,
     `{"x":190,"depth":270},{"x":545,"depth":150},{"x":405,"depth":285},{"x":775,"depth":330}`,
@@ -42,12 +45,63 @@ fn old_room(kendi_x: Int, is_door_open: Bool) -> Text {
 test "a day that was kept before there were pours still opens" {
   tab = open_piece()
   text = `{"day_number":1,"planned":DAWN,"chord":"major","changes":LATER,"next_chord":"major"}`
-    .replace("DAWN", old_room(630, false))
-    .replace("LATER", "[[120,{old_room(606, false)}],[240,{old_room(606, true)}]]")
+    .replace("DAWN", written_room(630, false))
+    .replace("LATER", "[[120,{written_room(606, false)}],[240,{written_room(606, true)}]]")
   tab.store(:local, key, text)
   reload_and_show_noon(tab)
   expect notices(tab).is_empty() and listed_pours(tab).is_empty()
   expect_noon_of_door_and_kendi(tab)
+}
+
+// This text was copied from a browser, so don't change it to suit the code.
+test "a rescued day is written in the very text that browsers already hold, and opens from it" {
+  spares = [
+    `["pithos",[[300,206760]]],["zeer",[[300,235920]]],["tinaja",[[300,544500]]]`,
+    `["amphora",[[300,216000]]],["matka",[[300,656804]]],["hydria",[[300,574914]]]`,
+    `["olla",[[300,855613]]],["ghara",[[300,162240]]],["botijo",[[300,334602]]]`,
+    `["kendi",[[300,370598]]],["surahi",[[300,725977]]],["qulla",[[300,365632]]]`,
+  ]
+  fields = [
+    `"day_number":1,"planned":DAWN,"chord":"major","changes":LATER`,
+    `"next_chord":"minor","pourings":[SPARES]`,
+  ]
+  text = "\{{fields.join(",")}\}"
+    .replace("DAWN", written_room(630, false))
+    .replace("LATER", "[[120,{written_room(606, false)}],[240,{written_room(606, true)}]]")
+    .replace("SPARES", spares.join(","))
+
+  writer = open_piece()
+  change_door_then_kendi(writer)
+  go_to(writer, 11, 0)
+  writer.click("Rescue noon")
+  writer.type("Tomorrow's chord", "minor")
+  expect writer.stored(:local, key) == text
+
+  reader = open_blank_tab(browser: "another")
+  reader.store(:local, key, text)
+  reader.visit("/")
+  show_noon(reader)
+  expect notices(reader).is_empty() and reader.is_visible("Noon will be pure")
+  expect reader.value("Tomorrow's chord") == "minor"
+  listed = listed_pours(reader)
+  expect listed.size == 12 and listed.all(row => row.starts_with("11:00, "))
+  expect listed.has("11:00, Pithos, +34 ml") and listed.has("11:00, Kendi, +102 ml")
+}
+
+test "text that can't be used stays in the browser until the day is changed" {
+  tab = open_piece()
+  tab.store(:local, key, "nonsense")
+  tab.reload()
+  expect notices(tab) == [unusable_notice]
+  tab.click("Play")
+  wait(2s)
+  tab.click("Trace the latest note")
+  expect tab.count(css(".tracing")) == 1 and tab.stored(:local, key) == "nonsense"
+  tab.reload()
+  expect notices(tab) == [unusable_notice]
+  tab.click("The door is open")
+  tab.reload()
+  expect is_door_open(tab) and notices(tab).is_empty()
 }
 
 // The Pithos is filled with 172.8 ml to spare.
@@ -58,7 +112,7 @@ test "a kept day that breaks the supply's limit gives Day 1 and a notice" {
   tab.store(:local, key, text.replace("222800", each("-1", "1550001")))
   reload_and_show_noon(tab)
   expect listed_pours(tab).is_empty() and tab.is_visible("Noon will be pure")
-  expect notices(tab) == ["What was kept from your last visit couldn't be used, so this is Day 1."]
+  expect notices(tab) == [unusable_notice]
 }
 
 test "Undo and Redo are each kept" {
@@ -86,7 +140,7 @@ test "what's cut off, or has two jars on one spot, gives Day 1 and a notice" {
   reload_and_show_noon(tab)
   wait(60s)
   expect tab.is_visible("Day 1") and tab.is_visible("Noon will be pure") and not is_door_open(tab)
-  expect notices(tab) == ["What was kept from your last visit couldn't be used, so this is Day 1."]
+  expect notices(tab) == [unusable_notice]
 
   tab.click("The door is open")
   expect notices(tab).is_empty()
@@ -173,4 +227,15 @@ test "Start afresh stops the sound, and leaves nothing to redo" {
   wait(1s)
   show_noon(tab)
   expect clock(tab) == "6:00" and sustained().hum == 0.0 and tab.is_disabled("Redo")
+}
+
+test "Start afresh goes back to the first jar and topic, and leaves Mute on and the door shut" {
+  tab = open_piece()
+  tab.click("Mute")
+  pour(tab, "olla", 50)
+  for button in ["Start afresh", "Go back to Day 1"] { tab.click(button) }
+  expect tab.value("Chosen jar") == "pithos" and tab.is_visible("Every note has a cause")
+  expect tab.attribute("Mute", "aria-pressed") == "true"
+  tab.right_click("The door is open")
+  expect not is_door_open(tab)
 }

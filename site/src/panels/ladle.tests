@@ -221,3 +221,30 @@ test "a double click pours two cups" {
   tab.double_click("Pour 50 ml a cup")
   expect listed_pours(tab) == ["10:00, Pithos, +100 ml"]
 }
+
+test "the needle counts a cent either way, and more cents until the jar can't spare a cup" {
+  tab = open_piece()
+  go_to(tab, 9, 0)
+  pour(tab, "pithos", 5)
+  expect tuner(tab) == "Noon: +1 cent"
+  pour(tab, "pithos", -10)
+  expect tuner(tab) == "Noon: −1 cent"
+  pour(tab, "pithos", -150)
+  expect notices(tab).is_empty()
+  pour(tab, "pithos", -50)
+  expect notices(tab)
+    == ["The Pithos can't spare a cup. Its supply would be less than it holds at a pure noon."]
+  expect listed_pours(tab) == ["9:00, Pithos, −155 ml"] and tuner(tab) == "Noon: −33 cents"
+}
+
+test "a miss of under a cent is rescued, by pours that may be under a millilitre" {
+  tab = open_piece()
+  go_to(tab, 11, 59)
+  tab.click("The door is open")
+  expect tuner(tab) == "Noon: <1 cent"
+  tab.click("Rescue noon")
+  expect tuner(tab) == "Noon: 0 cents"
+  expect tab.texts(css("#splash-pithos text")) == ["+1 ml"]
+  expect tab.texts(css("#splash-tinaja text")) == ["<1 ml"]
+  expect listed_pours(tab).has("11:59, Tinaja, under 1 ml")
+}

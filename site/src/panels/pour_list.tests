@@ -217,3 +217,15 @@ test "the widest lines fit on a phone without scrolling sideways" {
   list = tab.bounding_box(css(".pours"))
   expect button.x + button.width <= list.x + list.width
 }
+
+test "taking back a pour clears the notice of the one that it replaced, which stays gone" {
+  tab = open_piece()
+  go_to(tab, 10, 0)
+  pour(tab, "olla", 50)
+  go_to(tab, 8, 0)
+  pour(tab, "olla", 5)
+  expect notices(tab) == ["The Olla's later pour was replaced."]
+  tab.click(take_back_button("Olla", "8:00"))
+  expect notices(tab).is_empty() and listed_pours(tab).is_empty()
+  expect tab.is_visible("Noon will be pure")
+}

@@ -148,3 +148,23 @@ test "a double click on any part of dusk's button leaves the new day at dawn" {
   tab.click("Time of day")
   expect clock(tab) == "12:00"
 }
+
+test "a suspended chord needs three fresh fillings, and outlasts a reload, unlike the chosen jar" {
+  tab = open_piece()
+  tab.type("Chosen jar", "kendi")
+  show_noon(tab)
+  tab.type("Tomorrow's chord", "suspended")
+  expect listed_refills(tab) == [
+    "Matka, 5,885 ml, −643 ml, 5,242 ml",
+    "Hydria, 5,531 ml, −700 ml, 4,831 ml",
+    "Surahi, 4,413 ml, −536 ml, 3,877 ml",
+  ]
+  tab.click("Begin tomorrow")
+  expect tab.value("Chosen jar") == "kendi"
+  tab.reload()
+  expect day_shown(tab) == "Day 2" and tab.value("Chosen jar") == "pithos"
+  go_to(tab, 12, 0)
+  expect tab.texts(css(".mood")) == ["One pure chord"]
+  expect ["Matka", "Hydria", "Surahi"].map(title => ledger_figure(tab, title, "Pitch"))
+    == ["270.0 Hz", "270.0 Hz", "540.0 Hz"]
+}

@@ -214,3 +214,18 @@ test "a disturbance ends the trace of a note to come, but not of one that was he
   tab.click("The door is open")
   expect tab.count(css(".tracing")) == 1
 }
+
+test "moving another jar ends the trace of a note to come, but not of one that was heard" {
+  tab = open_piece()
+  go_to(tab, 7, 0)
+  tab.press_in("Zeer jar", "enter")
+  expect tab.is_visible("Zeer, note 5") and tab.texts(css(".tracing text")) == ["6:54"]
+  tab.press_in("Olla jar", "left")
+  expect tab.texts(css(".tracing text")) == ["6:54"]
+  tab.click("A note's cause")
+  tab.click("Later note")
+  expect tab.is_visible("Zeer, note 6") and tab.texts(css(".tracing text")) == ["7:05"]
+  tab.press_in("Olla jar", "left")
+  tab.click("A note's cause")
+  expect tab.count(css(".tracing")) == 0 and tab.is_visible("Every note has a cause")
+}
