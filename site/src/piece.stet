@@ -1,10 +1,10 @@
 // The state of the performance, and everything that a listener can do to it.
-import widgets/toasts
 import ./audio/mix
 import ./audio/speaker { Speaker }
+import ./notices
 import ./panels/wording
 import ./rules/cause
-import ./rules/day { Day, LaterMove }
+import ./rules/day { Day }
 import ./rules/harmony
 import ./rules/hours { Second }
 import ./rules/jars { Chord, Jar, gram }
@@ -18,8 +18,6 @@ import ./shelf
 
 // After a longer gap, as when a laptop has slept, the piece goes on from where it was.
 const longest_step = 250ms
-
-const notice_time = 5s
 
 pub table Topic | title: Str {
   note          | "A note's cause"
@@ -38,8 +36,6 @@ pub var chosen_jar = Jar.pithos
 
 // Today as it was before Undo, for as long as that can be taken back.
 var undone: Day? = none
-var blocking_move: LaterMove? = none
-var pour_notice: Text? = none
 var last_step = Clock.monotonic()
 
 pub live second: Second = @position.second()
@@ -105,7 +101,7 @@ pub fn move_jar(jar: Jar, to: Spot) {
   claim @today.differs_only_in_jar(old @today, jar)
     and @today.has_same_past(old @today, old @second)
 
-  if @today.move_in_the_way(@second, jar, to) is some(later) { @blocking_move = later }
+  if @today.move_in_the_way(@second, jar, to) is some(later) { notices.name_blocking_move(later) }
   if @today.move_jar(@second, jar, to) { follow_disturbance() }
 }
 
@@ -124,7 +120,7 @@ pub fn pour(measure: Measure, is_ladled: Bool) {
   before = copy @todays_pours
   water = measure.millilitres * (if is_ladled { -gram } else { gram })
   @today.pour(@second, @chosen_jar, water) catch why {
-    @pour_notice = wording.refusal(why, @chosen_jar, measure)
+    notices.tell_of_pour(wording.refusal(why, @chosen_jar, measure))
     return
   }
 
@@ -161,12 +157,12 @@ pub fn take_back(unwanted: Pour) -> Bool {
   claim @chosen_jar == old @chosen_jar and @traced == old @traced
 
   @today.take_back(unwanted.jar, unwanted.minute) catch dependent {
-    @pour_notice = wording.dependence(unwanted, dependent.minute)
+    notices.tell_of_pour(wording.dependence(unwanted, dependent.minute))
     return false
   }
 
   // What was last said of a pour may no longer be so.
-  @pour_notice = none
+  notices.forget_pour()
   follow_change()
   true
 }
@@ -177,7 +173,7 @@ fn follow_pour(before: [Pour]) {
 
   follow_change()
   if wording.replacement(pours.replaced(before, @today, @second)) is some(text) {
-    @pour_notice = text
+    notices.tell_of_pour(text)
   }
 }
 
@@ -253,7 +249,7 @@ pub fn start_afresh() {
   @undone = none
   @topic = :note
   @chosen_jar = :pithos
-  @pour_notice = none
+  notices.forget_pour()
   keep()
 }
 
@@ -285,26 +281,6 @@ fn step() {
 
 fn sound(note: Note) {
   if not @is_muted { Speaker.blow(mix.puff(@today, note)) }
-}
-
-// A jar that's carried meets the same move at every twitch, so it's remembered while it shows.
-task name_blocking_move {
-  restart on @blocking_move
-
-  later = @blocking_move else return
-  text = "The {later.jar.title} needs that spot at {hours.clock(later.second)}."
-  toasts.show(text, duration: notice_time)
-  await sleep(notice_time)
-  @blocking_move = none
-}
-
-// A toast that has a button goes when its task stops, so quick presses don't pile them up.
-task tell_of_pour {
-  restart on @pour_notice
-
-  text = @pour_notice else return
-  _ = await toasts.show_with_button(text, "OK")
-  @pour_notice = none
 }
 
 task hum {

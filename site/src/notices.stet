@@ -1,0 +1,36 @@
+// The notices about what a listener has just tried. A blocked move's runs its time. A pour's may
+// have to go early, when it's replaced or is no longer true, and only a toast with a button can.
+import widgets/toasts
+import ./rules/day { LaterMove }
+import ./rules/hours
+
+const blocking_move_time = 5s
+
+var blocking_move: LaterMove? = none
+var about_pour: Text? = none
+
+pub fn name_blocking_move(later: LaterMove) { @blocking_move = later }
+
+pub fn tell_of_pour(text: Str) { @about_pour = text }
+
+pub fn forget_pour() { @about_pour = none }
+
+// A jar that's carried meets the same move at every twitch, so it's remembered while it shows.
+task show_blocking_move {
+  restart on @blocking_move
+
+  later = @blocking_move else return
+  text = "The {later.jar.title} needs that spot at {hours.clock(later.second)}."
+  toasts.show(text, duration: blocking_move_time)
+  await sleep(blocking_move_time)
+  @blocking_move = none
+}
+
+// A toast that has a button goes when its task stops, so quick presses don't pile them up.
+task show_pour_notice {
+  restart on @about_pour
+
+  text = @about_pour else return
+  _ = await toasts.show_with_button(text, "OK")
+  @about_pour = none
+}
