@@ -2,6 +2,7 @@
 // the jars' sizes, the rate of sweating and the way that a jar slides round its neighbours.
 import random
 import test_tabs { BrowserTab, css, wait }
+import ./audio/speaker { Speaker }
 import ./helpers {
   SilentSpeaker, go_to, hummed_pitches, listed_pours, open_piece, puffs, reload_and_show_noon, rows,
   show_noon,

@@ -1,13 +1,14 @@
 // The ledger, which shows where all the water and the warmth have gone.
 import extra/data_table { column }
 import ../piece
+import ../playback
 import ../rules/hours
 import ../rules/ledger { Ledger, Line }
 import ./wording { decimal }
 
 pub view Accounts() {
   <section class="accounts">
-    <h2>"The same water, counted up to the start of {hours.clock(piece.whole_minute)}"</h2>
+    <h2>"The same water, counted up to the start of {hours.clock(playback.whole_minute)}"</h2>
     <Sums book={piece.accounts}/>
     <Lines/>
   </section>

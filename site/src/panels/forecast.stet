@@ -1,6 +1,7 @@
 // What noon sounds like, with the room as it is.
 import icons { Icon }
 import ../piece
+import ../playback
 import ../rules/day { Day }
 import ../rules/harmony { Blame, Voice }
 import ../rules/hours
@@ -11,9 +12,9 @@ const barely_heard = 5.0
 
 pub live noon_voices = harmony.voices(piece.today, hours.noon)
 
-live tense = if piece.second < hours.noon {
+live tense = if playback.second < hours.noon {
   "will be"
-} else if piece.second == hours.noon {
+} else if playback.second == hours.noon {
   "is"
 } else {
   "was"
@@ -30,8 +31,8 @@ pub view Forecast() {
     </ul>
     <small class="muted">"The needles are in cents. A cent is a hundredth of a semitone."</small>
     <div class="row">
-      <button id="hear-noon" on.click={piece.hear_noon()}>
-        <Icon name={if piece.hear_noon.running { icons.audio_waveform } else { icons.ear }}/>
+      <button id="hear-noon" on.click={playback.hear_noon()}>
+        <Icon name={if playback.hear_noon.running { icons.audio_waveform } else { icons.ear }}/>
         "Hear noon"
       </button>
       <button disabled={piece.today.is_undisturbed()} on.click={piece.undo_disturbances()}>

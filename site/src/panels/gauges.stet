@@ -2,6 +2,7 @@
 import math { pi }
 import ../picture/glazing
 import ../piece
+import ../playback
 import ../rules/harmony
 import ../rules/hours
 import ./wording
@@ -13,7 +14,7 @@ pub view Gauges() {
 
   <div class="gauges" class.pure={@is_pure}>
     <div class="row">
-      <p class="mood">{mood(piece.second, @is_pure, @wobble)}</p>
+      <p class="mood">{mood(playback.second, @is_pure, @wobble)}</p>
       <p class="wobble end muted">"{wording.rate(@exact_wobble)} wobbles a second"</p>
     </div>
     <svg viewBox="0 -20 400 40" preserveAspectRatio="none" aria-hidden="true">

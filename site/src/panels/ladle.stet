@@ -1,5 +1,6 @@
 // The controls for tuning a jar with water, beside that jar's noon needle.
 import ../piece
+import ../playback
 import ../rules/day
 import ../rules/harmony { Voice }
 import ../rules/jars { Jar }
@@ -37,7 +38,7 @@ view Tuner(voice: Voice) {
 view Rescue() {
   live is_needed = not harmony.is_pure(forecast.noon_voices)
 
-  if @is_needed and not day.is_in_time_for_noon(piece.second) {
+  if @is_needed and not day.is_in_time_for_noon(playback.second) {
     <p class="rescue">"Too late to rescue noon"</p>
   } else {
     <button class="rescue" disabled={not @is_needed} on.click={piece.rescue_noon()}>

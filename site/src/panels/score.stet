@@ -1,5 +1,6 @@
 // The whole day's notes, as beads on twelve sinking threads.
 import ../piece
+import ../playback
 import ../rules/diary { Diary }
 import ../rules/hours
 import ../rules/jars
@@ -22,7 +23,7 @@ pub view Score() {
         <path class="highlight" d={@layout.thread(@chosen)}/>
         for diary in piece.today.diaries key diary.jar { <Thread diary={diary} layout={@layout}/> }
       </svg>
-      <div class="to-come" style.translate="{staff.across(piece.whole_minute)}%"></div>
+      <div class="to-come" style.translate="{staff.across(playback.whole_minute)}%"></div>
       <span class="thread-name" style.--down="{@layout.down(@chosen.pitch(hours.dusk))}%">
         {piece.chosen_jar.title}
       </span>

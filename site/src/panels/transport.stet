@@ -2,6 +2,7 @@
 import icons { Icon }
 import ../audio/speaker
 import ../piece
+import ../playback
 import ../rules/hours { Second }
 
 const approach_to_noon: Second = hours.noon - 30 * 60
@@ -26,7 +27,7 @@ pub view Transport() {
 }
 
 view Playing() {
-  live is_dusk = piece.second == hours.dusk
+  live is_dusk = playback.second == hours.dusk
 
   fn begin_tomorrow() {
     // The button that was pressed goes with the dusk.
@@ -39,9 +40,9 @@ view Playing() {
     <button
       id="play"
       class="primary play"
-      on.click={if piece.is_playing { piece.pause() } else { piece.play() }}
+      on.click={if playback.is_playing { playback.pause() } else { playback.play() }}
     >
-      if piece.is_playing {
+      if playback.is_playing {
         <Icon name={icons.pause}/>"Pause"
       } else if @is_dusk {
         <Icon name={icons.rotate_ccw}/>"Replay today"
@@ -53,7 +54,7 @@ view Playing() {
       <button on.click={begin_tomorrow()}>"Begin tomorrow"</button>
     }
     <span class="muted">"Day {piece.day_number}"</span>
-    <span class="clock">{hours.clock(piece.second)}</span>
+    <span class="clock">{hours.clock(playback.second)}</span>
   </div>
 }
 
@@ -63,16 +64,16 @@ view Seeking() {
       type="range"
       class.shielded={shield_slider.running}
       aria-label="Time of day"
-      aria-valuetext={hours.clock(piece.second)}
+      aria-valuetext={hours.clock(playback.second)}
       min="0"
       max={hours.minutes_to_dusk}
-      value={piece.second / 60}
-      on.input={piece.seek(value * 60)}
+      value={playback.second / 60}
+      on.input={playback.seek(value * 60)}
     />
     <button
       on.click={
-        piece.seek(approach_to_noon)
-        piece.play()
+        playback.seek(approach_to_noon)
+        playback.play()
       }
     >
       "Play from {hours.clock(approach_to_noon)}"
@@ -80,10 +81,10 @@ view Seeking() {
     <button
       class="icon"
       aria-label="Mute"
-      aria-pressed={piece.is_muted}
-      on.click={piece.toggle_mute()}
+      aria-pressed={playback.is_muted}
+      on.click={playback.toggle_mute()}
     >
-      <Icon name={if piece.is_muted { icons.volume_x } else { icons.volume_2 }}/>
+      <Icon name={if playback.is_muted { icons.volume_x } else { icons.volume_2 }}/>
     </button>
   </div>
 }

@@ -1,5 +1,6 @@
 // The door, and the desert that shows through it when it's open.
 import ../piece
+import ../playback
 import ../rules/sweat
 import ./glazing
 import ./pressing
@@ -50,7 +51,7 @@ view Outdoors() {
   <path d="M52 0V-150Q50-182 34-196V20Z" fill="#1c7d72"/>
   <path
     class="draught"
-    stroke-dashoffset={-piece.position.time / 3.0}
+    stroke-dashoffset={-playback.position.time / 3.0}
     d="M-30 8Q-70 70-190 70T-330 110M-5 10Q-20 110-130 130T-260 210M20 22Q40 110-10 160T-60 270"
   />
 }

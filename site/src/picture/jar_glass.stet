@@ -1,5 +1,6 @@
 // One jar, in glass. Its middle strip is clear, to show the water and the hollow above it.
 import ../piece
+import ../playback
 import ../rules/hours
 import ../rules/jars { Jar }
 import ../rules/sweat
@@ -12,9 +13,9 @@ pub view JarGlass(jar: Jar, ...g) {
   live form = Form.for_jar(jar)
   live place = piece.arrangement.place(jar)
   live foot = glazing.on_floor(F64(@place.spot.x), F64(@place.spot.depth))
-  live draws = sweat.draws(jar, @place, hours.minute_of(piece.whole_minute))
+  live draws = sweat.draws(jar, @place, hours.minute_of(playback.whole_minute))
   live lights = @draws.filter(draw => draw.source is :sun(_))
-  live fullness = F64(piece.today.diary(jar).water(piece.whole_minute)) / F64(jar.capacity)
+  live fullness = F64(piece.today.diary(jar).water(playback.whole_minute)) / F64(jar.capacity)
   live glow = piece.voices[Int(jar)].sweetness().round_to(2)
 
   <g id="jar-{jar.name}" class="jar" transform="translate({@foot.0} {@foot.1})" ...>

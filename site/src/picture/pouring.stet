@@ -1,6 +1,7 @@
 // A pour, at its jar. It shows from the moment that it's made, though it waits for the next minute.
 import ../panels/wording
 import ../piece
+import ../playback
 import ../rules/day
 import ../rules/hours { Second }
 import ../rules/jars { Jar }
@@ -12,8 +13,8 @@ import ./pottery { Form }
 const lifetime = 480
 
 pub view Pouring() {
-  live next_minute = day.first_open_minute(piece.second)
-  live from: Second = max(0, piece.whole_minute - lifetime)
+  live next_minute = day.first_open_minute(playback.second)
+  live from: Second = max(0, playback.whole_minute - lifetime)
   live to: Second = min(@next_minute * 60 + 60, hours.dusk)
 
   for jar in Jar.all {
@@ -29,7 +30,7 @@ view Splash(pour: Pour) {
   live foot = glazing.on_floor(F64(@spot.x), F64(@spot.depth))
 
   <g id="splash-{pour.jar.name}" class="splash" transform="translate({@foot.0} {@foot.1})">
-    if piece.whole_minute <= pour.minute * 60 {
+    if playback.whole_minute <= pour.minute * 60 {
       <g transform="translate(0 {-@form.height})">
         if pour.is_ladled { <Dipper/> } else { <Jug/> }
       </g>

@@ -1,6 +1,7 @@
 // The latest notes, as chips of glass that drift up from their jars. They move with the time of
 // day, so they hang in the air at noon, and wait to be touched when the piece is paused.
 import ../piece
+import ../playback
 import ../rules/cause
 import ../rules/notes { Note }
 import ./glazing { Point }
@@ -16,7 +17,7 @@ const faintest = 0.15
 // A near miss is within this distance of a note's middle.
 const reach = 17.0
 
-live latest = notes.of_all_jars(piece.today, max(0, piece.second - lifetime), piece.second)
+live latest = notes.of_all_jars(piece.today, max(0, playback.second - lifetime), playback.second)
 
 pub view RisingNotes() {
   // The flashes all lie under the chips, so that none tints its neighbour's glass.
@@ -44,7 +45,7 @@ pub fn near(point: Point) -> Note? {
 
 fn name_of(note: Note) -> Text { "{note.jar.title} {note.number}" }
 
-fn age(note: Note) -> F64 { (piece.position.time - F64(note.second)) / F64(lifetime) }
+fn age(note: Note) -> F64 { (playback.position.time - F64(note.second)) / F64(lifetime) }
 
 fn opacity(note: Note) -> F64 { min(1.0, 3.0 * (1.0 - age(note))).round_to(2) }
 

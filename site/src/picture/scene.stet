@@ -1,5 +1,6 @@
 // The room, drawn in leaded glass.
 import ../piece
+import ../playback
 import ../rules/harmony
 import ../rules/hours
 import ../rules/jars { Jar }
@@ -16,7 +17,7 @@ import ./thermometer { Thermometer }
 import ./tracing { Tracing }
 
 pub view Scene() {
-  live minute = hours.minute_of(piece.second)
+  live minute = hours.minute_of(playback.second)
 
   // An element that hears both a press and its moves takes the pointer, and the cursor with it.
   // So the moves are heard on the <svg>, which is the same size.
@@ -40,7 +41,7 @@ pub view Scene() {
       <path class="skirting" d="M0 {skirting}H{width}"/>
       <Thermometer tenths={piece.accounts.temperature}/>
       <Door/>
-      <Sunlight time={piece.position.time} minute={@minute}/>
+      <Sunlight time={playback.position.time} minute={@minute}/>
       <RoseWindow minute={@minute}/>
       <Jars/>
       <RisingNotes/>

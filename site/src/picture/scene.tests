@@ -90,3 +90,10 @@ test "a pour that's made partway through a minute is seen at once" {
   expect clock(tab) == "6:00" and listed_pours(tab) == ["6:01, Olla, +5 ml"]
   expect tab.texts(css(".splash text")) == ["+5 ml"]
 }
+
+test "the wall's hot colours have gone by noon" {
+  tab = open_piece()
+  expect tab.attribute(css(".hot-wall"), "style") == "opacity: 1;"
+  go_to(tab, 12, 0)
+  expect tab.attribute(css(".hot-wall"), "style") == "opacity: 0;"
+}
