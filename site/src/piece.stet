@@ -2,29 +2,20 @@
 import ./notices
 import ./panels/wording
 import ./playback
-import ./rules/cause
 import ./rules/day { Day }
 import ./rules/harmony
 import ./rules/hours
 import ./rules/jars { Chord, Jar, gram }
 import ./rules/keepsake { DayNumber }
 import ./rules/ledger
-import ./rules/notes { Note }
 import ./rules/pours { Measure, Pour }
 import ./rules/room { Spot }
+import ./selection
 import ./shelf
-
-pub table Topic | title: Str {
-  note          | "A note's cause"
-  noon          | "Noon and tomorrow"
-}
 
 pub var today = shelf.opening.today()
 pub var day_number: DayNumber = shelf.opening.day_number
 pub var next_chord = shelf.opening.next_chord
-pub var traced: Note? = none
-pub var topic = Topic.note
-pub var chosen_jar = Jar.pithos
 
 // Today as it was before Undo, for as long as that can be taken back.
 var undone: Day? = none
@@ -35,32 +26,6 @@ pub live can_redo = @undone is not none
 pub live todays_pours = pours.of_all_jars(@today)
 pub live voices = harmony.voices(@today, playback.second)
 pub live accounts = ledger.of(@today, playback.whole_minute)
-
-// Tracing a note that today no longer has could panic, or show a cause that never was.
-tested claim if @traced is some(note) {
-  notes.numbered(@today.diary(note.jar), note.number) == note
-}
-
-pub live traced_cause = @traced.map(note => cause.of(@today.diary(note.jar), note))
-
-pub fn show(chosen: Topic) { @topic = chosen }
-
-pub fn choose_jar(jar: Jar) { @chosen_jar = jar }
-
-// Sounds a note again, and shows its cause.
-pub fn trace_note(note: Note) {
-  claim never uses Storage
-
-  @traced = note
-  @topic = :note
-  playback.sound_again(note)
-}
-
-pub fn trace_latest(among: [Jar]) {
-  if notes.latest(@today, among, playback.second) is some(note) { trace_note(note) }
-}
-
-pub fn stop_tracing() { @traced = none }
 
 pub fn move_jar(jar: Jar, to: Spot) {
   claim @today.differs_only_in_jar(old @today, jar)
@@ -90,8 +55,8 @@ pub fn pour(measure: Measure, is_ladled: Bool) {
 
   before = copy @todays_pours
   water = measure.millilitres * (if is_ladled { -gram } else { gram })
-  @today.pour(playback.second, @chosen_jar, water) catch why {
-    notices.tell_of_pour(wording.refusal(why, @chosen_jar, measure))
+  @today.pour(playback.second, selection.chosen_jar, water) catch why {
+    notices.tell_of_pour(wording.refusal(why, selection.chosen_jar, measure))
     return
   }
 
@@ -127,7 +92,8 @@ pub fn take_back(unwanted: Pour) -> Bool {
     and @today.has_same_past(old @today, unwanted.minute * 60)
   claim identical(playback.position, old playback.position)
     and playback.is_playing == old playback.is_playing
-  claim @chosen_jar == old @chosen_jar and @traced == old @traced
+  claim selection.chosen_jar == old selection.chosen_jar
+    and selection.traced == old selection.traced
 
   @today.take_back(unwanted.jar, unwanted.minute) catch dependent {
     notices.tell_of_pour(wording.dependence(unwanted, dependent.minute))
@@ -154,7 +120,7 @@ fn follow_change() {
   claim identical(@today, old @today) and @undone is none
 
   @undone = none
-  @topic = :noon
+  selection.show(:noon)
   keep()
 }
 
@@ -162,16 +128,14 @@ fn follow_disturbance() {
   claim identical(@today, old @today) and @undone is none
 
   follow_change()
-
-  // A note that was still to come may never happen now.
-  if @traced is some(note) and note.second > playback.second { stop_tracing() }
+  selection.stop_tracing_ahead()
 }
 
 pub fn undo_disturbances() {
   claim @today.is_filled_like(old @today) and @today.is_undisturbed()
   claim @undone == old @today
 
-  stop_tracing()
+  selection.stop_tracing()
   @undone = @today
   @today = Day(@today.planned, @today.chord)
   keep()
@@ -181,7 +145,7 @@ pub fn redo_disturbances() {
   claim @today == (old @undone else old @today) and @undone is none
 
   @today = @undone.take() else return
-  stop_tracing()
+  selection.stop_tracing()
   keep()
 }
 
@@ -191,7 +155,7 @@ pub fn choose_chord(chord: Chord) {
 }
 
 pub fn begin_tomorrow() {
-  stop_tracing()
+  selection.stop_tracing()
   refill_jars()
   @day_number += 1
   keep()
@@ -210,7 +174,7 @@ fn refill_jars() {
 }
 
 pub fn start_afresh() {
-  stop_tracing()
+  selection.reset()
   playback.pause()
   playback.rewind()
   first = keepsake.first_day()
@@ -218,8 +182,6 @@ pub fn start_afresh() {
   @day_number = first.day_number
   @next_chord = first.next_chord
   @undone = none
-  @topic = :note
-  @chosen_jar = :pithos
   notices.forget_pour()
   keep()
 }

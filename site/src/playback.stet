@@ -5,6 +5,7 @@ import ./piece
 import ./rules/hours { Second }
 import ./rules/notes { Note }
 import ./rules/playhead { Playhead }
+import ./selection
 
 // After a longer gap, as when a laptop has slept, the piece goes on from where it was.
 const longest_step = 250ms
@@ -71,7 +72,7 @@ fn step() {
 
   if @second == hours.dusk {
     pause()
-    piece.show(:noon)
+    selection.show(:noon)
   }
 }
 

@@ -1,14 +1,14 @@
 // A line from each of the sidebar's topics, for when the sidebar isn't beside the picture.
 import icons { Icon }
-import ../piece { Topic }
 import ../rules/cause { Cause }
+import ../selection { Topic }
 import ./forecast
 import ./sidebar
 import ./wording
 
 pub view Glance() {
   <div class="glance">
-    <Line topic={:note} text={summary(piece.traced_cause)} label="More about the note"/>
+    <Line topic={:note} text={summary(selection.traced_cause)} label="More about the note"/>
     <Line topic={:noon} text={forecast.headline} label="More about noon"/>
   </div>
 }

@@ -5,14 +5,19 @@ import ../rules/day
 import ../rules/harmony { Voice }
 import ../rules/jars { Jar }
 import ../rules/pours { Measure }
+import ../selection
 import ./forecast
 
 pub view Ladle() {
   <div class="ladle" role="group" aria-label="Pouring and ladling">
-    <select aria-label="Chosen jar" value={piece.chosen_jar} on.change={piece.choose_jar(value)}>
+    <select
+      aria-label="Chosen jar"
+      value={selection.chosen_jar}
+      on.change={selection.choose_jar(value)}
+    >
       for jar in Jar.all { <option value={jar.name}>{jar.title}</option> }
     </select>
-    <Tuner voice={forecast.noon_voices[Int(piece.chosen_jar)]}/>
+    <Tuner voice={forecast.noon_voices[Int(selection.chosen_jar)]}/>
     <Rescue/>
     <div class="measures">
       <Scoop measure={:cup} is_ladled={true}/>

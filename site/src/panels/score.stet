@@ -4,15 +4,16 @@ import ../playback
 import ../rules/diary { Diary }
 import ../rules/hours
 import ../rules/jars
+import ../selection
 import ./staff { Staff }
 
 pub view Score() {
   live layout = Staff(piece.today)
-  live chosen = piece.today.diary(piece.chosen_jar)
+  live chosen = piece.today.diary(selection.chosen_jar)
 
   fn touch(event: PointerEvent) {
     found = @layout.note_near(piece.today, (event.x, event.y), (event.width, event.height))
-    if found is some(note) { piece.trace_note(note) }
+    if found is some(note) { selection.trace_note(note) }
   }
 
   <figure>
@@ -25,9 +26,9 @@ pub view Score() {
       </svg>
       <div class="to-come" style.translate="{staff.across(playback.whole_minute)}%"></div>
       <span class="thread-name" style.--down="{@layout.down(@chosen.pitch(hours.dusk))}%">
-        {piece.chosen_jar.title}
+        {selection.chosen_jar.title}
       </span>
-      if piece.traced is some(note) {
+      if selection.traced is some(note) {
         pitch = piece.today.diary(note.jar).pitch(note.second)
         <div
           class="traced"

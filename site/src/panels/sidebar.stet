@@ -1,6 +1,7 @@
 // The panels beside the room.
 import widgets/tabs
-import ../piece { Topic }
+import ../piece
+import ../selection { Topic }
 import ./forecast { Forecast }
 import ./gauges { Gauges }
 import ./pour_list { PourList }
@@ -9,7 +10,7 @@ import ./trace { Trace }
 
 // Goes to a topic, which on a phone is below the screen.
 pub fn visit(topic: Topic) {
-  piece.show(topic)
+  selection.show(topic)
   Window.focus("sidebar")
   Window.scroll_to("sidebar")
 }
@@ -21,13 +22,13 @@ pub view Sidebar() {
       id="topics"
       aria-label="Topics"
       items={Topic.all}
-      selected={piece.topic}
-      on.select={piece.show(value)}
+      selected={selection.topic}
+      on.select={selection.show(value)}
     >
       view label(topic) { {topic.title} }
     </tabs.Tabs>
     <tabs.Panel id="topics">
-      match piece.topic {
+      match selection.topic {
         :note => <Trace/>
         :noon => {
           <Forecast/>

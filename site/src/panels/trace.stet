@@ -8,12 +8,13 @@ import ../rules/jars { gram }
 import ../rules/ledger { joules_per_gram }
 import ../rules/notes { Note, spoonful }
 import ../rules/pours { Pour }
+import ../selection
 import ./wording
 
 const spoonful_heat = spoonful / gram * joules_per_gram
 
 pub view Trace() {
-  if piece.traced_cause is some(found) { <Chain found={found}/> } else { <Introduction/> }
+  if selection.traced_cause is some(found) { <Chain found={found}/> } else { <Introduction/> }
 }
 
 view Introduction() {
@@ -30,7 +31,7 @@ view Introduction() {
     <p class="muted">
       "Touch a note as it rises, or any bead in the score, to follow it back to the pane that lit it."
     </p>
-    <button on.click={piece.trace_latest(jars.Jar.all)}>"Trace the latest note"</button>
+    <button on.click={selection.trace_latest(jars.Jar.all)}>"Trace the latest note"</button>
     <p class="muted">
       "Or meddle. Drag a jar into the light, open the door or pour in some water, and see what "
       "becomes of noon."
@@ -52,7 +53,7 @@ view Chain(found: Cause) {
     <Step label="Later note" to={notes.numbered(@diary, @note.number + 1)}>
       <Icon name={icons.chevron_right}/>
     </Step>
-    <button class="icon ghost" aria-label="Stop tracing" on.click={piece.stop_tracing()}>
+    <button class="icon ghost" aria-label="Stop tracing" on.click={selection.stop_tracing()}>
       <Icon name={icons.x}/>
     </button>
   </header>
@@ -114,7 +115,7 @@ view Step(label: Str, to: Note?, children: view()) {
     class="icon ghost"
     aria-label={label}
     disabled={to is none}
-    on.click={if to is some(note) { piece.trace_note(note) }}
+    on.click={if to is some(note) { selection.trace_note(note) }}
   >
     children()
   </button>

@@ -2,6 +2,7 @@
 import ../piece
 import ../rules/jars { Jar }
 import ../rules/room { Spot }
+import ../selection
 import ./glazing
 
 const key_step = 24
@@ -20,12 +21,12 @@ pub fn press_key(jar: Jar, event: KeyEvent) {
     "ArrowRight" => nudge(jar, key_step, 0)
     "ArrowUp" => nudge(jar, 0, -key_step)
     "ArrowDown" => nudge(jar, 0, key_step)
-    "Enter" | " " => piece.trace_latest([jar])
+    "Enter" | " " => selection.trace_latest([jar])
     else => return
   }
 
   // The focus alone doesn't choose a jar, since Tab passes the others on its way to the ladle.
-  piece.choose_jar(jar)
+  selection.choose_jar(jar)
   event.prevent_default()
 }
 

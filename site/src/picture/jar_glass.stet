@@ -4,6 +4,7 @@ import ../playback
 import ../rules/hours
 import ../rules/jars { Jar }
 import ../rules/sweat
+import ../selection
 import ./glazing
 import ./pottery { Form }
 
@@ -19,7 +20,7 @@ pub view JarGlass(jar: Jar, ...g) {
   live glow = piece.voices[Int(jar)].sweetness().round_to(2)
 
   <g id="jar-{jar.name}" class="jar" transform="translate({@foot.0} {@foot.1})" ...>
-    if jar == piece.chosen_jar { <ellipse class="chosen" rx={@form.belly + 4.0} ry="19"/> }
+    if jar == selection.chosen_jar { <ellipse class="chosen" rx={@form.belly + 4.0} ry="19"/> }
     <ellipse class="shadow" rx={@form.belly * 0.8} ry="8"/>
     <g class="halo" opacity={@glow} transform="translate(0 {-@form.height - 2.0})">
       <Halo radius={@form.lip * 0.6 + 20.0}/>

@@ -3,6 +3,7 @@ import browser
 import ../piece
 import ../rules/notes { Note }
 import ../rules/room { Spot }
+import ../selection
 import ./aim { Target }
 import ./carrying
 import ./glazing
@@ -54,7 +55,7 @@ pub fn slide(event: PointerEvent) {
 
   from = held.carried_from else piece.arrangement.spot(jar)
   scale = glazing.width / event.width
-  piece.choose_jar(jar)
+  selection.choose_jar(jar)
   carrying.carry(jar, from, across * scale, down * scale)
   @press = Press { ..held, carried_from: from }
 }
@@ -66,10 +67,10 @@ pub fn lift(event: PointerEvent) {
   @press = none
   match held.target {
     // The keys may have changed the day while the note was held.
-    :note(note) => if is_todays(note) { piece.trace_note(note) }
+    :note(note) => if is_todays(note) { selection.trace_note(note) }
     :jar(jar) => if held.carried_from is none {
-      piece.choose_jar(jar)
-      piece.trace_latest([jar])
+      selection.choose_jar(jar)
+      selection.trace_latest([jar])
     }
     // As with a button, sliding off the door takes the press back.
     :door => if aim.target(event) is some(:door) { piece.toggle_door() }

@@ -4,6 +4,7 @@ import ../playback
 import ../rules/harmony
 import ../rules/hours
 import ../rules/jars { Jar }
+import ../selection
 import ./backdrop { Backdrop, Border, Sheen }
 import ./carrying
 import ./door { Door }
@@ -45,7 +46,7 @@ pub view Scene() {
       <RoseWindow minute={@minute}/>
       <Jars/>
       <RisingNotes/>
-      if piece.traced_cause is some(found) { <Tracing found={found}/> }
+      if selection.traced_cause is some(found) { <Tracing found={found}/> }
       <Pouring/>
       <Border/>
     </svg>
