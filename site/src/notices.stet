@@ -1,8 +1,11 @@
 // The notices about what a listener has just tried. A blocked move's runs its time. A pour's may
 // have to go early, when it's replaced or is no longer true, and only a toast with a button can.
 import widgets/toasts
-import ./rules/day { LaterMove }
-import ./rules/hours
+import ./panels/wording
+import ./rules/day { LaterMove, Refusal }
+import ./rules/hours { Minute }
+import ./rules/jars { Jar }
+import ./rules/pours { Measure, Pour }
 
 const blocking_move_time = 5s
 
@@ -11,7 +14,18 @@ var about_pour: Text? = none
 
 pub fn name_blocking_move(later: LaterMove) { @blocking_move = later }
 
-pub fn tell_of_pour(text: Str) { @about_pour = text }
+pub fn refuse_pour(why: Refusal, jar: Jar, measure: Measure) {
+  @about_pour = wording.refusal(why, jar, measure)
+}
+
+pub fn refuse_taking_back(pour: Pour, dependent: Minute) {
+  @about_pour = wording.dependence(pour, dependent)
+}
+
+// If none was replaced, an earlier notice stays.
+pub fn name_replaced_pours(replaced: [Pour]) {
+  if wording.replacement(replaced) is some(text) { @about_pour = text }
+}
 
 pub fn forget_pour() { @about_pour = none }
 

@@ -1,6 +1,8 @@
-// The state of the performance, and everything that a listener can do to it.
+// The day that's being performed, and all that a listener can do to it.
+//
+// A change is a move, a swing of the door or a pour, and a day that has none is undisturbed. A
+// rearrangement is a change that isn't a pour. Only those alter a jar's sweat, and so its notes.
 import ./notices
-import ./panels/wording
 import ./playback
 import ./rules/day { Day }
 import ./rules/harmony
@@ -30,12 +32,11 @@ pub live accounts = ledger.of(@today, playback.whole_minute)
 pub fn move_jar(jar: Jar, to: Spot) {
   claim @today.differs_only_in_jar(old @today, jar)
     and @today.has_same_past(old @today, old playback.second)
+  claim @today == old @today or @undone is none
 
-  if @today.move_in_the_way(playback.second, jar, to) is some(later) {
-    notices.name_blocking_move(later)
-  }
-
-  if @today.move_jar(playback.second, jar, to) { follow_disturbance() }
+  now = playback.second
+  if @today.move_in_the_way(now, jar, to) is some(later) { notices.name_blocking_move(later) }
+  if @today.move_jar(now, jar, to) { commit_rearrangement() }
 }
 
 pub fn toggle_door() {
@@ -43,9 +44,10 @@ pub fn toggle_door() {
     and @today.has_same_past(old @today, old playback.second)
   claim @today.room(old playback.second).is_door_open
     != old @today.room(playback.second).is_door_open
+  claim @undone is none
 
   @today.toggle_door(playback.second)
-  follow_disturbance()
+  commit_rearrangement()
 }
 
 pub fn pour(measure: Measure, is_ladled: Bool) {
@@ -56,11 +58,11 @@ pub fn pour(measure: Measure, is_ladled: Bool) {
   before = copy @todays_pours
   water = measure.millilitres * (if is_ladled { -gram } else { gram })
   @today.pour(playback.second, selection.chosen_jar, water) catch why {
-    notices.tell_of_pour(wording.refusal(why, selection.chosen_jar, measure))
+    notices.refuse_pour(why, selection.chosen_jar, measure)
     return
   }
 
-  follow_pour(before)
+  commit_new_pours(before)
 }
 
 pub fn rescue_noon() {
@@ -76,7 +78,7 @@ pub fn rescue_noon() {
   if not day.is_in_time_for_noon(playback.second) { return }
   before = copy @todays_pours
   @today.rescue(playback.second)
-  follow_pour(before)
+  commit_new_pours(before)
 }
 
 // Returns false if it's refused.
@@ -96,27 +98,18 @@ pub fn take_back(unwanted: Pour) -> Bool {
     and selection.traced == old selection.traced
 
   @today.take_back(unwanted.jar, unwanted.minute) catch dependent {
-    notices.tell_of_pour(wording.dependence(unwanted, dependent.minute))
+    notices.refuse_taking_back(unwanted, dependent.minute)
     return false
   }
 
   // What was last said of a pour may no longer be so.
   notices.forget_pour()
-  follow_change()
+  commit_any_change()
   true
 }
 
-// A pour alters no note's time, so the one that's traced stays.
-fn follow_pour(before: [Pour]) {
-  claim identical(@today, old @today) and @undone is none
-
-  follow_change()
-  if wording.replacement(pours.replaced(before, @today, playback.second)) is some(text) {
-    notices.tell_of_pour(text)
-  }
-}
-
-fn follow_change() {
+// Every change ends Redo, turns the sidebar to what noon will now be, and is kept.
+fn commit_any_change() {
   claim identical(@today, old @today) and @undone is none
 
   @undone = none
@@ -124,14 +117,23 @@ fn follow_change() {
   keep()
 }
 
-fn follow_disturbance() {
+// A note that was still to come may never happen now, so its trace ends too.
+fn commit_rearrangement() {
   claim identical(@today, old @today) and @undone is none
 
-  follow_change()
-  selection.stop_tracing_ahead()
+  commit_any_change()
+  if selection.traced is some(note) and note.second > playback.second { selection.stop_tracing() }
 }
 
-pub fn undo_disturbances() {
+// New pours may have replaced later ones. They alter no note's time, so a trace goes on.
+fn commit_new_pours(before: [Pour]) {
+  claim identical(@today, old @today) and @undone is none
+
+  commit_any_change()
+  notices.name_replaced_pours(pours.replaced(before, @today, playback.second))
+}
+
+pub fn undo_changes() {
   claim @today.is_filled_like(old @today) and @today.is_undisturbed()
   claim @undone == old @today
 
@@ -141,7 +143,7 @@ pub fn undo_disturbances() {
   keep()
 }
 
-pub fn redo_disturbances() {
+pub fn redo_changes() {
   claim @today == (old @undone else old @today) and @undone is none
 
   @today = @undone.take() else return

@@ -9,6 +9,7 @@ import ./helpers {
 }
 import ./rules/room { Place, Room }
 import ./rules/sweat
+import ./panels/wording
 
 with test_tabs, Speaker = SilentSpeaker {}
 
@@ -311,7 +312,7 @@ test "taking back pours agrees with the plain model, among all the other changes
   }
 }
 
-test "after a disturbance, each spoonful is heard once, at its pitch and from its jar's side" {
+test "after a rearrangement, each spoonful is heard once, at its pitch and from its jar's side" {
   tab = open_piece()
   var model = Model {}
   for deed in [Deed.door, :nudge(:ghara)] { perform(tab, edit model, deed) }

@@ -44,11 +44,6 @@ pub fn trace_latest(among: [Jar]) {
 
 pub fn stop_tracing() { @traced = none }
 
-// A note that's still to come may never happen, once a jar is moved or the door swings.
-pub fn stop_tracing_ahead() {
-  if @traced is some(note) and note.second > playback.second { stop_tracing() }
-}
-
 pub fn reset() {
   stop_tracing()
   @topic = first_topic

@@ -35,10 +35,10 @@ pub view Forecast() {
         <Icon name={if playback.hear_noon.running { icons.audio_waveform } else { icons.ear }}/>
         "Hear noon"
       </button>
-      <button disabled={piece.today.is_undisturbed()} on.click={piece.undo_disturbances()}>
+      <button disabled={piece.today.is_undisturbed()} on.click={piece.undo_changes()}>
         <Icon name={icons.undo_2}/>"Undo today's changes"
       </button>
-      <button disabled={not piece.can_redo} on.click={piece.redo_disturbances()}>
+      <button disabled={not piece.can_redo} on.click={piece.redo_changes()}>
         <Icon name={icons.redo_2}/>"Redo"
       </button>
     </div>

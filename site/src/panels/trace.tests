@@ -204,7 +204,7 @@ test "an open door's draught joins the causes of later notes" {
     == ["The door's draught", "2.85 ml", "6.84 kJ", "The hot air", "2.15 ml", "5.16 kJ"]
 }
 
-test "a disturbance ends the trace of a note to come, but not of one that was heard" {
+test "the door ends the trace of a note to come, but not of one that was heard" {
   tab = open_piece()
   tab.press_in("Zeer jar", "enter")
   tab.click("The door is open")
