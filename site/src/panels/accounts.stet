@@ -3,8 +3,10 @@ import extra/data_table { column }
 import ../piece
 import ../playback
 import ../rules/hours
+import ../rules/jars { gram }
 import ../rules/ledger { Ledger, Line }
-import ./wording { decimal }
+import ../rules/notes { spoonful }
+import ./wording { decimal, millilitres }
 
 pub view Accounts() {
   <section class="accounts">
@@ -26,19 +28,19 @@ view Sums(book: Ledger) {
     <div>
       <h3>"Pitch: the water that's left"</h3>
       <p>
-        "{@totals.filled.with_commas()} ml filled + {@added} added − {@totals.sweated.with_commas()} ml sweated = {@totals.left.with_commas()} ml"
+        "{millilitres(@totals.filled)} filled + {@added} added − {millilitres(@totals.sweated)} sweated = {millilitres(@totals.left)}"
       </p>
     </div>
     <div>
       <h3>"Rhythm: the water that's gone"</h3>
       <p>
-        "{@totals.notes.with_noun("note", "notes")} × 5 ml + {@totals.unsung} ml unsung = {@totals.sweated.with_commas()} ml"
+        "{@totals.notes.with_noun("note", "notes")} × {millilitres(spoonful / gram)} + {millilitres(@totals.unsung)} unsung = {millilitres(@totals.sweated)}"
       </p>
     </div>
     <div>
       <h3>"Cooling: the warmth it took"</h3>
       <p>
-        "{@totals.sweated.with_commas()} ml × {kilojoules(ledger.joules_per_gram)} = {kilojoules(@totals.heat)}, or {decimal(book.cooled, 1)} °C"
+        "{millilitres(@totals.sweated)} × {kilojoules(ledger.joules_per_gram)} = {kilojoules(@totals.heat)}, or {decimal(book.cooled, 1)} °C"
       </p>
     </div>
     <div>
@@ -72,20 +74,15 @@ view Lines() {
 fn figure(line: Line, field: Str) -> Text {
   match field {
     "jar" => line.jar.title
-    "filled" => "{line.filled.with_commas()} ml"
+    "filled" => millilitres(line.filled)
     "added" => millilitres(line.added)
-    "sweated" => "{line.sweated.with_commas()} ml"
-    "left" => "{line.left.with_commas()} ml"
-    "hollow" => "{line.hollow.with_commas()} ml"
+    "sweated" => millilitres(line.sweated)
+    "left" => millilitres(line.left)
+    "hollow" => millilitres(line.hollow)
     "pitch" => "{line.pitch.to_fixed(1)} Hz"
     "notes" => "{line.notes}"
     else => kilojoules(line.heat)
   }
-}
-
-fn millilitres(amount: Int) -> Text {
-  sign = if amount < 0 { "−" } else { "" }
-  "{sign}{amount.abs().with_commas()} ml"
 }
 
 fn kilojoules(joules: Int) -> Text { "{decimal(joules / 100, 1)} kJ" }

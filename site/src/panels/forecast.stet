@@ -55,7 +55,7 @@ fn explanation(voices: [Voice], today: Day) -> Text {
   worst = strays.max_by(voice => voice.cents().abs())
     else return "Every jar lands exactly on its part, and the wobble stops."
   wobbling = "The chord wobbles {wording.rate(harmony.wobble(voices))} times a second."
-  if whole_cents(worst) == 0 {
+  if worst.whole_cents() == 0 {
     missing = if strays.size == 1 {
       "The {worst.jar.title} misses"
     } else {
@@ -85,13 +85,6 @@ table fault(blame: Blame, is_sharp: Bool) -> Str {
   :shortfall | false => "has too little poured in to make up for sweating more, and is flat"
 }
 
-fn whole_cents(voice: Voice) -> Int { voice.cents().round().to_int_clamped() }
-
-pub fn reading(voice: Voice) -> Text {
-  cents = whole_cents(voice)
-  if cents == 0 and not voice.is_true() { "<1" } else { wording.signed(cents) }
-}
-
 // How far a needle swings, from -50 to 50. The scale is squeezed toward its ends, so that both a
 // few cents and a few hundred show.
 pub fn swing(voice: Voice) -> F64 { 50.0 * voice.cents() / (voice.cents().abs() + 40.0) }
@@ -102,6 +95,6 @@ view Needle(voice: Voice) {
     <div class="gauge">
       <div class="mark" style.top="{(50.0 - swing(voice)).round()}%"></div>
     </div>
-    <span class="cents">{reading(voice)}</span>
+    <span class="cents">{wording.reading(voice)}</span>
   </li>
 }

@@ -55,7 +55,7 @@ test "a door that's open for the last minute leaves noon a shade off" {
 test "words stand in only for a miss or a wobble that would show as nothing" {
   voices =
     [360.0, 360.1, 359.9, 360.11, 359.89].map(pitch => Voice { jar: :olla, pitch, part: 360 })
-  expect voices.map(voice => reading(voice)) == ["0", "<1", "<1", "+1", "−1"]
+  expect voices.map(voice => wording.reading(voice)) == ["0", "<1", "<1", "+1", "−1"]
   day = Day(Room(), :major)
   expect explanation(voices[..2], day)
     == "The Olla misses by less than a cent. The chord wobbles 0.1 times a second."

@@ -7,6 +7,7 @@ import ../rules/jars { Jar }
 import ../rules/pours { Measure }
 import ../selection
 import ./forecast
+import ./wording
 
 pub view Ladle() {
   <div class="ladle" role="group" aria-label="Pouring and ladling">
@@ -29,14 +30,11 @@ pub view Ladle() {
 }
 
 view Tuner(voice: Voice) {
-  live reading = forecast.reading(voice)
-  live unit = if @reading is "<1" | "+1" | "−1" { "cent" } else { "cents" }
-
   <div class="tuner" class.off={not voice.is_true()}>
     <div class="scale">
       <div class="pointer" style.left="{(50.0 + forecast.swing(voice)).round()}%"></div>
     </div>
-    <output>"Noon: {@reading} {@unit}"</output>
+    <output>"Noon: {wording.reading_in_cents(voice)}"</output>
   </div>
 }
 
@@ -54,7 +52,7 @@ view Rescue() {
 
 view Scoop(measure: Measure, is_ladled: Bool) {
   <button on.click={piece.pour(measure, is_ladled)}>
-    "{if is_ladled { "Ladle" } else { "Pour" }} {measure.millilitres} ml "
+    "{if is_ladled { "Ladle" } else { "Pour" }} {wording.millilitres(measure.millilitres)} "
     <small class="muted">"a {measure.name}"</small>
   </button>
 }

@@ -49,9 +49,9 @@ view Refills(refills: List<Refill>) {
     view cell(refill, field) {
       match field {
         "jar" => "{refill.jar.title}"
-        "today" => "{refill.today.with_commas()} ml"
+        "today" => "{wording.millilitres(refill.today)}"
         "change" => "{wording.change(refill.change)}"
-        else => "{refill.tomorrow.with_commas()} ml"
+        else => "{wording.millilitres(refill.tomorrow)}"
       }
     }
   </data_table.Table>

@@ -61,13 +61,13 @@ view Chain(found: Cause) {
     <li>
       <h3>"The note"</h3>
       <p>
-        "{@diary.pitch(@note.second).to_fixed(2)} Hz at {hours.clock(@note.second)}, from a hollow of {@line.hollow.with_commas()} ml. Its part at noon is {jars.part(@note.jar, @diary.chord)} Hz."
+        "{@diary.pitch(@note.second).to_fixed(2)} Hz at {hours.clock(@note.second)}, from a hollow of {wording.millilitres(@line.hollow)}. Its part at noon is {jars.part(@note.jar, @diary.chord)} Hz."
       </p>
     </li>
     <li>
       <h3>"The spoonful"</h3>
       <p>
-        "{spoonful / gram} ml seeped out between {hours.clock(found.began)} and {hours.clock(@note.second)}. It left {@line.left.with_commas()} ml, and {course(@diary, found, not @poured.is_empty())} Hz."
+        "{wording.millilitres(spoonful / gram)} seeped out between {hours.clock(found.began)} and {hours.clock(@note.second)}. It left {wording.millilitres(@line.left)}, and {course(@diary, found, not @poured.is_empty())} Hz."
       </p>
     </li>
     if not @poured.is_empty() {
@@ -104,10 +104,10 @@ fn course(diary: Diary, found: Cause, has_pours: Bool) -> Text {
 fn telling(pour: Pour, diary: Diary, found: Cause) -> Text {
   start = pour.minute * 60
   deed = if pour.is_ladled { "ladled out" } else { "poured in" }
-  whole = "At {hours.clock(start)}, {wording.volume(pour.amount)} was {deed}"
+  whole = "At {hours.clock(start)}, {wording.size_of_change(pour.amount)} was {deed}"
   (from, to) = (max(start, found.began), min(start + 60, found.note.second))
   if to - from == 60 { return "{whole}." }
-  "{whole}, {wording.volume(pours.added(diary, from, to))} of it during this spoonful."
+  "{whole}, {wording.size_of_change(pours.added(diary, from, to))} of it during this spoonful."
 }
 
 view Step(label: Str, to: Note?, children: view()) {
@@ -125,7 +125,7 @@ view Step(label: Str, to: Note?, children: view()) {
 view SourceShare(share: Share) {
   <li class="tint-{share.source.word()}">
     <span>{wording.source(share.source)}</span>
-    <span>"{wording.decimal(share.percent * spoonful / gram, 2)} ml"</span>
+    <span>{wording.hundredths_of_a_millilitre(share.percent * spoonful / gram)}</span>
     <span>"{wording.decimal(share.percent * spoonful_heat / 1000, 2)} kJ"</span>
     <div class="bar" style.width="{share.percent}%"></div>
   </li>

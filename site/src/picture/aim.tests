@@ -33,6 +33,7 @@ pub fn chips(tab: BrowserTab, second: hours.Second) -> List<Chip> {
   })
 }
 
+// This is the model's own, so it doesn't call `glazing.foot`.
 pub fn foot_of(jar: Jar) -> Point {
   glazing.on_floor(F64(Room().spot(jar).x), F64(Room().spot(jar).depth))
 }

@@ -1,5 +1,6 @@
 // The glazier's geometry: where things fall in the picture, and how its glass is cut.
 import random
+import ../rules/room { Spot }
 
 pub const width = 1000.0
 pub const height = 640.0
@@ -15,6 +16,9 @@ pub const rose_radius = 128.0
 pub type Point = (F64, F64)
 
 pub fn on_floor(x: F64, depth: F64) -> Point { (x, skirting + depth * squash) }
+
+// Where a jar that's on this spot stands in the picture.
+pub fn foot(spot: Spot) -> Point { on_floor(F64(spot.x), F64(spot.depth)) }
 
 // The angle is clockwise from the top.
 pub fn polar(radius: F64, degrees: F64) -> Point {

@@ -13,7 +13,7 @@ const clear_strip = 0.46
 pub view JarGlass(jar: Jar, ...g) {
   live form = Form.for_jar(jar)
   live place = piece.arrangement.place(jar)
-  live foot = glazing.on_floor(F64(@place.spot.x), F64(@place.spot.depth))
+  live foot = glazing.foot(@place.spot)
   live draws = sweat.draws(jar, @place, hours.minute_of(playback.whole_minute))
   live lights = @draws.filter(draw => draw.source is :sun(_))
   live fullness = F64(piece.today.diary(jar).water(playback.whole_minute)) / F64(jar.capacity)

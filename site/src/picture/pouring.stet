@@ -26,8 +26,7 @@ pub view Pouring() {
 
 view Splash(pour: Pour) {
   live form = Form.for_jar(pour.jar)
-  live spot = piece.arrangement.spot(pour.jar)
-  live foot = glazing.on_floor(F64(@spot.x), F64(@spot.depth))
+  live foot = glazing.foot(piece.arrangement.spot(pour.jar))
 
   <g id="splash-{pour.jar.name}" class="splash" transform="translate({@foot.0} {@foot.1})">
     if playback.whole_minute <= pour.minute * 60 {
@@ -35,9 +34,7 @@ view Splash(pour: Pour) {
         if pour.is_ladled { <Dipper/> } else { <Jug/> }
       </g>
     }
-    <text y={-@form.height * @form.belly_at + 7.0}>
-      {if pour.amount == 0 { "<1 ml" } else { wording.change(pour.amount) }}
-    </text>
+    <text y={-@form.height * @form.belly_at + 7.0}>{wording.brief_change(pour.amount)}</text>
   </g>
 }
 

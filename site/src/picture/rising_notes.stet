@@ -53,7 +53,7 @@ fn can_be_seen(note: Note) -> Bool { opacity(note) >= faintest }
 
 fn middle(note: Note) -> Point {
   spot = piece.today.diary(note.jar).places[note.minute()].spot
-  (x, y) = glazing.on_floor(F64(spot.x), F64(spot.depth))
+  (x, y) = glazing.foot(spot)
   sway = 34.0 * age(note) * (F64(note.number) * 2.4 + 3.0 * age(note)).sin()
   (x + sway, y - Form.for_jar(note.jar).height - 14.0 - rise * age(note))
 }

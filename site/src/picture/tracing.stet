@@ -10,7 +10,7 @@ import ./pottery { Form }
 pub view Tracing(found: Cause) {
   live source = found.chief_source()
   live spot = found.spot(piece.today.diary(found.note.jar))
-  live foot = glazing.on_floor(F64(@spot.x), F64(@spot.depth))
+  live foot = glazing.foot(@spot)
   live form = Form.for_jar(found.note.jar)
 
   <g class="tracing tint-{@source.word()}">

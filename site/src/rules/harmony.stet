@@ -27,6 +27,8 @@ pub fn voices(day: Day, second: Second) -> List<Voice> {
 // How sharp the voice is, in hundredths of a semitone.
 pub fn Voice.cents(self) -> F64 { 1200.0 * (@pitch / F64(@part)).log2() }
 
+pub fn Voice.whole_cents(self) -> Int { @cents().round().to_int_clamped() }
+
 // This rises from 0 as the voice nears its part, and is 1 when it's there.
 pub fn Voice.sweetness(self) -> F64 { (1.0 - @cents().abs() / sweet_reach).clamp(0.0, 1.0) }
 
