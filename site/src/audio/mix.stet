@@ -6,6 +6,7 @@ import ../rules/jars { Jar }
 import ../rules/ledger
 import ../rules/notes { Note }
 import ../rules/playhead { Playhead }
+import ../rules/swelter
 import ./synth { Puff, Sustain, Tone }
 
 // A jar that loses this much in a minute sounds its quickest notes.
@@ -21,13 +22,13 @@ pub fn sustain(day: Day, position: Playhead) -> Sustain {
   }
 
   claim result.drone
-    == ledger.of(day, position.second()).swelter(mild: ledger.silent_temperature(day))
+    == swelter.above(swelter.silent_temperature(day), ledger.of(day, position.second()).temperature)
 
   second = position.second()
   Sustain {
     tones: day.diaries.map(diary => tone(diary, second)),
     hum: 0.22 + 0.78 * position.stillness().sqrt(),
-    drone: ledger.of(day, second).swelter(mild: ledger.silent_temperature(day)),
+    drone: swelter.of_drone(day, ledger.of(day, second).temperature),
   }
 }
 
@@ -35,7 +36,7 @@ pub proof fn undisturbed_noon_has_no_drone(day: Day, position: Playhead) {
   require day.is_morning_undisturbed() and position.second() == hours.noon
   claim sustain(day, position).drone == 0.0
 
-  ledger.drone_ends_at_the_undisturbed_noon(day, day)
+  swelter.drone_ends_at_the_undisturbed_noon(day, day)
 }
 
 pub fn puff(day: Day, note: Note) -> Puff {

@@ -2,15 +2,15 @@
 import extra/data_table { column }
 import ../piece
 import ../rules/jars { Chord }
-import ../rules/ledger { Refill }
+import ../rules/refills { Refill }
 import ./wording
 
 pub view Tomorrow() {
-  live refills = ledger.refills(piece.today, piece.tomorrow)
+  live fresh = refills.between(piece.today, piece.tomorrow)
 
   <section class="tomorrow stack">
     <h2>"Tomorrow's fillings"</h2>
-    if @refills.is_empty() {
+    if @fresh.is_empty() {
       <p>
         "Today's will do again. Move a jar, open the door or choose another chord, and fresh ones are worked out."
       </p>
@@ -32,18 +32,18 @@ pub view Tomorrow() {
         "Begin tomorrow"
       </button>
     </div>
-    if not @refills.is_empty() { <Refills refills={@refills}/> }
+    if not @fresh.is_empty() { <Refills fresh={@fresh}/> }
   </section>
 }
 
-view Refills(refills: List<Refill>) {
+view Refills(fresh: List<Refill>) {
   live columns = [
     column("jar", "Jar"),
     column("today", "Today"),
     column("change", "Change"),
     column("tomorrow", "Tomorrow"),
   ]
-  live table = data_table.table(refills, refill => refill.jar.name, @columns)
+  live table = data_table.table(fresh, refill => refill.jar.name, @columns)
 
   <data_table.Table table={@table} label="Fresh fillings" cards={false} class="refills">
     view cell(refill, field) {

@@ -5,6 +5,7 @@ import ../rules/harmony
 import ../rules/hours
 import ../rules/jars { Jar }
 import ../selection
+import ../rules/swelter
 import ./backdrop { Backdrop, Border, Sheen }
 import ./carrying
 import ./door { Door }
@@ -30,7 +31,10 @@ pub view Scene() {
     on.pointerup={pressing.lift(event)}
     on.pointercancel={pressing.cancel(event)}
   >
-    <Backdrop swelter={piece.accounts.swelter()} sweetness={harmony.sweetness(piece.voices)}/>
+    <Backdrop
+      swelter={swelter.of_wall(piece.accounts.temperature)}
+      sweetness={harmony.sweetness(piece.voices)}
+    />
     <svg
       class="room"
       viewBox="0 0 {width} {height}"
