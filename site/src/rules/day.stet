@@ -1,7 +1,7 @@
 // A whole day of the piece, from dawn to dusk. What's still to come is worked out from the changes
 // made so far, so a forecast of noon and noon itself are the same numbers.
-import ./diary { Diary, Pourings, Spare }
-import ./hours { Minute, Second, minutes_to_dusk, minutes_to_noon }
+import ./diary { Diary, Spare, SparesLeft }
+import ./hours { Minute, MinuteOrDusk, Second, minutes_to_dusk, minutes_to_noon }
 import ./jars { Chord, Jar, jar_count }
 import ./room { Place, Room, Spot }
 
@@ -10,7 +10,7 @@ pub type Day {
   // The room that the jars were filled for.
   pub readonly planned: Room,
   // The room in each minute, and then as it's left for the night.
-  rooms: List<Room>,
+  pub readonly rooms: List<Room>,
   pub readonly diaries: List<Diary>,
 }
   claim @rooms.size == minutes_to_dusk + 1 and @diaries.size == jar_count
@@ -29,132 +29,6 @@ pub fn Day.new(planned: Room, chord: Chord) -> Day {
 
   diaries = Jar.all.map(jar => Diary(jar, chord, planned.place(jar)))
   Day { chord, planned, rooms: List.filled(minutes_to_dusk + 1, planned), diaries }
-}
-
-// The whole room, from each minute in which it differs from the one before.
-pub type Changes = Map<ChangeMinute, Room>
-pub type ChangeMinute = Int where 0 <= it <= minutes_to_dusk
-
-pub fn Day.changes(self) -> Changes {
-  claim are_told_by(@rooms, @planned, result)
-
-  var changes = Changes()
-  for minute, now in @rooms {
-    // The minutes so far are told, and nothing is yet said of a later one.
-    invariant are_told_by(@rooms[..minute], @planned, changes)
-    invariant every changed, _ in changes { changed < minute }
-
-    before = if minute == 0 { @planned } else { @rooms[minute - 1] }
-    if now != before { changes[minute] = now }
-  }
-
-  changes
-}
-
-pub type PouringsByJar = Map<Jar, Pourings>
-
-pub fn Day.pourings(self) -> PouringsByJar {
-  claim pours_are_told_by(@diaries, result)
-
-  Map.of(@diaries, diary => (diary.jar, diary.pourings()))
-}
-
-pub fn Day.with_changes(
-  planned: Room,
-  chord: Chord,
-  changes: Changes,
-  pourings: PouringsByJar,
-) -> Day {
-  claim result.planned == planned and result.chord == chord
-  claim are_told_by(result.rooms, planned, changes)
-  claim pours_are_told_by(result.diaries, pourings)
-  claim never panics
-
-  var rooms = List<Room>()
-  for minute in 0..=minutes_to_dusk {
-    rooms.push(changes.get(minute) else rooms.last() else planned)
-  }
-
-  var diaries = Day(planned, chord).diaries
-  for edit diary in diaries {
-    diary.change(places(rooms, diary.jar))
-    diary.restore(pourings.get(diary.jar) else Pourings())
-  }
-
-  Day { chord, planned, rooms, diaries }
-}
-
-spec fn are_told_by(rooms: [Room], planned: Room, changes: Changes) -> Bool {
-  every minute, now in rooms {
-    now == (changes.get(minute) else if minute == 0 { planned } else { rooms[minute - 1] })
-  }
-}
-
-spec fn pours_are_told_by(diaries: [Diary], pourings: PouringsByJar) -> Bool {
-  every one in diaries {
-    diary.are_told_by(one.spares, pourings.get(one.jar) else Pourings())
-  }
-}
-
-pub proof fn changes_tell_the_whole_day(day: Day, changes: Changes, pourings: PouringsByJar) {
-  require changes == day.changes() and pourings == day.pourings()
-  claim Day.with_changes(day.planned, day.chord, changes, pourings) == day
-
-  prove every one in day.diaries {
-    diary.are_told_by(one.spares, pourings.get(one.jar) else Pourings())
-  } by {
-    told = pourings.get(one.jar) else Pourings()
-    own = day.pourings().get(one.jar) else Pourings()
-
-    // Equal maps may be in different orders, but they give the same for each minute.
-    prove told == own
-  }
-
-  is_rebuilt_from(day, changes, pourings)
-}
-
-// A day that has no pours left is the one that its moves and its door make by themselves.
-pub proof fn pours_leave_no_trace(day: Day, changes: Changes) {
-  require changes == day.changes()
-  require every one in day.diaries {
-    every minute in 0..minutes_to_dusk { one.poured_in(minute) == 0 }
-  }
-
-  claim Day.with_changes(day.planned, day.chord, changes, Map()) == day
-
-  is_rebuilt_from(day, changes, Map())
-}
-
-proof fn is_rebuilt_from(day: Day, changes: Changes, pourings: PouringsByJar) {
-  require changes == day.changes() and pours_are_told_by(day.diaries, pourings)
-  claim Day.with_changes(day.planned, day.chord, changes, pourings) == day
-
-  again = Day.with_changes(day.planned, day.chord, changes, pourings)
-  same_changes_tell_the_same_rooms(again.rooms, day.rooms, day.planned, changes, day.rooms.size)
-  prove every at in 0..jar_count { again.diaries[at].losses == day.diaries[at].losses } by {
-    diary.same_places_lose_the_same(again.diaries[at], day.diaries[at], minutes_to_dusk)
-  }
-
-  prove every at in 0..jar_count { again.diaries[at].spares == day.diaries[at].spares } by {
-    told = pourings.get(day.diaries[at].jar) else Pourings()
-    diary.same_pourings_tell_the_same(again.diaries[at], day.diaries[at], told, minutes_to_dusk)
-  }
-}
-
-proof fn same_changes_tell_the_same_rooms(
-  one: [Room],
-  other: [Room],
-  planned: Room,
-  changes: Changes,
-  minutes: Int,
-) {
-  require are_told_by(one, planned, changes) and are_told_by(other, planned, changes)
-  require 0 <= minutes <= one.size and minutes <= other.size
-  claim every minute in 0..minutes { one[minute] == other[minute] }
-
-  if minutes > 0 {
-    same_changes_tell_the_same_rooms(one, other, planned, changes, minutes - 1)
-  }
 }
 
 // A claim about a var that holds a Day needs to be shown that there is one.
@@ -414,7 +288,7 @@ pub fn Day.is_undisturbed(self) -> Bool {
     and @diaries.all(diary => diary.has_no_pours(minutes_to_dusk))
 }
 
-spec fn Day.has_no_pours(self, minutes: ChangeMinute) -> Bool {
+spec fn Day.has_no_pours(self, minutes: MinuteOrDusk) -> Bool {
   every diary in @diaries {
     every minute in 0..=minutes { diary.spares[minute] == diary.spares[0] }
   }
@@ -430,6 +304,32 @@ pub fn Day.next(self, chord: Chord) -> Day {
   claim result.is_morning_undisturbed() and result.is_undisturbed()
 
   Day(@room(hours.dusk), chord)
+}
+
+pub type SparesLeftByJar = Map<Jar, SparesLeft>
+
+// A day that already has these rooms and these pours. Only rebuilding.stet needs one.
+pub fn Day.restored(
+  planned: Room,
+  chord: Chord,
+  take rooms: List<Room>,
+  spares_left: SparesLeftByJar,
+) -> Day {
+  proved require rooms.size == minutes_to_dusk + 1
+  claim result.planned == planned and result.chord == chord and result.rooms == rooms
+  claim every one in result.diaries {
+    diary.spares_follow(one.spares, spares_left.get(one.jar) else SparesLeft())
+  }
+
+  claim never panics
+
+  var diaries = Day(planned, chord).diaries
+  for edit diary in diaries {
+    diary.change(places(rooms, diary.jar))
+    diary.restore(spares_left.get(diary.jar) else SparesLeft())
+  }
+
+  Day { chord, planned, rooms, diaries }
 }
 
 pub proof fn undisturbed_morning_reaches_its_chord(day: Day, jar: Jar) {

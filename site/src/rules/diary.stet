@@ -151,44 +151,45 @@ pub fn Diary.take_back(edit self, minute: Minute) {
 
 // The spare water that each pour leaves, by the pour's minute. The supply's limit is in the type,
 // so text that breaks it isn't read.
-pub type Pourings = Map<Minute, Spare>
+pub type SparesLeft = Map<Minute, Spare>
 
-pub fn Diary.pourings(self) -> Pourings {
-  claim are_told_by(@spares, result)
+pub fn Diary.spares_left(self) -> SparesLeft {
+  claim spares_follow(@spares, result)
 
-  var pourings = Pourings()
+  var left = SparesLeft()
   for minute in 0..minutes_to_dusk {
-    // The minutes so far are told, and nothing is yet said of a later one.
-    invariant are_told_by(@spares[..=minute], pourings)
-    invariant every poured, _ in pourings { poured < minute }
+    // The minutes so far are covered, and nothing is yet said of a later one.
+    invariant spares_follow(@spares[..=minute], left)
+    invariant every poured, _ in left { poured < minute }
 
-    if @poured_in(minute) != 0 { pourings[minute] = @spares[minute + 1] }
+    if @poured_in(minute) != 0 { left[minute] = @spares[minute + 1] }
   }
 
-  pourings
+  left
 }
 
-pub fn Diary.restore(edit self, pourings: Pourings) {
+pub fn Diary.restore(edit self, left: SparesLeft) {
   claim identical(self, Diary { ..old self, spares: @spares })
-  claim are_told_by(@spares, pourings)
+  claim spares_follow(@spares, left)
 
   var spares: List<Spare> = [@spares[0]]
-  for minute in 0..minutes_to_dusk { spares.push(pourings.get(minute) else spares[minute]) }
+  for minute in 0..minutes_to_dusk { spares.push(left.get(minute) else spares[minute]) }
   @spares = spares
 }
 
-pub spec fn are_told_by(spares: [Spare], pourings: Pourings) -> Bool {
+// The spare water steps to what's listed for each minute, and otherwise stays as it was.
+pub spec fn spares_follow(spares: [Spare], left: SparesLeft) -> Bool {
   every minute in 0..min(spares.size - 1, minutes_to_dusk) {
-    spares[minute + 1] == (pourings.get(minute) else spares[minute])
+    spares[minute + 1] == (left.get(minute) else spares[minute])
   }
 }
 
-pub proof fn same_pourings_tell_the_same(one: Diary, other: Diary, told: Pourings, minutes: Int) {
-  require are_told_by(one.spares, told) and are_told_by(other.spares, told)
+pub proof fn same_pours_leave_the_same(one: Diary, other: Diary, left: SparesLeft, minutes: Int) {
+  require spares_follow(one.spares, left) and spares_follow(other.spares, left)
   require one.spares[0] == other.spares[0] and 0 <= minutes <= minutes_to_dusk
   claim every minute in 0..=minutes { one.spares[minute] == other.spares[minute] }
 
-  if minutes > 0 { same_pourings_tell_the_same(one, other, told, minutes - 1) }
+  if minutes > 0 { same_pours_leave_the_same(one, other, left, minutes - 1) }
 }
 
 // What the jar was filled to lose by noon.

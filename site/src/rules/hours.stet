@@ -6,6 +6,7 @@ pub const noon = minutes_to_noon * 60
 pub const dusk = minutes_to_dusk * 60
 
 pub type Minute = Int where 0 <= it < minutes_to_dusk
+pub type MinuteOrDusk = Int where 0 <= it <= minutes_to_dusk
 pub type Second = Int where 0 <= it <= dusk
 
 // Dusk itself counts as part of the last minute.

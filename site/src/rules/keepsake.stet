@@ -1,7 +1,8 @@
 // What the browser keeps between visits. All else about a day is worked out again from this.
 import json { Json }
-import ./day { Changes, Day, PouringsByJar }
+import ./day { Day, SparesLeftByJar }
 import ./jars { Chord }
+import ./rebuilding { Rearrangements }
 import ./room { Room }
 
 pub type DayNumber = Int where it >= 1
@@ -10,23 +11,42 @@ pub data Keepsake {
   day_number: DayNumber,
   planned: Room,
   chord: Chord,
-  changes: Changes,
+  rearrangements: Rearrangements,
   next_chord: Chord,
   // A day that was kept before there were pours has none.
-  pourings: PouringsByJar = Map(),
+  spares_left: SparesLeftByJar = Map(),
 }
 
-Keepsake is Json { is_saved = true }
+// Browsers already hold days under these two names.
+Keepsake is Json {
+  is_saved = true
+  rearrangements as "changes"
+  spares_left as "pourings"
+}
 
 pub fn first_day() -> Keepsake {
-  Keepsake { day_number: 1, planned: Room(), chord: :major, changes: Map(), next_chord: :major }
+  Keepsake {
+    day_number: 1,
+    planned: Room(),
+    chord: :major,
+    rearrangements: Map(),
+    next_chord: :major,
+  }
 }
 
-pub fn Keepsake.today(self) -> Day { Day.with_changes(@planned, @chord, @changes, @pourings) }
+pub fn Keepsake.today(self) -> Day {
+  rebuilding.rebuild(@planned, @chord, @rearrangements, @spares_left)
+}
 
 fn Keepsake.new(day_number: DayNumber, today: Day, next_chord: Chord) -> Keepsake {
-  (planned, chord, changes) = (today.planned, today.chord, today.changes())
-  Keepsake { day_number, planned, chord, changes, next_chord, pourings: today.pourings() }
+  Keepsake {
+    day_number,
+    planned: today.planned,
+    chord: today.chord,
+    rearrangements: rebuilding.rearrangements_of(today),
+    next_chord,
+    spares_left: rebuilding.spares_left_of(today),
+  }
 }
 
 pub fn write(day_number: DayNumber, today: Day, next_chord: Chord) -> Text {
@@ -45,6 +65,6 @@ pub proof fn reload_brings_back_the_same_day(day_number: DayNumber, today: Day, 
     and kept.next_chord == next_chord
 
   if parse(write(day_number, today, next_chord)) is some(kept) {
-    day.changes_tell_the_whole_day(today, kept.changes, kept.pourings)
+    rebuilding.gives_back_the_whole_day(today, kept.rearrangements, kept.spares_left)
   }
 }

@@ -26,7 +26,7 @@ test "two jars that trade places within a minute come back, at dawn or at dusk" 
   expect day.move_jar(second, :olla, Spot { x: 950, depth: 480 })
   expect day.move_jar(second, :kendi, Room().spot(:olla))
   expect day.move_jar(second, :olla, Room().spot(:kendi))
-  expect reloaded(day) == day and day.changes().size == 1
+  expect reloaded(day) == day and rebuilding.rearrangements_of(day).size == 1
 }
 
 fn sample() -> Text {

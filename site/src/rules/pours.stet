@@ -1,9 +1,10 @@
 // A day's pours, as the page tells of them. Ladling is a pour too.
 import fields
-import ./day { Changes, Day }
+import ./day { Day }
 import ./diary { Diary }
 import ./hours { Minute, Second, minutes_to_dusk }
 import ./jars { Jar, gram }
+import ./rebuilding { Rearrangements }
 
 pub table Measure | millilitres: Int {
   spoonful        | 5
@@ -82,11 +83,11 @@ pub fn of_all_jars(today: Day) -> List<Pour> {
   found
 }
 
-pub proof fn empty_list_is_a_day_without_pours(today: Day, changes: Changes) {
-  require of_all_jars(today).is_empty() and changes == today.changes()
-  claim today == Day.with_changes(today.planned, today.chord, changes, Map())
+pub proof fn empty_list_is_a_day_without_pours(today: Day, rearrangements: Rearrangements) {
+  require of_all_jars(today).is_empty() and rearrangements == rebuilding.rearrangements_of(today)
+  claim today == rebuilding.rebuild(today.planned, today.chord, rearrangements, Map())
 
-  day.pours_leave_no_trace(today, changes)
+  rebuilding.pours_leave_no_trace(today, rearrangements)
 }
 
 spec fn rank(pour: Pour) -> Int { pour.minute * 12 + Int(pour.jar) }
