@@ -20,6 +20,7 @@ pub fn of(diary: Diary, note: Note) -> Cause {
   claim result.note == note
   claim every share in result.shares { share.percent <= result.shares[0].percent }
 
+  // The spoonful is spelled out, so that a slip in `notes.spoonful` breaks these claims.
   spec gone_before = (note.number - 1) * 5_000
   claim if gone_before == 0 { result.began == 0 }
   claim if 0 < gone_before <= diary.lost(hours.dusk) {

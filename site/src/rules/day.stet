@@ -23,8 +23,7 @@ pub type Day {
 
 // Fills every jar for this room and this chord.
 pub fn Day.new(planned: Room, chord: Chord) -> Day {
-  claim result.chord == chord and result.planned == planned and result.is_morning_undisturbed()
-  claim result.is_undisturbed()
+  claim result.chord == chord and result.planned == planned and result.is_undisturbed()
   claim never panics
 
   diaries = Jar.all.map(jar => Diary(jar, chord, planned.place(jar)))
@@ -123,7 +122,8 @@ pub type Refusal = too_late | too_little | too_much
 // Adds to the jar's pour in the next whole minute, and drops its later ones. `water` is negative
 // for ladling.
 pub fn Day.pour(edit self, second: Second, jar: Jar, water: Int) {
-  // It's refused just when it can't start, or the supply would leave its limits.
+  // It's refused just when it can't start, or the supply would leave its limits. The upper one is
+  // spelled out, so that a slip in `diary.most_spare` breaks this claim.
   spec start = second.ceil_div(60) * 60
   spec at_noon = jar.capacity - jar.tuned_hollow(old @chord)
   claim succeeds
@@ -166,6 +166,7 @@ pub fn Day.take_back(edit self, jar: Jar, minute: Minute) {
   proof same_changes_make_the_same_past(self, old self, minute * 60)
 }
 
+// The limit is spelled out, as it is for a pour, and for the same reason.
 pub spec fn Day.can_do_without(self, jar: Jar, minute: Minute) -> Bool {
   water = @diary(jar).supply(minute * 60 + 60) - @diary(jar).supply(minute * 60)
   at_noon = jar.capacity - jar.tuned_hollow(@chord)
@@ -273,6 +274,8 @@ proof fn same_changes_make_the_same_past(one: Day, other: Day, second: Second) {
 pub fn Day.is_morning_undisturbed(self) -> Bool {
   claim result
     == ((every minute in 0..6 * 60 { @rooms[minute] == @planned }) and @has_no_pours(6 * 60))
+
+  // So a claim that a whole day is undisturbed covers its morning.
   claim if @is_undisturbed() { result }
 
   @rooms[..minutes_to_noon].all(room => room == @planned)
@@ -301,7 +304,7 @@ pub fn Day.minutes_door_was_open(self, second: Second) -> Int {
 // Tomorrow's jars are filled for the room as it's left tonight.
 pub fn Day.next(self, chord: Chord) -> Day {
   claim result.planned == @room(hours.dusk) and result.chord == chord
-  claim result.is_morning_undisturbed() and result.is_undisturbed()
+  claim result.is_undisturbed()
 
   Day(@room(hours.dusk), chord)
 }

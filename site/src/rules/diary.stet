@@ -9,6 +9,9 @@ import ./sweat
 // A jar's supply is its filling, plus what's been poured in, less what's been ladled. Its spare
 // water is how far that's above what it holds at a pure noon, so it's what the jar has to sweat.
 pub type Spare = Int where 0 <= it <= most_spare
+
+// Claims spell this out as 1_550_000, which is README.md's figure. If they used the name, a slip
+// here would change them along with the code, and they would still be proved.
 pub const most_spare = 1_550 * jars.gram
 
 pub type Diary {
@@ -44,8 +47,8 @@ spec fn steady_loss(jar: Jar, place: Place, minutes: Int) -> Int {
 pub fn filling_for(jar: Jar, chord: Chord, place: Place) -> Int {
   spec at_noon = jar.capacity - jar.tuned_hollow(chord)
   claim result == at_noon + steady_loss(jar, place, minutes_to_noon)
-  claim at_noon <= result <= at_noon + minutes_to_noon * sweat.most_in_a_minute
-  claim result >= at_noon + minutes_to_noon * sweat.least_in_a_minute(jar, place.is_door_open)
+  spec least = sweat.least_in_a_minute(jar, place.is_door_open)
+  claim minutes_to_noon * least <= result - at_noon <= minutes_to_noon * sweat.most_in_a_minute
 
   var lost = 0
   for minute in 0..minutes_to_noon {
@@ -213,6 +216,7 @@ pub fn Diary.lost(self, second: Second) -> Int {
 
 // A pour flows evenly through its minute.
 pub fn Diary.supply(self, second: Second) -> Int {
+  // The limit is spelled out, so that a slip in `most_spare` breaks this claim.
   spec at_noon = @jar.capacity - @jar.tuned_hollow(@chord)
   claim at_noon <= result <= at_noon + 1_550_000
   claim if second == 0 { result == @filling }

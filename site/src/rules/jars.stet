@@ -70,6 +70,7 @@ pub proof fn tuned_hollow_sings_the_part(jar: Jar, chord: Chord) {
 }
 
 // These are the hollows of the fullest supply before any sweat, and the least after a day's most.
+// They're spelled out, so that a wider `diary.most_spare` has to be proved audible afresh.
 pub proof fn stays_within_hearing(jar: Jar, chord: Chord, hollow: Int) {
   require -1_550_000 <= hollow - jar.tuned_hollow(chord) <= 3_024_000
   claim 80.0 < jar.pitch(hollow) < 2_000.0

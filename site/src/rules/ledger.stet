@@ -47,6 +47,8 @@ pub fn line(diary: Diary, second: Second) -> Line {
   }
 }
 
+// This and `tells_of` spell out a gram, a spoonful and a gram's warmth, so that a slip in one of
+// the code's constants breaks the claim.
 spec fn adds_up(line: Line) -> Bool {
   line.left + line.sweated == line.filled + line.added
     and (line.left + line.hollow) * 1000 == line.jar.capacity

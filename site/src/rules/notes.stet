@@ -4,6 +4,8 @@ import ./diary { Diary }
 import ./hours { Second }
 import ./jars { Jar }
 
+// Some claims spell this out as 5_000, which is README.md's figure. If they all used the name, a
+// slip here would change them along with the code, and they would still be proved.
 pub const spoonful = 5 * jars.gram
 
 // `number` counts the jar's spoonfuls since dawn, from 1.
@@ -46,7 +48,7 @@ pub fn between(diary: Diary, from: Second, to: Second) -> List<Note> {
 }
 
 pub fn of_all_jars(day: Day, from: Second, to: Second) -> List<Note> {
-  // No jar is left out, and none is heard twice.
+  // No jar is left out, and none is heard twice. The 5_000 checks `spoonful`.
   claim result.size
     == day.diaries.sum(diary => max(0, diary.lost(to) / 5_000 - diary.lost(from) / 5_000))
   claim every note in result {

@@ -19,6 +19,7 @@ pub fn Spot.nearest(x: Int, depth: Int) -> Spot {
 
 fn are_apart(a: Spot, b: Spot) -> Bool {
   // Room's claim and its code both rely on this, so a slip here would get past that claim.
+  // The 92 is spelled out, so that a slip in `elbow_room` breaks this one.
   claim result != (-92 < a.x - b.x < 92 and -92 < a.depth - b.depth < 92)
 
   (a.x - b.x).abs() >= elbow_room or (a.depth - b.depth).abs() >= elbow_room
