@@ -1,8 +1,10 @@
 // What a press in the picture is on.
-import browser
 import ../rules/jars { Jar }
 import ../rules/notes { Note }
+import ./door
 import ./glazing
+import ./jar_glass
+import ./quirks
 import ./rising_notes
 
 pub type Target = note(Note) | jar(Jar) | door
@@ -10,22 +12,13 @@ pub type Target = note(Note) | jar(Jar) | door
 // The event has to be the whole picture's, since its width gives the scale.
 pub fn target(event: PointerEvent) -> Target? {
   if on_top(event) is some(seen) { return seen }
-  scale = glazing.width / event.width
-  :note(try rising_notes.near((event.x * scale, event.y * scale)))
+  :note(try rising_notes.near(glazing.from_pixels((event.x, event.y), event.width)))
 }
 
+// Each file that draws a thing knows its own shapes, and no shape belongs to two of them.
 fn on_top(event: PointerEvent) -> Target? {
-  shape = try element_under(event)?.closest(".chip, .jar, .door")
-  if shape.get_attribute("data-note") is some(name) { return :note(try rising_notes.named(name)) }
-  if Jar.all.first_where(jar => shape.id == "jar-{jar.name}") is some(jar) { return :jar(jar) }
-  :door
-}
-
-// A browser sends a finger's events to whatever control is near it, and not to what it's on.
-fn element_under(event: PointerEvent) -> Element? {
-  if event.touch or event.pen {
-    return document.element_from_point(event.client_x, event.client_y)
-  }
-
-  browser.event_of(event.handle)?.target?.as<Element>()
+  shape = try quirks.element_under(event)
+  if rising_notes.note_drawn_by(shape) is some(note) { return :note(note) }
+  if jar_glass.jar_drawn_by(shape) is some(jar) { return :jar(jar) }
+  if door.is_drawn_by(shape) { :door } else { none }
 }

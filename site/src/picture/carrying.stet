@@ -3,12 +3,14 @@ import ../piece
 import ../rules/jars { Jar }
 import ../rules/room { Spot }
 import ../selection
-import ./glazing
+import ./glazing { Point }
+import ./jar_glass
 
 const key_step = 24
 
-// `across` and `down` are in the picture's units.
-pub fn carry(jar: Jar, from: Spot, across: F64, down: F64) {
+// `shift` is in the picture's units.
+pub fn carry(jar: Jar, from: Spot, shift: Point) {
+  (across, down) = shift
   x = (F64(from.x) + across).round().to_int_clamped()
   depth = (F64(from.depth) + down / glazing.squash).round().to_int_clamped()
   piece.move_jar(jar, Spot.nearest(x, depth))
@@ -35,5 +37,5 @@ fn nudge(jar: Jar, across: Int, along: Int) {
   piece.move_jar(jar, Spot.nearest(from.x + across, from.depth + along))
 
   // A jar that passes in front of another is moved in the document, and would lose the focus.
-  Window.focus("jar-{jar.name}")
+  Window.focus(jar_glass.element_id(jar))
 }

@@ -1,9 +1,10 @@
 // The door, and the desert that shows through it when it's open.
+import browser
 import ../piece
 import ../playback
 import ../rules/sweat
 import ./glazing
-import ./pressing
+import ./quirks
 
 const arch = "M-52 0V-150Q-52-200 0-228Q52-200 52-150V0Z"
 
@@ -17,7 +18,7 @@ pub view Door() {
     tabindex="0"
     aria-label="The door is open"
     aria-checked={@is_open}
-    on.click={if not pressing.made(event) { piece.toggle_door() }}
+    on.click={if not quirks.is_echo_of_a_press(event) { piece.toggle_door() }}
     on.keydown.enter={if not event.repeat { piece.toggle_door() }}
     on.keydown.space.prevent={if not event.repeat { piece.toggle_door() }}
   >
@@ -27,6 +28,8 @@ pub view Door() {
     <path d={arch} fill="url(#sheen)"/>
   </g>
 }
+
+pub fn is_drawn_by(shape: Element) -> Bool { shape.closest(".door") is not none }
 
 view Planks() {
   <path d={arch} fill="#1c7d72"/>

@@ -15,6 +15,12 @@ pub const rose_radius = 128.0
 
 pub type Point = (F64, F64)
 
+// Turns pixels into the picture's units, when it's shown this many pixels wide.
+pub fn from_pixels(pixels: Point, shown_width: F64) -> Point {
+  scale = width / shown_width
+  (pixels.0 * scale, pixels.1 * scale)
+}
+
 pub fn on_floor(x: F64, depth: F64) -> Point { (x, skirting + depth * squash) }
 
 // Where a jar that's on this spot stands in the picture.

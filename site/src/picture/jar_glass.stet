@@ -1,4 +1,5 @@
 // One jar, in glass. Its middle strip is clear, to show the water and the hollow above it.
+import browser
 import ../piece
 import ../playback
 import ../rules/hours
@@ -19,7 +20,7 @@ pub view JarGlass(jar: Jar, ...g) {
   live fullness = F64(piece.today.diary(jar).water(playback.whole_minute)) / F64(jar.capacity)
   live glow = piece.voices[Int(jar)].sweetness().round_to(2)
 
-  <g id="jar-{jar.name}" class="jar" transform="translate({@foot.0} {@foot.1})" ...>
+  <g id={element_id(jar)} class="jar" transform="translate({@foot.0} {@foot.1})" ...>
     if jar == selection.chosen_jar { <ellipse class="chosen" rx={@form.belly + 4.0} ry="19"/> }
     <ellipse class="shadow" rx={@form.belly * 0.8} ry="8"/>
     <g class="halo" opacity={@glow} transform="translate(0 {-@form.height - 2.0})">
@@ -31,6 +32,13 @@ pub view JarGlass(jar: Jar, ...g) {
     }
     <text y="15">{jar.title}</text>
   </g>
+}
+
+pub fn element_id(jar: Jar) -> HtmlName { "jar-{jar.name}" }
+
+pub fn jar_drawn_by(shape: Element) -> Jar? {
+  group = try shape.closest(".jar")
+  Jar.all.first_where(jar => group.id == element_id(jar))
 }
 
 view Halo(radius: F64) {

@@ -1,4 +1,6 @@
-// A press in the picture, by mouse or by finger, from when it lands until it lifts.
+// A press in the picture, by mouse or by finger. It's aimed when it lands, carries a jar if it
+// slides, and acts when it lifts, unless it has been called off. The events have to be the whole
+// picture's, since its width gives the scale.
 import browser
 import ../piece
 import ../rules/notes { Note }
@@ -7,45 +9,27 @@ import ../selection
 import ./aim { Target }
 import ./carrying
 import ./glazing
+import ./quirks
 
 // A press that strays less than this many pixels is a touch, and mustn't spoil the morning.
 const slack = 5.0
-
-// A press's click comes within this many milliseconds of its lifting.
-const click_delay = 500.0
 
 // `carried_from` is where a jar stood when the press began to carry it.
 data Press { target: Target, pointer: Int, x: F64, y: F64, carried_from: Spot? = none }
 
 var press: Press? = none
-var touched: Element? = none
-var lifted_at: F64? = none
+var landed_on: Element? = none
 
-fn details(event: PointerEvent) -> browser.PointerEvent? {
-  browser.event_of(event.handle)?.as<browser.PointerEvent>()
-}
-
-// These events have to be the whole picture's, since its width gives the scale.
 pub fn land(event: PointerEvent) {
-  is_second_finger = details(event)?.is_primary == false
-  if event.button != 0 or is_second_finger { return }
+  if event.button != 0 or quirks.is_second_finger(event) { return }
   @press = aim.target(event)
     .map(target => Press { target, pointer: event.id, x: event.client_x, y: event.client_y })
-  @touched = details(event)?.target?.as<Element>()
-
-  // Otherwise the browser would give the focus to a jar or a door that's only nearby.
-  if event.touch and @press?.target is none | some(:note(_)) { event.prevent_default() }
-}
-
-// This follows a finger's landing. While the page is still gliding from a swipe, nothing can keep
-// that finger from scrolling it, so it isn't a press.
-pub fn touch(handle: EventHandle) {
-  if browser.event_of(handle)?.cancelable == false { @press = none }
+  @landed_on = quirks.recipient(event)
+  if @press?.target is none | some(:note(_)) { quirks.withhold_focus(event) }
 }
 
 pub fn slide(event: PointerEvent) {
-  // A menu can take the button's release, so that the page never hears of it.
-  if details(event)?.buttons == 0 { cancel(event) }
+  if quirks.has_lost_release(event) { call_off(event) }
   held = @press else return
   :jar(jar) = held.target else return
   (across, down) = (event.client_x - held.x, event.client_y - held.y)
@@ -54,14 +38,13 @@ pub fn slide(event: PointerEvent) {
   }
 
   from = held.carried_from else piece.arrangement.spot(jar)
-  scale = glazing.width / event.width
   selection.choose_jar(jar)
-  carrying.carry(jar, from, across * scale, down * scale)
+  carrying.carry(jar, from, glazing.from_pixels((across, down), event.width))
   @press = Press { ..held, carried_from: from }
 }
 
 pub fn lift(event: PointerEvent) {
-  @lifted_at = event.time_stamp
+  quirks.expect_click(event)
   held = @press else return
   if event.id != held.pointer { return }
   @press = none
@@ -81,26 +64,23 @@ fn is_todays(note: Note) -> Bool {
   notes.numbered(piece.today.diary(note.jar), note.number) == note
 }
 
-// Whether a click comes from a press, which has been dealt with. A screen reader's may not.
-pub fn made(click: PointerEvent) -> Bool {
-  @lifted_at is some(time) and click.time_stamp - time < click_delay
+pub fn call_off(event: PointerEvent) {
+  if @press?.pointer == event.id { @press = none }
 }
 
-pub fn cancel(event: PointerEvent) {
-  if @press?.pointer == event.id { @press = none }
+// A finger that lands on a gliding page presses nothing. This is heard just after `land`.
+pub fn call_off_if_gliding(touch_start: EventHandle) {
+  if quirks.is_gliding(touch_start) { @press = none }
 }
 
 // A second finger ends the first one's press, even from outside the picture, and they may then
 // pinch. This is heard before `land`.
-task end_press_at_the_next { document.on_pointerdown(_ => @press = none, capture: true) }
+task call_off_at_the_next_landing { document.on_pointerdown(_ => @press = none, capture: true) }
 
-// `touch-action` does nothing on a part of an <svg>. This listens on the shape that was touched,
-// since the finger's events still go there if it leaves the picture, as a note or a jar's light
-// may.
+// A finger on a jar carries it, and doesn't scroll.
 task hold_page_still {
   run while @press?.target is some(:jar(_))
-  restart on @touched
+  restart on @landed_on
 
-  shape = @touched else return
-  shape.on_touchmove(event => event.prevent_default(), passive: false)
+  if @landed_on is some(shape) { quirks.prevent_scrolling(shape) }
 }

@@ -1,5 +1,6 @@
 // The latest notes, as chips of glass that drift up from their jars. They move with the time of
 // day, so they hang in the air at noon, and wait to be touched when the piece is paused.
+import browser
 import ../piece
 import ../playback
 import ../rules/cause
@@ -34,7 +35,10 @@ pub view RisingNotes() {
   }
 }
 
-pub fn named(name: Str) -> Note? { @latest.first_where(note => name_of(note) == name) }
+pub fn note_drawn_by(shape: Element) -> Note? {
+  name = try shape.closest(".chip")?.get_attribute("data-note")
+  @latest.first_where(note => name_of(note) == name)
+}
 
 // The nearest note that can be seen, if any is within reach.
 pub fn near(point: Point) -> Note? {

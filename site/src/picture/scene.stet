@@ -27,9 +27,9 @@ pub view Scene() {
     class="scene"
     role="presentation"
     on.pointerdown={pressing.land(event)}
-    on.touchstart={pressing.touch(event.handle)}
+    on.touchstart={pressing.call_off_if_gliding(event.handle)}
     on.pointerup={pressing.lift(event)}
-    on.pointercancel={pressing.cancel(event)}
+    on.pointercancel={pressing.call_off(event)}
   >
     <Backdrop
       swelter={swelter.of_wall(piece.accounts.temperature)}
