@@ -27,7 +27,8 @@ pub view Tomorrow() {
           <option value={chord.name}>"{chord.title}, {chord.ratio}"</option>
         }
       </select>
-      // A double click counts once, since a day can't be gone back to.
+      // A double click counts once, since a day can't be gone back to. This button outlasts the
+      // first click, so it can refuse the second. Dusk's doesn't, so transport.stet has a shield.
       <button on.click={if event.click_count <= 1 { piece.begin_tomorrow() }}>
         "Begin tomorrow"
       </button>

@@ -7,7 +7,8 @@ import ../rules/hours { Second }
 
 const approach_to_noon: Second = hours.noon - 30 * 60
 
-// The slider widens into the place of dusk's button, and would take the rest of a double click.
+// Dusk's "Begin tomorrow" goes at the first click, so it can't refuse a second by `click_count`, as
+// the one in tomorrow.stet does. The slider widens into its place, and would take that click.
 action shield_slider() {
   restart if running
 

@@ -1,8 +1,7 @@
 import test_tabs { BrowserTab, css, wait }
 import ../audio/speaker { Speaker }
 import ../helpers {
-  SilentSpeaker, foot, go_to, hold_key, listed_refills, notices, open_piece, open_window,
-  tomorrows_filling,
+  SilentSpeaker, foot, go_to, listed_refills, notices, open_piece, open_window, tomorrows_filling,
 }
 
 with test_tabs, Speaker = SilentSpeaker {}
@@ -33,16 +32,6 @@ test "a shaky touch traces a jar's latest note, and doesn't move it" {
   expect foot(tab, "zeer") == "translate(700 378.5)" and tab.is_visible("Zeer, note 5")
 }
 
-test "the arrow keys move a jar as far as the wall, from that moment on" {
-  tab = open_piece()
-  go_to(tab, 9, 0)
-  tab.focus("Amphora jar")
-  for _ in 0..10 { tab.press("up") }
-  expect foot(tab, "amphora") == "translate(905 367.5)" and tab.is_focused("Amphora jar")
-  go_to(tab, 8, 59)
-  expect foot(tab, "amphora") == "translate(905 477.5)"
-}
-
 test "only the main button picks a jar up" {
   tab = open_window(1800, 1192)
   tab.right_click("Zeer jar")
@@ -66,21 +55,6 @@ test "a touch that's interrupted leaves its jar, and the next touch works" {
   tab.cancel_touch()
   tab.tap("Pithos jar")
   expect foot(tab, "zeer") == "translate(700 378.5)" and tab.is_visible("Pithos, note 1")
-}
-
-test "Alt+Left is left to the browser" {
-  tab = open_piece()
-  tab.press_in("Olla jar", "alt+left")
-  expect foot(tab, "olla") == "translate(405 496.75)"
-}
-
-test "no shortcut moves a jar or traces it" {
-  tab = open_piece()
-  key = each("left", "right", "up", "down", "enter", "space")
-  for held in ["alt", "ctrl", "meta"] { tab.press_in("Olla jar", "{held}+{key}") }
-  expect foot(tab, "olla") == "translate(405 496.75)" and tab.is_visible("Every note has a cause")
-  tab.press(key)
-  expect not tab.is_visible("Every note has a cause")
 }
 
 test "a jar's later move outlasts the door's changes, and is replaced by its own earlier one" {
@@ -136,10 +110,4 @@ test "a neighbour that's in plain sight isn't named" {
   tab = open_piece()
   for _ in 0..6 { tab.press_in("Kendi jar", "left") }
   expect foot(tab, "kendi") == "translate(502 532.5)" and notices(tab).is_empty()
-}
-
-test "a held arrow goes on moving a jar" {
-  tab = open_piece()
-  hold_key(tab, "Qulla jar", "right", 3)
-  expect foot(tab, "qulla") == "translate(591 584.75)"
 }

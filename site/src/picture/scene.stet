@@ -7,10 +7,10 @@ import ../rules/jars { Jar }
 import ../selection
 import ../rules/swelter
 import ./backdrop { Backdrop, Border, Sheen }
-import ./carrying
 import ./door { Door }
 import ./glazing { height, skirting, width }
 import ./jar_glass { JarGlass }
+import ./jar_keys
 import ./light { RoseWindow, Sunlight }
 import ./pouring { Pouring }
 import ./pressing
@@ -70,7 +70,7 @@ view Jars() {
         tabindex="0"
         aria-label="{jar.title} jar"
         aria-description="The arrow keys move it, and Enter traces its latest note. Both choose it for pouring."
-        on.keydown={carrying.press_key(jar, event)}
+        on.keydown={jar_keys.press(jar, event)}
       />
     }
   </g>
