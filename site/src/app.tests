@@ -1,7 +1,28 @@
-import test_tabs { css }
-import ./helpers { SilentSpeaker, go_to, is_door_open, open_phone, open_piece }
+import test_tabs { css, wait }
+import ./helpers {
+  SilentSpeaker, clock, go_to, hummed_pitches, is_door_open, ledger_row, listed_pours, major,
+  open_phone, open_piece, sustained, tuner,
+}
 
 with test_tabs, Speaker = SilentSpeaker {}
+
+test "README.md's example spoils noon and rescues it, with the figures that it gives" {
+  tab = open_piece()
+  tab.click("The door is open")
+  expect tab.is_visible("Noon will be sour") and tuner(tab) == "Noon: −22 cents"
+  tab.click("Hear noon")
+  expect sustained().hum == 1.0 and hummed_pitches() != major
+  wait(5.1s)
+  expect sustained().hum == 0.0
+  tab.click("Rescue noon")
+  expect listed_pours(tab).size == 12 and listed_pours(tab)[0] == "6:00, Pithos, +102 ml"
+  expect tab.is_visible("Noon will be pure") and tuner(tab) == "Noon: 0 cents"
+  tab.click("Play from 11:30")
+  wait(27s)
+  expect clock(tab) == "12:00" and tab.texts(css(".mood")) == ["One pure chord"]
+  expect ledger_row(tab, "Pithos")
+    == "Pithos, 7,172 ml, 102 ml, 274 ml, 7,000 ml, 4,000 ml, 120.0 Hz, 54, 657.6 kJ"
+}
 
 test "on a phone, dusk offers tomorrow next to the replay, and the slider stays put" {
   tab = open_phone(width: each(360, 390))

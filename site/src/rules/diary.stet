@@ -10,7 +10,7 @@ import ./sweat
 // water is how far that's above what it holds at a pure noon, so it's what the jar has to sweat.
 pub type Spare = Int where 0 <= it <= most_spare
 
-// Claims spell this out as 1_550_000, which is README.md's figure. If they used the name, a slip
+// Claims spell this out as 1_550_000, from README.md's 1,550 ml. If they used the name, a slip
 // here would change them along with the code, and they would still be proved.
 pub const most_spare = 1_550 * jars.gram
 

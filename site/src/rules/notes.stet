@@ -4,7 +4,7 @@ import ./diary { Diary }
 import ./hours { Second }
 import ./jars { Jar }
 
-// Some claims spell this out as 5_000, which is README.md's figure. If they all used the name, a
+// Some claims spell this out as 5_000, from README.md's 5 ml. If they all used the name, a
 // slip here would change them along with the code, and they would still be proved.
 pub const spoonful = 5 * jars.gram
 
