@@ -1,11 +1,12 @@
-// The notices about what a listener has just tried. A blocked move's runs its time. A pour's may
-// have to go early, when it's replaced or is no longer true, and only a toast with a button can.
+// The page's notices. A blocked move's runs its time. The others may have to go early, when they're
+// replaced or are no longer true, so they have a button: such a toast goes when its task stops.
 import widgets/toasts
 import ./panels/wording
 import ./rules/day { LaterMove, Refusal }
 import ./rules/hours { Minute }
 import ./rules/jars { Jar }
 import ./rules/pours { Measure, Pour }
+import ./shelf
 
 const blocking_move_time = 5s
 
@@ -29,6 +30,15 @@ pub fn name_replaced_pours(replaced: [Pour]) {
 
 pub fn forget_pour() { @about_pour = none }
 
+// This goes once a day has been kept. Its task comes first, so that a pour's notice is listed
+// before it when one press raises both.
+task show_shelf_trouble {
+  restart on shelf.trouble
+
+  text = shelf.trouble?.text else return
+  _ = await toasts.show_with_button(text, "OK", kind: :warning, duration: 0s)
+}
+
 // A jar that's carried meets the same move at every twitch, so it's remembered while it shows.
 task show_blocking_move {
   restart on @blocking_move
@@ -40,7 +50,7 @@ task show_blocking_move {
   @blocking_move = none
 }
 
-// A toast that has a button goes when its task stops, so quick presses don't pile them up.
+// Each replaces the last, so quick presses don't pile them up.
 task show_pour_notice {
   restart on @about_pour
 

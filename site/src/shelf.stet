@@ -1,18 +1,17 @@
 // Where the browser keeps the day. A tab reads it once, as it opens, and writes all of it at each
 // change. It isn't a `storage.slot`, since that would follow the other tabs.
-import widgets/toasts
 import ./rules/keepsake { Keepsake }
 
 pub const key = "jars-tuned-by-noon"
 const trial_key = "{key}.trial"
 
-table Trouble | text: Str {
-  unusable    | "What was kept from your last visit couldn't be used, so this is Day 1."
-  refused     | "This browser won't keep the room, so a reload will lose your changes."
+pub table Trouble | text: Str {
+  unusable        | "What was kept from your last visit couldn't be used, so this is Day 1."
+  refused         | "This browser won't keep the room, so a reload will lose your changes."
 }
 
 var found = look()
-var trouble: Trouble? = if @found is none { Trouble.unusable } else { none }
+pub var trouble: Trouble? = if @found is none { Trouble.unusable } else { none }
 
 pub live opening = @found else keepsake.first_day()
 
@@ -30,12 +29,4 @@ pub fn keep(text: Str) {
 task try_keeping {
   if not Storage.set(:local, trial_key, "yes") and @trouble is none { @trouble = :refused }
   _ = Storage.set(:local, trial_key, none)
-}
-
-// A toast that has a button goes when its task stops, which is once a day has been kept.
-task tell_of_trouble {
-  restart on @trouble
-
-  text = @trouble?.text else return
-  _ = await toasts.show_with_button(text, "OK", kind: :warning, duration: 0s)
 }
