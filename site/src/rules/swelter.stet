@@ -49,7 +49,7 @@ pub fn silent_temperature(day: Day) -> Int {
   max(mild_temperature, dawn_temperature + warmed - sweated * joules_per_gram / joules_per_tenth)
 }
 
-// The mark is the undisturbed noon's own temperature, and no disturbance moves it.
+// The mark is the undisturbed noon's own temperature, and no change moves it.
 pub proof fn drone_ends_at_the_undisturbed_noon(day: Day, undisturbed: Day) {
   require undisturbed.is_morning_undisturbed() and day.is_filled_like(undisturbed)
   claim silent_temperature(day) == max(300, ledger.of(undisturbed, hours.noon).temperature)
